@@ -1,0 +1,33 @@
+// Small tables that several files of tests share.
+
+import ./tables { Function, Line, Position, Row, Scope }
+
+pub fn line(number: u32) -> Line { Line { file: 1, number } }
+
+pub fn statement(start: Position, number: u32, scope: Scope = 0) -> Row {
+  Row { start, line: line(number), scope }
+}
+
+// A row that doesn't begin a statement.
+pub fn filler(start: Position, number: u32, scope: Scope = 0) -> Row {
+  Row { start, line: line(number), begins_statement: false, scope }
+}
+
+// 1  fn main() {
+// 2    compound(3)       Its call returns to 105.
+// 3    sort(compound)    Its call returns to 115. `sort` has no lines, and is at 900 and up.
+// 4  }
+pub fn main_function() -> Function {
+  rows = [statement(100, 2), statement(110, 3), statement(120, 4)]
+  Function { name: "main", rows, end: 130 }
+}
+
+// 10  fn compound(years) {
+// 11    if years == 0 { return 1 }
+// 12    rest = compound(years - 1)    Its call returns to 225.
+// 13    rest * 1.05
+// 14  }
+pub fn compound() -> Function {
+  rows = [filler(200, 10), statement(210, 11), statement(220, 12), statement(230, 13)]
+  Function { name: "compound", rows, end: 240 }
+}
