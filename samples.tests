@@ -1,6 +1,6 @@
 // Small tables that several files of tests share.
 
-import ./tables { Function, Line, Position, Row, Scope }
+import ./tables { Function, InlinedCall, Line, Position, Row, Scope }
 
 pub fn line(number: u32) -> Line { Line { file: 1, number } }
 
@@ -30,4 +30,29 @@ pub fn main_function() -> Function {
 pub fn compound() -> Function {
   rows = [filler(200, 10), statement(210, 11), statement(220, 12), statement(230, 13)]
   Function { name: "compound", rows, end: 240 }
+}
+
+// 20  fn price() {                  30  inline fn fee() {     40  inline fn round() {
+// 21    base = 100                  31    cents = round()     41    floor(it + 0.5)
+// 22    total = fee() + round()     32    cents + 1           42  }
+// 23    total                       33  }
+// 24  }
+pub fn price() -> Function {
+  Function {
+    name: "price",
+    rows: [
+      statement(300, 21),
+      statement(310, 41, 2),
+      statement(320, 32, 1),
+      statement(330, 41, 3),
+      filler(340, 22),
+      statement(350, 23),
+    ],
+    end: 360,
+    inlined_calls: [
+      InlinedCall { name: "fee", line: line(22) },
+      InlinedCall { name: "round", line: line(31), caller: 1 },
+      InlinedCall { name: "round", line: line(22) },
+    ],
+  }
 }

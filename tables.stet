@@ -71,11 +71,26 @@ fn Function.flaw(self) -> Flaw? {
 }
 
 // A function whose table has been checked.
-pub type Code { function: Function }
+pub type Code {
+  function: Function,
+  // For each scope, where the first statement in it or in one of its inlined calls begins.
+  first_statements: List<Position?>,
+}
 
 fn Code.new(take function: Function) -> Code {
   if function.flaw() is some(flaw) { fail BadTable { function: function.name, flaw } }
-  Code { function }
+
+  var first_statements = List<Position?>.filled(function.inlined_calls.size + 1, none)
+  for row in function.rows {
+    if not row.begins_statement { continue }
+    var scope = row.scope
+    while first_statements[scope] is none {
+      first_statements[scope] = row.start
+      if scope > 0 { scope = function.inlined_calls[scope - 1].caller }
+    }
+  }
+
+  Code { function, first_statements }
 }
 
 pub fn Code.entry(self) -> Position { @function.rows[0].start }
@@ -85,6 +100,69 @@ pub fn Code.has(self, position: Position) -> Bool { @entry() <= position < @func
 // Returns the row that covers a position in this function.
 pub fn Code.row_at(self, position: Position) -> Row {
   @function.rows[@function.rows.partition_point(row => row.start <= position) - 1]
+}
+
+fn Code.inlined_call(self, scope: Scope) -> read InlinedCall { @function.inlined_calls[scope - 1] }
+
+// Returns the innermost scope that is or encloses both of two scopes.
+pub fn Code.common_scope(self, first: Scope, second: Scope) -> Scope {
+  var a = first, b = second
+  while a != b {
+    if a > b { a = @inlined_call(a).caller } else { b = @inlined_call(b).caller }
+  }
+
+  a
+}
+
+// Returns the line that a row is part of, as seen from a scope around it. From outside, all of an
+// inlined call is part of the line that makes the call.
+pub fn Code.line_in(self, row: Row, scope: Scope) -> Line {
+  if row.scope == scope { row.line } else { @inlined_call(@next_scope(scope, row.scope)).line }
+}
+
+// Returns the call that `outer` makes on the way to `inner`.
+pub fn Code.next_scope(self, outer: Scope, inner: Scope) -> Scope {
+  var scope = inner
+  while @inlined_call(scope).caller != outer { scope = @inlined_call(scope).caller }
+  scope
+}
+
+// Returns the scope to show a thread in when it arrives at a position. An inlined call that only
+// begins there hasn't been entered yet, so the developer can still step over it.
+pub fn Code.arrival_scope(self, position: Position) -> Scope {
+  var scope = @row_at(position).scope
+  while scope > 0 and @first_statements[scope] == position { scope = @inlined_call(scope).caller }
+  scope
+}
+
+// Where a thread is, as the developer sees it. `function` may name an inlined call.
+pub data Place { function: Text, line: Line }
+
+pub fn Code.place(self, position: Position, scope: Scope) -> Place {
+  function = if scope == 0 { @function.name } else { @inlined_call(scope).name }
+  Place { function, line: @line_in(@row_at(position), scope) }
+}
+
+// Adds each position where a statement on `line` begins, with the scope of that statement.
+fn Code.find_statements(self, line: Line, edit found: Map<Position, Scope>) {
+  var previous: Row? = none
+  for row in @function.rows {
+    if not row.begins_statement { continue }
+    if row.line == line { found[row.start] = row.scope }
+
+    // A statement that opens with an inlined call has no row of its own to begin it.
+    var scope = row.scope
+    while scope > 0 and @first_statements[scope] == row.start {
+      call = @inlined_call(scope)
+      scope = call.caller
+      has_begun = previous is some(before)
+        and @common_scope(before.scope, scope) == scope
+        and @line_in(before, scope) == call.line
+      if call.line == line and not has_begun { found[row.start] = scope }
+    }
+
+    previous = row
+  }
 }
 
 // All of the program's functions that have source lines, in order of position.
@@ -109,4 +187,11 @@ pub fn Tables.new(take functions: List<Function>) -> Tables {
 pub fn Tables.code_at(self, position: Position) -> read Code? {
   after = @functions.partition_point(code => code.entry() <= position)
   if after > 0 and @functions[after - 1].has(position) { @functions[after - 1] } else { none }
+}
+
+// Returns each position where a statement on `line` begins, in every copy that was inlined too.
+pub fn Tables.statements_on(self, line: Line) -> Map<Position, Scope> {
+  var found = Map<Position, Scope>()
+  for code in @functions { code.find_statements(line, edit found) }
+  found
 }

@@ -1,4 +1,4 @@
-import ./samples { compound, line, main_function, statement }
+import ./samples { compound, line, main_function, price, statement }
 
 fn line_at(tables: Tables, position: Position) -> u32? {
   code = try tables.code_at(position)
@@ -35,4 +35,32 @@ test "functions may touch, but not overlap" {
     function: "compound",
     flaw: :overlaps("main"),
   }
+}
+
+test "one position has a place in each scope around it" {
+  code = Code.new(price())
+  expect code.place(315, 2) == Place { function: "round", line: line(41) }
+  expect code.place(315, 1) == Place { function: "fee", line: line(31) }
+  expect code.place(315, 0) == Place { function: "price", line: line(22) }
+}
+
+test "a thread that arrives where inlined calls begin is still outside them" {
+  code = Code.new(price())
+  expect code.arrival_scope(310) == 0 and code.arrival_scope(330) == 0
+  expect code.arrival_scope(315) == 2 and code.arrival_scope(320) == 1
+}
+
+fn statements(number: u32) -> List<(Position, Scope)> {
+  Tables.new([compound(), price()]).statements_on(line(number)).into_list()
+}
+
+test "a line's statements are found in every inlined copy" {
+  expect statements(21) == [(300, 0)]
+  expect statements(41) == [(310, 2), (330, 3)]
+  expect statements(each(10, 24)) == []
+}
+
+test "a statement that opens with inlined calls begins once, at the first of them" {
+  expect statements(22) == [(310, 0)]
+  expect statements(31) == [(310, 1)]
 }
