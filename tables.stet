@@ -195,3 +195,8 @@ pub fn Tables.statements_on(self, line: Line) -> Map<Position, Scope> {
   for code in @functions { code.find_statements(line, edit found) }
   found
 }
+
+// Returns the scope that the instruction at a position came from, which is 0 if it has no line.
+pub fn Tables.innermost_scope(self, position: Position) -> Scope {
+  if @code_at(position) is some(code) { code.row_at(position).scope } else { 0 }
+}
