@@ -4,6 +4,7 @@
 // orders that come back.
 
 import ./breakpoints { Breakpoint, BreakpointId, HitRule, count_hit }
+import ./steps { Step, StepKind }
 import ./tables { BadTable, Function, Line, Place, Position, Scope, Tables }
 import ./traps { Patches, Traps }
 
@@ -27,7 +28,7 @@ pub data Stop {
 }
 
 // Why the developer is shown a stop.
-pub type Reason = breakpoints(List<BreakpointId>) | paused
+pub type Reason = step_finished | breakpoints(List<BreakpointId>) | paused
 
 // A stop to show to the developer.
 pub data Notice {
@@ -35,6 +36,8 @@ pub data Notice {
   reason: Reason,
   // This is none in code without source lines.
   place: Place?,
+  // True if a step was under way, in any thread, and was canceled before it could finish.
+  step_cut_short: Bool,
 }
 
 // What the host does once it has made the patches.
@@ -55,6 +58,8 @@ pub type Refusal =
   | empty_stack
   | no_statement(Line)
   | unknown_breakpoint
+  // The step could only end in a caller, and no caller has source lines.
+  | no_caller
 
 Refusal is Shown {
   fn text(self) -> Text {
@@ -64,6 +69,7 @@ Refusal is Shown {
       :empty_stack => "the call stack is empty"
       :no_statement(line) => "no statement begins on line {line.number} of file {line.file}"
       :unknown_breakpoint => "there's no such breakpoint"
+      :no_caller => "no caller has source lines"
     }
   }
 }
@@ -75,6 +81,8 @@ type Mode = paused | running | running_one(Thread)
 // position before it runs freely.
 data Visit { position: Position, scope: Scope }
 
+data Stepping { thread: Thread, step: Step }
+
 // Controls one run of one program.
 pub type Controller {
   tables: Tables,
@@ -82,6 +90,7 @@ pub type Controller {
   breakpoints: List<Breakpoint> = [],
   last_id: Int = 0,
   visits: Map<Thread, Visit> = Map(),
+  stepping: Stepping? = none,
   mode: Mode = :paused,
 }
 
@@ -128,14 +137,32 @@ export fn Controller.resume(edit self) -> Orders fails Refusal {
   @run_on()
 }
 
+// Starts a step of any thread of a paused program, given its stack as in a Stop. The other threads
+// run meanwhile.
+export fn Controller.step(edit self, thread: Thread, kind: StepKind, stack: [Position]) -> Orders
+    fails Refusal {
+  if @mode is not :paused { fail :not_paused }
+  position = stack.first() else fail :empty_stack
+  step = Step.new(@tables, kind, stack, @scope(thread, position)) else fail :no_caller
+
+  @follow(thread, step, stack)
+
+  // A thread that was paused just before a breakpoint has yet to hit it.
+  if not @is_visiting(thread, position) and @count_visit(thread, position) is some(reason) {
+    return @pause(thread, reason, stack)
+  }
+
+  @run_on()
+}
+
 // Takes the stop that followed the last orders, and returns the next ones. If several threads
 // reach traps at once, report one, and leave the others to reach theirs again.
 export fn Controller.report(edit self, stop: Stop) -> Orders fails Refusal {
   if not @mode.allows(stop) { fail :unexpected_stop }
   if stop.stack.is_empty() { fail :empty_stack }
 
-  match @notice_for(stop) {
-    some(notice) => @pause(notice)
+  match @record(stop) {
+    some(reason) => @pause(stop.thread, reason, stop.stack)
     none => @run_on()
   }
 }
@@ -148,12 +175,12 @@ fn Mode.allows(self, stop: Stop) -> Bool {
   }
 }
 
-// Records a stop, and returns what to show for it, if anything.
-fn Controller.notice_for(edit self, stop: Stop) -> Notice? {
+// Records a stop, and returns the reason to show it, if there is one.
+fn Controller.record(edit self, stop: Stop) -> Reason? {
   thread = stop.thread
   position = stop.stack[0]
   match stop.cause {
-    :trap => @arrive(thread, position)
+    :trap => @arrive(thread, stop.stack)
 
     // If it's now at another trap, it reports that when all threads resume. Passing that one too
     // could keep the others paused forever, while it spins on something that they'd have done.
@@ -164,17 +191,51 @@ fn Controller.notice_for(edit self, stop: Stop) -> Notice? {
 
     :paused => {
       if not @is_visiting(thread, position) { @visits.swap_remove(thread) }
-      Notice { thread, reason: :paused, place: @place(thread, position) }
+      :paused
     }
   }
 }
 
-// Counts a thread's arrival at a position, and returns the notice of any breakpoints that are due.
-fn Controller.arrive(edit self, thread: Thread, position: Position) -> Notice? {
+// Takes a thread's arrival at a position to the breakpoints and to the step. A breakpoint that's
+// due is the reason, even where the step has finished too.
+fn Controller.arrive(edit self, thread: Thread, stack: [Position]) -> Reason? {
+  hit = @count_visit(thread, stack[0])
+  scope = @advance_step(thread, stack) else return hit
+  if hit is not none { return hit }
+
+  @visits[thread].scope = scope
+  :step_finished
+}
+
+// Counts a hit of any breakpoints at a position, and returns those that are due.
+fn Controller.count_visit(edit self, thread: Thread, position: Position) -> Reason? {
   due = if @traps.user.has(position) { count_hit(edit @breakpoints, position) } else { none }
   @visits[thread] = Visit { position, scope: due?.scope else @tables.innermost_scope(position) }
-  ids = try due?.ids
-  Notice { thread, reason: :breakpoints(ids), place: @place(thread, position) }
+  :breakpoints(try due?.ids)
+}
+
+// If an arrival finishes the step, returns the scope to show.
+fn Controller.advance_step(edit self, thread: Thread, stack: [Position]) -> Scope? {
+  stepping = try @stepping
+  if stepping.thread != thread { return none }
+
+  match stepping.step.progress(@tables, stack) {
+    :go_on => none
+    :replace(step) => {
+      @follow(thread, step, stack)
+      none
+    }
+
+    :finish(scope) => {
+      @stepping = none
+      scope
+    }
+  }
+}
+
+fn Controller.follow(edit self, thread: Thread, step: Step, stack: [Position]) {
+  @stepping = Stepping { thread, step }
+  @traps.set_temporary(step.positions(@tables, stack))
 }
 
 fn Controller.is_visiting(self, thread: Thread, position: Position) -> Bool {
@@ -197,8 +258,13 @@ export fn Controller.place(self, thread: Thread, position: Position) -> Place? {
   code.place(position, @scope(thread, position))
 }
 
-fn Controller.pause(edit self, take notice: Notice) -> Orders {
+// Shows a stop. Every step ends here, whether it finished or not.
+fn Controller.pause(edit self, thread: Thread, take reason: Reason, stack: [Position]) -> Orders {
+  place = @place(thread, stack[0])
+  notice = Notice { thread, reason, place, step_cut_short: @stepping is not none }
   @mode = :paused
+  @stepping = none
+  @traps.set_temporary([])
   @traps.set_lifted(none)
   Orders { patches: @traps.settle(), next: :show(notice) }
 }

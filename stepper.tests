@@ -15,7 +15,30 @@ fn orders(next: Next, plant: [Position] = [], lift: [Position] = []) -> Orders {
 }
 
 fn shown(thread: Thread, reason: Reason, function: Str, number: u32) -> Next {
-  :show(Notice { thread, reason, place: Place { function, line: line(number) } })
+  :show(Notice {
+    thread,
+    reason,
+    place: Place { function, line: line(number) },
+    step_cut_short: false,
+  })
+}
+
+fn cut_short(thread: Thread, reason: Reason, function: Str, number: u32) -> Next {
+  :show(Notice {
+    thread,
+    reason,
+    place: Place { function, line: line(number) },
+    step_cut_short: true,
+  })
+}
+
+fn finished(function: Str, number: u32) -> Next { shown(1, :step_finished, function, number) }
+
+// Has a thread reach a trap, which it should be sent past with nothing shown.
+fn Controller.passes(edit self, thread: Thread, stack: [Position]) -> Bool {
+  position = stack[0]
+  @stop(thread, :trap, stack) == orders(:run_one(thread), lift: [position])
+    and @stop(thread, :ran_one, [position + 1] + stack[1..]) == orders(:resume_all, [position])
 }
 
 test "a thread passes its breakpoint alone, and then all threads run" {
@@ -89,4 +112,92 @@ test "calls that are out of turn are refused" {
 
   _ = debugger.stop(1, :trap, [210])
   expect debugger.stop(2, :trap, [210]) fails :unexpected_stop
+}
+
+test "step over ignores deeper calls of the same function, and their returns" {
+  var debugger = controller()
+  expect debugger.step(1, :over, [220, 225, 105]) == orders(:resume_all, [210, 230, 225])
+  expect debugger.passes(1, [210, 225, 225, 105])
+  expect debugger.passes(1, [230, 225, 225, 105])
+  expect debugger.passes(1, [225, 225, 105])
+  expect debugger.stop(1, :trap, [230, 225, 105])
+    == orders(finished("compound", 13), lift: [210, 230, 225])
+}
+
+test "a step that returns ends in the middle of the caller's line" {
+  var debugger = controller()
+  _ = debugger.step(1, each(:over, :out), [230, 225, 105])
+  expect debugger.stop(1, :trap, [225, 105]).next == finished("compound", 12)
+}
+
+test "another thread passes a step's breakpoints, even at the same depth" {
+  var debugger = controller()
+  _ = debugger.step(1, :over, [220, 105])
+  expect debugger.passes(2, [230, 105]) and debugger.passes(2, [105])
+  expect debugger.stop(1, :trap, [230, 105]).next == finished("compound", 13)
+}
+
+test "a breakpoint that's shown cancels the step, and only the user's breakpoints remain" {
+  thread = each(u64(1), 2)
+  var debugger = controller()
+  id = debugger.break_at(11)
+  expect debugger.step(1, :over, [220, 105]) == orders(:resume_all, [230, 105])
+  expect debugger.stop(thread, :trap, [210, 225, 105])
+    == orders(cut_short(thread, :breakpoints([id]), "compound", 11), lift: [230, 105])
+}
+
+test "a step that ends on a breakpoint counts the hit, and leaves it planted" {
+  var debugger = controller()
+  id = debugger.break_at(13, :only(2))
+  _ = debugger.step(1, :over, [220, 105])
+  expect debugger.stop(1, :trap, [230, 105]) == orders(finished("compound", 13), lift: [210, 105])
+  _ = debugger.step(2, :over, [220, 105])
+  expect debugger.stop(1, :ran_one, [231, 105]) == orders(:resume_all, [230])
+  expect debugger.stop(2, :trap, [230, 105]).next == shown(2, :breakpoints([id]), "compound", 13)
+}
+
+test "stepping a thread that has yet to hit the breakpoint in front of it shows that first" {
+  var debugger = controller()
+  id = debugger.break_at(11)
+  expect debugger.step(1, :over, [210, 105])
+    == orders(cut_short(1, :breakpoints([id]), "compound", 11))
+  expect debugger.step(1, :over, [210, 105]).next == :run_one(1)
+  expect debugger.hits(id) == 1
+}
+
+test "a pause cancels a step" {
+  var debugger = controller()
+  _ = debugger.step(1, :out, [220, 105])
+  expect debugger.stop(2, :paused, [100]) == orders(cut_short(2, :paused, "main", 2), lift: [105])
+}
+
+test "a step that returns to code without lines goes on to a caller that has them" {
+  var debugger = controller()
+  _ = debugger.step(1, :over, [230, 905, 115])
+  expect debugger.stop(1, :trap, [905, 115]) == orders(:resume_all, [115], [210, 220, 905])
+  expect debugger.stop(1, :trap, [115]).next == finished("main", 3)
+}
+
+test "step over takes a line's inlined calls as part of it" {
+  var debugger = controller()
+  _ = debugger.step(1, :over, [300])
+  expect debugger.stop(1, :trap, [310]).next == finished("price", 22)
+  expect debugger.step(1, :over, [310]) == orders(:resume_all, [300, 350])
+}
+
+test "step out leaves one inlined call at a time, and doesn't enter the next" {
+  var debugger = controller()
+  _ = debugger.step(1, :out, [315])
+  expect debugger.stop(1, :trap, [320]).next == finished("fee", 32)
+  _ = debugger.step(1, :out, [320])
+  expect debugger.stop(1, :trap, [330]).next == finished("price", 22)
+}
+
+test "a step with nowhere to end is refused" {
+  var debugger = controller()
+  expect debugger.step(1, :out, [110, each(0, 905)]) fails :no_caller
+  expect debugger.step(1, :over, [900]) fails :no_caller
+  expect debugger.step(1, :over, []) fails :empty_stack
+  _ = debugger.resume()
+  expect debugger.step(1, :over, [110]) fails :not_paused
 }

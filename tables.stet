@@ -95,6 +95,8 @@ fn Code.new(take function: Function) -> Code {
 
 pub fn Code.entry(self) -> Position { @function.rows[0].start }
 
+pub fn Code.rows(self) -> [Row] { @function.rows }
+
 pub fn Code.has(self, position: Position) -> Bool { @entry() <= position < @function.end }
 
 // Returns the row that covers a position in this function.

@@ -1,0 +1,92 @@
+// Decides where a step may end, and whether it has ended when its thread gets there.
+//
+// A step plants a temporary breakpoint everywhere that it could end. Recursion reaches those same
+// positions in other frames, which are told apart by the depth of the stack. That's enough because
+// the step also hears when its own frame goes, so no later call can take that frame's place unseen.
+
+import ./tables { Code, Line, Position, Row, Scope, Tables }
+
+pub type StepKind =
+  // To the next line of this call, or back in its caller.
+  | over
+  // To the caller, as soon as this call returns.
+  | out
+
+// Where in its frame a step began.
+data Origin { entry: Position, scope: Scope, line: Line }
+
+pub type Step {
+  pub readonly kind: StepKind,
+  // The size of the stack when the step's frame is on top of it.
+  pub readonly depth: Int,
+  // This is none if the step is only waiting for its frame to go.
+  origin: Origin?,
+}
+
+// Plans a step of a thread that's shown in `scope`. Returns none if it has nowhere to end.
+pub fn Step.new(tables: Tables, kind: StepKind, stack: [Position], scope: Scope) -> Step? {
+  if tables.code_at(stack[0]) is some(code) and (kind is not :out or scope > 0) {
+    line = code.line_in(code.row_at(stack[0]), scope)
+    return Step { kind, depth: stack.size, origin: Origin { entry: code.entry(), scope, line } }
+  }
+
+  step = Step.to_caller(tables, kind, stack)
+  if step.depth > 1 { step } else { none }
+}
+
+// Plans to wait for the nearest caller that has source lines. If there's none, the step waits for
+// the outermost frame to go, which is when the thread exits.
+fn Step.to_caller(tables: Tables, kind: StepKind, stack: [Position]) -> Step {
+  for index in 1..stack.size {
+    // A call may be its function's last instruction, so it's looked for before its return address.
+    if stack[index] > 0 and tables.code_at(stack[index] - 1) is not none {
+      return Step { kind, depth: stack.size - index + 1, origin: none }
+    }
+  }
+
+  Step { kind, depth: 1, origin: none }
+}
+
+// Returns where the step needs temporary breakpoints, given the stack that it was planned from.
+pub fn Step.positions(self, tables: Tables, stack: [Position]) -> List<Position> {
+  var positions = List<Position>()
+  if @origin is some(origin) and tables.code_at(origin.entry) is some(code) {
+    for row in code.rows() {
+      if @ending_scope(origin, code, row) is not none { positions.push(row.start) }
+    }
+  }
+
+  if @depth > 1 { positions.push(stack[stack.size - @depth + 1]) }
+  positions
+}
+
+// If the step ends when its own frame reaches a row, returns the scope to show.
+fn Step.ending_scope(self, origin: Origin, code: Code, row: Row) -> Scope? {
+  // Leaving an inlined call is its return.
+  common = code.common_scope(origin.scope, row.scope)
+  if common != origin.scope { return common }
+
+  if @kind is :out or not row.begins_statement { return none }
+  if code.line_in(row, origin.scope) != origin.line { origin.scope } else { none }
+}
+
+pub type Progress = go_on | finish(Scope) | replace(Step)
+
+// Decides what to do when the step's own thread arrives somewhere.
+pub fn Step.progress(self, tables: Tables, stack: [Position]) -> Progress {
+  position = stack[0]
+  if stack.size < @depth {
+    code = tables.code_at(position) else return :replace(Step.to_caller(tables, @kind, stack))
+    return :finish(code.arrival_scope(position))
+  }
+
+  code = tables.code_at(position) else return :go_on
+  if stack.size == @depth and @origin is some(origin) and origin.entry == code.entry() {
+    row = code.row_at(position)
+    if row.start == position and @ending_scope(origin, code, row) is some(scope) {
+      return :finish(scope)
+    }
+  }
+
+  :go_on
+}
