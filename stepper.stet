@@ -143,7 +143,14 @@ export fn Controller.step(edit self, thread: Thread, kind: StepKind, stack: [Pos
     fails Refusal {
   if @mode is not :paused { fail :not_paused }
   position = stack.first() else fail :empty_stack
-  step = Step.new(@tables, kind, stack, @scope(thread, position)) else fail :no_caller
+  scope = @scope(thread, position)
+  step = Step.new(@tables, kind, stack, scope) else fail :no_caller
+
+  // The thread is already at the inlined call's code, so entering it runs nothing.
+  if kind is :into and @tables.call_to_enter(position, scope) is some(inner) {
+    @visits[thread].scope = inner
+    return @pause(thread, :step_finished, stack)
+  }
 
   @follow(thread, step, stack)
 

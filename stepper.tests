@@ -201,3 +201,36 @@ test "a step with nowhere to end is refused" {
   _ = debugger.resume()
   expect debugger.step(1, :over, [110]) fails :not_paused
 }
+
+test "step into ends past the callee's prologue, even if it's the same function" {
+  var debugger = controller()
+  _ = debugger.step(1, :into, [220, 105])
+  expect debugger.stop(1, :trap, [200, 225, 105]).next == :run_one(1)
+  _ = debugger.stop(1, :ran_one, [201, 225, 105])
+  expect debugger.stop(1, :trap, [210, 225, 105]).next == finished("compound", 11)
+  expect debugger.traps.planted.is_empty()
+}
+
+test "step into goes to the next line if there's no call" {
+  var debugger = controller()
+  _ = debugger.step(1, :into, [210, 105])
+  expect debugger.passes(2, [300])
+  expect debugger.stop(1, :trap, [220, 105]).next == finished("compound", 12)
+}
+
+test "step into finds a callback, from outside or inside the code without lines that calls it" {
+  stack: List<Position> = each([110], [900, 115])
+  var debugger = controller()
+  _ = debugger.step(1, :into, stack)
+  expect debugger.stop(1, :trap, [300, 905, 115]).next == finished("price", 21)
+}
+
+test "step into enters inlined calls one at a time, without running anything" {
+  var debugger = controller()
+  _ = debugger.step(1, :into, [300])
+  expect debugger.stop(1, :trap, [310]).next == finished("price", 22)
+  expect debugger.step(1, :into, [310]) == orders(finished("fee", 31))
+  expect debugger.step(1, :into, [310]) == orders(finished("round", 41))
+  expect debugger.step(1, :into, [310]).next == :resume_all
+  expect debugger.stop(1, :trap, [320]).next == finished("fee", 32)
+}

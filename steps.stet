@@ -7,13 +7,15 @@
 import ./tables { Code, Line, Position, Row, Scope, Tables }
 
 pub type StepKind =
+  // Like `over`, but it ends at the first line of any call that has source lines.
+  | into
   // To the next line of this call, or back in its caller.
   | over
   // To the caller, as soon as this call returns.
   | out
 
-// Where in its frame a step began.
-data Origin { entry: Position, scope: Scope, line: Line }
+// Where in its frame a step began. A step that has just entered a function has no line to leave.
+data Origin { entry: Position, scope: Scope, line: Line? }
 
 pub type Step {
   pub readonly kind: StepKind,
@@ -31,7 +33,7 @@ pub fn Step.new(tables: Tables, kind: StepKind, stack: [Position], scope: Scope)
   }
 
   step = Step.to_caller(tables, kind, stack)
-  if step.depth > 1 { step } else { none }
+  if step.depth > 1 or kind is :into { step } else { none }
 }
 
 // Plans to wait for the nearest caller that has source lines. If there's none, the step waits for
@@ -56,6 +58,11 @@ pub fn Step.positions(self, tables: Tables, stack: [Position]) -> List<Position>
     }
   }
 
+  // The tables don't say where calls go, and code without lines may call back to any function.
+  if @kind is :into {
+    for code in tables.functions { positions.push(code.entry()) }
+  }
+
   if @depth > 1 { positions.push(stack[stack.size - @depth + 1]) }
   positions
 }
@@ -67,7 +74,9 @@ fn Step.ending_scope(self, origin: Origin, code: Code, row: Row) -> Scope? {
   if common != origin.scope { return common }
 
   if @kind is :out or not row.begins_statement { return none }
-  if code.line_in(row, origin.scope) != origin.line { origin.scope } else { none }
+  if code.line_in(row, origin.scope) != origin.line { return origin.scope }
+  if @kind is :over or row.scope == origin.scope { return none }
+  code.next_scope(origin.scope, row.scope)
 }
 
 pub type Progress = go_on | finish(Scope) | replace(Step)
@@ -86,6 +95,10 @@ pub fn Step.progress(self, tables: Tables, stack: [Position]) -> Progress {
     if row.start == position and @ending_scope(origin, code, row) is some(scope) {
       return :finish(scope)
     }
+  } else if @kind is :into and position == code.entry() {
+    if code.row_at(position).begins_statement { return :finish(0) }
+    origin = Origin { entry: position, scope: 0, line: none }
+    return :replace(Step { kind: :into, depth: stack.size, origin })
   }
 
   :go_on

@@ -202,3 +202,10 @@ pub fn Tables.statements_on(self, line: Line) -> Map<Position, Scope> {
 pub fn Tables.innermost_scope(self, position: Position) -> Scope {
   if @code_at(position) is some(code) { code.row_at(position).scope } else { 0 }
 }
+
+// Returns the inlined call made by `scope` that the instruction at a position belongs to, if any.
+pub fn Tables.call_to_enter(self, position: Position, scope: Scope) -> Scope? {
+  code = try @code_at(position)
+  innermost = code.row_at(position).scope
+  if innermost == scope { none } else { code.next_scope(scope, innermost) }
+}
