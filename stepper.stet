@@ -16,8 +16,15 @@ pub type Cause =
   | trap
   // It has run the instruction that `run_one` asked for.
   | ran_one
-  // The developer asked to pause.
+  // The developer asked to pause, or to cancel a step.
   | paused
+  // It met an error that the developer should see.
+  | error
+  // An error has unwound it to a handler, whose first instruction it hasn't run. Report each one,
+  // since that may have removed a step's frame.
+  | caught
+  // It has ended, and has no stack.
+  | exited
 
 pub data Stop {
   thread: Thread,
@@ -28,13 +35,22 @@ pub data Stop {
 }
 
 // Why the developer is shown a stop.
-pub type Reason = step_finished | breakpoints(List<BreakpointId>) | paused
+pub type Reason =
+  | step_finished
+  // The breakpoints here whose rules ask to show this hit.
+  | breakpoints(List<BreakpointId>)
+  | paused
+  | error
+  // An error left the call that was being stepped, and the thread is at its handler.
+  | unwound
+  // The thread that was being stepped has ended.
+  | thread_exited
 
 // A stop to show to the developer.
 pub data Notice {
   thread: Thread,
   reason: Reason,
-  // This is none in code without source lines.
+  // This is none in code without source lines, and for a thread that has ended.
   place: Place?,
   // True if a step was under way, in any thread, and was canceled before it could finish.
   step_cut_short: Bool,
@@ -166,7 +182,7 @@ export fn Controller.step(edit self, thread: Thread, kind: StepKind, stack: [Pos
 // reach traps at once, report one, and leave the others to reach theirs again.
 export fn Controller.report(edit self, stop: Stop) -> Orders fails Refusal {
   if not @mode.allows(stop) { fail :unexpected_stop }
-  if stop.stack.is_empty() { fail :empty_stack }
+  if stop.stack.is_empty() and stop.cause is not :exited { fail :empty_stack }
 
   match @record(stop) {
     some(reason) => @pause(stop.thread, reason, stop.stack)
@@ -185,9 +201,8 @@ fn Mode.allows(self, stop: Stop) -> Bool {
 // Records a stop, and returns the reason to show it, if there is one.
 fn Controller.record(edit self, stop: Stop) -> Reason? {
   thread = stop.thread
-  position = stop.stack[0]
   match stop.cause {
-    :trap => @arrive(thread, stop.stack)
+    :trap | :caught => @arrive(stop)
 
     // If it's now at another trap, it reports that when all threads resume. Passing that one too
     // could keep the others paused forever, while it spins on something that they'd have done.
@@ -196,22 +211,43 @@ fn Controller.record(edit self, stop: Stop) -> Reason? {
       none
     }
 
-    :paused => {
-      if not @is_visiting(thread, position) { @visits.swap_remove(thread) }
-      :paused
+    // If it was passing a trap and hasn't moved, it still has to pass it.
+    :paused | :error => {
+      if not @is_visiting(thread, stop.stack[0]) { @visits.swap_remove(thread) }
+      if stop.cause is :error { :error } else { :paused }
+    }
+
+    :exited => {
+      @visits.swap_remove(thread)
+      if @stepping?.thread == thread { :thread_exited } else { none }
     }
   }
 }
 
 // Takes a thread's arrival at a position to the breakpoints and to the step. A breakpoint that's
 // due is the reason, even where the step has finished too.
-fn Controller.arrive(edit self, thread: Thread, stack: [Position]) -> Reason? {
-  hit = @count_visit(thread, stack[0])
-  scope = @advance_step(thread, stack) else return hit
-  if hit is not none { return hit }
+fn Controller.arrive(edit self, stop: Stop) -> Reason? {
+  hit = @count_visit(stop.thread, stop.stack[0])
+  stepping = @stepping else return hit
+  if stepping.thread != stop.thread { return hit }
 
-  @visits[thread].scope = scope
-  :step_finished
+  progress = stepping.step.progress(@tables, stop.stack)
+  match progress {
+    :go_on => hit
+    :replace(step) => {
+      @follow(stop.thread, step, stop.stack)
+      hit
+    }
+
+    :finish(scope) | :leave(scope) => {
+      is_unwound = stop.cause is :caught and progress is :leave(_)
+      if not is_unwound { @stepping = none }
+      if hit is not none { return hit }
+
+      @visits[stop.thread].scope = scope
+      if is_unwound { :unwound } else { :step_finished }
+    }
+  }
 }
 
 // Counts a hit of any breakpoints at a position, and returns those that are due.
@@ -219,25 +255,6 @@ fn Controller.count_visit(edit self, thread: Thread, position: Position) -> Reas
   due = if @traps.user.has(position) { count_hit(edit @breakpoints, position) } else { none }
   @visits[thread] = Visit { position, scope: due?.scope else @tables.innermost_scope(position) }
   :breakpoints(try due?.ids)
-}
-
-// If an arrival finishes the step, returns the scope to show.
-fn Controller.advance_step(edit self, thread: Thread, stack: [Position]) -> Scope? {
-  stepping = try @stepping
-  if stepping.thread != thread { return none }
-
-  match stepping.step.progress(@tables, stack) {
-    :go_on => none
-    :replace(step) => {
-      @follow(thread, step, stack)
-      none
-    }
-
-    :finish(scope) => {
-      @stepping = none
-      scope
-    }
-  }
 }
 
 fn Controller.follow(edit self, thread: Thread, step: Step, stack: [Position]) {
@@ -267,7 +284,7 @@ export fn Controller.place(self, thread: Thread, position: Position) -> Place? {
 
 // Shows a stop. Every step ends here, whether it finished or not.
 fn Controller.pause(edit self, thread: Thread, take reason: Reason, stack: [Position]) -> Orders {
-  place = @place(thread, stack[0])
+  place = if reason is :thread_exited { none } else { @place(thread, stack[0]) }
   notice = Notice { thread, reason, place, step_cut_short: @stepping is not none }
   @mode = :paused
   @stepping = none

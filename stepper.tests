@@ -234,3 +234,50 @@ test "step into enters inlined calls one at a time, without running anything" {
   expect debugger.step(1, :into, [310]).next == :resume_all
   expect debugger.stop(1, :trap, [320]).next == finished("fee", 32)
 }
+
+test "an error in any thread cuts a step short" {
+  thread = each(u64(1), 2)
+  var debugger = controller()
+  _ = debugger.step(1, :over, [220, 105])
+  expect debugger.stop(thread, :error, [315, 225, 105])
+    == orders(cut_short(thread, :error, "round", 41), lift: [210, 230, 105])
+}
+
+test "an error under a lifted breakpoint puts it back" {
+  var debugger = controller()
+  id = debugger.break_at(12, :only(2))
+  expect debugger.step(1, :out, [220, 105]) == orders(:run_one(1), [105], [220])
+  expect debugger.stop(1, :error, [220, 105])
+    == orders(cut_short(1, :error, "compound", 12), [220], [105])
+  expect debugger.resume() == orders(:run_one(1), lift: [220])
+  expect debugger.hits(id) == 1
+}
+
+test "an error that's caught in a deeper call or another thread doesn't end a step" {
+  var debugger = controller()
+  _ = debugger.step(1, :over, [220, 105])
+  expect debugger.stop(1, :caught, [235, 225, 105]) == orders(:resume_all)
+  expect debugger.stop(2, :caught, [120]) == orders(:resume_all)
+  expect debugger.stop(1, :caught, [230, 105]).next == finished("compound", 13)
+}
+
+test "an error that leaves the stepped call ends the step at its handler" {
+  var debugger = controller()
+  _ = debugger.step(1, :over, [220, 225, 105])
+  expect debugger.stop(1, :caught, [120])
+    == orders(cut_short(1, :unwound, "main", 4), lift: [210, 230, 225])
+}
+
+test "an error that leaves a stepped inlined call ends the step at its handler" {
+  var debugger = controller()
+  _ = debugger.step(1, each(:into, :over, :out), [320])
+  expect debugger.stop(1, :caught, [350]).next == cut_short(1, :unwound, "price", 23)
+}
+
+test "a step ends when its own thread exits, and not when another does" {
+  var debugger = controller()
+  _ = debugger.step(1, :over, [120])
+  expect debugger.stop(2, :exited, []) == orders(:resume_all)
+  notice = Notice { thread: 1, reason: :thread_exited, place: none, step_cut_short: true }
+  expect debugger.stop(1, :exited, []) == orders(:show(notice), lift: [100, 110])
+}

@@ -79,21 +79,28 @@ fn Step.ending_scope(self, origin: Origin, code: Code, row: Row) -> Scope? {
   code.next_scope(origin.scope, row.scope)
 }
 
-pub type Progress = go_on | finish(Scope) | replace(Step)
+pub type Progress =
+  | go_on
+  // It ends in the call that it began in, or in one that it has entered.
+  | finish(Scope)
+  // It ends in a caller.
+  | leave(Scope)
+  | replace(Step)
 
 // Decides what to do when the step's own thread arrives somewhere.
 pub fn Step.progress(self, tables: Tables, stack: [Position]) -> Progress {
   position = stack[0]
   if stack.size < @depth {
     code = tables.code_at(position) else return :replace(Step.to_caller(tables, @kind, stack))
-    return :finish(code.arrival_scope(position))
+    return :leave(code.arrival_scope(position))
   }
 
   code = tables.code_at(position) else return :go_on
   if stack.size == @depth and @origin is some(origin) and origin.entry == code.entry() {
     row = code.row_at(position)
     if row.start == position and @ending_scope(origin, code, row) is some(scope) {
-      return :finish(scope)
+      // A caller is numbered before its inlined calls.
+      return if scope < origin.scope { :leave(scope) } else { :finish(scope) }
     }
   } else if @kind is :into and position == code.entry() {
     if code.row_at(position).begins_statement { return :finish(0) }
