@@ -281,3 +281,28 @@ test "a step ends when its own thread exits, and not when another does" {
   notice = Notice { thread: 1, reason: :thread_exited, place: none, step_cut_short: true }
   expect debugger.stop(1, :exited, []) == orders(:show(notice), lift: [100, 110])
 }
+
+fn with_tail_call(position: Position) -> Controller {
+  Controller.new([main_function(), Function { ..compound(), tail_calls: [position] }])
+}
+
+test "step over doesn't end in a tail call of the same function" {
+  var debugger = with_tail_call(224)
+  _ = debugger.step(1, :over, [220, 105])
+  expect debugger.stop(1, :trap, [224, 105]) == orders(:resume_all, lift: [210, 230, 224])
+  expect debugger.stop(1, :trap, [105]).next == finished("main", 2)
+}
+
+test "a step that begins at a tail call only waits for the caller" {
+  var debugger = with_tail_call(220)
+  expect debugger.step(1, :over, [220, 105]) == orders(:resume_all, [105])
+}
+
+test "step into follows a tail call" {
+  var debugger = with_tail_call(224)
+  _ = debugger.step(1, :into, [220, 105])
+  _ = debugger.stop(1, :trap, [224, 105])
+  expect debugger.stop(1, :trap, [200, 105]).next == :run_one(1)
+  _ = debugger.stop(1, :ran_one, [201, 105])
+  expect debugger.stop(1, :trap, [210, 105]).next == finished("compound", 11)
+}

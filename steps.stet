@@ -29,11 +29,21 @@ pub type Step {
 pub fn Step.new(tables: Tables, kind: StepKind, stack: [Position], scope: Scope) -> Step? {
   if tables.code_at(stack[0]) is some(code) and (kind is not :out or scope > 0) {
     line = code.line_in(code.row_at(stack[0]), scope)
-    return Step { kind, depth: stack.size, origin: Origin { entry: code.entry(), scope, line } }
+    return Step.in_frame(tables, kind, stack, Origin { entry: code.entry(), scope, line })
   }
 
   step = Step.to_caller(tables, kind, stack)
   if step.depth > 1 or kind is :into { step } else { none }
+}
+
+// Plans to go on in the top frame, unless a tail call is about to give that frame away. Whatever
+// runs in it after that is a deeper call, even if it's the same function.
+fn Step.in_frame(tables: Tables, kind: StepKind, stack: [Position], origin: Origin) -> Step {
+  if tables.code_at(stack[0]) is some(code) and code.tail_calls().has(stack[0]) {
+    return Step.to_caller(tables, kind, stack)
+  }
+
+  Step { kind, depth: stack.size, origin }
 }
 
 // Plans to wait for the nearest caller that has source lines. If there's none, the step waits for
@@ -56,6 +66,8 @@ pub fn Step.positions(self, tables: Tables, stack: [Position]) -> List<Position>
     for row in code.rows() {
       if @ending_scope(origin, code, row) is not none { positions.push(row.start) }
     }
+
+    positions.extend(code.tail_calls())
   }
 
   // The tables don't say where calls go, and code without lines may call back to any function.
@@ -102,10 +114,12 @@ pub fn Step.progress(self, tables: Tables, stack: [Position]) -> Progress {
       // A caller is numbered before its inlined calls.
       return if scope < origin.scope { :leave(scope) } else { :finish(scope) }
     }
+
+    if code.tail_calls().has(position) { return :replace(Step.to_caller(tables, @kind, stack)) }
   } else if @kind is :into and position == code.entry() {
     if code.row_at(position).begins_statement { return :finish(0) }
     origin = Origin { entry: position, scope: 0, line: none }
-    return :replace(Step { kind: :into, depth: stack.size, origin })
+    return :replace(Step.in_frame(tables, :into, stack, origin))
   }
 
   :go_on

@@ -36,9 +36,18 @@ pub data Function {
   // The position just past its last instruction.
   end: Position,
   inlined_calls: List<InlinedCall> = [],
+  // The instructions that always call a function by giving it this one's frame. The stack doesn't
+  // grow then, so a tail call that isn't listed is taken for a jump.
+  tail_calls: List<Position> = [],
 }
 
-pub type Flaw = no_rows | rows_out_of_order | unknown_scope | caller_after_call | overlaps(Text)
+pub type Flaw =
+  | no_rows
+  | rows_out_of_order
+  | unknown_scope
+  | caller_after_call
+  | stray_tail_call
+  | overlaps(Text)
 
 // Names a function whose table can't be used.
 pub data BadTable { function: Text, flaw: Flaw }
@@ -50,6 +59,7 @@ BadTable is Shown {
       :rows_out_of_order => "the rows of {@function} don't rise toward its end"
       :unknown_scope => "a row of {@function} names an inlined call that isn't listed"
       :caller_after_call => "an inlined call of {@function} isn't listed after its caller"
+      :stray_tail_call => "a tail call of {@function} is outside it"
       :overlaps(other) => "{@function} overlaps {other}"
     }
   }
@@ -67,6 +77,7 @@ fn Function.flaw(self) -> Flaw? {
     if call.caller > index { return :caller_after_call }
   }
 
+  if not @tail_calls.all(call => @rows[0].start <= call < @end) { return :stray_tail_call }
   none
 }
 
@@ -96,6 +107,8 @@ fn Code.new(take function: Function) -> Code {
 pub fn Code.entry(self) -> Position { @function.rows[0].start }
 
 pub fn Code.rows(self) -> [Row] { @function.rows }
+
+pub fn Code.tail_calls(self) -> [Position] { @function.tail_calls }
 
 pub fn Code.has(self, position: Position) -> Bool { @entry() <= position < @function.end }
 

@@ -64,3 +64,10 @@ test "a statement that opens with inlined calls begins once, at the first of the
   expect statements(22) == [(310, 0)]
   expect statements(31) == [(310, 1)]
 }
+
+test "a tail call has to be in its function" {
+  expect Tables.new([Function { ..compound(), tail_calls: [each(199, 240)] }]) fails BadTable {
+    function: "compound",
+    flaw: :stray_tail_call,
+  }
+}
