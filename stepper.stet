@@ -16,6 +16,8 @@ pub type Cause =
   | trap
   // It has run the instruction that `run_one` asked for.
   | ran_one
+  // It can't run that instruction until another thread has done something, such as free a lock.
+  | blocked
   // The developer asked to pause, or to cancel a step.
   | paused
   // It met an error that the developer should see.
@@ -95,7 +97,13 @@ type Mode = paused | running | running_one(Thread)
 
 // Where a thread stopped. Its hit there has been counted, so it has to get past any trap at that
 // position before it runs freely.
-data Visit { position: Position, scope: Scope }
+data Visit {
+  position: Position,
+  scope: Scope,
+  // True if it couldn't pass the trap alone. It stays behind the trap while the others run, and
+  // tries again when it next reports it.
+  is_blocked: Bool = false,
+}
 
 data Stepping { thread: Thread, step: Step }
 
@@ -193,7 +201,7 @@ export fn Controller.report(edit self, stop: Stop) -> Orders fails Refusal {
 fn Mode.allows(self, stop: Stop) -> Bool {
   match self {
     :paused => false
-    :running => stop.cause is not :ran_one
+    :running => stop.cause is not :ran_one | :blocked
     :running_one(thread) => stop.thread == thread
   }
 }
@@ -202,6 +210,16 @@ fn Mode.allows(self, stop: Stop) -> Bool {
 fn Controller.record(edit self, stop: Stop) -> Reason? {
   thread = stop.thread
   match stop.cause {
+    :blocked => {
+      @visits[thread].is_blocked = true
+      none
+    }
+
+    :trap if @is_visiting(thread, stop.stack[0]) => {
+      @visits[thread].is_blocked = false
+      none
+    }
+
     :trap | :caught => @arrive(stop)
 
     // If it's now at another trap, it reports that when all threads resume. Passing that one too
@@ -302,14 +320,14 @@ fn Controller.run_on(edit self) -> Orders {
   }
 
   @mode = :running
-  @visits.clear()
+  @visits.retain((_, visit) => @traps.is_needed(visit.position))
   @traps.set_lifted(none)
   Orders { patches: @traps.settle(), next: :resume_all }
 }
 
 fn Controller.next_to_pass(self) -> (Thread, Position)? {
   for thread, visit in @visits {
-    if @traps.is_needed(visit.position) { return (thread, visit.position) }
+    if not visit.is_blocked and @traps.is_needed(visit.position) { return (thread, visit.position) }
   }
 
   none

@@ -306,3 +306,29 @@ test "step into follows a tail call" {
   _ = debugger.stop(1, :ran_one, [201, 105])
   expect debugger.stop(1, :trap, [210, 105]).next == finished("compound", 11)
 }
+
+test "a thread that's blocked under a breakpoint waits behind it, and counts once" {
+  var debugger = controller()
+  id = debugger.break_at(11, :only(3))
+  _ = debugger.resume()
+  _ = debugger.stop(1, :trap, [210])
+  expect debugger.stop(1, :blocked, [210]) == orders(:resume_all, [210])
+  expect debugger.stop(1, :blocked, [210]) fails :unexpected_stop
+  expect debugger.passes(2, [210]) and debugger.passes(1, [210])
+  expect debugger.hits(id) == 2
+  expect debugger.stop(1, :trap, [210]).next == shown(1, :breakpoints([id]), "compound", 11)
+}
+
+test "a blocked thread is forgotten once it can leave unseen" {
+  var debugger = controller()
+  _ = debugger.step(1, :over, [220, 105])
+  _ = debugger.stop(2, :trap, [210])
+  _ = debugger.stop(2, :blocked, [210])
+  _ = debugger.stop(1, :paused, [221, 105])
+  _ = debugger.resume()
+  _ = debugger.stop(1, :paused, [222, 105])
+
+  id = debugger.break_at(11)
+  _ = debugger.resume()
+  expect debugger.stop(2, :trap, [210]).next == shown(2, :breakpoints([id]), "compound", 11)
+}
