@@ -14,7 +14,8 @@ pub type Thread = u64
 pub type Cause =
   // It reached a planted breakpoint, and hasn't run the instruction there.
   | trap
-  // It has run the instruction that `run_one` asked for.
+  // It has run the instruction that `run_one` asked for. Report this before a pause or an error
+  // that came with it, since an instruction that jumps to itself would seem not to have run.
   | ran_one
   // It can't run that instruction until another thread has done something, such as free a lock.
   | blocked
@@ -93,7 +94,7 @@ Refusal is Shown {
 }
 
 // What the host was last told to do.
-type Mode = paused | running | running_one(Thread)
+type Mode = paused | running | running_one(Thread, Position)
 
 // Where a thread stopped. Its hit there has been counted, so it has to get past any trap at that
 // position before it runs freely.
@@ -202,7 +203,8 @@ fn Mode.allows(self, stop: Stop) -> Bool {
   match self {
     :paused => false
     :running => stop.cause is not :ran_one | :blocked
-    :running_one(thread) => stop.thread == thread
+    :running_one(thread, position) => stop.thread == thread
+      and (stop.cause is :ran_one | :caught | :exited or stop.stack.first() == position)
   }
 }
 
@@ -229,7 +231,7 @@ fn Controller.record(edit self, stop: Stop) -> Reason? {
       none
     }
 
-    // If it was passing a trap and hasn't moved, it still has to pass it.
+    // If it was passing a trap, it still has to.
     :paused | :error => {
       if not @is_visiting(thread, stop.stack[0]) { @visits.swap_remove(thread) }
       if stop.cause is :error { :error } else { :paused }
@@ -314,7 +316,7 @@ fn Controller.pause(edit self, thread: Thread, take reason: Reason, stack: [Posi
 // Moves the next thread that's at a trap past it, or else lets all threads run.
 fn Controller.run_on(edit self) -> Orders {
   if @next_to_pass() is some((thread, position)) {
-    @mode = :running_one(thread)
+    @mode = :running_one(thread, position)
     @traps.set_lifted(position)
     return Orders { patches: @traps.settle(), next: :run_one(thread) }
   }

@@ -71,6 +71,18 @@ test "a pause puts a lifted breakpoint back, and the hit isn't counted again" {
   expect debugger.hits(id) == 1
 }
 
+test "an instruction that ran has to be reported before a pause, so one that loops counts again" {
+  var debugger = controller()
+  id = debugger.break_at(11, :only(2))
+  _ = debugger.resume()
+  _ = debugger.stop(1, :trap, [210])
+  expect debugger.stop(1, each(:paused, :error), [211]) fails :unexpected_stop
+  _ = debugger.stop(1, :ran_one, [210])
+  _ = debugger.stop(1, :paused, [210])
+  expect debugger.resume() == orders(:resume_all)
+  expect debugger.stop(1, :trap, [210]).next == shown(1, :breakpoints([id]), "compound", 11)
+}
+
 test "a thread that's paused just before its trap still hits it" {
   var debugger = controller()
   _ = debugger.break_at(11)
@@ -178,6 +190,11 @@ test "a step that returns to code without lines goes on to a caller that has the
   expect debugger.stop(1, :trap, [115]).next == finished("main", 3)
 }
 
+test "step out waits for the nearest caller with lines, however many lie between" {
+  var debugger = controller()
+  expect debugger.step(1, :out, [230, 905, 955, 115]) == orders(:resume_all, [115])
+}
+
 test "step over takes a line's inlined calls as part of it" {
   var debugger = controller()
   _ = debugger.step(1, :over, [300])
@@ -227,7 +244,8 @@ test "step into finds a callback, from outside or inside the code without lines 
 
 test "step into enters inlined calls one at a time, without running anything" {
   var debugger = controller()
-  _ = debugger.step(1, :into, [300])
+  expect debugger.step(1, :into, [300]).next == :run_one(1)
+  _ = debugger.stop(1, :ran_one, [301])
   expect debugger.stop(1, :trap, [310]).next == finished("price", 22)
   expect debugger.step(1, :into, [310]) == orders(finished("fee", 31))
   expect debugger.step(1, :into, [310]) == orders(finished("round", 41))
@@ -305,6 +323,15 @@ test "step into follows a tail call" {
   expect debugger.stop(1, :trap, [200, 105]).next == :run_one(1)
   _ = debugger.stop(1, :ran_one, [201, 105])
   expect debugger.stop(1, :trap, [210, 105]).next == finished("compound", 11)
+}
+
+test "step into goes through a function that only makes a tail call" {
+  var debugger = with_tail_call(200)
+  _ = debugger.step(1, :into, [101])
+  expect debugger.stop(1, :trap, [200, 105]).next == :run_one(1)
+  expect not debugger.traps.planted.has(210)
+  _ = debugger.stop(1, :ran_one, [100, 105])
+  expect debugger.stop(1, :trap, [100, 105]).next == finished("main", 2)
 }
 
 test "a thread that's blocked under a breakpoint waits behind it, and counts once" {

@@ -1,0 +1,278 @@
+// A random developer debugs a random program, whose three threads are scheduled at random. The host
+// checks every order, and compares each stop that's shown with what the model expects.
+
+import random { Rng }
+import ../breakpoints { BreakpointId, HitRule }
+import ../stepper { Cause, Controller, Next, Notice, Orders, Reason, Stop }
+import ../steps { StepKind }
+import ../tables { Line, Place, Position }
+import ../traps { Patches }
+import ./model { Ending, is_hopeless, step_ending }
+import ./programs { Instruction, Program, Snapshot, max_statements, random_program, routine_count }
+
+data Runner {
+  run: List<Snapshot>,
+  index: Size = 0,
+  // Once its arrival at this instruction has been counted, the level that it's shown in.
+  level: Size? = none,
+}
+
+data Watched { id: BreakpointId, line: Line, rule: HitRule, hits: u64 = 0 }
+
+data Expected { thread: Size, ending: Ending? }
+
+data Session {
+  rng: Rng,
+  program: Program,
+  controller: Controller,
+  threads: List<Runner>,
+  planted: Set<Position> = Set(),
+  breakpoints: List<Watched> = [],
+  step: Expected? = none,
+}
+
+fn Session.live_threads(self) -> List<Size> {
+  var live = List<Size>()
+  for thread, runner in @threads {
+    if runner.index < runner.run.size { live.push(thread) }
+  }
+
+  live
+}
+
+fn Session.now(self, thread: Size) -> read Snapshot { @threads[thread].run[@threads[thread].index] }
+
+fn Session.position(self, thread: Size) -> Position { u64(@now(thread).top().at) }
+
+fn Session.instruction(self, thread: Size) -> read Instruction {
+  @program.code[@now(thread).top().at]
+}
+
+fn Session.level(self, thread: Size) -> Size {
+  @threads[thread].level else max(@instruction(thread).levels.size - 1, 0)
+}
+
+fn Session.user_positions(self) -> Set<Position> {
+  var positions = Set<Position>()
+  for at, instruction in @program.code {
+    if @breakpoints.any(watched => instruction.level_beginning(watched.line) is not none) {
+      positions.add(u64(at))
+    }
+  }
+
+  positions
+}
+
+fn Session.patch(edit self, patches: Patches) {
+  for position in patches.plant { expect @planted.add(position) }
+  for position in patches.lift {
+    expect @planted.swap_remove(position) and not patches.plant.has(position)
+  }
+}
+
+fn Session.notice(edit self, thread: Size, reason: Reason) -> Notice {
+  level = if reason is :thread_exited {
+    none
+  } else {
+    @instruction(thread).levels.get(@level(thread))
+  }
+
+  place = level.map(shown => Place { function: "f{shown.line.file}", line: shown.line })
+  Notice { thread: u64(thread), reason, place, step_cut_short: @step.take() is not none }
+}
+
+// Counts a thread's arrival, unless that's been done, and returns what should be shown for it.
+fn Session.arrive(edit self, thread: Size) -> Notice? {
+  var due = List<BreakpointId>()
+  if @threads[thread].level is none {
+    var level = @level(thread)
+    instruction = copy @instruction(thread)
+    for edit watched in @breakpoints {
+      its_level = instruction.level_beginning(watched.line) else continue
+      watched.hits += 1
+      is_due = match watched.rule {
+        :always => true
+        :only(n) => watched.hits == n
+        :from(n) => watched.hits >= n
+        :multiples_of(n) => watched.hits % n == 0
+      }
+
+      if is_due {
+        due.push(watched.id)
+        level = min(level, its_level)
+      }
+    }
+
+    @threads[thread].level = level
+  }
+
+  if @ending_here(thread) is some(ending) {
+    is_unwound = ending.is_in_caller and @now(thread).is_at_handler
+    if not is_unwound { @step = none }
+    if due.is_empty() {
+      @threads[thread].level = ending.level
+      return @notice(thread, if is_unwound { :unwound } else { :step_finished })
+    }
+  }
+
+  if due.is_empty() { none } else { @notice(thread, :breakpoints(due)) }
+}
+
+fn Session.ending_here(self, thread: Size) -> Ending? {
+  step = try @step
+  ending = try step.ending
+  if step.thread == thread and ending.index == @threads[thread].index { ending } else { none }
+}
+
+// Runs one instruction, and returns the stop that it causes, if any.
+fn Session.execute(edit self, thread: Size) -> Cause? {
+  // No step runs past its end, and no hit is missed.
+  expect @ending_here(thread) is none
+  expect @threads[thread].level is not none or not @user_positions().has(@position(thread))
+
+  edit runner = @threads[thread]
+  runner.index += 1
+  runner.level = none
+  next = runner.run.get(runner.index) else return :exited
+  if next.is_at_handler { :caught } else { none }
+}
+
+fn Session.random_interruption(edit self) -> Cause? {
+  match @rng.below(80) {
+    0 => :paused
+    1 => :error
+    else => none
+  }
+}
+
+fn Session.run_all(edit self) -> (Size, Cause)? {
+  for thread in @live_threads() {
+    if not @planted.has(@position(thread)) { @threads[thread].level = none }
+  }
+
+  loop {
+    live = @live_threads()
+    thread = try @rng.choice(live)
+    if @random_interruption() is some(cause) { return (thread, cause) }
+    if @planted.has(@position(thread)) { return (thread, :trap) }
+    if @execute(thread) is some(cause) { return (thread, cause) }
+  }
+}
+
+fn Session.run_one(edit self, thread: Size) -> Cause {
+  if @random_interruption() is some(cause) { return cause }
+  if @rng.chance(0.1) { return :blocked }
+  @execute(thread) else :ran_one
+}
+
+// Follows orders until a stop is shown or the program ends.
+fn Session.drive(edit self, take first: Orders, take first_notice: Notice?) {
+  var orders = first, notice = first_notice
+  loop {
+    @patch(orders.patches)
+    if notice is some(expected) {
+      expect orders.next == :show(expected)
+      expect @planted == @user_positions()
+      return
+    }
+
+    missing = @user_positions().difference(@planted)
+    (thread, cause) = if orders.next is :run_one(alone) {
+      expect missing.all(position => position == @position(Int(alone)))
+      expect not @planted.has(@position(Int(alone)))
+      (Int(alone), @run_one(Int(alone)))
+    } else {
+      expect orders.next is :resume_all and missing.is_empty()
+      @run_all() else return
+    }
+
+    stack: List<Position> = if cause is :exited { [] } else { @now(thread).stack() }
+    orders = @controller.report(Stop { thread: u64(thread), cause, stack })
+    notice = match cause {
+      :trap | :caught => @arrive(thread)
+      :paused => @notice(thread, :paused)
+      :error => @notice(thread, :error)
+      :exited if @step?.thread == thread => @notice(thread, :thread_exited)
+      :exited | :ran_one | :blocked => none
+    }
+  }
+}
+
+fn Session.take_step(edit self, thread: Size, kind: StepKind) {
+  stack = @now(thread).stack()
+  if is_hopeless(@program, @now(thread), @level(thread), kind) {
+    expect @controller.step(u64(thread), kind, stack) fails :no_caller
+    return
+  }
+
+  runner = @threads[thread]
+  ending = step_ending(@program, runner.run, runner.index, @level(thread), kind)
+  @step = Expected { thread, ending }
+  orders = @controller.step(u64(thread), kind, stack)
+  notice = @arrive(thread)
+  @drive(orders, notice)
+}
+
+fn Session.set_breakpoint(edit self) {
+  line = Line { file: u32(@rng.below(routine_count)), number: u32(1 + @rng.below(max_statements)) }
+  n = u64(1 + @rng.below(5))
+  rule: HitRule = match @rng.below(4) {
+    0 => :always
+    1 => :only(n)
+    2 => :from(n)
+    else => :multiples_of(n)
+  }
+
+  if @program.code.all(instruction => instruction.level_beginning(line) is none) {
+    expect @controller.set_breakpoint(line, rule) fails :no_statement(_)
+    return
+  }
+
+  (id, patches) = @controller.set_breakpoint(line, rule)
+  @breakpoints.push(Watched { id, line, rule })
+  @patch(patches)
+}
+
+fn Session.give_command(edit self, thread: Size) {
+  match @rng.below(16) {
+    0 | 1 => @set_breakpoint()
+    2 | 3 => if not @breakpoints.is_empty() {
+      removed = @breakpoints.remove(@rng.below(@breakpoints.size))
+      patches = @controller.remove_breakpoint(removed.id)
+      @patch(patches)
+    }
+    4 => {
+      orders = @controller.resume()
+      @drive(orders, none)
+    }
+    5..=10 => @take_step(thread, :into)
+    11..=13 => @take_step(thread, :over)
+    else => @take_step(thread, :out)
+  }
+}
+
+fn debug_to_the_end(seed: i128) {
+  var rng = random.new(seed)
+  program = random_program(edit rng)
+  threads = List.filled_by(3, _ => Runner { run: program.random_run(150, edit rng) })
+  var session = Session { rng, controller: Controller.new(program.functions), program, threads }
+  loop {
+    live = session.live_threads()
+    thread = session.rng.choice(live) else return
+    expect session.planted == session.user_positions()
+
+    // Mostly staying with one thread makes long chains of steps.
+    session.give_command(if session.rng.chance(0.7) { live[0] } else { thread })
+    for watched in session.breakpoints {
+      expect session.controller.hits(watched.id) == watched.hits
+    }
+  }
+}
+
+test "every order is safe, and every stop is the one that the model expects" (seed: u32) {
+  debug_to_the_end(seed)
+}
+
+test "the same holds for a fixed set of sessions" {
+  for seed in 0..2000 { debug_to_the_end(seed) }
+}
