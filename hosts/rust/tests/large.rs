@@ -1,0 +1,60 @@
+//! Large inputs. To see their times, run these with `--release` and `--nocapture`.
+
+use debugger::{engine::line, Result};
+use std::time::Instant;
+use stet_stepper::{Cause, Controller, Function, HitRule, Next, Reason, Row, StepKind, Stop};
+
+const FUNCTIONS: u64 = 100_000;
+const LINES: u64 = 20;
+
+fn timed<T>(what: &str, work: impl FnOnce() -> T) -> T {
+    let start = Instant::now();
+    let result = work();
+    println!("{what}: {:.1?}", start.elapsed());
+    result
+}
+
+/// Line n is at positions 2n and 2n + 1.
+fn function(index: u64) -> Function {
+    let lines = index * LINES..(index + 1) * LINES;
+    let rows = lines.clone().map(|n| Row::with_defaults(2 * n, line(n as u32))).collect();
+    Function::with_defaults(format!("f{index}"), rows, 2 * lines.end)
+}
+
+fn pass(controller: &mut Controller, thread: u64, stack: Vec<u64>) -> Result<()> {
+    let mut stop = Stop { thread, cause: Cause::Trap, stack };
+    assert_eq!(controller.report(&stop)?.next, Next::RunOne(thread));
+    stop.cause = Cause::RanOne;
+    stop.stack[0] += 1;
+    assert_eq!(controller.report(&stop)?.next, Next::ResumeAll);
+    Ok(())
+}
+
+fn finishes(controller: &mut Controller, stack: Vec<u64>) -> Result<bool> {
+    let orders = controller.report(&Stop { thread: 0, cause: Cause::Trap, stack })?;
+    Ok(matches!(orders.next, Next::Show(notice) if notice.reason == Reason::StepFinished))
+}
+
+#[test]
+fn two_million_lines_a_thousand_threads_and_a_deep_recursion() -> Result<()> {
+    let functions: Vec<Function> = (0..FUNCTIONS).rev().map(function).collect();
+    let mut controller = timed("load", || Controller::new(&functions))?;
+    timed("set 100 breakpoints", || {
+        (1000..1100).try_for_each(|n| controller.set_breakpoint(&line(n), &HitRule::From(u64::MAX)).map(drop))
+    })?;
+
+    let orders = timed("start a step into", || controller.step(0, StepKind::Into, &[2]))?;
+    assert!(orders.patches.plant.len() as u64 >= FUNCTIONS);
+    timed("pass 100,000 hits during it", || {
+        (0..100_000).try_for_each(|hit| pass(&mut controller, 1 + hit % 1000, vec![2000 + hit % 100 * 2]))
+    })?;
+    assert!(timed("finish it", || finishes(&mut controller, vec![40, 3]))?);
+
+    controller.step(0, StepKind::Over, &[40, 3])?;
+    timed("step over a recursion 10,000 deep", || {
+        (1..=10_000)
+            .try_for_each(|depth| pass(&mut controller, 0, [vec![42], vec![41; depth], vec![3]].concat()))
+    })?;
+    assert!(finishes(&mut controller, vec![42, 3])?);
+    Ok(())
+}
