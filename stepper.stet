@@ -118,16 +118,73 @@ pub type Controller {
   stepping: Stepping? = none,
   mode: Mode = :paused,
 }
+  // Running and stepping never add, move or drop one of the user's breakpoints.
+  claim every pub method except [set_breakpoint, remove_breakpoint] {
+    identical(@traps.user, old @traps.user)
+  }
+  claim every position: Position { @traps.user.has(position) == @has_breakpoint(position) }
+  claim if @mode is :paused {
+    @stepping is none and @traps.temporary.is_empty() and @traps.lifted is none
+  }
+
+spec fn Controller.has_breakpoint(self, position: Position) -> Bool {
+  any breakpoint in @breakpoints { breakpoint.sites.has(position) }
+}
+
+spec fn Controller.has_only_users_traps(self) -> Bool {
+  every position: Position { @traps.planted.has(position) == @has_breakpoint(position) }
+}
+
+// What all orders promise, given the controller as it was before the call that made them.
+spec fn Controller.stands_by(self, orders: Orders, before: Controller) -> Bool {
+  orders.patches.turn(before.traps.planted, @traps.planted) and match orders.next {
+    // When a step ends or is canceled, exactly the user's own breakpoints remain.
+    :show(_) => @stepping is none and @has_only_users_traps()
+
+    // Other threads only run while all of the user's breakpoints are in place.
+    :resume_all => every position: Position {
+      if @has_breakpoint(position) { @traps.planted.has(position) }
+    }
+
+    // The only one that's ever missing is where the one thread that runs was last seen.
+    :run_one(thread) => every position: Position {
+      if @has_breakpoint(position) {
+        @traps.planted.has(position) != @is_visiting(thread, position)
+      }
+    }
+  }
+}
+
+// Tells whether a step over or out is under way in a thread, and can't finish below `depth`.
+spec fn Controller.steps_within(self, thread: Thread, depth: Int) -> Bool {
+  @stepping is some(stepping)
+    and stepping.thread == thread
+    and stepping.step.kind is not :into
+    and stepping.step.depth <= depth
+}
+
+spec fn Orders.finish_step(self) -> Bool {
+  @next is :show(notice) and notice.reason is :step_finished
+}
 
 // Takes control of a program that's paused, with nothing planted in it. Code that's in none of the
 // functions has no source lines.
 export fn Controller.new(take functions: List<Function>) -> Controller fails BadTable {
+  claim if succeeds {
+    result.traps.planted.is_empty() and result.breakpoints.is_empty()
+  }
+
   Controller { tables: Tables.new(functions) }
 }
 
 // Sets a breakpoint wherever a statement on a line begins. The program has to be paused.
 export fn Controller.set_breakpoint(edit self, line: Line, rule: HitRule) -> (BreakpointId, Patches)
     fails Refusal {
+  claim if fails { identical(self, old self) }
+  claim if succeeds {
+    result.1.turn(old @traps.planted, @traps.planted) and @has_only_users_traps()
+  }
+
   if @mode is not :paused { fail :not_paused }
   sites = @tables.statements_on(line)
   if sites.is_empty() { fail :no_statement(line) }
@@ -141,6 +198,11 @@ export fn Controller.set_breakpoint(edit self, line: Line, rule: HitRule) -> (Br
 
 // Removes a breakpoint. The program has to be paused.
 export fn Controller.remove_breakpoint(edit self, id: BreakpointId) -> Patches fails Refusal {
+  claim if fails { identical(self, old self) }
+  claim if succeeds {
+    result.turn(old @traps.planted, @traps.planted) and @has_only_users_traps()
+  }
+
   if @mode is not :paused { fail :not_paused }
   index = @breakpoints.find_where(each => each.id == id) else fail :unknown_breakpoint
 
@@ -158,6 +220,9 @@ export fn Controller.hits(self, id: BreakpointId) -> u64 fails Refusal {
 
 // Starts or continues a paused program.
 export fn Controller.resume(edit self) -> Orders fails Refusal {
+  claim fails == (old @mode is not :paused)
+  claim if fails { identical(self, old self) } else { @stands_by(result, old self) }
+
   if @mode is not :paused { fail :not_paused }
   @run_on()
 }
@@ -166,6 +231,16 @@ export fn Controller.resume(edit self) -> Orders fails Refusal {
 // run meanwhile.
 export fn Controller.step(edit self, thread: Thread, kind: StepKind, stack: [Position]) -> Orders
     fails Refusal {
+  claim if fails { identical(self, old self) } else { @stands_by(result, old self) }
+  claim if old @mode is :paused and stack.size > 0 { succeeds or fails :no_caller }
+  claim if succeeds and kind is not :into {
+    if result.next is :show(_) {
+      not result.finish_step()
+    } else {
+      @steps_within(thread, stack.size)
+    }
+  }
+
   if @mode is not :paused { fail :not_paused }
   position = stack.first() else fail :empty_stack
   scope = @scope(thread, position)
@@ -190,6 +265,18 @@ export fn Controller.step(edit self, thread: Thread, kind: StepKind, stack: [Pos
 // Takes the stop that followed the last orders, and returns the next ones. If several threads
 // reach traps at once, report one, and leave the others to reach theirs again.
 export fn Controller.report(edit self, stop: Stop) -> Orders fails Refusal {
+  claim succeeds == ((old @mode).allows(stop) and (stop.cause is :exited or stop.stack.size > 0))
+  claim if fails { identical(self, old self) } else { @stands_by(result, old self) }
+
+  // A step over or out finishes in its own thread, and never in a deeper call.
+  claim if succeeds and old @stepping is some(before) and before.step.kind is not :into {
+    if result.finish_step() {
+      stop.thread == before.thread and stop.stack.size <= before.step.depth
+    } else {
+      result.next is :show(_) or @steps_within(before.thread, before.step.depth)
+    }
+  }
+
   if not @mode.allows(stop) { fail :unexpected_stop }
   if stop.stack.is_empty() and stop.cause is not :exited { fail :empty_stack }
 
@@ -278,6 +365,7 @@ fn Controller.count_visit(edit self, thread: Thread, position: Position) -> Reas
 }
 
 fn Controller.follow(edit self, thread: Thread, step: Step, stack: [Position]) {
+  @mode = :running
   @stepping = Stepping { thread, step }
   @traps.set_temporary(step.positions(@tables, stack))
 }

@@ -49,6 +49,9 @@ fn Step.in_frame(tables: Tables, kind: StepKind, stack: [Position], origin: Orig
 // Plans to wait for the nearest caller that has source lines. If there's none, the step waits for
 // the outermost frame to go, which is when the thread exits.
 fn Step.to_caller(tables: Tables, kind: StepKind, stack: [Position]) -> Step {
+  require not stack.is_empty()
+  claim result.kind == kind and 1 <= result.depth <= stack.size
+
   for index in 1..stack.size {
     // A call may be its function's last instruction, so it's looked for before its return address.
     if stack[index] > 0 and tables.code_at(stack[index] - 1) is not none {
@@ -101,6 +104,15 @@ pub type Progress =
 
 // Decides what to do when the step's own thread arrives somewhere.
 pub fn Step.progress(self, tables: Tables, stack: [Position]) -> Progress {
+  // Only step into ever follows its thread into a deeper call.
+  claim if @kind is not :into {
+    match result {
+      :go_on => true
+      :finish(_) | :leave(_) => stack.size <= @depth
+      :replace(next) => next.kind == @kind and next.depth <= @depth
+    }
+  }
+
   position = stack[0]
   if stack.size < @depth {
     code = tables.code_at(position) else return :replace(Step.to_caller(tables, @kind, stack))

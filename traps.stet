@@ -18,6 +18,22 @@ pub type Traps {
   // Where a patch may be due. This saves each stop from looking at every trap.
   unsettled: List<Position> = [],
 }
+  claim every position: Position {
+    @unsettled.has(position) or @planted.has(position) == @belongs(position)
+  }
+
+// Tells whether a position should have a trap in it now.
+pub spec fn Traps.belongs(self, position: Position) -> Bool {
+  (@user.has(position) or @temporary.has(position)) and @lifted != position
+}
+
+// Tells whether the patches are just what turns one set of traps into another.
+pub spec fn Patches.turn(self, before: Set<Position>, after: Set<Position>) -> Bool {
+  every position: Position {
+    @plant.has(position) == (after.has(position) and not before.has(position))
+      and @lift.has(position) == (before.has(position) and not after.has(position))
+  }
+}
 
 pub fn Traps.new() -> Traps { Traps {} }
 
@@ -32,6 +48,10 @@ pub fn Traps.add_user(edit self, positions: [Position]) {
 }
 
 pub fn Traps.remove_user(edit self, positions: [Position]) {
+  claim every position: Position {
+    @user.has(position) == ((old @user).has(position) and not positions.has(position))
+  }
+
   for position in positions { @user.swap_remove(position) }
   @unsettled.extend(positions)
 }
@@ -52,8 +72,18 @@ pub fn Traps.set_lifted(edit self, position: Position?) {
 
 // Returns the patches that bring the program up to date, and takes them as made.
 pub fn Traps.settle(edit self) -> Patches {
+  claim every position: Position { @planted.has(position) == @belongs(position) }
+  claim result.turn(old @planted, @planted)
+
   var patches = Patches { plant: [], lift: [] }
-  for position in @unsettled {
+  for index, position in @unsettled {
+    invariant every other: Position {
+      @planted.has(other)
+        == if @unsettled[..index].has(other) { @belongs(other) } else { (old @planted).has(other) }
+    }
+
+    invariant patches.turn(old @planted, @planted)
+
     if @is_needed(position) and @lifted != position {
       if @planted.add(position) { patches.plant.push(position) }
     } else if @planted.swap_remove(position) {
