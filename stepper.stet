@@ -147,10 +147,8 @@ spec fn Controller.stands_by(self, orders: Orders, before: Controller) -> Bool {
     }
 
     // The only one that's ever missing is where the one thread that runs was last seen.
-    :run_one(thread) => every position: Position {
-      if @has_breakpoint(position) {
-        @traps.planted.has(position) != @is_visiting(thread, position)
-      }
+    :run_one(thread) => @visits.get(thread) is some(visit) and every position: Position {
+      if @has_breakpoint(position) { @traps.planted.has(position) == (position != visit.position) }
     }
   }
 }
