@@ -12,3 +12,16 @@
 4. Each time a thread reaches my breakpoint, it counts as one hit: none is missed, and none is counted twice.
 5. A step never runs past the place where it should end, and another thread never ends it in my thread's place.
 6. A call that's refused changes nothing.
+
+## Other rules
+- All threads run during a step, so a step over a call that waits for another thread can finish.
+- A step that returns ends at once, in the middle of the caller's line. If the caller has no source lines, it goes on to the nearest one that does.
+- Step out is refused if no caller has source lines. So is step over, in code that has none itself.
+- A loop that stays on one line is stepped over whole.
+- A step that reaches the start of an inlined call is shown on the caller's line. Step into then enters it without running anything.
+- A breakpoint that's due is shown even inside a call that's being stepped over. Where a step finishes on one, the breakpoint is given as the reason.
+- An error that's caught inside the call being stepped, or deeper, doesn't end the step. One that leaves that call ends it at the handler.
+- A breakpoint has one hit count for all threads and all inlined copies of its line. A line where no statement begins is refused, and isn't moved to the next.
+- Breakpoints that share a position are hit together, and shown once, in the outermost of their calls.
+- A thread that's paused just before a breakpoint hits it when it's next resumed or stepped.
+- Breakpoints can only be set or removed while the program is paused.
