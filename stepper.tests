@@ -1,4 +1,5 @@
-import ./samples { compound, line, main_function, price }
+import ./samples { compound, line, main_function, price, statement }
+import ./tables { Row }
 
 fn controller() -> Controller { Controller.new([main_function(), compound(), price()]) }
 
@@ -193,6 +194,29 @@ test "a step that returns to code without lines goes on to a caller that has the
 test "step out waits for the nearest caller with lines, however many lie between" {
   var debugger = controller()
   expect debugger.step(1, :out, [230, 905, 955, 115]) == orders(:resume_all, [115])
+}
+
+test "a call that's its function's last instruction is still in that function" {
+  var debugger = controller()
+  expect debugger.step(1, :out, [220, 130]) == orders(:resume_all, [130])
+  expect debugger.stop(1, :caught, [120]).next == cut_short(1, :unwound, "main", 4)
+}
+
+// Code without lines ends with a call, so its return address is where `compound` begins.
+test "a caller without lines isn't taken for the function that follows it" {
+  var debugger = controller()
+  expect debugger.step(1, :out, [300, 200]) fails :no_caller
+  expect debugger.step(1, :out, [300, 200, 115]) == orders(:resume_all, [115])
+}
+
+test "a line with the same number in another file is another line" {
+  included = Line { file: 2, number: 2 }
+  rows: List<Row> = [statement(100, 2), Row { start: 110, line: included }, statement(120, 3)]
+  var debugger = Controller.new([Function { name: "main", rows, end: 130 }])
+  expect debugger.step(1, each(:into, :over), [105]).patches.plant.has(110)
+  expect debugger.stop(1, :trap, [110]).next is :show(notice)
+    and notice.reason is :step_finished
+    and notice.place == Place { function: "main", line: included }
 }
 
 test "step over takes a line's inlined calls as part of it" {
