@@ -1,17 +1,31 @@
 // Makes up programs, compiles them, and records what their threads would do. The programs have
-// recursion, inlined calls, tail calls, loops, caught errors and code without source lines.
+// recursion, inlined calls, tail calls, calls that never return, loops, caught errors, included
+// lines and code without source lines.
 
 import random { Rng }
 import ../tables { Function, InlinedCall, Line, Position, Row }
 
 pub const routine_count = 4
 pub const max_statements = 4
+
+// Each routine has a file of its own, and they all include lines from this one.
+pub const included_file = routine_count
+
+const max_instruction_size = 4
 const max_inlining = 2
 const max_call_depth = 6
 
 type Operation = work | call(Size) | inline(Size) | tail_call(Size) | repeat | throw
 
-data Routine { has_lines: Bool, has_prologue: Bool, statements: List<List<Operation>> }
+data Statement { is_included: Bool, operations: List<Operation> }
+
+data Routine {
+  has_lines: Bool,
+  has_prologue: Bool,
+  statements: List<Statement>,
+  // What it calls with its last instruction, if it doesn't return.
+  last_callee: Size?,
+}
 
 fn random_operation(edit rng: Rng) -> Operation {
   callee = rng.below(routine_count)
@@ -26,19 +40,32 @@ fn random_operation(edit rng: Rng) -> Operation {
 }
 
 fn random_routine(edit rng: Rng) -> Routine {
-  statements = List.filled_by(1 + rng.below(max_statements), _ => {
-    List.filled_by(1 + rng.below(2), _ => random_operation(edit rng))
+  statements = List.filled_by(1 + rng.below(max_statements), _ => Statement {
+    is_included: rng.chance(0.2),
+    operations: List.filled_by(1 + rng.below(2), _ => random_operation(edit rng)),
   })
 
-  Routine { has_lines: rng.below(4) > 0, has_prologue: rng.chance(0.5), statements }
+  Routine {
+    has_lines: rng.below(4) > 0,
+    has_prologue: rng.chance(0.5),
+    statements,
+    last_callee: if rng.chance(0.15) { rng.below(routine_count) } else { none },
+  }
 }
 
 type Action = work | call(Size) | tail_call(Size) | may_skip | may_repeat(Size) | throw | leave
 
-// One of the calls that an instruction is in. Each routine has a file of its own.
-pub data Level { scope: Size, line: Line }
+// One of the calls that an instruction is in.
+pub data Level { routine: Size, scope: Size, line: Line }
+
+fn Level.at_start(routine: Size, scope: Size) -> Level {
+  Level { routine, scope, line: Line { file: u32(routine), number: 0 } }
+}
 
 pub data Instruction {
+  position: Position,
+  // The position just past it, which is the return address if it's a call.
+  end: Position,
   action: Action,
   // The function's own level, and then each inlined call's. It's empty if there are no lines.
   levels: List<Level>,
@@ -48,10 +75,11 @@ pub data Instruction {
   last_entered: Size,
 }
 
-// An instruction's position is its index in `code`.
+// The tables in `functions` use positions. Everything else names an instruction by its index.
 pub data Program {
   code: List<Instruction> = [],
   entries: List<Size> = [],
+  ends: List<Size> = [],
   // Where each routine may catch an error.
   handlers: List<List<Size>> = [],
   functions: List<Function> = [],
@@ -63,19 +91,29 @@ data Compiler {
   levels: List<Level> = [],
   inlined_calls: List<InlinedCall> = [],
   // These describe the next instruction.
+  position: Position = 0,
   begins_from: Size? = none,
   last_entered: Size? = none,
 }
 
-fn Compiler.emit(edit self, action: Action) {
+fn Compiler.emit(edit self, action: Action, edit rng: Rng) {
   last_entered = @last_entered.take() else @levels.size - 1
   begins_from = @begins_from.take()
-  @program.code.push(Instruction { action, levels: @levels, begins_from, last_entered })
+  position = @position
+  @position += u64(1 + rng.below(max_instruction_size))
+  @program.code.push(Instruction {
+    position,
+    end: @position,
+    action,
+    levels: @levels,
+    begins_from,
+    last_entered,
+  })
 }
 
-fn Compiler.begin_statement(edit self, number: Int) {
+fn Compiler.begin_statement(edit self, file: Int, number: Int) {
   level = @levels.size - 1
-  @levels[level].line.number = u32(number)
+  @levels[level].line = Line { file: u32(file), number: u32(number) }
   if @begins_from is none { @begins_from = level }
 }
 
@@ -84,18 +122,24 @@ fn Compiler.emit_body(edit self, routine: Size, edit rng: Rng) -> List<Size> {
   var starts = List<Size>()
   statements = copy @routines[routine].statements
   for index, statement in statements {
-    @begin_statement(index + 1)
+    // An included line has the number of the line before it, so only its file tells them apart.
+    if statement.is_included {
+      @begin_statement(included_file, index)
+    } else {
+      @begin_statement(routine, index + 1)
+    }
+
     starts.push(@program.code.size)
-    for operation in statement {
+    for operation in statement.operations {
       match operation {
-        :work => @emit(:work)
-        :call(callee) => @emit(:call(callee))
+        :work => @emit(:work, edit rng)
+        :call(callee) => @emit(:call(callee), edit rng)
         :inline(callee) => @emit_inlined(callee, edit rng)
-        :repeat => @emit(:may_repeat(starts[rng.below(starts.size)]))
-        :throw => @emit(:throw)
+        :repeat => @emit(:may_repeat(starts[rng.below(starts.size)]), edit rng)
+        :throw => @emit(:throw, edit rng)
         :tail_call(callee) => {
-          @emit(:may_skip)
-          @emit(:tail_call(callee))
+          @emit(:may_skip, edit rng)
+          @emit(:tail_call(callee), edit rng)
         }
       }
     }
@@ -106,34 +150,41 @@ fn Compiler.emit_body(edit self, routine: Size, edit rng: Rng) -> List<Size> {
 
 fn Compiler.emit_inlined(edit self, callee: Size, edit rng: Rng) {
   if @levels.size > max_inlining {
-    @emit(:call(callee))
+    @emit(:call(callee), edit rng)
     return
   }
 
   caller = @levels[@levels.size - 1]
   @inlined_calls.push(InlinedCall { name: "f{callee}", line: caller.line, caller: caller.scope })
   if @last_entered is none { @last_entered = @levels.size - 1 }
-  @levels.push(Level { scope: @inlined_calls.size, line: Line { file: u32(callee), number: 0 } })
+  @levels.push(Level.at_start(callee, @inlined_calls.size))
   _ = @emit_body(callee, edit rng)
   _ = @levels.pop()
 }
 
 fn Compiler.emit_routine(edit self, routine: Size, edit rng: Rng) {
   entry = @program.code.size
-  @levels = [Level { scope: 0, line: Line { file: u32(routine), number: 0 } }]
+  @levels = [Level.at_start(routine, 0)]
   @inlined_calls = []
-  if @routines[routine].has_prologue { @emit(:work) }
+  if @routines[routine].has_prologue { @emit(:work, edit rng) }
   starts = @emit_body(routine, edit rng)
-  @begin_statement(starts.size + 1)
-  @emit(:leave)
+  @begin_statement(routine, starts.size + 1)
+  @emit(
+    if @routines[routine].last_callee is some(callee) { :call(callee) } else { :leave },
+    edit rng,
+  )
 
   @program.entries.push(entry)
+  @program.ends.push(@program.code.size)
   @program.handlers.push(starts)
   if @routines[routine].has_lines {
     @program.functions.push(@table(routine, entry))
   } else {
     for edit instruction in @program.code[entry..] { instruction.levels.clear() }
   }
+
+  // The next routine may touch this one, or come after a gap.
+  @position += u64(rng.below(2))
 }
 
 fn Compiler.table(self, routine: Size, entry: Size) -> Function {
@@ -143,14 +194,14 @@ fn Compiler.table(self, routine: Size, entry: Size) -> Function {
     level = instruction.levels[instruction.levels.size - 1]
     begins_statement = instruction.begins_from is not none
     if at == entry or begins_statement or instruction.levels != @program.code[at - 1].levels {
-      rows.push(Row { start: u64(at), line: level.line, begins_statement, scope: level.scope })
+      start = instruction.position
+      rows.push(Row { start, line: level.line, begins_statement, scope: level.scope })
     }
 
-    if instruction.action is :tail_call(_) { tail_calls.push(u64(at)) }
+    if instruction.action is :tail_call(_) { tail_calls.push(instruction.position) }
   }
 
-  end = u64(@program.code.size)
-  Function { name: "f{routine}", rows, end, inlined_calls: @inlined_calls, tail_calls }
+  Function { name: "f{routine}", rows, end: @position, inlined_calls: @inlined_calls, tail_calls }
 }
 
 pub fn random_program(edit rng: Rng) -> Program {
@@ -167,7 +218,15 @@ pub data Snapshot { frames: List<Frame>, is_at_handler: Bool }
 
 pub fn Snapshot.top(self) -> Frame { @frames[@frames.size - 1] }
 
-pub fn Snapshot.stack(self) -> List<Position> { @frames.reversed().map(frame => u64(frame.at)) }
+// Returns the stack that a host would report.
+pub fn Program.stack(self, snapshot: Snapshot) -> List<Position> {
+  var stack: List<Position> = [@code[snapshot.top().at].position]
+  for caller in reverse snapshot.frames[..snapshot.frames.size - 1] {
+    stack.push(@code[caller.at - 1].end)
+  }
+
+  stack
+}
 
 // Runs a thread to its end. After `length` instructions it takes the shortest way there.
 pub fn Program.random_run(self, length: Int, edit rng: Rng) -> List<Snapshot> {
@@ -176,28 +235,34 @@ pub fn Program.random_run(self, length: Int, edit rng: Rng) -> List<Snapshot> {
   var run = List<Snapshot>(), is_at_handler = false
   while not frames.is_empty() {
     run.push(Snapshot { frames, is_at_handler })
-    is_at_handler = false
     top = frames.size - 1
     action = @code[frames[top].at].action
     frames[top].at += 1
 
     may_branch = run.size < length
+    var throws = false
     match action {
       :call(routine) if may_branch and frames.size < max_call_depth =>
         frames.push(Frame { id: run.size, routine, at: @entries[routine] })
       :tail_call(routine) => frames[top] = Frame { id: run.size, routine, at: @entries[routine] }
       :may_skip if not may_branch or rng.chance(0.6) => frames[top].at += 1
       :may_repeat(start) if may_branch and rng.chance(0.5) => frames[top].at = start
-      :throw if may_branch and rng.chance(0.5) => {
-        catcher = rng.below(frames.size)
-        frames.truncate(catcher + 1)
-        handlers = @handlers[frames[catcher].routine]
-        frames[catcher].at = handlers[rng.below(handlers.size)]
-        is_at_handler = true
-      }
-
+      :throw => throws = may_branch and rng.chance(0.5)
       :leave => frames.truncate(top)
       else => {}
+    }
+
+    // A routine's last call never returns. It throws, or else it ends the thread.
+    if frames.last() is some(frame) and frame.at == @ends[frame.routine] and not throws {
+      if may_branch { throws = true } else { frames.clear() }
+    }
+
+    is_at_handler = throws
+    if throws {
+      catcher = rng.below(frames.size)
+      frames.truncate(catcher + 1)
+      handlers = @handlers[frames[catcher].routine]
+      frames[catcher].at = handlers[rng.below(handlers.size)]
     }
   }
 

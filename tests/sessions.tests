@@ -8,7 +8,7 @@ import ../steps { StepKind }
 import ../tables { Line, Place, Position }
 import ../traps { Patches }
 import ./model { Ending, is_hopeless, step_ending }
-import ./programs { Instruction, Program, Snapshot, max_statements, random_program, routine_count }
+import ./programs { Instruction, Program, Snapshot, included_file, max_statements, random_program }
 
 data Runner {
   run: List<Snapshot>,
@@ -42,7 +42,7 @@ fn Session.live_threads(self) -> List<Size> {
 
 fn Session.now(self, thread: Size) -> read Snapshot { @threads[thread].run[@threads[thread].index] }
 
-fn Session.position(self, thread: Size) -> Position { u64(@now(thread).top().at) }
+fn Session.position(self, thread: Size) -> Position { @instruction(thread).position }
 
 fn Session.instruction(self, thread: Size) -> read Instruction {
   @program.code[@now(thread).top().at]
@@ -54,9 +54,9 @@ fn Session.level(self, thread: Size) -> Size {
 
 fn Session.user_positions(self) -> Set<Position> {
   var positions = Set<Position>()
-  for at, instruction in @program.code {
+  for instruction in @program.code {
     if @breakpoints.any(watched => instruction.level_beginning(watched.line) is not none) {
-      positions.add(u64(at))
+      positions.add(instruction.position)
     }
   }
 
@@ -77,7 +77,7 @@ fn Session.notice(edit self, thread: Size, reason: Reason) -> Notice {
     @instruction(thread).levels.get(@level(thread))
   }
 
-  place = level.map(shown => Place { function: "f{shown.line.file}", line: shown.line })
+  place = level.map(shown => Place { function: "f{shown.routine}", line: shown.line })
   Notice { thread: u64(thread), reason, place, step_cut_short: @step.take() is not none }
 }
 
@@ -186,7 +186,7 @@ fn Session.drive(edit self, take first: Orders, take first_notice: Notice?) {
       @run_all() else return
     }
 
-    stack: List<Position> = if cause is :exited { [] } else { @now(thread).stack() }
+    stack: List<Position> = if cause is :exited { [] } else { @program.stack(@now(thread)) }
     orders = @controller.report(Stop { thread: u64(thread), cause, stack })
     notice = match cause {
       :trap | :caught => @arrive(thread)
@@ -199,7 +199,7 @@ fn Session.drive(edit self, take first: Orders, take first_notice: Notice?) {
 }
 
 fn Session.take_step(edit self, thread: Size, kind: StepKind) {
-  stack = @now(thread).stack()
+  stack = @program.stack(@now(thread))
   if is_hopeless(@program, @now(thread), @level(thread), kind) {
     expect @controller.step(u64(thread), kind, stack) fails :no_caller
     return
@@ -214,7 +214,8 @@ fn Session.take_step(edit self, thread: Size, kind: StepKind) {
 }
 
 fn Session.set_breakpoint(edit self) {
-  line = Line { file: u32(@rng.below(routine_count)), number: u32(1 + @rng.below(max_statements)) }
+  file = u32(@rng.below(included_file + 1))
+  line = Line { file, number: u32(1 + @rng.below(max_statements)) }
   n = u64(1 + @rng.below(5))
   rule: HitRule = match @rng.below(4) {
     0 => :always
