@@ -324,6 +324,15 @@ test "a step ends when its own thread exits, and not when another does" {
   expect debugger.stop(1, :exited, []) == orders(:show(notice), lift: [100, 110])
 }
 
+test "a thread that takes an ended thread's number has its own hit counted" {
+  var debugger = controller()
+  id = debugger.break_at(4, :only(2))
+  _ = debugger.resume()
+  expect debugger.stop(1, :trap, [120]).next == :run_one(1)
+  expect debugger.stop(1, :exited, []) == orders(:resume_all, [120])
+  expect debugger.stop(1, :trap, [120]).next == shown(1, :breakpoints([id]), "main", 4)
+}
+
 fn with_tail_call(position: Position) -> Controller {
   Controller.new([main_function(), Function { ..compound(), tail_calls: [position] }])
 }

@@ -1,5 +1,6 @@
-// A random developer debugs a random program, whose three threads are scheduled at random. The host
-// checks every order, and compares each stop that's shown with what the model expects.
+// A random developer debugs a random program, whose threads are scheduled at random. Three run from
+// the start, and they may start two more. The host checks every order, and compares each stop
+// that's shown with what the model expects.
 
 import random { Rng }
 import ../breakpoints { BreakpointId, HitRule }
@@ -10,6 +11,8 @@ import ../traps { Patches }
 import ./model { Ending, is_hopeless, step_ending }
 import ./programs { Instruction, Program, Snapshot, included_file, max_statements, random_program }
 
+const run_length = 150
+
 data Runner {
   run: List<Snapshot>,
   index: Size = 0,
@@ -17,15 +20,23 @@ data Runner {
   level: Size? = none,
 }
 
+fn Runner.has_ended(self) -> Bool { @index == @run.size }
+
 data Watched { id: BreakpointId, line: Line, rule: HitRule, hits: u64 = 0 }
 
 data Expected { thread: Size, ending: Ending? }
+
+// How often the rarer things have happened, to show that the sessions do reach them.
+data Tally { new_numbers: Int = 0, reused_numbers: Int = 0 }
 
 data Session {
   rng: Rng,
   program: Program,
   controller: Controller,
+  // A thread's number is its index.
   threads: List<Runner>,
+  threads_to_start: Int = 2,
+  tally: Tally = Tally {},
   planted: Set<Position> = Set(),
   breakpoints: List<Watched> = [],
   step: Expected? = none,
@@ -34,7 +45,7 @@ data Session {
 fn Session.live_threads(self) -> List<Size> {
   var live = List<Size>()
   for thread, runner in @threads {
-    if runner.index < runner.run.size { live.push(thread) }
+    if not runner.has_ended() { live.push(thread) }
   }
 
   live
@@ -124,11 +135,26 @@ fn Session.ending_here(self, thread: Size) -> Ending? {
   if step.thread == thread and ending.index == @threads[thread].index { ending } else { none }
 }
 
+// Starts a thread with the lowest number that's free, which may be that of one that has ended.
+fn Session.start_thread(edit self) {
+  @threads_to_start -= 1
+  runner = Runner { run: @program.random_run(run_length, edit @rng) }
+  if @threads.find_where(each => each.has_ended()) is some(number) {
+    @threads[number] = runner
+    @tally.reused_numbers += 1
+  } else {
+    @threads.push(runner)
+    @tally.new_numbers += 1
+  }
+}
+
 // Runs one instruction, and returns the stop that it causes, if any.
 fn Session.execute(edit self, thread: Size) -> Cause? {
   // No step runs past its end, and no hit is missed.
   expect @ending_here(thread) is none
   expect @threads[thread].level is not none or not @user_positions().has(@position(thread))
+
+  if @threads_to_start > 0 and @rng.chance(0.02) { @start_thread() }
 
   edit runner = @threads[thread]
   runner.index += 1
@@ -252,14 +278,14 @@ fn Session.give_command(edit self, thread: Size) {
   }
 }
 
-fn debug_to_the_end(seed: i128) {
+fn debug_to_the_end(seed: i128) -> Tally {
   var rng = random.new(seed)
   program = random_program(edit rng)
-  threads = List.filled_by(3, _ => Runner { run: program.random_run(150, edit rng) })
+  threads = List.filled_by(3, _ => Runner { run: program.random_run(run_length, edit rng) })
   var session = Session { rng, controller: Controller.new(program.functions), program, threads }
   loop {
     live = session.live_threads()
-    thread = session.rng.choice(live) else return
+    thread = session.rng.choice(live) else return session.tally
     expect session.planted == session.user_positions()
 
     // Mostly staying with one thread makes long chains of steps.
@@ -271,9 +297,11 @@ fn debug_to_the_end(seed: i128) {
 }
 
 test "every order is safe, and every stop is the one that the model expects" (seed: u32) {
-  debug_to_the_end(seed)
+  _ = debug_to_the_end(seed)
 }
 
 test "the same holds for a fixed set of sessions" {
-  for seed in 0..2000 { debug_to_the_end(seed) }
+  tallies = List.filled_by(2000, seed => debug_to_the_end(seed))
+  expect tallies.sum(tally => tally.new_numbers) > 500
+  expect tallies.sum(tally => tally.reused_numbers) > 500
 }
