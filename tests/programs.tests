@@ -1,6 +1,6 @@
 // Makes up programs, compiles them, and records what their threads would do. The programs have
-// recursion, inlined calls, tail calls, calls that never return, loops, caught errors, included
-// lines and code without source lines.
+// recursion, inlined calls, tail calls, calls that never return, loops, caught errors, waits,
+// included lines and code without source lines.
 
 import random { Rng }
 import ../tables { Function, InlinedCall, Line, Position, Row }
@@ -15,7 +15,7 @@ const max_instruction_size = 4
 const max_inlining = 2
 const max_call_depth = 6
 
-type Operation = work | call(Size) | inline(Size) | tail_call(Size) | repeat | throw
+type Operation = work | call(Size) | inline(Size) | tail_call(Size) | repeat | throw | wait
 
 data Statement { is_included: Bool, operations: List<Operation> }
 
@@ -29,12 +29,13 @@ data Routine {
 
 fn random_operation(edit rng: Rng) -> Operation {
   callee = rng.below(routine_count)
-  match rng.below(14) {
+  match rng.below(15) {
     0..=3 => :call(callee)
     4..=6 => :inline(callee)
     7 => :tail_call(callee)
     8 => :repeat
     9 => :throw
+    10 => :wait
     else => :work
   }
 }
@@ -53,7 +54,15 @@ fn random_routine(edit rng: Rng) -> Routine {
   }
 }
 
-type Action = work | call(Size) | tail_call(Size) | may_skip | may_repeat(Size) | throw | leave
+pub type Action =
+  | work
+  | call(Size)
+  | tail_call(Size)
+  | may_skip
+  | may_repeat(Size)
+  | throw
+  | wait
+  | leave
 
 // One of the calls that an instruction is in.
 pub data Level { routine: Size, scope: Size, line: Line }
@@ -137,6 +146,7 @@ fn Compiler.emit_body(edit self, routine: Size, edit rng: Rng) -> List<Size> {
         :inline(callee) => @emit_inlined(callee, edit rng)
         :repeat => @emit(:may_repeat(starts[rng.below(starts.size)]), edit rng)
         :throw => @emit(:throw, edit rng)
+        :wait => @emit(:wait, edit rng)
         :tail_call(callee) => {
           @emit(:may_skip, edit rng)
           @emit(:tail_call(callee), edit rng)

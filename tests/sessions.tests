@@ -1,6 +1,6 @@
 // A random developer debugs a random program, whose threads are scheduled at random. Three run from
-// the start, and they may start two more. The host checks every order, and compares each stop
-// that's shown with what the model expects.
+// the start, and they may start two more, and wait for each other. The host checks every order, and
+// compares each stop that's shown with what the model expects.
 
 import random { Rng }
 import ../breakpoints { BreakpointId, HitRule }
@@ -13,11 +13,18 @@ import ./programs { Instruction, Program, Snapshot, included_file, max_statement
 
 const run_length = 150
 
+// More orders than this with no instruction run mean that the threads are being held up for good.
+const max_idle_orders = 500
+
+// A thread can't go on until this other one has run some more instructions, or has ended.
+data Wait { thread: Size, instructions: Int }
+
 data Runner {
   run: List<Snapshot>,
   index: Size = 0,
   // Once its arrival at this instruction has been counted, the level that it's shown in.
   level: Size? = none,
+  wait: Wait? = none,
 }
 
 fn Runner.has_ended(self) -> Bool { @index == @run.size }
@@ -27,7 +34,7 @@ data Watched { id: BreakpointId, line: Line, rule: HitRule, hits: u64 = 0 }
 data Expected { thread: Size, ending: Ending? }
 
 // How often the rarer things have happened, to show that the sessions do reach them.
-data Tally { new_numbers: Int = 0, reused_numbers: Int = 0 }
+data Tally { new_numbers: Int = 0, reused_numbers: Int = 0, waits_under_traps: Int = 0 }
 
 data Session {
   rng: Rng,
@@ -36,6 +43,7 @@ data Session {
   // A thread's number is its index.
   threads: List<Runner>,
   threads_to_start: Int = 2,
+  idle_orders: Int = 0,
   tally: Tally = Tally {},
   planted: Set<Position> = Set(),
   breakpoints: List<Watched> = [],
@@ -148,6 +156,23 @@ fn Session.start_thread(edit self) {
   }
 }
 
+// Only waiting for a thread that isn't waiting itself keeps the program free of deadlocks.
+fn Session.begin_wait(edit self, thread: Size) {
+  others = @live_threads().filter(other => other != thread and @threads[other].wait is none)
+  other = @rng.choice(others) else return
+  @threads[thread].wait = Wait { thread: other, instructions: 1 + @rng.below(20) }
+}
+
+fn Session.wake_waiters(edit self, thread: Size) {
+  has_ended = @threads[thread].has_ended()
+  for edit runner in @threads {
+    edit wait = runner.wait else continue
+    if wait.thread != thread { continue }
+    wait.instructions -= 1
+    if wait.instructions == 0 or has_ended { runner.wait = none }
+  }
+}
+
 // Runs one instruction, and returns the stop that it causes, if any.
 fn Session.execute(edit self, thread: Size) -> Cause? {
   // No step runs past its end, and no hit is missed.
@@ -156,11 +181,14 @@ fn Session.execute(edit self, thread: Size) -> Cause? {
 
   if @threads_to_start > 0 and @rng.chance(0.02) { @start_thread() }
 
-  edit runner = @threads[thread]
-  runner.index += 1
-  runner.level = none
-  next = runner.run.get(runner.index) else return :exited
-  if next.is_at_handler { :caught } else { none }
+  @idle_orders = 0
+  @threads[thread].index += 1
+  @threads[thread].level = none
+  @wake_waiters(thread)
+  if @threads[thread].has_ended() { return :exited }
+
+  if @instruction(thread).action is :wait { @begin_wait(thread) }
+  if @now(thread).is_at_handler { :caught } else { none }
 }
 
 fn Session.random_interruption(edit self) -> Cause? {
@@ -181,12 +209,19 @@ fn Session.run_all(edit self) -> (Size, Cause)? {
     thread = try @rng.choice(live)
     if @random_interruption() is some(cause) { return (thread, cause) }
     if @planted.has(@position(thread)) { return (thread, :trap) }
+    if @threads[thread].wait is not none { continue }
     if @execute(thread) is some(cause) { return (thread, cause) }
   }
 }
 
 fn Session.run_one(edit self, thread: Size) -> Cause {
   if @random_interruption() is some(cause) { return cause }
+  if @threads[thread].wait is not none {
+    @tally.waits_under_traps += 1
+    return :blocked
+  }
+
+  // It may also have to wait for something outside the program.
   if @rng.chance(0.1) { return :blocked }
   @execute(thread) else :ran_one
 }
@@ -201,6 +236,9 @@ fn Session.drive(edit self, take first: Orders, take first_notice: Notice?) {
       expect @planted == @user_positions()
       return
     }
+
+    @idle_orders += 1
+    expect @idle_orders <= max_idle_orders
 
     missing = @user_positions().difference(@planted)
     (thread, cause) = if orders.next is :run_one(alone) {
@@ -304,4 +342,5 @@ test "the same holds for a fixed set of sessions" {
   tallies = List.filled_by(2000, seed => debug_to_the_end(seed))
   expect tallies.sum(tally => tally.new_numbers) > 500
   expect tallies.sum(tally => tally.reused_numbers) > 500
+  expect tallies.sum(tally => tally.waits_under_traps) > 500
 }
