@@ -123,12 +123,22 @@ pub type Controller {
     identical(@traps.user, old @traps.user)
   }
   claim every position: Position { @traps.user.has(position) == @has_breakpoint(position) }
+  // No id is given twice, even after its breakpoint has been removed.
+  claim every method { @last_id >= old @last_id }
+  claim every index, breakpoint in @breakpoints {
+    Int(breakpoint.id) <= @last_id
+      and every earlier in 0..index { @breakpoints[earlier].id != breakpoint.id }
+  }
   claim if @mode is :paused {
     @stepping is none and @traps.temporary.is_empty() and @traps.lifted is none
   }
 
 spec fn Controller.has_breakpoint(self, position: Position) -> Bool {
   any breakpoint in @breakpoints { breakpoint.sites.has(position) }
+}
+
+spec fn Controller.has_id(self, id: BreakpointId) -> Bool {
+  any breakpoint in @breakpoints { breakpoint.id == id }
 }
 
 spec fn Controller.has_only_users_traps(self) -> Bool {
@@ -178,9 +188,18 @@ export fn Controller.new(take functions: List<Function>) -> Controller fails Bad
 // Sets a breakpoint wherever a statement on a line begins. The program has to be paused.
 export fn Controller.set_breakpoint(edit self, line: Line, rule: HitRule) -> (BreakpointId, Patches)
     fails Refusal {
+  spec statements = (old @tables).statements_on(line)
+
+  claim succeeds == (old @mode is :paused and not statements.is_empty())
   claim if fails { identical(self, old self) }
   claim if succeeds {
     result.1.turn(old @traps.planted, @traps.planted) and @has_only_users_traps()
+  }
+
+  // It starts with no hits, and the others stay as they were.
+  claim if succeeds {
+    added = Breakpoint { id: result.0, sites: statements, rule, hits: 0 }
+    Int(added.id) > old @last_id and identical(@breakpoints, old @breakpoints + [added])
   }
 
   if @mode is not :paused { fail :not_paused }
@@ -196,9 +215,17 @@ export fn Controller.set_breakpoint(edit self, line: Line, rule: HitRule) -> (Br
 
 // Removes a breakpoint. The program has to be paused.
 export fn Controller.remove_breakpoint(edit self, id: BreakpointId) -> Patches fails Refusal {
+  claim succeeds == (old @mode is :paused and (old self).has_id(id))
   claim if fails { identical(self, old self) }
   claim if succeeds {
     result.turn(old @traps.planted, @traps.planted) and @has_only_users_traps()
+  }
+
+  // The others stay as they were.
+  claim if succeeds {
+    every at, breakpoint in old @breakpoints {
+      if breakpoint.id == id { identical(@breakpoints, (old @breakpoints).without(at)) }
+    }
   }
 
   if @mode is not :paused { fail :not_paused }
@@ -212,6 +239,11 @@ export fn Controller.remove_breakpoint(edit self, id: BreakpointId) -> Patches f
 
 // Returns how often threads have reached a breakpoint, whether or not that was shown.
 export fn Controller.hits(self, id: BreakpointId) -> u64 fails Refusal {
+  claim succeeds == @has_id(id)
+  claim every each in @breakpoints {
+    if each.id == id { succeeds and result == each.hits }
+  }
+
   breakpoint = @breakpoints.first_where(each => each.id == id) else fail :unknown_breakpoint
   breakpoint.hits
 }
