@@ -14,22 +14,86 @@ spec fn Controller.has_only_users_traps(self) -> Bool {
   every position: Position { @traps.planted.has(position) == @has_breakpoint(position) }
 }
 
-// What all orders promise, given the controller as it was before the call that made them.
-spec fn Controller.stands_by(self, orders: Orders, before: Controller) -> Bool {
-  orders.patches.turn(before.traps.planted, @traps.planted) and match orders.next {
-    // When a step ends or is canceled, exactly the user's own breakpoints remain.
-    :show(_) => @stepping is none and @has_only_users_traps()
+// Returns where the host last said that a thread was, if its arrival there has been counted and it
+// can't have moved since. `follows_threads` is what makes it so.
+spec fn Controller.counted_at(self, thread: Thread) -> Position? { @visits.get(thread)?.position }
 
-    // Other threads only run while all of the user's breakpoints are in place.
-    :resume_all => every position: Position {
-      if @has_breakpoint(position) { @traps.planted.has(position) }
-    }
+// Tells whether the host was last told to do this.
+spec fn Controller.has_ordered(self, next: Next) -> Bool {
+  match next {
+    :show(_) => @mode is :paused
+    :resume_all => @mode is :running
+    :run_one(thread) => @mode == :running_one(thread)
+  }
+}
 
-    // The only one that's ever missing is where the one thread that runs was last seen.
-    :run_one(thread) => @visits.get(thread) is some(visit) and every position: Position {
-      if @has_breakpoint(position) { @traps.planted.has(position) == (position != visit.position) }
+// Tells whether a stop could follow the last orders.
+spec fn Controller.expects(self, stop: Stop) -> Bool {
+  (stop.cause is :exited or stop.stack.size > 0) and match @mode {
+    :paused => false
+    :running => stop.cause is :trap | :paused | :error | :caught | :exited
+    :running_one(thread) => stop.thread == thread
+      and if stop.cause is :trap | :blocked | :paused | :error {
+        @counted_at(thread) == stop.stack[0]
+      }
+  }
+}
+
+// Returns where a thread stands counted after its stop, from what the host has said alone.
+spec fn Controller.counted_after(self, stop: Stop) -> Position? {
+  position = stop.stack.first()
+  match stop.cause {
+    :trap | :caught => position
+    :ran_one | :exited => none
+    :blocked | :paused | :error => if @counted_at(stop.thread) == position {
+      position
+    } else {
+      none
     }
   }
+}
+
+// Returns what's left of knowing where a thread stands, once these orders are given. When all
+// threads resume, any of them may move unless a planted trap holds it back.
+spec fn Controller.still_counted(self, orders: Orders, known: Position?) -> Position? {
+  position = try known
+  if orders.next is :resume_all and not @traps.planted.has(position) { none } else { position }
+}
+
+// Tells whether a call has placed one thread at `position`, and left the others where they were.
+spec fn Controller.follows_threads(
+  self,
+  orders: Orders,
+  before: Controller,
+  thread: Thread,
+  position: Position?,
+) -> Bool {
+  every each: Thread {
+    known = if each == thread { position } else { before.counted_at(each) }
+    @counted_at(each) == @still_counted(orders, known)
+  }
+}
+
+// What all orders promise, given the controller as it was before the call that made them.
+spec fn Controller.stands_by(self, orders: Orders, before: Controller) -> Bool {
+  orders.patches.turn(before.traps.planted, @traps.planted)
+    and @has_ordered(orders.next)
+    and match orders.next {
+      // When a step ends or is canceled, exactly the user's own breakpoints remain.
+      :show(_) => @stepping is none and @has_only_users_traps()
+
+      // Other threads only run while all of the user's breakpoints are in place.
+      :resume_all => every position: Position {
+        if @has_breakpoint(position) { @traps.planted.has(position) }
+      }
+
+      // The only one that's ever missing is where the one thread that runs stands, already counted.
+      :run_one(thread) => @counted_at(thread) is some(passed)
+        and not @traps.planted.has(passed)
+        and every position: Position {
+          if @has_breakpoint(position) and position != passed { @traps.planted.has(position) }
+        }
+    }
 }
 
 // Tells whether a step over or out is under way in a thread, and can't finish below `depth`.

@@ -96,7 +96,7 @@ Refusal is Shown {
 }
 
 // What the host was last told to do.
-type Mode = paused | running | running_one(Thread, Position)
+type Mode = paused | running | running_one(Thread)
 
 // Where a thread stopped. Its hit there has been counted, so it has to get past any trap at that
 // position before it runs freely.
@@ -131,6 +131,9 @@ pub type Controller {
     Int(breakpoint.id) <= @last_id
       and every earlier in 0..index { @breakpoints[earlier].id != breakpoint.id }
   }
+  claim every pub method except [resume, step, report] {
+    identical(@visits, old @visits) and @mode == old @mode
+  }
   claim if @mode is :paused {
     @stepping is none and @traps.temporary.is_empty() and @traps.lifted is none
   }
@@ -139,7 +142,10 @@ pub type Controller {
 // functions has no source lines.
 export fn Controller.new(take functions: List<Function>) -> Controller fails BadTable {
   claim if succeeds {
-    result.traps.planted.is_empty() and result.breakpoints.is_empty()
+    result.traps.planted.is_empty()
+      and result.breakpoints.is_empty()
+      and result.visits.is_empty()
+      and result.mode is :paused
   }
 
   Controller { tables: Tables.new(functions) }
@@ -212,6 +218,11 @@ export fn Controller.hits(self, id: BreakpointId) -> u64 fails Refusal {
 export fn Controller.resume(edit self) -> Orders fails Refusal {
   claim fails == (old @mode is not :paused)
   claim if fails { identical(self, old self) } else { @stands_by(result, old self) }
+  claim if succeeds {
+    every thread: Thread {
+      @counted_at(thread) == @still_counted(result, (old self).counted_at(thread))
+    }
+  }
 
   if @mode is not :paused { fail :not_paused }
   @run_on()
@@ -222,6 +233,7 @@ export fn Controller.resume(edit self) -> Orders fails Refusal {
 export fn Controller.step(edit self, thread: Thread, kind: StepKind, stack: [Position]) -> Orders
     fails Refusal {
   claim if fails { identical(self, old self) } else { @stands_by(result, old self) }
+  claim if succeeds { @follows_threads(result, old self, thread, stack[0]) }
   claim if old @mode is :paused and stack.size > 0 { succeeds or fails :no_caller }
   claim if succeeds and kind is not :into {
     if result.next is :show(_) {
@@ -255,8 +267,11 @@ export fn Controller.step(edit self, thread: Thread, kind: StepKind, stack: [Pos
 // Takes the stop that followed the last orders, and returns the next ones. If several threads
 // reach traps at once, report one, and leave the others to reach theirs again.
 export fn Controller.report(edit self, stop: Stop) -> Orders fails Refusal {
-  claim succeeds == ((old @mode).allows(stop) and (stop.cause is :exited or stop.stack.size > 0))
+  claim succeeds == (old self).expects(stop)
   claim if fails { identical(self, old self) } else { @stands_by(result, old self) }
+  claim if succeeds {
+    @follows_threads(result, old self, stop.thread, (old self).counted_after(stop))
+  }
 
   // A step over or out finishes in its own thread, and never in a deeper call.
   claim if succeeds and old @stepping is some(before) and before.step.kind is not :into {
@@ -267,7 +282,7 @@ export fn Controller.report(edit self, stop: Stop) -> Orders fails Refusal {
     }
   }
 
-  if not @mode.allows(stop) { fail :unexpected_stop }
+  if not @allows(stop) { fail :unexpected_stop }
   if stop.stack.is_empty() and stop.cause is not :exited { fail :empty_stack }
 
   match @record(stop) {
@@ -276,17 +291,29 @@ export fn Controller.report(edit self, stop: Stop) -> Orders fails Refusal {
   }
 }
 
-fn Mode.allows(self, stop: Stop) -> Bool {
-  match self {
+fn Controller.allows(self, stop: Stop) -> Bool {
+  match @mode {
     :paused => false
     :running => stop.cause is not :ran_one | :blocked
-    :running_one(thread, position) => stop.thread == thread
-      and (stop.cause is :ran_one | :caught | :exited or stop.stack.first() == position)
+    :running_one(thread) => {
+      has_stayed = stop.stack.first() is some(position) and @is_visiting(thread, position)
+      stop.thread == thread and (has_stayed or stop.cause is :ran_one | :caught | :exited)
+    }
   }
 }
 
 // Records a stop, and returns the reason to show it, if there is one.
 fn Controller.record(edit self, stop: Stop) -> Reason? {
+  proved require @expects(stop)
+  claim every each: Thread {
+    @counted_at(each)
+      == if each == stop.thread {
+        (old self).counted_after(stop)
+      } else {
+        (old self).counted_at(each)
+      }
+  }
+
   thread = stop.thread
   match stop.cause {
     :blocked => {
@@ -393,8 +420,13 @@ fn Controller.pause(edit self, thread: Thread, take reason: Reason, stack: [Posi
 
 // Moves the next thread that's at a trap past it, or else lets all threads run.
 fn Controller.run_on(edit self) -> Orders {
+  claim result.next is not :show(_) and @stands_by(result, old self)
+  claim every thread: Thread {
+    @counted_at(thread) == @still_counted(result, (old self).counted_at(thread))
+  }
+
   if @next_to_pass() is some((thread, position)) {
-    @mode = :running_one(thread, position)
+    @mode = :running_one(thread)
     @traps.set_lifted(position)
     return Orders { patches: @traps.settle(), next: :run_one(thread) }
   }
