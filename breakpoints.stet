@@ -29,8 +29,41 @@ pub data Breakpoint {
 // The breakpoints that a hit should be shown for, and the outermost of their scopes.
 pub data Due { ids: List<BreakpointId>, scope: Scope }
 
+// Tells whether a breakpoint is hit when a thread arrives at a position. None means no arrival.
+pub spec fn Breakpoint.is_hit_by(self, arrival: Position?) -> Bool {
+  arrival is some(position) and @sites.has(position)
+}
+
+// Tells whether a breakpoint that has counted an arrival asks for it to be shown.
+pub spec fn Breakpoint.is_due(self, arrival: Position?) -> Bool {
+  @is_hit_by(arrival) and match @rule {
+    :always => true
+    :only(number) => @hits == number
+    :from(number) => @hits >= number
+    :multiples_of(number) => @hits % number == 0
+  }
+}
+
+pub spec fn due_ids(breakpoints: [Breakpoint], arrival: Position?) -> [BreakpointId] {
+  breakpoints.filter(each => each.is_due(arrival)).map(each => each.id)
+}
+
+// Tells whether an arrival has added one hit to each breakpoint there, and changed nothing else.
+pub spec fn has_counted(before: [Breakpoint], after: [Breakpoint], arrival: Position?) -> Bool {
+  after.size == before.size and every index, was in before {
+    identical(after[index], Breakpoint { ..was, hits: after[index].hits })
+      and after[index].hits == was.hits + if was.is_hit_by(arrival) { 1 } else { 0 }
+  }
+}
+
 // Counts a hit for every breakpoint at a position. Returns none if no rule asks to show it.
 pub fn count_hit(edit breakpoints: List<Breakpoint>, position: Position) -> Due? {
+  claim has_counted(old breakpoints, breakpoints, position)
+  claim match result {
+    some(due) => not due.ids.is_empty() and due.ids == due_ids(breakpoints, position)
+    none => due_ids(breakpoints, position).is_empty()
+  }
+
   var ids = List<BreakpointId>(), scopes = List<Scope>()
   for edit breakpoint in breakpoints {
     scope = breakpoint.sites.get(position) else continue

@@ -74,6 +74,25 @@ spec fn Controller.follows_threads(
   }
 }
 
+// Returns where a stop brings its thread anew. A thread that reports the trap that has been holding
+// it back hasn't arrived again, but one that comes to a handler has run to get there.
+spec fn Controller.arrival(self, stop: Stop) -> Position? {
+  is_new = stop.cause is :caught
+    or (stop.cause is :trap and @counted_at(stop.thread) != stop.stack.first())
+  if is_new { stop.stack.first() } else { none }
+}
+
+// Tells whether a call has counted just this arrival, and shows just the breakpoints that are due.
+spec fn Controller.counts(self, orders: Orders, before: Controller, arrival: Position?) -> Bool {
+  due = due_ids(@breakpoints, arrival)
+  has_counted(before.breakpoints, @breakpoints, arrival)
+    and if orders.next is :show(notice) and notice.reason is :breakpoints(ids) {
+      ids == due and not due.is_empty()
+    } else {
+      due.is_empty()
+    }
+}
+
 // What all orders promise, given the controller as it was before the call that made them.
 spec fn Controller.stands_by(self, orders: Orders, before: Controller) -> Bool {
   orders.patches.turn(before.traps.planted, @traps.planted)

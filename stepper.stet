@@ -5,7 +5,7 @@
 
 part promises
 
-import ./breakpoints { Breakpoint, BreakpointId, HitRule, count_hit }
+import ./breakpoints { Breakpoint, BreakpointId, HitRule, count_hit, due_ids, has_counted }
 import ./steps { Step, StepKind }
 import ./tables { BadTable, Function, Line, Place, Position, Scope, Tables }
 import ./traps { Patches, Traps }
@@ -218,6 +218,7 @@ export fn Controller.hits(self, id: BreakpointId) -> u64 fails Refusal {
 export fn Controller.resume(edit self) -> Orders fails Refusal {
   claim fails == (old @mode is not :paused)
   claim if fails { identical(self, old self) } else { @stands_by(result, old self) }
+  claim if succeeds { @counts(result, old self, none) }
   claim if succeeds {
     every thread: Thread {
       @counted_at(thread) == @still_counted(result, (old self).counted_at(thread))
@@ -234,6 +235,11 @@ export fn Controller.step(edit self, thread: Thread, kind: StepKind, stack: [Pos
     fails Refusal {
   claim if fails { identical(self, old self) } else { @stands_by(result, old self) }
   claim if succeeds { @follows_threads(result, old self, thread, stack[0]) }
+  claim if succeeds {
+    is_counted = (old self).counted_at(thread) == stack[0]
+    @counts(result, old self, if is_counted { none } else { stack[0] })
+  }
+
   claim if old @mode is :paused and stack.size > 0 { succeeds or fails :no_caller }
   claim if succeeds and kind is not :into {
     if result.next is :show(_) {
@@ -272,6 +278,8 @@ export fn Controller.report(edit self, stop: Stop) -> Orders fails Refusal {
   claim if succeeds {
     @follows_threads(result, old self, stop.thread, (old self).counted_after(stop))
   }
+
+  claim if succeeds { @counts(result, old self, (old self).arrival(stop)) }
 
   // A step over or out finishes in its own thread, and never in a deeper call.
   claim if succeeds and old @stepping is some(before) and before.step.kind is not :into {
