@@ -65,7 +65,20 @@ BadTable is Shown {
   }
 }
 
+spec fn Function.is_sound(self) -> Bool {
+  @rows.size > 0
+    and every index, row in @rows {
+      row.start < @end
+        and row.scope <= @inlined_calls.size
+        and every earlier in 0..index { @rows[earlier].start < row.start }
+    }
+    and every index, call in @inlined_calls { call.caller <= index }
+    and every call in @tail_calls { @rows[0].start <= call < @end }
+}
+
 fn Function.flaw(self) -> Flaw? {
+  claim (result is none) == @is_sound()
+
   last = @rows.last() else return :no_rows
   if last.start >= @end { return :rows_out_of_order }
   for index in 1..@rows.size {
@@ -87,6 +100,7 @@ pub type Code {
   // For each scope, where the first statement in it or in one of its inlined calls begins.
   first_statements: List<Position?>,
 }
+  claim @function.is_sound()
 
 fn Code.new(take function: Function) -> Code {
   if function.flaw() is some(flaw) { fail BadTable { function: function.name, flaw } }
@@ -114,31 +128,79 @@ pub fn Code.has(self, position: Position) -> Bool { @entry() <= position < @func
 
 // Returns the row that covers a position in this function.
 pub fn Code.row_at(self, position: Position) -> Row {
+  claim @rows().has(result) and result.start <= position
+  claim every row in @rows() {
+    row.start > position or row.start < result.start or row == result
+  }
+
   @function.rows[@function.rows.partition_point(row => row.start <= position) - 1]
 }
 
 fn Code.inlined_call(self, scope: Scope) -> read InlinedCall { @function.inlined_calls[scope - 1] }
 
+// Tells whether `outer` is `inner`, or makes the inlined calls that lead to it.
+pub spec fn Code.encloses(self, outer: Scope, inner: Scope) -> Bool {
+  claim if result { outer <= inner }
+  decreases inner
+
+  if inner == outer { return true }
+  call = @function.inlined_calls.get(inner - 1) else return false
+  @encloses(outer, call.caller)
+}
+
 // Returns the innermost scope that is or encloses both of two scopes.
 pub fn Code.common_scope(self, first: Scope, second: Scope) -> Scope {
+  claim every scope: Scope {
+    @encloses(scope, result) == (@encloses(scope, first) and @encloses(scope, second))
+  }
+
   var a = first, b = second
   while a != b {
+    invariant every scope: Scope {
+      (@encloses(scope, a) and @encloses(scope, b))
+        == (@encloses(scope, first) and @encloses(scope, second))
+    }
+
     if a > b { a = @inlined_call(a).caller } else { b = @inlined_call(b).caller }
   }
 
   a
 }
 
+// Returns the line of `outer` that a line of `inner` is part of, by going up through the calls.
+pub spec fn Code.seen_from(self, outer: Scope, inner: Scope, line: Line) -> Line {
+  decreases inner
+
+  if inner == outer { return line }
+  call = @function.inlined_calls.get(inner - 1) else return line
+  @seen_from(outer, call.caller, call.line)
+}
+
 // Returns the line that a row is part of, as seen from a scope around it. From outside, all of an
 // inlined call is part of the line that makes the call.
 pub fn Code.line_in(self, row: Row, scope: Scope) -> Line {
+  claim result == @seen_from(scope, row.scope, row.line)
+
   if row.scope == scope { row.line } else { @inlined_call(@next_scope(scope, row.scope)).line }
 }
 
 // Returns the call that `outer` makes on the way to `inner`.
 pub fn Code.next_scope(self, outer: Scope, inner: Scope) -> Scope {
+  claim if inner != outer {
+    every line: Line { @seen_from(outer, inner, line) == @inlined_call(result).line }
+  }
+
   var scope = inner
-  while @inlined_call(scope).caller != outer { scope = @inlined_call(scope).caller }
+  while @inlined_call(scope).caller != outer {
+    invariant if inner != outer and scope > 0 {
+      scope != outer and every line: Line {
+        @seen_from(outer, inner, line) == @seen_from(outer, scope, line)
+      }
+    }
+
+    scope = @inlined_call(scope).caller
+  }
+
   scope
 }
 
@@ -182,6 +244,9 @@ fn Code.find_statements(self, line: Line, edit found: Map<Position, Scope>) {
 
 // All of the program's functions that have source lines, in order of position.
 pub type Tables { pub readonly functions: List<Code> }
+  claim every index, code in @functions {
+    every earlier in 0..index { @functions[earlier].function.end <= code.entry() }
+  }
 
 pub fn Tables.new(take functions: List<Function>) -> Tables {
   var checked = List<Code>()
@@ -200,6 +265,11 @@ pub fn Tables.new(take functions: List<Function>) -> Tables {
 
 // Returns the function that a position is in, or none for code without source lines.
 pub fn Tables.code_at(self, position: Position) -> read Code? {
+  claim if result is some(found) { found.has(position) and @functions.has(found) }
+  claim every code in @functions {
+    if code.has(position) { result == code }
+  }
+
   after = @functions.partition_point(code => code.entry() <= position)
   if after > 0 and @functions[after - 1].has(position) { @functions[after - 1] } else { none }
 }
