@@ -4,6 +4,8 @@
 // positions in other frames, which are told apart by the depth of the stack. That's enough because
 // the step also hears when its own frame goes, so no later call can take that frame's place unseen.
 
+part endings
+
 import ./tables { Code, Line, Position, Row, Scope, Tables }
 
 pub type StepKind =
@@ -84,6 +86,13 @@ pub fn Step.positions(self, tables: Tables, stack: [Position]) -> List<Position>
 
 // If the step ends when its own frame reaches a row, returns the scope to show.
 fn Step.ending_scope(self, origin: Origin, code: Code, row: Row) -> Scope? {
+  proved require @origin == origin
+  claim (result is not none) == @ends_on(code, row)
+  claim if result is some(scope) {
+    (scope < origin.scope) == @is_outside(code, row)
+      and (@kind is :into or code.encloses(scope, origin.scope))
+  }
+
   // Leaving an inlined call is its return.
   common = code.common_scope(origin.scope, row.scope)
   if common != origin.scope { return common }
@@ -104,6 +113,13 @@ pub type Progress =
 
 // Decides what to do when the step's own thread arrives somewhere.
 pub fn Step.progress(self, tables: Tables, stack: [Position]) -> Progress {
+  claim (result is :finish(_) | :leave(_)) == @ends_at(tables, stack[0], stack.size)
+  claim if result is :finish(scope) | :leave(scope) {
+    (result is :leave(_)) == @is_left(tables, stack[0], stack.size)
+      and (@kind is not :out or result is :leave(_))
+      and (@kind is :into or not @is_deeper(tables, stack.size, scope))
+  }
+
   // Only step into ever follows its thread into a deeper call.
   claim if @kind is not :into {
     match result {

@@ -186,6 +186,7 @@ pub fn Code.line_in(self, row: Row, scope: Scope) -> Line {
 
 // Returns the call that `outer` makes on the way to `inner`.
 pub fn Code.next_scope(self, outer: Scope, inner: Scope) -> Scope {
+  claim @inlined_call(result).caller == outer
   claim if inner != outer {
     every line: Line { @seen_from(outer, inner, line) == @inlined_call(result).line }
   }
