@@ -52,3 +52,61 @@ pub spec fn Step.is_deeper(self, tables: Tables, stack_size: Int, scope: Scope) 
     @is_at_home(code, stack_size) and @origin is some(origin) and code.encloses(scope, origin.scope)
   }
 }
+
+// Tells whether a return address follows a call that has source lines.
+spec fn returns_to_lines(tables: Tables, address: Position) -> Bool {
+  address > 0 and any code in tables.functions { code.has(address - 1) }
+}
+
+// Tells whether the step only waits for a return to the nearest caller that has source lines.
+pub spec fn Step.waits_for_caller(self, tables: Tables, stack: [Position]) -> Bool {
+  caller = stack.size - @depth + 1
+  @origin is none
+    and 1 <= @depth <= stack.size
+    and @return_address == stack.get(caller)
+    and every index in 1..caller { not returns_to_lines(tables, stack[index]) }
+    and if @return_address is some(address) { returns_to_lines(tables, address) }
+}
+
+// Tells whether the step goes on from `origin` in the top frame. At a tail call it can't, since
+// whatever runs in that frame next is a deeper call.
+spec fn Step.goes_on_from(
+  self,
+  tables: Tables,
+  stack: [Position],
+  code: Code,
+  origin: Origin,
+) -> Bool {
+  if any call in code.tail_calls() { stack.first() == call } {
+    @waits_for_caller(tables, stack)
+  } else {
+    @origin == origin and @depth == stack.size and @return_address == stack.get(1)
+  }
+}
+
+// Tells whether this is the step to take from a stack, for a thread that's shown in `scope`.
+pub spec fn Step.begins_at(self, tables: Tables, stack: [Position], scope: Scope) -> Bool {
+  position = stack.first() else return false
+  code = tables.code_at(position) else return @waits_for_caller(tables, stack)
+  if @kind is :out and scope == 0 { return @waits_for_caller(tables, stack) }
+
+  row = code.row_at(position)
+  line = code.seen_from(scope, row.scope, row.line)
+  @goes_on_from(tables, stack, code, Origin { entry: code.entry(), scope, line })
+}
+
+// Tells whether this is what becomes of a step when its thread arrives where it doesn't end.
+pub spec fn Step.continues(self, earlier: Step, tables: Tables, stack: [Position]) -> Bool {
+  position = stack.first() else return false
+  if @kind != earlier.kind { return false }
+  if stack.size < earlier.depth { return @waits_for_caller(tables, stack) }
+
+  code = tables.code_at(position) else return self == earlier
+  if earlier.is_at_home(code, stack.size) {
+    if code.tail_calls().has(position) { @waits_for_caller(tables, stack) } else { self == earlier }
+  } else if @kind is :into and position == code.entry() {
+    @goes_on_from(tables, stack, code, Origin { entry: position, scope: 0, line: none })
+  } else {
+    self == earlier
+  }
+}

@@ -260,7 +260,7 @@ export fn Controller.step(edit self, thread: Thread, kind: StepKind, stack: [Pos
     return @pause(thread, :step_finished, stack)
   }
 
-  @follow(thread, step, stack)
+  @follow(thread, step)
 
   // A thread that was paused just before a breakpoint has yet to hit it.
   if not @is_visiting(thread, position) and @count_visit(thread, position) is some(reason) {
@@ -367,7 +367,7 @@ fn Controller.arrive(edit self, stop: Stop) -> Reason? {
   match progress {
     :go_on => hit
     :replace(step) => {
-      @follow(stop.thread, step, stop.stack)
+      @follow(stop.thread, step)
       hit
     }
 
@@ -389,10 +389,10 @@ fn Controller.count_visit(edit self, thread: Thread, position: Position) -> Reas
   :breakpoints(try due?.ids)
 }
 
-fn Controller.follow(edit self, thread: Thread, step: Step, stack: [Position]) {
+fn Controller.follow(edit self, thread: Thread, step: Step) {
   @mode = :running
   @stepping = Stepping { thread, step }
-  @traps.set_temporary(step.positions(@tables, stack))
+  @traps.set_temporary(step.positions(@tables))
 }
 
 fn Controller.is_visiting(self, thread: Thread, position: Position) -> Bool {

@@ -25,10 +25,21 @@ pub type Step {
   pub readonly depth: Int,
   // This is none if the step is only waiting for its frame to go.
   origin: Origin?,
+  // Where that frame returns to. This is none for the outermost frame.
+  return_address: Position?,
 }
 
 // Plans a step of a thread that's shown in `scope`. Returns none if it has nowhere to end.
 pub fn Step.new(tables: Tables, kind: StepKind, stack: [Position], scope: Scope) -> Step? {
+  claim if result is some(step) { step.kind == kind and step.begins_at(tables, stack, scope) }
+
+  // It's only refused if no call on the stack could end it.
+  claim if result is none {
+    kind is not :into
+      and (tables.code_at(stack[0]) is none or (kind is :out and scope == 0))
+      and every index in 1..stack.size { not returns_to_lines(tables, stack[index]) }
+  }
+
   if tables.code_at(stack[0]) is some(code) and (kind is not :out or scope > 0) {
     line = code.line_in(code.row_at(stack[0]), scope)
     return Step.in_frame(tables, kind, stack, Origin { entry: code.entry(), scope, line })
@@ -45,27 +56,32 @@ fn Step.in_frame(tables: Tables, kind: StepKind, stack: [Position], origin: Orig
     return Step.to_caller(tables, kind, stack)
   }
 
-  Step { kind, depth: stack.size, origin }
+  Step { kind, depth: stack.size, origin, return_address: stack.get(1) }
 }
 
 // Plans to wait for the nearest caller that has source lines. If there's none, the step waits for
 // the outermost frame to go, which is when the thread exits.
 fn Step.to_caller(tables: Tables, kind: StepKind, stack: [Position]) -> Step {
   require not stack.is_empty()
-  claim result.kind == kind and 1 <= result.depth <= stack.size
+  claim result.kind == kind and result.waits_for_caller(tables, stack)
 
   for index in 1..stack.size {
     // A call may be its function's last instruction, so it's looked for before its return address.
     if stack[index] > 0 and tables.code_at(stack[index] - 1) is not none {
-      return Step { kind, depth: stack.size - index + 1, origin: none }
+      return Step {
+        kind,
+        depth: stack.size - index + 1,
+        origin: none,
+        return_address: stack[index],
+      }
     }
   }
 
-  Step { kind, depth: 1, origin: none }
+  Step { kind, depth: 1, origin: none, return_address: none }
 }
 
-// Returns where the step needs temporary breakpoints, given the stack that it was planned from.
-pub fn Step.positions(self, tables: Tables, stack: [Position]) -> List<Position> {
+// Returns where the step needs temporary breakpoints.
+pub fn Step.positions(self, tables: Tables) -> List<Position> {
   var positions = List<Position>()
   if @origin is some(origin) and tables.code_at(origin.entry) is some(code) {
     for row in code.rows() {
@@ -80,7 +96,7 @@ pub fn Step.positions(self, tables: Tables, stack: [Position]) -> List<Position>
     for code in tables.functions { positions.push(code.entry()) }
   }
 
-  if @depth > 1 { positions.push(stack[stack.size - @depth + 1]) }
+  if @return_address is some(address) { positions.push(address) }
   positions
 }
 
@@ -119,6 +135,9 @@ pub fn Step.progress(self, tables: Tables, stack: [Position]) -> Progress {
       and (@kind is not :out or result is :leave(_))
       and (@kind is :into or not @is_deeper(tables, stack.size, scope))
   }
+
+  claim if result is :go_on { @continues(self, tables, stack) }
+  claim if result is :replace(next) { next.continues(self, tables, stack) }
 
   // Only step into ever follows its thread into a deeper call.
   claim if @kind is not :into {
