@@ -110,3 +110,16 @@ pub spec fn Step.continues(self, earlier: Step, tables: Tables, stack: [Position
     self == earlier
   }
 }
+
+// Tells whether only a caller with source lines could end a step, and there's none.
+pub spec fn has_nowhere_to_end(
+  tables: Tables,
+  kind: StepKind,
+  stack: [Position],
+  scope: Scope,
+) -> Bool {
+  position = stack.first() else return true
+  kind is not :into
+    and (tables.code_at(position) is none or (kind is :out and scope == 0))
+    and every index in 1..stack.size { not returns_to_lines(tables, stack[index]) }
+}

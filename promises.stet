@@ -123,6 +123,55 @@ spec fn Controller.steps_within(self, thread: Thread, depth: Int) -> Bool {
     and stepping.step.depth <= depth
 }
 
-spec fn Orders.finish_step(self) -> Bool {
-  @next is :show(notice) and notice.reason is :step_finished
+// Tells whether a stop is shown as the place where a step came to its end, whatever reason is
+// given.
+spec fn Notice.ends_step(self) -> Bool {
+  @reason is :step_finished | :unwound or not @step_cut_short
+}
+
+// Tells whether a stop brings the thread that's being stepped to where its step ends.
+spec fn Controller.reaches_end(self, stop: Stop) -> Bool {
+  @stepping is some(stepping)
+    and stepping.thread == stop.thread
+    and @arrival(stop) is some(position)
+    and stepping.step.ends_at(@tables, position, stop.stack.size)
+}
+
+// Returns why a stop has to be shown, leaving aside any breakpoints that are due.
+spec fn Controller.reason_for(self, stop: Stop) -> Reason? {
+  if stop.cause is :paused { return :paused }
+  if stop.cause is :error { return :error }
+
+  stepping = try @stepping
+  if stop.cause is :exited and stop.thread == stepping.thread { return :thread_exited }
+  if not @reaches_end(stop) { return none }
+
+  is_left = stepping.step.is_left(@tables, try stop.stack.first(), stop.stack.size)
+  if stop.cause is :caught and is_left { :unwound } else { :step_finished }
+}
+
+// Tells whether any step has come through a stop that wasn't shown. Only its own thread changes it.
+spec fn Controller.keeps_step(self, before: Controller, stop: Stop) -> Bool {
+  was = before.stepping else return @stepping is none
+  if stop.thread != was.thread or before.arrival(stop) is none { return @stepping == was }
+
+  @stepping is some(now)
+    and now.thread == was.thread
+    and now.step.continues(was.step, @tables, stop.stack)
+}
+
+// Tells whether a step over or out that's shown as ended is somewhere that it may end.
+spec fn Controller.may_end(self, stepping: Stepping, stop: Stop, notice: Notice) -> Bool {
+  position = stop.stack.first() else return false
+  visit = @visits.get(stop.thread) else return false
+  step = stepping.step
+
+  // A breakpoint is shown in the call that it was set in, which may be an inlined one.
+  is_too_deep = stop.stack.size > step.depth
+    or (notice.reason is not :breakpoints(_)
+      and step.is_deeper(@tables, stop.stack.size, visit.scope))
+  must_leave = step.kind is :out or notice.reason is :unwound
+  stop.thread == stepping.thread
+    and not is_too_deep
+    and if must_leave { step.is_left(@tables, position, stop.stack.size) }
 }

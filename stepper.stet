@@ -6,7 +6,7 @@
 part promises
 
 import ./breakpoints { Breakpoint, BreakpointId, HitRule, count_hit, due_ids, has_counted }
-import ./steps { Step, StepKind }
+import ./steps { Step, StepKind, has_nowhere_to_end }
 import ./tables { BadTable, Function, Line, Place, Position, Scope, Tables }
 import ./traps { Patches, Traps }
 
@@ -125,6 +125,7 @@ pub type Controller {
     identical(@traps.user, old @traps.user)
   }
   claim every position: Position { @traps.user.has(position) == @has_breakpoint(position) }
+  claim every method { identical(@tables, old @tables) }
   // No id is given twice, even after its breakpoint has been removed.
   claim every method { @last_id >= old @last_id }
   claim every index, breakpoint in @breakpoints {
@@ -218,6 +219,7 @@ export fn Controller.hits(self, id: BreakpointId) -> u64 fails Refusal {
 export fn Controller.resume(edit self) -> Orders fails Refusal {
   claim fails == (old @mode is not :paused)
   claim if fails { identical(self, old self) } else { @stands_by(result, old self) }
+  claim if succeeds { result.next is not :show(_) and @stepping is none }
   claim if succeeds { @counts(result, old self, none) }
   claim if succeeds {
     every thread: Thread {
@@ -240,12 +242,29 @@ export fn Controller.step(edit self, thread: Thread, kind: StepKind, stack: [Pos
     @counts(result, old self, if is_counted { none } else { stack[0] })
   }
 
-  claim if old @mode is :paused and stack.size > 0 { succeeds or fails :no_caller }
-  claim if succeeds and kind is not :into {
-    if result.next is :show(_) {
-      not result.finish_step()
+  claim if old @mode is not :paused or stack.is_empty() {
+    fails
+  } else if has_nowhere_to_end(@tables, kind, stack, (old self).scope(thread, stack[0])) {
+    fails :no_caller
+  } else {
+    succeeds
+  }
+
+  // The step is under way, unless a breakpoint comes first or it only enters an inlined call.
+  claim if succeeds {
+    if result.next is :show(notice) {
+      notice.thread == thread
+        and if notice.ends_step() {
+          kind is :into and notice.reason is :step_finished
+        } else {
+          notice.reason is :breakpoints(_)
+        }
     } else {
-      @steps_within(thread, stack.size)
+      @stepping is some(stepping)
+        and stepping.thread == thread
+        and stepping.step.kind == kind
+        and stepping.step.begins_at(@tables, stack, (old self).scope(thread, stack[0]))
+        and (kind is :into or @steps_within(thread, stack.size))
     }
   }
 
@@ -281,10 +300,23 @@ export fn Controller.report(edit self, stop: Stop) -> Orders fails Refusal {
 
   claim if succeeds { @counts(result, old self, (old self).arrival(stop)) }
 
-  // A step over or out finishes in its own thread, and never in a deeper call.
+  // A stop is shown just when there's a reason. A breakpoint that's due takes any other's place.
+  claim if succeeds {
+    reason = (old self).reason_for(stop)
+    if result.next is :show(notice) {
+      notice.thread == stop.thread
+        and (notice.reason == reason or notice.reason is :breakpoints(_))
+        and notice.step_cut_short == (old @stepping is not none and reason != :step_finished)
+    } else {
+      reason is none and @keeps_step(old self, stop)
+    }
+  }
+
+  // A step over or out ends in its own thread, and never in a deeper call. A step out, or one
+  // that's unwound, has left the call that it began in.
   claim if succeeds and old @stepping is some(before) and before.step.kind is not :into {
-    if result.finish_step() {
-      stop.thread == before.thread and stop.stack.size <= before.step.depth
+    if result.next is :show(notice) and notice.ends_step() {
+      @may_end(before, stop, notice) and notice.place == @place(stop.thread, stop.stack[0])
     } else {
       result.next is :show(_) or @steps_within(before.thread, before.step.depth)
     }

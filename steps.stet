@@ -32,13 +32,7 @@ pub type Step {
 // Plans a step of a thread that's shown in `scope`. Returns none if it has nowhere to end.
 pub fn Step.new(tables: Tables, kind: StepKind, stack: [Position], scope: Scope) -> Step? {
   claim if result is some(step) { step.kind == kind and step.begins_at(tables, stack, scope) }
-
-  // It's only refused if no call on the stack could end it.
-  claim if result is none {
-    kind is not :into
-      and (tables.code_at(stack[0]) is none or (kind is :out and scope == 0))
-      and every index in 1..stack.size { not returns_to_lines(tables, stack[index]) }
-  }
+  claim (result is none) == has_nowhere_to_end(tables, kind, stack, scope)
 
   if tables.code_at(stack[0]) is some(code) and (kind is not :out or scope > 0) {
     line = code.line_in(code.row_at(stack[0]), scope)
