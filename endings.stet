@@ -123,3 +123,20 @@ pub spec fn has_nowhere_to_end(
     and (tables.code_at(position) is none or (kind is :out and scope == 0))
     and every index in 1..stack.size { not returns_to_lines(tables, stack[index]) }
 }
+
+// Tells whether the step has to hear of its thread at a position, to end there or to plan anew.
+pub spec fn Step.needs(self, tables: Tables, position: Position) -> Bool {
+  @return_address == position or any code in tables.functions {
+    (@kind is :into and position == code.entry())
+      or (@is_at_home(code, @depth)
+        and (code.tail_calls().has(position)
+          or any row in code.rows() { row.start == position and @ends_on(code, row) }))
+  }
+}
+
+// A step needs every place where it could end before its frame has gone. After that, its thread has
+// either come to the return address, or been unwound to a handler, which the host reports.
+pub proof fn needs_every_ending(step: Step, tables: Tables, position: Position, stack_size: Int) {
+  require stack_size >= step.depth and step.ends_at(tables, position, stack_size)
+  claim step.needs(tables, position)
+}

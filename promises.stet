@@ -10,6 +10,10 @@ spec fn Controller.has_id(self, id: BreakpointId) -> Bool {
   any breakpoint in @breakpoints { breakpoint.id == id }
 }
 
+spec fn Controller.step_needs(self, position: Position) -> Bool {
+  @stepping is some(stepping) and stepping.step.needs(@tables, position)
+}
+
 spec fn Controller.has_only_users_traps(self) -> Bool {
   every position: Position { @traps.planted.has(position) == @has_breakpoint(position) }
 }
@@ -101,16 +105,19 @@ spec fn Controller.stands_by(self, orders: Orders, before: Controller) -> Bool {
       // When a step ends or is canceled, exactly the user's own breakpoints remain.
       :show(_) => @stepping is none and @has_only_users_traps()
 
-      // Other threads only run while all of the user's breakpoints are in place.
+      // Other threads only run while all of the user's breakpoints are in place, and all of the
+      // step's.
       :resume_all => every position: Position {
-        if @has_breakpoint(position) { @traps.planted.has(position) }
+        if @has_breakpoint(position) or @step_needs(position) { @traps.planted.has(position) }
       }
 
       // The only one that's ever missing is where the one thread that runs stands, already counted.
       :run_one(thread) => @counted_at(thread) is some(passed)
         and not @traps.planted.has(passed)
         and every position: Position {
-          if @has_breakpoint(position) and position != passed { @traps.planted.has(position) }
+          if (@has_breakpoint(position) or @step_needs(position)) and position != passed {
+            @traps.planted.has(position)
+          }
         }
     }
 }

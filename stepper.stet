@@ -135,6 +135,9 @@ pub type Controller {
   claim every pub method except [resume, step, report] {
     identical(@visits, old @visits) and @mode == old @mode
   }
+  claim every position: Position {
+    if @step_needs(position) { @traps.temporary.has(position) }
+  }
   claim if @mode is :paused {
     @stepping is none and @traps.temporary.is_empty() and @traps.lifted is none
   }

@@ -76,9 +76,17 @@ fn Step.to_caller(tables: Tables, kind: StepKind, stack: [Position]) -> Step {
 
 // Returns where the step needs temporary breakpoints.
 pub fn Step.positions(self, tables: Tables) -> List<Position> {
+  claim every position: Position {
+    if @needs(tables, position) { result.has(position) }
+  }
+
   var positions = List<Position>()
   if @origin is some(origin) and tables.code_at(origin.entry) is some(code) {
-    for row in code.rows() {
+    for index, row in code.rows() {
+      invariant every done in code.rows()[..index] {
+        if @ends_on(code, done) { positions.has(done.start) }
+      }
+
       if @ending_scope(origin, code, row) is not none { positions.push(row.start) }
     }
 
@@ -87,7 +95,13 @@ pub fn Step.positions(self, tables: Tables) -> List<Position> {
 
   // The tables don't say where calls go, and code without lines may call back to any function.
   if @kind is :into {
-    for code in tables.functions { positions.push(code.entry()) }
+    spec in_frame = positions
+    for index, code in tables.functions {
+      invariant every position in in_frame { positions.has(position) }
+      invariant every done in tables.functions[..index] { positions.has(done.entry()) }
+
+      positions.push(code.entry())
+    }
   }
 
   if @return_address is some(address) { positions.push(address) }
@@ -130,6 +144,7 @@ pub fn Step.progress(self, tables: Tables, stack: [Position]) -> Progress {
       and (@kind is :into or not @is_deeper(tables, stack.size, scope))
   }
 
+  claim if result is not :go_on and stack.size >= @depth { @needs(tables, stack[0]) }
   claim if result is :go_on { @continues(self, tables, stack) }
   claim if result is :replace(next) { next.continues(self, tables, stack) }
 
