@@ -392,3 +392,26 @@ test "a blocked thread is forgotten once it can leave unseen" {
   _ = debugger.resume()
   expect debugger.stop(2, :trap, [210]).next == shown(2, :breakpoints([id]), "compound", 11)
 }
+
+test "a blocked thread that's found elsewhere is counted when it comes back" {
+  var debugger = controller()
+  id = debugger.break_at(11, :only(2))
+  _ = debugger.resume()
+  _ = debugger.stop(1, :trap, [210])
+  _ = debugger.stop(1, :blocked, [210])
+  _ = debugger.stop(1, each(:paused, :error), [900])
+  expect debugger.resume() == orders(:resume_all)
+  expect debugger.stop(1, :trap, [210]).next == shown(1, :breakpoints([id]), "compound", 11)
+}
+
+test "a breakpoint that's set where a thread has stopped isn't hit until it comes back" {
+  var debugger = controller()
+  _ = debugger.step(1, :over, [210, 105])
+  _ = debugger.stop(1, :trap, [220, 105])
+  id = debugger.break_at(12)
+  expect debugger.resume() == orders(:run_one(1), lift: [220])
+  _ = debugger.stop(1, :ran_one, [221, 105])
+  expect debugger.hits(id) == 0
+  expect debugger.stop(1, :trap, [220, 225, 105]).next
+    == shown(1, :breakpoints([id]), "compound", 12)
+}

@@ -1,4 +1,4 @@
-import ./samples { compound, line, main_function, price, statement }
+import ./samples { compound, filler, line, main_function, price, statement }
 
 fn line_at(tables: Tables, position: Position) -> u32? {
   code = try tables.code_at(position)
@@ -63,6 +63,14 @@ test "a line's statements are found in every inlined copy" {
 test "a statement that opens with inlined calls begins once, at the first of them" {
   expect statements(22) == [(310, 0)]
   expect statements(31) == [(310, 1)]
+}
+
+test "an inlined call with a prologue begins at its first statement" {
+  rows: List<Row> = [statement(10, 1), filler(20, 8, 1), statement(30, 9, 1), statement(40, 3)]
+  inlined_calls: List<InlinedCall> = [InlinedCall { name: "g", line: line(2) }]
+  tables = Tables.new([Function { name: "f", rows, end: 50, inlined_calls }])
+  expect tables.statements_on(line(2)).into_list() == [(30, 0)]
+  expect tables.functions[0].arrival_scope(30) == 0
 }
 
 test "a tail call has to be in its function" {
