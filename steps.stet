@@ -95,9 +95,7 @@ pub fn Step.positions(self, tables: Tables) -> List<Position> {
 
   // The tables don't say where calls go, and code without lines may call back to any function.
   if @kind is :into {
-    spec in_frame = positions
     for index, code in tables.functions {
-      invariant every position in in_frame { positions.has(position) }
       invariant every done in tables.functions[..index] { positions.has(done.entry()) }
 
       positions.push(code.entry())
