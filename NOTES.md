@@ -1,7 +1,7 @@
 # Notes
 
 ## Open questions
-- **What can the engine do?** SPEC.md doesn't say. The library assumes that it stops all threads together, can run one instruction of one thread, and gives the whole call stack at each stop.
+- **What can the engine do?** SPEC.md doesn't say. The library assumes that it stops all threads together, can run one instruction of one thread, and gives the whole call stack at each stop. It also assumes that threads take turns when several reach traps at once. A host that always reports the same one can hang, if that thread is waiting for one of the others.
 - **Should a step survive a stop that's shown for another reason,** such as another thread's breakpoint? Here it's canceled, as in GDB, so that it can't finish later when the developer has forgotten it.
 - **Is planting a breakpoint cheap?** The tables don't say where calls go, so step into plants one at the start of every function. That catches indirect calls and callbacks, but costs the host one patch for each function.
 
@@ -24,4 +24,5 @@
 - A breakpoint has one hit count for all threads and all inlined copies of its line. A line where no statement begins is refused, and isn't moved to the next.
 - Breakpoints that share a position are hit together, and shown once, in the outermost of their calls.
 - A thread that's paused just before a breakpoint hits it when it's next resumed or stepped.
+- A breakpoint that's set where a thread has already stopped at a breakpoint or a step isn't hit by that thread until it comes back there.
 - Breakpoints can only be set or removed while the program is paused.

@@ -44,31 +44,45 @@ While the program is paused, call `set_breakpoint`, `remove_breakpoint`, `step` 
 
 | Cause | When |
 |-|-|
-| `Trap` | It reached a planted breakpoint. Give the breakpoint's own position. If several threads did, report one, and leave the others to reach theirs again. |
-| `RanOne` | It ran the instruction that `RunOne` asked for. Report this before a pause or an error that came with it. |
+| `Trap` | It reached a planted breakpoint. Give the breakpoint's own position. If several threads did, report one, and leave the others to reach theirs again. Let them take turns, since one may be waiting for another. |
+| `RanOne` | It ran the instruction that `RunOne` asked for. Report this before a pause or an error that came with it. If it started a thread, keep that one paused. |
 | `Blocked` | That instruction has to wait for another thread. The breakpoint goes back in, the others run, and it's tried again. |
 | `Paused` | The developer asked to pause. **This is how a step is canceled.** |
 | `Error` | It met an error that the developer should see. |
 | `Caught` | An error unwound it to a handler. Report every one, or a step may miss that its frame has gone. |
-| `Exited` | It ended. |
+| `Exited` | It ended. Report this before any stop of a new thread that has the same number. |
 
 In the tables, each function is one run of positions. Start a row wherever the line or the inlined call changes, and wherever a handler or a jump from another line lands. Steps stop and breakpoints go where a row `begins_statement`, so clear that for a prologue and for the later rows of a statement. List any tail calls. Steps run through code that has no table.
 
 ## What's proved
 
-For any tables and any order of calls, provided that the host follows its orders and reports true stacks:
+These hold for any tables and any order of calls, as long as the call doesn't panic. The proofs stop at the library's edge: they take it that the host makes its patches, follows its orders and reports every stop truly. Their terms are in [promises.stet](promises.stet) and [endings.stet](endings.stet).
 
-- A step over or out finishes only in its own thread, and never with a deeper stack than it began with.
-- All threads are only resumed with every one of the user's breakpoints planted. The only one that's ever lifted is where the one thread that's told to run has stopped.
-- Whenever a stop is shown, no step is left, and exactly the user's breakpoints are planted. Running and stepping never change where those are.
+**Steps**
+- Unless another stop cuts it short, a step over or out ends in its own thread, and never with a deeper stack than it began with. That holds whether it finishes, finishes on a breakpoint that's due, or is unwound. It isn't shown in a deeper inlined call either, unless a breakpoint there is due. Once its frame has made a tail call that the tables list, it can only end in a caller.
+- A step out has left the call that it began in, real or inlined, by the time that it finishes.
+- When a step's thread is reported where the step should end, the stop is shown. Any step should end on leaving an inlined call, or back in the nearest caller with lines. Step over and into should also end at a statement on another line or in another file, and step into at a callee's first statement. Another thread can cut a step short, but can't finish it or change its plan.
+- Whenever all threads resume, a trap is planted at each of those places that the step could reach next, or on the only way there. The exception is a handler, which the host has to report.
+- Whenever a stop is shown, no step is left, and exactly the user's breakpoints are planted.
+
+**Breakpoints**
+- All threads are only resumed with every one of the user's breakpoints planted. One is only lifted while one thread runs alone. It's at the position that the host last gave for that thread, whose arrival there has already been counted.
+- A thread's arrival adds one hit to each breakpoint at its position. It isn't counted again if the thread is paused, blocked or stepped there, and it is once the thread has run and come back. Running and stepping change nothing else about the breakpoints.
+- A hit is shown just when a rule asks for it, with just the breakpoints that are due.
+- Setting or removing a breakpoint leaves the others, their rules and their counts as they were. A new one starts at no hits, and no id is given twice.
+
+**Refusals**
 - A call that's refused changes nothing.
+- A resume, a step, a report or a removal is only refused if it's out of turn, has an empty stack, names no breakpoint, or is a step with no caller to end in.
 
 ## What's only tested
 
-- That a step ends at all, and on the right line. That includes not finishing in a deeper inlined call or tail call, since those don't deepen the stack.
-- Hit counts, finding a line's positions, and that setting or removing a breakpoint affects the right one.
+- That a step ends at all, and that threads which wait for each other are never held up for good.
+- Finding the positions where a line's statements begin. The proofs about a breakpoint start from the positions that were found.
+- Which inlined call a thread is shown in, beyond the limit above, and the name that's shown. The proofs about a step start from the call that its thread was shown in. Step into an inlined call that runs nothing is only tested too.
+- That sound tables are accepted and loaded whole, and the one-line test of whether a position is in a function, which the claims share with the code.
 - That no call panics. Some indexes and counters are checked at run time.
 
-Thousands of random sessions, on random programs with three threads, compare every stop and hit count with a model that reads ahead in each thread's run. The Rust host is tested against the toy engine only.
+Thousands of random sessions compare every stop and hit count with a model that reads ahead in each thread's run. Their threads start in mid-run, reuse numbers and wait for each other. Their programs have instructions of several sizes, lines from other files, and calls that never return. The Rust host is tested against the toy engine only.
 
 With 100,000 functions and two million lines, loading took 120 ms, setting a breakpoint 11 ms, and passing a hit under 1 µs. Starting a step into took 8 ms, and gave the host 100,000 patches (see [NOTES.md](NOTES.md)).

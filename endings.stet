@@ -1,5 +1,4 @@
-// Says where a step should end, in the terms that claims use. None of this is ever built. It reads
-// the tables directly, and not through the lookups that the steps use.
+// Says where a step should end, in the terms that claims use. None of this is ever built.
 
 part of steps
 

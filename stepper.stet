@@ -132,6 +132,7 @@ pub type Controller {
     Int(breakpoint.id) <= @last_id
       and every earlier in 0..index { @breakpoints[earlier].id != breakpoint.id }
   }
+  // Only the calls that give orders change what's known of the threads.
   claim every pub method except [resume, step, report] {
     identical(@visits, old @visits) and @mode == old @mode
   }
@@ -293,7 +294,8 @@ export fn Controller.step(edit self, thread: Thread, kind: StepKind, stack: [Pos
 }
 
 // Takes the stop that followed the last orders, and returns the next ones. If several threads
-// reach traps at once, report one, and leave the others to reach theirs again.
+// reach traps at once, report one, and leave the others to reach theirs again. Let them take turns,
+// or one that's blocked behind its trap could keep out the thread that it's waiting for.
 export fn Controller.report(edit self, stop: Stop) -> Orders fails Refusal {
   claim succeeds == (old self).expects(stop)
   claim if fails { identical(self, old self) } else { @stands_by(result, old self) }
