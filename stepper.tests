@@ -84,6 +84,19 @@ test "an instruction that ran has to be reported before a pause, so one that loo
   expect debugger.stop(1, :trap, [210]).next == shown(1, :breakpoints([id]), "compound", 11)
 }
 
+test "a pause or an error that came with an instruction is shown, though another thread is next" {
+  (cause, reason) = each((Cause.paused, Reason.paused), (:error, :error))
+  var debugger = controller()
+  id = debugger.break_at(11)
+  _ = debugger.step(1, :over, [210, 105])
+  _ = debugger.step(2, :over, [210, 105])
+  expect debugger.resume().next == :run_one(1)
+  expect debugger.stop(1, :ran_one, [211, 105]).next == :run_one(2)
+  expect debugger.stop(1, cause, [211, 105]) == orders(shown(1, reason, "compound", 11), [210])
+  expect debugger.resume() == orders(:run_one(2), lift: [210])
+  expect debugger.hits(id) == 2
+}
+
 test "a thread that's paused just before its trap still hits it" {
   var debugger = controller()
   _ = debugger.break_at(11)
