@@ -305,6 +305,11 @@ export fn Controller.report(edit self, stop: Stop) -> Orders fails Refusal {
 
   claim if succeeds { @counts(result, old self, (old self).arrival(stop)) }
 
+  // The host can always go on to report a pause or an error that came with an instruction.
+  claim if succeeds and stop.cause is :ran_one {
+    @expects(Stop { ..stop, cause: :paused }) and @expects(Stop { ..stop, cause: :error })
+  }
+
   // A stop is shown just when there's a reason. A breakpoint that's due takes any other's place.
   claim if succeeds {
     reason = (old self).reason_for(stop)

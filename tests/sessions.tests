@@ -34,7 +34,12 @@ data Watched { id: BreakpointId, line: Line, rule: HitRule, hits: u64 = 0 }
 data Expected { thread: Size, ending: Ending? }
 
 // How often the rarer things have happened, to show that the sessions do reach them.
-data Tally { new_numbers: Int = 0, reused_numbers: Int = 0, waits_under_traps: Int = 0 }
+data Tally {
+  new_numbers: Int = 0,
+  reused_numbers: Int = 0,
+  waits_under_traps: Int = 0,
+  overtaken_orders: Int = 0,
+}
 
 data Session {
   rng: Rng,
@@ -48,6 +53,8 @@ data Session {
   planted: Set<Position> = Set(),
   breakpoints: List<Watched> = [],
   step: Expected? = none,
+  // A pause or an error that came with a thread's one instruction, and is the next stop to report.
+  late_stop: (Size, Cause)? = none,
 }
 
 fn Session.live_threads(self) -> List<Size> {
@@ -204,6 +211,7 @@ fn Session.run_all(edit self) -> (Size, Cause)? {
     if not @planted.has(@position(thread)) { @threads[thread].level = none }
   }
 
+  if @late_stop.take() is some(stop) { return stop }
   loop {
     live = @live_threads()
     thread = try @rng.choice(live)
@@ -214,16 +222,23 @@ fn Session.run_all(edit self) -> (Size, Cause)? {
   }
 }
 
-fn Session.run_one(edit self, thread: Size) -> Cause {
-  if @random_interruption() is some(cause) { return cause }
+fn Session.run_one(edit self, thread: Size) -> (Size, Cause) {
+  if @late_stop.take() is some(stop) {
+    @tally.overtaken_orders += 1
+    return stop
+  }
+
+  if @random_interruption() is some(cause) { return (thread, cause) }
   if @threads[thread].wait is not none {
     @tally.waits_under_traps += 1
-    return :blocked
+    return (thread, :blocked)
   }
 
   // It may also have to wait for something outside the program.
-  if @rng.chance(0.1) { return :blocked }
-  @execute(thread) else :ran_one
+  if @rng.chance(0.1) { return (thread, :blocked) }
+  if @execute(thread) is some(cause) { return (thread, cause) }
+  if @random_interruption() is some(cause) { @late_stop = (thread, cause) }
+  (thread, :ran_one)
 }
 
 // Follows orders until a stop is shown or the program ends.
@@ -244,7 +259,7 @@ fn Session.drive(edit self, take first: Orders, take first_notice: Notice?) {
     (thread, cause) = if orders.next is :run_one(alone) {
       expect missing.all(position => position == @position(Int(alone)))
       expect not @planted.has(@position(Int(alone)))
-      (Int(alone), @run_one(Int(alone)))
+      @run_one(Int(alone))
     } else {
       expect orders.next is :resume_all and missing.is_empty()
       @run_all() else return
@@ -343,4 +358,5 @@ test "the same holds for a fixed set of sessions" {
   expect tallies.sum(tally => tally.new_numbers) > 500
   expect tallies.sum(tally => tally.reused_numbers) > 500
   expect tallies.sum(tally => tally.waits_under_traps) > 500
+  expect tallies.sum(tally => tally.overtaken_orders) > 20
 }
