@@ -45,7 +45,7 @@ While the program is paused, call `set_breakpoint`, `remove_breakpoint`, `step` 
 | Cause | When |
 |-|-|
 | `Trap` | It reached a planted breakpoint. Give the breakpoint's own position. If several threads did, report one, and leave the others to reach theirs again. Let them take turns, since one may be waiting for another. |
-| `RanOne` | It ran the instruction that `RunOne` asked for. Report this before a pause or an error that came with it. If it started a thread, keep that one paused. |
+| `RanOne` | It ran the instruction that `RunOne` asked for. If it ended or came to a handler, report that instead. If a pause or an error came with it, report this first, make the patches, and report the other without running anything. If it started a thread, keep that one paused. |
 | `Blocked` | That instruction has to wait for another thread. The breakpoint goes back in, the others run, and it's tried again. |
 | `Paused` | The developer asked to pause. **This is how a step is canceled.** |
 | `Error` | It met an error that the developer should see. |

@@ -36,10 +36,10 @@ spec fn Controller.expects(self, stop: Stop) -> Bool {
   (stop.cause is :exited or stop.stack.size > 0) and match @mode {
     :paused => false
     :running => stop.cause is :trap | :paused | :error | :caught | :exited
-    :running_one(thread) => stop.thread == thread
-      and if stop.cause is :trap | :blocked | :paused | :error {
-        @counted_at(thread) == stop.stack[0]
-      }
+    :running_one(thread) if stop.thread != thread => stop.cause is :paused | :error
+    :running_one(thread) => if stop.cause is :trap | :blocked | :paused | :error {
+      @counted_at(thread) == stop.stack[0]
+    }
   }
 }
 

@@ -17,7 +17,8 @@ pub type Cause =
   // It reached a planted breakpoint, and hasn't run the instruction there.
   | trap
   // It has run the instruction that `run_one` asked for. Report this before a pause or an error
-  // that came with it, since an instruction that jumps to itself would seem not to have run.
+  // that came with it, since an instruction that jumps to itself would seem not to have run. In
+  // between, make the patches that come back, but run nothing.
   | ran_one
   // It can't run that instruction until another thread has done something, such as free a lock.
   | blocked
@@ -345,9 +346,13 @@ fn Controller.allows(self, stop: Stop) -> Bool {
   match @mode {
     :paused => false
     :running => stop.cause is not :ran_one | :blocked
+
+    // It may have come with that thread's own instruction, just before these orders were given.
+    :running_one(thread) if stop.thread != thread => stop.cause is :paused | :error
+
     :running_one(thread) => {
       has_stayed = stop.stack.first() is some(position) and @is_visiting(thread, position)
-      stop.thread == thread and (has_stayed or stop.cause is :ran_one | :caught | :exited)
+      has_stayed or stop.cause is :ran_one | :caught | :exited
     }
   }
 }
