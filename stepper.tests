@@ -1,5 +1,5 @@
-import ./samples { compound, line, main_function, price, statement }
-import ./tables { Row }
+import ./samples { compound, filler, line, main_function, price, statement }
+import ./tables { InlinedCall, Row }
 
 fn controller() -> Controller { Controller.new([main_function(), compound(), price()]) }
 
@@ -288,6 +288,37 @@ test "step into enters inlined calls one at a time, without running anything" {
   expect debugger.step(1, :into, [310]) == orders(finished("round", 41))
   expect debugger.step(1, :into, [310]).next == :resume_all
   expect debugger.stop(1, :trap, [320]).next == finished("fee", 32)
+}
+
+// Line 2 calls `compound`, which returns to 110. Line 3 calls it again, and that call is inlined.
+fn with_inlined_copy(rows: List<Row>) -> Controller {
+  inlined_calls: List<InlinedCall> = [InlinedCall { name: "compound", line: line(3) }]
+  Controller.new([Function { name: "main", rows, end: 130, inlined_calls }, compound()])
+}
+
+test "a step that comes back to an inlined call's prologue is shown on the caller's line" {
+  (cause, expected) =
+    each((Cause.trap, finished("main", 3)), (Cause.caught, cut_short(1, :unwound, "main", 3)))
+
+  var debugger = with_inlined_copy([statement(100, 2), filler(110, 10, 1), statement(120, 11, 1)])
+  _ = debugger.step(1, each(:into, :over, :out), [230, 110])
+  expect debugger.stop(1, cause, [110]).next == expected
+}
+
+test "a step that returns isn't shown in an inlined call that has some of its code further up" {
+  rows: List<Row> = [statement(90, 13, 1), statement(100, 2), statement(110, 11, 1)]
+  var debugger = with_inlined_copy(rows)
+  _ = debugger.step(1, :over, [230, 110])
+  expect debugger.stop(1, :trap, [110]).next == finished("main", 3)
+}
+
+test "step into ends past an inlined call's prologue" {
+  rows: List<Row> = [statement(320, 32, 1), filler(330, 40, 3), statement(335, 41, 3)]
+  var debugger = Controller.new([Function { ..price(), rows }])
+  _ = debugger.step(1, :out, [320])
+  expect debugger.stop(1, :trap, [330]).next == finished("price", 22)
+  expect debugger.step(1, :into, [330]).next == :resume_all
+  expect debugger.stop(1, :trap, [335]).next == finished("round", 41)
 }
 
 test "an error in any thread cuts a step short" {
