@@ -52,6 +52,28 @@ pub spec fn Step.is_deeper(self, tables: Tables, stack_size: Int, scope: Scope) 
   }
 }
 
+// Tells whether a thread has returned from the step's frame, and showing it in `scope` would put it
+// in an inlined call that hadn't led to that frame.
+pub spec fn Step.overshoots_caller(
+  self,
+  tables: Tables,
+  position: Position,
+  stack_size: Int,
+  scope: Scope,
+) -> Bool {
+  code = tables.code_at(position) else return false
+  stack_size == @depth - 1
+    and @return_address == position
+    and position > code.entry()
+    and not code.encloses(scope, code.row_at(position - 1).scope)
+}
+
+pub spec fn begins_statement_at(tables: Tables, position: Position) -> Bool {
+  any code in tables.functions {
+    any row in code.rows() { row.start == position and row.begins_statement }
+  }
+}
+
 // Tells whether a return address follows a call that has source lines.
 spec fn returns_to_lines(tables: Tables, address: Position) -> Bool {
   address > 0 and any code in tables.functions { code.has(address - 1) }

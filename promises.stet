@@ -176,7 +176,8 @@ spec fn Controller.may_end(self, stepping: Stepping, stop: Stop, notice: Notice)
   // A breakpoint is shown in the call that it was set in, which may be an inlined one.
   is_too_deep = stop.stack.size > step.depth
     or (notice.reason is not :breakpoints(_)
-      and step.is_deeper(@tables, stop.stack.size, visit.scope))
+      and (step.is_deeper(@tables, stop.stack.size, visit.scope)
+        or step.overshoots_caller(@tables, position, stop.stack.size, visit.scope)))
   must_leave = step.kind is :out or notice.reason is :unwound
   stop.thread == stepping.thread
     and not is_too_deep

@@ -6,7 +6,7 @@
 part promises
 
 import ./breakpoints { Breakpoint, BreakpointId, HitRule, count_hit, due_ids, has_counted }
-import ./steps { Step, StepKind, has_nowhere_to_end }
+import ./steps { Step, StepKind, begins_statement_at, has_nowhere_to_end }
 import ./tables { BadTable, Function, Line, Place, Position, Scope, Tables }
 import ./traps { Patches, Traps }
 
@@ -260,7 +260,9 @@ export fn Controller.step(edit self, thread: Thread, kind: StepKind, stack: [Pos
     if result.next is :show(notice) {
       notice.thread == thread
         and if notice.ends_step() {
-          kind is :into and notice.reason is :step_finished
+          kind is :into
+            and notice.reason is :step_finished
+            and begins_statement_at(@tables, stack[0])
         } else {
           notice.reason is :breakpoints(_)
         }

@@ -140,6 +140,7 @@ pub fn Step.progress(self, tables: Tables, stack: [Position]) -> Progress {
     (result is :leave(_)) == @is_left(tables, stack[0], stack.size)
       and (@kind is not :out or result is :leave(_))
       and (@kind is :into or not @is_deeper(tables, stack.size, scope))
+      and not @overshoots_caller(tables, stack[0], stack.size, scope)
   }
 
   claim if result is not :go_on and stack.size >= @depth { @needs(tables, stack[0]) }

@@ -17,7 +17,8 @@ pub fn step_ending(
 ) -> Ending? {
   start = run[from]
   start_levels = program.code[start.top().at].levels
-  if kind is :into and level + 1 < start_levels.size {
+  is_at_statement = program.code[start.top().at].begins_from is not none
+  if kind is :into and is_at_statement and level + 1 < start_levels.size {
     return Ending { index: from, level: level + 1 }
   }
 

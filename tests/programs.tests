@@ -126,6 +126,13 @@ fn Compiler.begin_statement(edit self, file: Int, number: Int) {
   if @begins_from is none { @begins_from = level }
 }
 
+// A statement that opens with an inlined call only begins after that call's prologue.
+fn Compiler.emit_prologue(edit self, routine: Size, edit rng: Rng) {
+  begins_from = @begins_from.take()
+  if @routines[routine].has_prologue { @emit(:work, edit rng) }
+  @begins_from = begins_from
+}
+
 // Returns where each of the statements begins.
 fn Compiler.emit_body(edit self, routine: Size, edit rng: Rng) -> List<Size> {
   var starts = List<Size>()
@@ -168,6 +175,7 @@ fn Compiler.emit_inlined(edit self, callee: Size, edit rng: Rng) {
   @inlined_calls.push(InlinedCall { name: "f{callee}", line: caller.line, caller: caller.scope })
   if @last_entered is none { @last_entered = @levels.size - 1 }
   @levels.push(Level.at_start(callee, @inlined_calls.size))
+  @emit_prologue(callee, edit rng)
   _ = @emit_body(callee, edit rng)
   _ = @levels.pop()
 }
@@ -176,7 +184,7 @@ fn Compiler.emit_routine(edit self, routine: Size, edit rng: Rng) {
   entry = @program.code.size
   @levels = [Level.at_start(routine, 0)]
   @inlined_calls = []
-  if @routines[routine].has_prologue { @emit(:work, edit rng) }
+  @emit_prologue(routine, edit rng)
   starts = @emit_body(routine, edit rng)
   @begin_statement(routine, starts.size + 1)
   @emit(
