@@ -18,7 +18,7 @@
 - A step that returns ends at once, in the middle of the caller's line. If the caller has no source lines, it goes on to the nearest one that does.
 - Step out is refused if no caller has source lines. So is step over, in code that has none itself.
 - A loop that stays on one line is stepped over whole.
-- A step that reaches the start of an inlined call is shown on the caller's line. Step into then enters it without running anything.
+- A step that reaches the start of an inlined call is shown on the caller's line. Step into then enters it, and runs nothing but its prologue, if it has one.
 - A breakpoint that's due is shown even inside a call that's being stepped over. Where a step finishes on one, the breakpoint is given as the reason.
 - An error that's caught inside the call being stepped, or deeper, doesn't end the step. One that leaves that call ends it at the handler.
 - A breakpoint has one hit count for all threads and all inlined copies of its line. A line where no statement begins is refused, and isn't moved to the next.

@@ -280,7 +280,7 @@ export fn Controller.step(edit self, thread: Thread, kind: StepKind, stack: [Pos
   scope = @scope(thread, position)
   step = Step.new(@tables, kind, stack, scope) else fail :no_caller
 
-  // The thread is already at the inlined call's code, so entering it runs nothing.
+  // The thread is already at a statement of the inlined call, so entering it runs nothing.
   if kind is :into and @tables.call_to_enter(position, scope) is some(inner) {
     @visits[thread].scope = inner
     return @pause(thread, :step_finished, stack)

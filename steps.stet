@@ -159,7 +159,13 @@ pub fn Step.progress(self, tables: Tables, stack: [Position]) -> Progress {
   position = stack[0]
   if stack.size < @depth {
     code = tables.code_at(position) else return :replace(Step.to_caller(tables, @kind, stack))
-    return :leave(code.arrival_scope(position))
+
+    // A call that's its function's last instruction never returns, whatever function follows it.
+    has_returned =
+      stack.size == @depth - 1 and @return_address == position and position > code.entry()
+    return :leave(
+      if has_returned { code.return_scope(position) } else { code.arrival_scope(position) }
+    )
   }
 
   code = tables.code_at(position) else return :go_on

@@ -205,11 +205,20 @@ pub fn Code.next_scope(self, outer: Scope, inner: Scope) -> Scope {
   scope
 }
 
-// Returns the scope to show a thread in when it arrives at a position. An inlined call that only
-// begins there hasn't been entered yet, so the developer can still step over it.
+// Returns the scope to show a thread in when a call returns to a position. That's the one that made
+// the call, or what's around it if it has ended too.
+pub fn Code.return_scope(self, position: Position) -> Scope {
+  @common_scope(@row_at(position - 1).scope, @row_at(position).scope)
+}
+
+// Returns the scope to show a thread in when it arrives at a handler. An inlined call that has yet
+// to run a statement hasn't been entered, so the developer can still step over it.
 pub fn Code.arrival_scope(self, position: Position) -> Scope {
   var scope = @row_at(position).scope
-  while scope > 0 and @first_statements[scope] == position { scope = @inlined_call(scope).caller }
+  while scope > 0 and position <= (@first_statements[scope] else position) {
+    scope = @inlined_call(scope).caller
+  }
+
   scope
 }
 
@@ -287,9 +296,10 @@ pub fn Tables.innermost_scope(self, position: Position) -> Scope {
   if @code_at(position) is some(code) { code.row_at(position).scope } else { 0 }
 }
 
-// Returns the inlined call made by `scope` that the instruction at a position belongs to, if any.
+// If a statement begins at a position, inside an inlined call made by `scope`, returns that call.
 pub fn Tables.call_to_enter(self, position: Position, scope: Scope) -> Scope? {
   code = try @code_at(position)
-  innermost = code.row_at(position).scope
-  if innermost == scope { none } else { code.next_scope(scope, innermost) }
+  row = code.row_at(position)
+  is_at_statement = row.start == position and row.begins_statement
+  if is_at_statement and row.scope != scope { code.next_scope(scope, row.scope) } else { none }
 }

@@ -70,7 +70,7 @@ test "an inlined call with a prologue begins at its first statement" {
   inlined_calls: List<InlinedCall> = [InlinedCall { name: "g", line: line(2) }]
   tables = Tables.new([Function { name: "f", rows, end: 50, inlined_calls }])
   expect tables.statements_on(line(2)).into_list() == [(30, 0)]
-  expect tables.functions[0].arrival_scope(30) == 0
+  expect tables.functions[0].arrival_scope(each(20, 30)) == 0
 }
 
 test "a tail call has to be in its function" {
