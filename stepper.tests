@@ -265,6 +265,30 @@ test "step into ends past the callee's prologue, even if it's the same function"
   expect debugger.traps.planted.is_empty()
 }
 
+test "step into goes to the next line if the callee leaves before its first statement" {
+  (cause, position) = each((Cause.trap, Position(105)), (Cause.caught, Position(107)))
+  var debugger = controller()
+  _ = debugger.step(1, :into, [101])
+  _ = debugger.stop(1, :trap, [200, 105])
+  _ = debugger.stop(1, :ran_one, [201, 105])
+
+  // It returns early, or throws an error that the rest of line 2 catches.
+  if cause is :caught or debugger.traps.planted.has(position) {
+    expect debugger.stop(1, cause, [position]).next == :resume_all
+  }
+
+  expect debugger.stop(1, :trap, [110]).next == finished("main", 3)
+}
+
+test "step into isn't planned anew for each call of a callback that runs no statement" {
+  var debugger = controller()
+  _ = debugger.step(1, :into, [111])
+  _ = debugger.stop(1, :trap, [200, 905, 115])
+  _ = debugger.stop(1, :ran_one, [201, 905, 115])
+  if debugger.traps.planted.has(905) { expect debugger.passes(1, [905, 115]) }
+  expect debugger.passes(1, [200, 905, 115])
+}
+
 test "step into goes to the next line if there's no call" {
   var debugger = controller()
   _ = debugger.step(1, :into, [210, 105])
