@@ -147,6 +147,11 @@ pub fn Step.progress(self, tables: Tables, stack: [Position]) -> Progress {
   claim if result is :go_on { @continues(self, tables, stack) }
   claim if result is :replace(next) { next.continues(self, tables, stack) }
 
+  // Nothing that a deeper call does can make the step lose its own frame.
+  claim if result is :replace(next) and stack.size > @depth {
+    next.depth == @depth and next.origin == @origin and next.return_address == @return_address
+  }
+
   // Only step into ever follows its thread into a deeper call.
   claim if @kind is not :into {
     match result {

@@ -1,6 +1,6 @@
 // Makes up programs, compiles them, and records what their threads would do. The programs have
 // recursion, inlined calls, tail calls, calls that never return, loops, caught errors, waits,
-// included lines and code without source lines.
+// included lines and code without source lines. A prologue may call, throw or return too.
 
 import random { Rng }
 import ../tables { Function, InlinedCall, Line, Position, Row }
@@ -15,13 +15,13 @@ const max_instruction_size = 4
 const max_inlining = 2
 const max_call_depth = 6
 
-type Operation = work | call(Size) | inline(Size) | tail_call(Size) | repeat | throw | wait
+type Operation = work | call(Size) | inline(Size) | tail_call(Size) | leave | repeat | throw | wait
 
 data Statement { is_included: Bool, operations: List<Operation> }
 
 data Routine {
   has_lines: Bool,
-  has_prologue: Bool,
+  prologue: List<Operation>,
   statements: List<Statement>,
   // What it calls with its last instruction, if it doesn't return.
   last_callee: Size?,
@@ -36,6 +36,7 @@ fn random_operation(edit rng: Rng) -> Operation {
     8 => :repeat
     9 => :throw
     10 => :wait
+    11 => :leave
     else => :work
   }
 }
@@ -46,9 +47,14 @@ fn random_routine(edit rng: Rng) -> Routine {
     operations: List.filled_by(1 + rng.below(2), _ => random_operation(edit rng)),
   })
 
+  // A prologue has no statements to go back to, and no inlined call begins any.
+  prologue = List
+    .filled_by(rng.below(3), _ => random_operation(edit rng))
+    .filter(operation => operation is not :repeat | :inline(_))
+
   Routine {
     has_lines: rng.below(4) > 0,
-    has_prologue: rng.chance(0.5),
+    prologue,
     statements,
     last_callee: if rng.chance(0.15) { rng.below(routine_count) } else { none },
   }
@@ -126,10 +132,30 @@ fn Compiler.begin_statement(edit self, file: Int, number: Int) {
   if @begins_from is none { @begins_from = level }
 }
 
+// A loop goes back to one of `starts`.
+fn Compiler.emit_operation(edit self, operation: Operation, starts: [Size], edit rng: Rng) {
+  match operation {
+    :work => @emit(:work, edit rng)
+    :call(callee) => @emit(:call(callee), edit rng)
+    :inline(callee) => @emit_inlined(callee, edit rng)
+    :repeat => @emit(:may_repeat(starts[rng.below(starts.size)]), edit rng)
+    :throw => @emit(:throw, edit rng)
+    :wait => @emit(:wait, edit rng)
+    :tail_call(callee) => @emit_optional(:tail_call(callee), edit rng)
+    :leave => @emit_optional(:leave, edit rng)
+  }
+}
+
+fn Compiler.emit_optional(edit self, action: Action, edit rng: Rng) {
+  @emit(:may_skip, edit rng)
+  @emit(action, edit rng)
+}
+
 // A statement that opens with an inlined call only begins after that call's prologue.
 fn Compiler.emit_prologue(edit self, routine: Size, edit rng: Rng) {
   begins_from = @begins_from.take()
-  if @routines[routine].has_prologue { @emit(:work, edit rng) }
+  prologue = copy @routines[routine].prologue
+  for operation in prologue { @emit_operation(operation, [], edit rng) }
   @begins_from = begins_from
 }
 
@@ -146,20 +172,7 @@ fn Compiler.emit_body(edit self, routine: Size, edit rng: Rng) -> List<Size> {
     }
 
     starts.push(@program.code.size)
-    for operation in statement.operations {
-      match operation {
-        :work => @emit(:work, edit rng)
-        :call(callee) => @emit(:call(callee), edit rng)
-        :inline(callee) => @emit_inlined(callee, edit rng)
-        :repeat => @emit(:may_repeat(starts[rng.below(starts.size)]), edit rng)
-        :throw => @emit(:throw, edit rng)
-        :wait => @emit(:wait, edit rng)
-        :tail_call(callee) => {
-          @emit(:may_skip, edit rng)
-          @emit(:tail_call(callee), edit rng)
-        }
-      }
-    }
+    for operation in statement.operations { @emit_operation(operation, starts, edit rng) }
   }
 
   starts
