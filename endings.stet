@@ -23,6 +23,13 @@ spec fn Step.ends_on(self, code: Code, row: Row) -> Bool {
   }
 }
 
+// Tells whether the step ends when a deeper call of a function comes to a position.
+spec fn Step.ends_in_callee(self, code: Code, position: Position) -> Bool {
+  @kind is :into
+    and (position == code.entry() or @entered.has(code.entry()))
+    and any row in code.rows() { row.start == position and row.begins_statement }
+}
+
 // Tells whether the step ends when its thread arrives at a position with a stack of this size.
 pub spec fn Step.ends_at(self, tables: Tables, position: Position, stack_size: Int) -> Bool {
   any code in tables.functions {
@@ -32,7 +39,7 @@ pub spec fn Step.ends_at(self, tables: Tables, position: Position, stack_size: I
       } else if @is_at_home(code, stack_size) {
         any row in code.rows() { row.start == position and @ends_on(code, row) }
       } else {
-        @kind is :into and position == code.entry() and code.rows()[0].begins_statement
+        @ends_in_callee(code, position)
       }
   }
 }
@@ -89,31 +96,20 @@ pub spec fn Step.waits_for_caller(self, tables: Tables, stack: [Position]) -> Bo
     and if @return_address is some(address) { returns_to_lines(tables, address) }
 }
 
-// Tells whether the step goes on from `origin` in the top frame. At a tail call it can't, since
-// whatever runs in that frame next is a deeper call.
-spec fn Step.goes_on_from(
-  self,
-  tables: Tables,
-  stack: [Position],
-  code: Code,
-  origin: Origin,
-) -> Bool {
-  if any call in code.tail_calls() { stack.first() == call } {
-    @waits_for_caller(tables, stack)
-  } else {
-    @origin == origin and @depth == stack.size and @return_address == stack.get(1)
-  }
-}
-
 // Tells whether this is the step to take from a stack, for a thread that's shown in `scope`.
 pub spec fn Step.begins_at(self, tables: Tables, stack: [Position], scope: Scope) -> Bool {
   position = stack.first() else return false
   code = tables.code_at(position) else return @waits_for_caller(tables, stack)
   if @kind is :out and scope == 0 { return @waits_for_caller(tables, stack) }
 
+  // Whatever runs in the frame after a tail call is a deeper call.
+  if any call in code.tail_calls() { call == position } { return @waits_for_caller(tables, stack) }
+
   row = code.row_at(position)
   line = code.seen_from(scope, row.scope, row.line)
-  @goes_on_from(tables, stack, code, Origin { entry: code.entry(), scope, line })
+  @origin == Origin { entry: code.entry(), scope, line }
+    and @depth == stack.size
+    and @return_address == stack.get(1)
 }
 
 // Tells whether this is what becomes of a step when its thread arrives where it doesn't end.
@@ -125,8 +121,8 @@ pub spec fn Step.continues(self, earlier: Step, tables: Tables, stack: [Position
   code = tables.code_at(position) else return self == earlier
   if earlier.is_at_home(code, stack.size) {
     if code.tail_calls().has(position) { @waits_for_caller(tables, stack) } else { self == earlier }
-  } else if @kind is :into and position == code.entry() {
-    @goes_on_from(tables, stack, code, Origin { entry: position, scope: 0, line: none })
+  } else if @kind is :into and position == code.entry() and not earlier.entered.has(position) {
+    self == Step { ..earlier, entered: @entered } and @entered == earlier.entered + [position]
   } else {
     self == earlier
   }
@@ -149,6 +145,7 @@ pub spec fn has_nowhere_to_end(
 pub spec fn Step.needs(self, tables: Tables, position: Position) -> Bool {
   @return_address == position or any code in tables.functions {
     (@kind is :into and position == code.entry())
+      or @ends_in_callee(code, position)
       or (@is_at_home(code, @depth)
         and (code.tail_calls().has(position)
           or any row in code.rows() { row.start == position and @ends_on(code, row) }))

@@ -285,7 +285,7 @@ test "step into isn't planned anew for each call of a callback that runs no stat
   _ = debugger.step(1, :into, [111])
   _ = debugger.stop(1, :trap, [200, 905, 115])
   _ = debugger.stop(1, :ran_one, [201, 905, 115])
-  if debugger.traps.planted.has(905) { expect debugger.passes(1, [905, 115]) }
+  expect not debugger.traps.planted.has(905)
   expect debugger.passes(1, [200, 905, 115])
 }
 
@@ -430,7 +430,6 @@ test "step into goes through a function that only makes a tail call" {
   var debugger = with_tail_call(200)
   _ = debugger.step(1, :into, [101])
   expect debugger.stop(1, :trap, [200, 105]).next == :run_one(1)
-  expect not debugger.traps.planted.has(210)
   _ = debugger.stop(1, :ran_one, [100, 105])
   expect debugger.stop(1, :trap, [100, 105]).next == finished("main", 2)
 }

@@ -16,8 +16,8 @@ pub type StepKind =
   // To the caller, as soon as this call returns.
   | out
 
-// Where in its frame a step began. A step that has just entered a function has no line to leave.
-data Origin { entry: Position, scope: Scope, line: Line? }
+// Where in its frame a step began.
+data Origin { entry: Position, scope: Scope, line: Line }
 
 pub type Step {
   pub readonly kind: StepKind,
@@ -27,6 +27,9 @@ pub type Step {
   origin: Origin?,
   // Where that frame returns to. This is none for the outermost frame.
   return_address: Position?,
+  // The entries of the callees whose prologues a step into has seen begin. It ends at whichever of
+  // their statements comes first, but they may all return or throw before they reach one.
+  entered: List<Position> = [],
 }
 
 // Plans a step of a thread that's shown in `scope`. Returns none if it has nowhere to end.
@@ -35,22 +38,17 @@ pub fn Step.new(tables: Tables, kind: StepKind, stack: [Position], scope: Scope)
   claim (result is none) == has_nowhere_to_end(tables, kind, stack, scope)
 
   if tables.code_at(stack[0]) is some(code) and (kind is not :out or scope > 0) {
+    // A tail call gives the frame away. Whatever runs in it after that is a deeper call, even if
+    // it's the same function.
+    if code.tail_calls().has(stack[0]) { return Step.to_caller(tables, kind, stack) }
+
     line = code.line_in(code.row_at(stack[0]), scope)
-    return Step.in_frame(tables, kind, stack, Origin { entry: code.entry(), scope, line })
+    origin = Origin { entry: code.entry(), scope, line }
+    return Step { kind, depth: stack.size, origin, return_address: stack.get(1) }
   }
 
   step = Step.to_caller(tables, kind, stack)
   if step.depth > 1 or kind is :into { step } else { none }
-}
-
-// Plans to go on in the top frame, unless a tail call is about to give that frame away. Whatever
-// runs in it after that is a deeper call, even if it's the same function.
-fn Step.in_frame(tables: Tables, kind: StepKind, stack: [Position], origin: Origin) -> Step {
-  if tables.code_at(stack[0]) is some(code) and code.tail_calls().has(stack[0]) {
-    return Step.to_caller(tables, kind, stack)
-  }
-
-  Step { kind, depth: stack.size, origin, return_address: stack.get(1) }
 }
 
 // Plans to wait for the nearest caller that has source lines. If there's none, the step waits for
@@ -100,6 +98,11 @@ pub fn Step.positions(self, tables: Tables) -> List<Position> {
 
       positions.push(code.entry())
     }
+  }
+
+  for entry in @entered {
+    code = tables.code_at(entry) else panic("only a function's entry is ever entered")
+    positions.extend(code.statement_starts())
   }
 
   if @return_address is some(address) { positions.push(address) }
@@ -152,7 +155,7 @@ pub fn Step.progress(self, tables: Tables, stack: [Position]) -> Progress {
     next.depth == @depth and next.origin == @origin and next.return_address == @return_address
   }
 
-  // Only step into ever follows its thread into a deeper call.
+  // Only step into ever ends in a deeper call.
   claim if @kind is not :into {
     match result {
       :go_on => true
@@ -182,10 +185,13 @@ pub fn Step.progress(self, tables: Tables, stack: [Position]) -> Progress {
     }
 
     if code.tail_calls().has(position) { return :replace(Step.to_caller(tables, @kind, stack)) }
-  } else if @kind is :into and position == code.entry() {
-    if code.row_at(position).begins_statement { return :finish(0) }
-    origin = Origin { entry: position, scope: 0, line: none }
-    return :replace(Step.in_frame(tables, :into, stack, origin))
+  } else if @kind is :into {
+    is_entered = @entered.has(code.entry())
+    if not is_entered and position != code.entry() { return :go_on }
+    if code.begins_statement(position) { return :finish(0) }
+    if not is_entered {
+      return :replace(Step { ..self, entered: @entered + [position] })
+    }
   }
 
   :go_on

@@ -136,6 +136,22 @@ pub fn Code.row_at(self, position: Position) -> Row {
   @function.rows[@function.rows.partition_point(row => row.start <= position) - 1]
 }
 
+// Tells whether a statement begins at a position in this function.
+pub fn Code.begins_statement(self, position: Position) -> Bool {
+  claim result == any row in @rows() { row.start == position and row.begins_statement }
+
+  row = @row_at(position)
+  row.start == position and row.begins_statement
+}
+
+pub fn Code.statement_starts(self) -> List<Position> {
+  claim every row in @rows() {
+    if row.begins_statement { result.has(row.start) }
+  }
+
+  @function.rows.filter(row => row.begins_statement).map(row => row.start)
+}
+
 fn Code.inlined_call(self, scope: Scope) -> read InlinedCall { @function.inlined_calls[scope - 1] }
 
 // Tells whether `outer` is `inner`, or makes the inlined calls that lead to it.
@@ -299,7 +315,7 @@ pub fn Tables.innermost_scope(self, position: Position) -> Scope {
 // If a statement begins at a position, inside an inlined call made by `scope`, returns that call.
 pub fn Tables.call_to_enter(self, position: Position, scope: Scope) -> Scope? {
   code = try @code_at(position)
-  row = code.row_at(position)
-  is_at_statement = row.start == position and row.begins_statement
-  if is_at_statement and row.scope != scope { code.next_scope(scope, row.scope) } else { none }
+  innermost = code.row_at(position).scope
+  if innermost == scope or not code.begins_statement(position) { return none }
+  code.next_scope(scope, innermost)
 }
