@@ -1,7 +1,10 @@
 # Notes
 
 ## Open questions
-- **What can the engine do?** SPEC.md doesn't say. The library assumes that it stops all threads together, can run one instruction of one thread, and gives the whole call stack at each stop. It also assumes that threads take turns when several reach traps at once. A host that always reports the same one can hang, if that thread is waiting for one of the others.
+- **What can the engine do?** SPEC.md doesn't say. The library assumes that it stops all threads together, can run one instruction of one thread, and gives the whole call stack at each stop. It also assumes that threads take turns when several reach traps at once. A host that always reports the same one can hang, if that thread is waiting for one of the others. So can a breakpoint or a step's trap on an instruction that two threads have to be in at once, such as a barrier, since each is only ever tried alone.
+- **Can the compiler give a line that opens with an inlined call an instruction of its own?** If not, that line's breakpoint goes on the call's lowest statement, which can break rule 4. It counts every pass of a loop that opens the call, counts adjacent unrolled copies once, and misses calls whose code doesn't start at its lowest statement. The tables don't say where jumps go, so the library can't tell. With such an instruction, and the call laid out after it, the count is exact.
+- **Will optimized code be debugged?** A step in an inlined call ends at the first row that's outside it, even if the compiler only moved that row there and the call goes on. A function that's split into hot and cold parts can't be described, and step over runs through the other part. A conditional tail call can't be listed, so a step over one to the same function can end in it, against rule 1. Each would need more in the tables.
+- **Should a breakpoint in an inlined call stop a thread that's already shown on the calling line,** at the same position? Here the position is hit once, so a breakpoint on the call's first line isn't shown for that call. The alternative is a second stop, with nothing run in between.
 - **Should a step survive a stop that's shown for another reason,** such as another thread's breakpoint? Here it's canceled, as in GDB, so that it can't finish later when the developer has forgotten it.
 - **Is planting a breakpoint cheap?** The tables don't say where calls go, so step into plants one at the start of every function. That catches indirect calls and callbacks, but costs the host one patch for each function.
 
@@ -15,12 +18,13 @@
 
 ## Other rules
 - All threads run during a step, so a step over a call that waits for another thread can finish.
-- A step that returns ends at once, in the middle of the caller's line. If the caller has no source lines, it goes on to the nearest one that does.
+- A step that returns ends at once, in the middle of the caller's line. If the caller has no source lines, it goes on to the nearest one that does. If there's none, the thread runs on, though step into still ends at the next call that has lines.
 - Step out is refused if no caller has source lines. So is step over, in code that has none itself.
+- Step into goes through a call that returns or throws before its first statement, as step over would.
 - A loop that stays on one line is stepped over whole.
 - A step that reaches the start of an inlined call is shown on the caller's line. Step into then enters it, and runs nothing but its prologue, if it has one.
 - A breakpoint that's due is shown even inside a call that's being stepped over. Where a step finishes on one, the breakpoint is given as the reason.
-- An error that's caught inside the call being stepped, or deeper, doesn't end the step. One that leaves that call ends it at the handler.
+- An error that's caught inside the call being stepped, or deeper, doesn't end the step. One that leaves that call ends it at the handler. If the handler has no source lines, the step goes on as if the call had returned there.
 - A breakpoint has one hit count for all threads and all inlined copies of its line. A line where no statement begins is refused, and isn't moved to the next.
 - Breakpoints that share a position are hit together, and shown once, in the outermost of their calls.
 - A thread that's paused just before a breakpoint hits it when it's next resumed or stepped.

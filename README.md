@@ -54,14 +54,17 @@ While the program is paused, call `set_breakpoint`, `remove_breakpoint`, `step` 
 
 In the tables, each function is one run of positions. Start a row wherever the line or the inlined call changes, and wherever a handler or a jump from another line lands. Steps stop and breakpoints go where a row `begins_statement`, so clear that for a prologue and for the later rows of a statement. List any tail calls. Steps run through code that has no table.
 
+An inlined call is taken to begin at its lowest statement. If a statement opens with one, give it an instruction and a row of its own first, or its breakpoint may miscount. [NOTES.md](NOTES.md) has that and the other limits with optimized code.
+
 ## What's proved
 
 These hold for any tables and any order of calls, as long as the call doesn't panic. The proofs stop at the library's edge: they take it that the host makes its patches, follows its orders and reports every stop truly. Their terms are in [promises.stet](promises.stet) and [endings.stet](endings.stet).
 
 **Steps**
-- Unless another stop cuts it short, a step over or out ends in its own thread, and never with a deeper stack than it began with. That holds whether it finishes, finishes on a breakpoint that's due, or is unwound. It isn't shown in a deeper inlined call either, unless a breakpoint there is due. Once its frame has made a tail call that the tables list, it can only end in a caller.
+- Unless another stop cuts it short, a step over or out ends in its own thread, and never with a deeper stack than it began with. That holds whether it finishes, finishes on a breakpoint that's due, or is unwound. Once its frame has made a tail call that the tables list, it can only end in a caller.
+- Unless a breakpoint is due there, such a step isn't shown in a deeper inlined call of its own frame. If it returns, it isn't shown in an inlined call that it wasn't called from.
 - A step out has left the call that it began in, real or inlined, by the time that it finishes.
-- When a step's thread is reported where the step should end, the stop is shown. Any step should end on leaving an inlined call, or back in the nearest caller with lines. Step over and into should also end at a statement on another line or in another file, and step into at a callee's first statement. Another thread can cut a step short, but can't finish it or change its plan.
+- When a step's thread reports a trap or a handler where the step should end, the stop is shown. Any step should end on leaving an inlined call, or back in the nearest caller with lines. Step over and into should also end at a statement on another line or in another file, and step into at a callee's first statement. A deeper call can't make a step lose its own frame. Another thread can cut a step short, but can't finish it or change its plan.
 - Whenever all threads resume, a trap is planted at each of those places that the step could reach next, or on the only way there. The exception is a handler, which the host has to report.
 - Whenever a stop is shown, no step is left, and exactly the user's breakpoints are planted.
 
@@ -73,16 +76,16 @@ These hold for any tables and any order of calls, as long as the call doesn't pa
 
 **Refusals**
 - A call that's refused changes nothing.
-- A resume, a step, a report or a removal is only refused if it's out of turn, has an empty stack, names no breakpoint, or is a step with no caller to end in.
+- A resume, a step, a report or a removal is only refused if it's out of turn, has an empty stack, names no breakpoint, or is a step with no caller to end in. A pause or an error that came with `RanOne` is never out of turn.
 
 ## What's only tested
 
 - That a step ends at all, and that threads which wait for each other are never held up for good.
 - Finding the positions where a line's statements begin. The proofs about a breakpoint start from the positions that were found.
-- Which inlined call a thread is shown in, beyond the limit above, and the name that's shown. The proofs about a step start from the call that its thread was shown in. Step into an inlined call that runs nothing is only tested too.
+- The line and the name that a stop is shown with, and which inlined call it's shown in, beyond the limits above. That includes a handler in a caller, and a step into that runs nothing. The proofs about a step start from the call that its thread was shown in.
 - That sound tables are accepted and loaded whole, and the one-line test of whether a position is in a function, which the claims share with the code.
 - That no call panics. Some indexes and counters are checked at run time.
 
-Thousands of random sessions compare every stop and hit count with a model that reads ahead in each thread's run. Their threads start in mid-run, reuse numbers and wait for each other. Their programs have instructions of several sizes, lines from other files, and calls that never return. The Rust host is tested against the toy engine only.
+Thousands of random sessions compare every stop and hit count with a model that reads ahead in each thread's run. Their threads start in mid-run, reuse numbers and wait for each other. Their programs have instructions of several sizes, lines from other files, calls that never return, and prologues that call, throw or return, even when inlined. They have none of the optimized layouts that NOTES.md asks about. The Rust host is tested against the toy engine only.
 
 With 100,000 functions and two million lines, loading took 120 ms, setting a breakpoint 11 ms, and passing a hit under 1 µs. Starting a step into took 8 ms, and gave the host 100,000 patches (see [NOTES.md](NOTES.md)).
