@@ -1,12 +1,8 @@
 # Notes
 
 ## Open questions
-- **What can the engine do?** SPEC.md doesn't say. The library assumes that it stops all threads together, can run one instruction of one thread, and gives the whole call stack at each stop. It also assumes that threads take turns when several reach traps at once. A host that always reports the same one can hang, if that thread is waiting for one of the others. So can a breakpoint or a step's trap on an instruction that two threads have to be in at once, such as a barrier, since each is only ever tried alone.
-- **Can the compiler give a line that opens with an inlined call an instruction of its own?** If not, that line's breakpoint goes on the call's lowest statement, which can break rule 4. It counts every pass of a loop that opens the call, counts adjacent unrolled copies once, and misses calls whose code doesn't start at its lowest statement. The tables don't say where jumps go, so the library can't tell. With such an instruction, and the call laid out after it, the count is exact.
-- **Will optimized code be debugged?** A step in an inlined call ends at the first row that's outside it, even if the compiler only moved that row there and the call goes on. A function that's split into hot and cold parts can't be described, and step over runs through the other part. A conditional tail call can't be listed, so a step over one to the same function can end in it, against rule 1. Each would need more in the tables.
+- **Can a conditional tail call be described?** It can't be listed, so a step over one to the same function can end in it, against rule 1.
 - **Should a breakpoint in an inlined call stop a thread that's already shown on the calling line,** at the same position? Here the position is hit once, so a breakpoint on the call's first line isn't shown for that call. The alternative is a second stop, with nothing run in between.
-- **Should a step survive a stop that's shown for another reason,** such as another thread's breakpoint? Here it's canceled, as in GDB, so that it can't finish later when the developer has forgotten it.
-- **Is planting a breakpoint cheap?** The tables don't say where calls go, so step into plants one at the start of every function. That catches indirect calls and callbacks, but costs the host one patch for each function.
 
 ## Rules that must always hold
 1. Stepping over a call never finishes inside a deeper call of the same function.

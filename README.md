@@ -54,7 +54,18 @@ While the program is paused, call `set_breakpoint`, `remove_breakpoint`, `step` 
 
 In the tables, each function is one run of positions. Start a row wherever the line or the inlined call changes, and wherever a handler or a jump from another line lands. Steps stop and breakpoints go where a row `begins_statement`, so clear that for a prologue and for the later rows of a statement. List any tail calls. Steps run through code that has no table.
 
-An inlined call is taken to begin at its lowest statement. If a statement opens with one, give it an instruction and a row of its own first, or its breakpoint may miscount. [NOTES.md](NOTES.md) has that and the other limits with optimized code.
+[NOTES.md](NOTES.md) has the finer rules of steps and breakpoints.
+
+## Limits
+
+- **The engine** has to stop all threads together, run one instruction of one thread when asked, and give the whole call stack at each stop.
+- **Threads have to take turns** when several reach traps at once. A host that always reports the same one can hang, if that thread is waiting for one of the others.
+- **An instruction that two threads must be in at once, such as a barrier, can't hold a trap,** since each thread is only ever sent past a trap alone. Traps go only at the start of a row, at a return address and on a listed tail call. So put another instruction, such as a no-op, just before it in the same row, and don't list it. In code that has no table, it only has to be kept from directly following a call.
+- **The compiler has to give a line that opens with an inlined call an instruction and a row of its own,** ahead of the call, wherever the count would otherwise be wrong. Without that, a hit of that line is an arrival at the call's lowest statement. It then counts every pass of a loop that opens the call, counts adjacent unrolled copies once, and misses a call whose code doesn't start at its lowest statement.
+- **Rows that were moved into an inlined call aren't supported.** A step in that call ends at the first row that's outside it, even if the call goes on.
+- **Functions that are split into hot and cold parts aren't supported.** Step over runs through the other part.
+- **Step into plants a trap at the start of every function,** since the tables don't say where calls go. That catches indirect calls and callbacks, and costs the host one patch for each function.
+- **A stop that's shown for another reason cancels a step,** even another thread's breakpoint.
 
 ## What's proved
 
@@ -86,6 +97,6 @@ These hold for any tables and any order of calls, as long as the call doesn't pa
 - That sound tables are accepted and loaded whole, and the one-line test of whether a position is in a function, which the claims share with the code.
 - That no call panics. Some indexes and counters are checked at run time.
 
-Thousands of random sessions compare every stop and hit count with a model that reads ahead in each thread's run. Their threads start in mid-run, reuse numbers and wait for each other. Their programs have instructions of several sizes, lines from other files, calls that never return, and prologues that call, throw or return, even when inlined. They have none of the optimized layouts that NOTES.md asks about. The Rust host is tested against the toy engine only.
+Thousands of random sessions compare every stop and hit count with a model that reads ahead in each thread's run. Their threads start in mid-run, reuse numbers and wait for each other. Their programs have instructions of several sizes, lines from other files, calls that never return, and prologues that call, throw or return, even when inlined. They keep within the limits above. The Rust host is tested against the toy engine only.
 
-With 100,000 functions and two million lines, loading took 120 ms, setting a breakpoint 11 ms, and passing a hit under 1 µs. Starting a step into took 8 ms, and gave the host 100,000 patches (see [NOTES.md](NOTES.md)).
+With 100,000 functions and two million lines, loading took 120 ms, setting a breakpoint 11 ms, and passing a hit under 1 µs. Starting a step into took 8 ms, and gave the host 100,000 patches.
