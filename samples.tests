@@ -56,3 +56,14 @@ pub fn price() -> Function {
     ],
   }
 }
+
+// 1  fn payout() {           12  inline fn fee() {
+// 2    balance = 1000        13    cents = balance / 100
+// 3    charge = fee()        14    cents + 1
+// 4    balance - charge      15  }
+// 5  }
+pub fn payout() -> Function {
+  rows = [statement(300, 2), statement(310, 13, 1), statement(320, 14, 1), statement(330, 4)]
+  inlined_calls: List<InlinedCall> = [InlinedCall { name: "fee", line: line(3) }]
+  Function { name: "payout", rows, end: 340, inlined_calls }
+}

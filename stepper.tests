@@ -1,4 +1,4 @@
-import ./samples { compound, filler, line, main_function, price, statement }
+import ./samples { compound, filler, line, main_function, payout, price, statement }
 import ./tables { InlinedCall, Row }
 
 fn controller() -> Controller { Controller.new([main_function(), compound(), price()]) }
@@ -481,4 +481,81 @@ test "a breakpoint that's set where a thread has stopped isn't hit until it come
   expect debugger.hits(id) == 0
   expect debugger.stop(1, :trap, [220, 225, 105]).next
     == shown(1, :breakpoints([id]), "compound", 12)
+}
+
+// Steps thread 1 over line 2 of `payout`, which should leave it on the line that calls `fee`.
+fn Controller.steps_to_fee(edit self) -> Bool {
+  @step(1, :over, [300]).next == :resume_all
+    and @stop(1, :trap, [310]).next == finished("payout", 3)
+}
+
+test "a breakpoint that's set in an inlined call stops a thread that's on the calling line" {
+  var debugger = Controller.new([payout()])
+  expect debugger.steps_to_fee()
+  id = debugger.break_at(13)
+  expect debugger.resume() == orders(shown(1, :breakpoints([id]), "fee", 13))
+  expect debugger.hits(id) == 1
+  expect debugger.resume() == orders(:run_one(1), lift: [310])
+  expect debugger.stop(1, :ran_one, [311]) == orders(:resume_all, [310])
+  expect debugger.hits(id) == 1
+}
+
+test "breakpoints on a calling line and in its inlined call are two stops" {
+  var debugger = Controller.new([payout()])
+  outer = debugger.break_at(3)
+  inner = debugger.break_at(13)
+  _ = debugger.resume()
+  expect debugger.stop(1, :trap, [310]) == orders(shown(1, :breakpoints([outer]), "payout", 3))
+  expect debugger.hits(outer) == 1 and debugger.hits(inner) == 0
+  expect debugger.resume() == orders(shown(1, :breakpoints([inner]), "fee", 13))
+  expect debugger.hits(outer) == 1 and debugger.hits(inner) == 1
+}
+
+test "a thread goes on into an inlined call if the calling line's breakpoint isn't due" {
+  var debugger = Controller.new([payout()])
+  outer = debugger.break_at(3, :only(2))
+  inner = debugger.break_at(13)
+  _ = debugger.resume()
+  expect debugger.stop(1, :trap, [310]).next == shown(1, :breakpoints([inner]), "fee", 13)
+  expect debugger.hits(outer) == 1 and debugger.hits(inner) == 1
+}
+
+test "a step that ends on a calling line leaves the call's breakpoint for the next step" {
+  var debugger = Controller.new([payout()])
+  id = debugger.break_at(13)
+  expect debugger.steps_to_fee() and debugger.hits(id) == 0
+
+  (kind, expected) = each(
+    (StepKind.over, cut_short(1, :breakpoints([id]), "fee", 13)),
+    (StepKind.into, shown(1, :breakpoints([id]), "fee", 13)),
+  )
+
+  expect debugger.step(1, kind, [310]) == orders(expected)
+  expect debugger.hits(id) == 1
+}
+
+test "a step over an inlined call counts a hit in it that isn't due" {
+  var debugger = Controller.new([payout()])
+  id = debugger.break_at(13, :only(2))
+  expect debugger.steps_to_fee() and debugger.hits(id) == 0
+  expect debugger.step(1, :over, [310]).next == :run_one(1)
+  _ = debugger.stop(1, :ran_one, [311])
+  expect debugger.stop(1, :trap, [330]).next == finished("payout", 4)
+  expect debugger.hits(id) == 1
+}
+
+test "each of two threads is shown on the calling line, and later in the inlined call" {
+  var debugger = Controller.new([payout()])
+  outer = debugger.break_at(3)
+  inner = debugger.break_at(13)
+  _ = debugger.resume()
+  for thread in u64(1)..=2 {
+    expect debugger.stop(thread, :trap, [310]).next
+      == shown(thread, :breakpoints([outer]), "payout", 3)
+    expect debugger.resume().next == shown(thread, :breakpoints([inner]), "fee", 13)
+    expect debugger.resume().next == :run_one(thread)
+    expect debugger.stop(thread, :ran_one, [311]).next == :resume_all
+  }
+
+  expect debugger.hits(outer) == 2 and debugger.hits(inner) == 2
 }

@@ -1,14 +1,15 @@
 use std::process::Command;
 
+fn session(commands: &str) -> String {
+    let output = Command::new(env!("CARGO_BIN_EXE_debugger")).args(commands.split(' ')).output().unwrap();
+    assert!(output.status.success());
+    String::from_utf8(output.stdout).unwrap()
+}
+
 #[test]
 fn the_readmes_session_prints_what_it_says() {
-    let output = Command::new(env!("CARGO_BIN_EXE_debugger"))
-        .args("break:9:1 continue over out over into out continue".split(' '))
-        .output()
-        .unwrap();
-    assert!(output.status.success());
     assert_eq!(
-        String::from_utf8(output.stdout).unwrap(),
+        session("break:9:1 continue over out over into out continue"),
         "\
 continue  thread 1 hit a breakpoint at compound:9  rest = compound(years - 1)
 over      thread 1 stepped at compound:10  rest + rest / 20
@@ -16,6 +17,33 @@ out       thread 1 stepped at payout:2  balance = compound(years)
 over      thread 1 stepped at payout:3  fee = one_percent(balance)
 into      thread 1 stepped at one_percent:13  amount / 100
 out       thread 1 stepped at payout:4  balance - fee
+continue  the program ended with {1: 1091, 2: 1262}
+"
+    );
+}
+
+#[test]
+fn a_breakpoint_set_in_an_inlined_call_stops_the_thread_on_its_calling_line() {
+    assert_eq!(
+        session("break:2:1 continue over break:13 continue continue"),
+        "\
+continue  thread 1 hit a breakpoint at payout:2  balance = compound(years)
+over      thread 1 stepped at payout:3  fee = one_percent(balance)
+continue  thread 1 hit a breakpoint at one_percent:13  amount / 100
+continue  thread 2 hit a breakpoint at one_percent:13  amount / 100
+"
+    );
+}
+
+#[test]
+fn each_thread_stops_on_the_calling_line_and_then_in_the_inlined_call() {
+    assert_eq!(
+        session("break:3 break:13 continue continue continue continue continue"),
+        "\
+continue  thread 1 hit a breakpoint at payout:3  fee = one_percent(balance)
+continue  thread 1 hit a breakpoint at one_percent:13  amount / 100
+continue  thread 2 hit a breakpoint at payout:3  fee = one_percent(balance)
+continue  thread 2 hit a breakpoint at one_percent:13  amount / 100
 continue  the program ended with {1: 1091, 2: 1262}
 "
     );
