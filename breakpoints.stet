@@ -34,6 +34,12 @@ pub spec fn Breakpoint.is_hit_by(self, arrival: Position?) -> Bool {
   arrival is some(position) and @sites.has(position)
 }
 
+// Tells whether a breakpoint is in an inlined call that a thread has yet to reach, if the thread is
+// shown in `scope` at a position. A caller is numbered before its inlined calls.
+pub spec fn Breakpoint.lies_ahead(self, position: Position, scope: Scope) -> Bool {
+  @sites.get(position) is some(own) and own > scope
+}
+
 // Tells whether a breakpoint that has counted an arrival asks for it to be shown.
 pub spec fn Breakpoint.is_due(self, arrival: Position?) -> Bool {
   @is_hit_by(arrival) and match @rule {

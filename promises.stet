@@ -97,6 +97,18 @@ spec fn Controller.counts(self, orders: Orders, before: Controller, arrival: Pos
     }
 }
 
+// Tells whether a thread is shown on a calling line, with a breakpoint still to hit in that call.
+spec fn Controller.is_short_of(self, thread: Thread, breakpoint: Breakpoint) -> Bool {
+  @visits.get(thread) is some(visit) and breakpoint.lies_ahead(visit.position, visit.scope)
+}
+
+// Tells whether every thread has hit all of the breakpoints where it stands, unless all are paused.
+spec fn Controller.leaves_no_hit_behind(self) -> Bool {
+  @mode is :paused or every thread: Thread {
+    every breakpoint in @breakpoints { not @is_short_of(thread, breakpoint) }
+  }
+}
+
 // What all orders promise, given the controller as it was before the call that made them.
 spec fn Controller.stands_by(self, orders: Orders, before: Controller) -> Bool {
   orders.patches.turn(before.traps.planted, @traps.planted)

@@ -137,6 +137,10 @@ pub type Controller {
   claim every pub method except [resume, step, report] {
     identical(@visits, old @visits) and @mode == old @mode
   }
+  // No thread runs while a breakpoint where it stands has yet to count it.
+  claim every pub method {
+    if (old self).leaves_no_hit_behind() { @leaves_no_hit_behind() }
+  }
   claim every position: Position {
     if @step_needs(position) { @traps.temporary.has(position) }
   }
@@ -307,6 +311,11 @@ export fn Controller.report(edit self, stop: Stop) -> Orders fails Refusal {
   }
 
   claim if succeeds { @counts(result, old self, (old self).arrival(stop)) }
+
+  // No breakpoint counts a thread that's still shown outside its call.
+  claim every index, was in old @breakpoints {
+    if @is_short_of(stop.thread, was) { @breakpoints[index].hits == was.hits }
+  }
 
   // The host can always go on to report a pause or an error that came with an instruction.
   claim if succeeds and stop.cause is :ran_one {

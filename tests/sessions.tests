@@ -22,7 +22,7 @@ data Wait { thread: Size, instructions: Int }
 data Runner {
   run: List<Snapshot>,
   index: Size = 0,
-  // Once its arrival at this instruction has been counted, the level that it's shown in.
+  // Once it has arrived at this instruction, the level that it has reached and is shown in.
   level: Size? = none,
   wait: Wait? = none,
 }
@@ -39,6 +39,8 @@ data Tally {
   reused_numbers: Int = 0,
   waits_under_traps: Int = 0,
   overtaken_orders: Int = 0,
+  stops_without_running: Int = 0,
+  unseen_hits_without_running: Int = 0,
 }
 
 data Session {
@@ -74,9 +76,9 @@ fn Session.instruction(self, thread: Size) -> read Instruction {
   @program.code[@now(thread).top().at]
 }
 
-fn Session.level(self, thread: Size) -> Size {
-  @threads[thread].level else max(@instruction(thread).levels.size - 1, 0)
-}
+fn Session.last_level(self, thread: Size) -> Size { max(@instruction(thread).levels.size - 1, 0) }
+
+fn Session.level(self, thread: Size) -> Size { @threads[thread].level else @last_level(thread) }
 
 fn Session.user_positions(self) -> Set<Position> {
   var positions = Set<Position>()
@@ -96,25 +98,33 @@ fn Session.patch(edit self, patches: Patches) {
   }
 }
 
-fn Session.notice(edit self, thread: Size, reason: Reason) -> Notice {
-  level = if reason is :thread_exited {
-    none
-  } else {
-    @instruction(thread).levels.get(@level(thread))
-  }
+fn Session.place(self, thread: Size) -> Place? {
+  shown = try @instruction(thread).levels.get(@level(thread))
+  Place { function: "f{shown.routine}", line: shown.line }
+}
 
-  place = level.map(shown => Place { function: "f{shown.routine}", line: shown.line })
+fn Session.notice(edit self, thread: Size, reason: Reason) -> Notice {
+  place = if reason is :thread_exited { none } else { @place(thread) }
   Notice { thread: u64(thread), reason, place, step_cut_short: @step.take() is not none }
 }
 
-// Counts a thread's arrival, unless that's been done, and returns what should be shown for it.
-fn Session.arrive(edit self, thread: Size) -> Notice? {
+// Tells whether a breakpoint at a thread's instruction is in a call that it hasn't reached yet.
+fn Session.has_hit_to_come(self, thread: Size) -> Bool {
+  @breakpoints.any(watched => {
+    @instruction(thread).level_beginning(watched.line) is some(level)
+      and level > (@threads[thread].level else -1)
+  })
+}
+
+// Takes a thread into the calls at its instruction one by one, as far as the level `last`. Stops in
+// the first that has breakpoints which are due, and returns those.
+fn Session.enter_calls(edit self, thread: Size, last: Size) -> List<BreakpointId> {
   var due = List<BreakpointId>()
-  if @threads[thread].level is none {
-    var level = @level(thread)
-    instruction = copy @instruction(thread)
+  instruction = copy @instruction(thread)
+  for level in (@threads[thread].level else -1) + 1..=last {
+    @threads[thread].level = level
     for edit watched in @breakpoints {
-      its_level = instruction.level_beginning(watched.line) else continue
+      if instruction.level_beginning(watched.line) != level { continue }
       watched.hits += 1
       is_due = match watched.rule {
         :always => true
@@ -123,25 +133,48 @@ fn Session.arrive(edit self, thread: Size) -> Notice? {
         :multiples_of(n) => watched.hits % n == 0
       }
 
-      if is_due {
-        due.push(watched.id)
-        level = min(level, its_level)
-      }
+      if is_due { due.push(watched.id) }
     }
 
-    @threads[thread].level = level
+    if not due.is_empty() { break }
   }
 
-  if @ending_here(thread) is some(ending) {
-    is_unwound = ending.is_in_caller and @now(thread).is_at_handler
+  due
+}
+
+// Takes a thread as far as it gets without running its instruction, and returns what should be
+// shown for that.
+fn Session.arrive(edit self, thread: Size) -> Notice? {
+  ending = @ending_here(thread)
+  if ending is none and @threads[thread].level is not none and not @has_hit_to_come(thread) {
+    return none
+  }
+
+  due = @enter_calls(thread, ending?.level else @last_level(thread))
+  if ending is some(end) and @threads[thread].level == end.level {
+    is_unwound = end.is_in_caller and @now(thread).is_at_handler
     if not is_unwound { @step = none }
     if due.is_empty() {
-      @threads[thread].level = ending.level
       return @notice(thread, if is_unwound { :unwound } else { :step_finished })
     }
   }
 
   if due.is_empty() { none } else { @notice(thread, :breakpoints(due)) }
+}
+
+// Lets the threads that are shown on a calling line go on, and returns the first stop to show.
+fn Session.go_on(edit self) -> Notice? {
+  for thread in @live_threads() {
+    if @threads[thread].level is none or not @has_hit_to_come(thread) { continue }
+    if @arrive(thread) is some(notice) {
+      @tally.stops_without_running += 1
+      return notice
+    }
+
+    @tally.unseen_hits_without_running += 1
+  }
+
+  none
 }
 
 fn Session.ending_here(self, thread: Size) -> Ending? {
@@ -184,7 +217,7 @@ fn Session.wake_waiters(edit self, thread: Size) {
 fn Session.execute(edit self, thread: Size) -> Cause? {
   // No step runs past its end, and no hit is missed.
   expect @ending_here(thread) is none
-  expect @threads[thread].level is not none or not @user_positions().has(@position(thread))
+  expect not @has_hit_to_come(thread)
 
   if @threads_to_start > 0 and @rng.chance(0.02) { @start_thread() }
 
@@ -288,7 +321,7 @@ fn Session.take_step(edit self, thread: Size, kind: StepKind) {
   ending = step_ending(@program, runner.run, runner.index, @level(thread), kind)
   @step = Expected { thread, ending }
   orders = @controller.step(u64(thread), kind, stack)
-  notice = @arrive(thread)
+  notice = @arrive(thread) else @go_on()
   @drive(orders, notice)
 }
 
@@ -323,7 +356,8 @@ fn Session.give_command(edit self, thread: Size) {
     }
     4 => {
       orders = @controller.resume()
-      @drive(orders, none)
+      notice = @go_on()
+      @drive(orders, notice)
     }
     5..=10 => @take_step(thread, :into)
     11..=13 => @take_step(thread, :over)
@@ -346,6 +380,10 @@ fn debug_to_the_end(seed: i128) -> Tally {
     for watched in session.breakpoints {
       expect session.controller.hits(watched.id) == watched.hits
     }
+
+    for each in session.live_threads() {
+      expect session.controller.place(u64(each), session.position(each)) == session.place(each)
+    }
   }
 }
 
@@ -359,4 +397,6 @@ test "the same holds for a fixed set of sessions" {
   expect tallies.sum(tally => tally.reused_numbers) > 500
   expect tallies.sum(tally => tally.waits_under_traps) > 500
   expect tallies.sum(tally => tally.overtaken_orders) > 20
+  expect tallies.sum(tally => tally.stops_without_running) > 100
+  expect tallies.sum(tally => tally.unseen_hits_without_running) > 100
 }
