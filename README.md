@@ -40,7 +40,7 @@ fn main() -> Result<(), Box<dyn std::error::Error>> {
 }
 ```
 
-While the program is paused, call `set_breakpoint`, `remove_breakpoint`, `step` or `resume`. Make the patches that come back, and then do what `next` says: resume all threads, run one instruction of one thread, or show a stop. Whenever a thread stops, pause them all and `report` it:
+While the program is paused, call `set_breakpoint`, `remove_breakpoint`, `step` or `resume`. Make the patches that come back, and then do what `next` says: resume all threads, run one instruction of one thread, or show a stop. Even `resume` can show one at once, if a thread is on a calling line and a breakpoint in the inlined call is due. Whenever a thread stops, pause them all and `report` it:
 
 | Cause | When |
 |-|-|
@@ -73,7 +73,7 @@ These hold for any tables and any order of calls, as long as the call doesn't pa
 
 **Steps**
 - Unless another stop cuts it short, a step over or out ends in its own thread, and never with a deeper stack than it began with. That holds whether it finishes, finishes on a breakpoint that's due, or is unwound. Once its frame has made a tail call that the tables list, it can only end in a caller.
-- Unless a breakpoint is due there, such a step isn't shown in a deeper inlined call of its own frame. If it returns, it isn't shown in an inlined call that it wasn't called from.
+- Such a step doesn't end in a deeper inlined call of its own frame, even if a breakpoint is there. If it returns, it isn't shown in an inlined call that it wasn't called from.
 - A step out has left the call that it began in, real or inlined, by the time that it finishes.
 - When a step's thread reports a trap or a handler where the step should end, the stop is shown. Any step should end on leaving an inlined call, or back in the nearest caller with lines. Step over and into should also end at a statement on another line or in another file, and step into at a callee's first statement. A deeper call can't make a step lose its own frame. Another thread can cut a step short, but can't finish it or change its plan.
 - Whenever all threads resume, a trap is planted at each of those places that the step could reach next, or on the only way there. The exception is a handler, which the host has to report.
@@ -81,8 +81,8 @@ These hold for any tables and any order of calls, as long as the call doesn't pa
 
 **Breakpoints**
 - All threads are only resumed with every one of the user's breakpoints planted. One is only lifted while one thread runs alone. It's at the position that the host last gave for that thread, whose arrival there has already been counted.
-- A thread's arrival adds one hit to each breakpoint at its position. It isn't counted again if the thread is paused, blocked or stepped there, and it is once the thread has run and come back. Running and stepping change nothing else about the breakpoints.
-- A hit is shown just when a rule asks for it, with just the breakpoints that are due.
+- A thread's arrival adds one hit to each breakpoint at its position, as far in as the inlined call that it's then shown in. Each one further in gets its hit when the thread goes on, even if it was set since, and no thread runs until it has. None is counted again if the thread is paused, blocked or stepped there, and each is once the thread has run and come back. Running and stepping change nothing else about the breakpoints.
+- Every hit that a rule asks for is shown, and no other. It's shown in the breakpoint's own call, with just the breakpoints that are due in that call.
 - Setting or removing a breakpoint leaves the others, their rules and their counts as they were. A new one starts at no hits, and no id is given twice.
 
 **Refusals**
@@ -92,8 +92,8 @@ These hold for any tables and any order of calls, as long as the call doesn't pa
 ## What's only tested
 
 - That a step ends at all, and that threads which wait for each other are never held up for good.
-- Finding the positions where a line's statements begin. The proofs about a breakpoint start from the positions that were found.
-- The line and the name that a stop is shown with, and which inlined call it's shown in, beyond the limits above. That includes a handler in a caller, and a step into that runs nothing. The proofs about a step start from the call that its thread was shown in.
+- Finding the positions where a line's statements begin, and the inlined call that each is in. The proofs about a breakpoint start from what was found.
+- The line and the name that a stop is shown with, and which inlined call it's shown in, beyond the limits above. That includes a handler in a caller, and which call is entered by a step into that runs nothing. The proofs about a step start from the call that its thread was shown in.
 - That sound tables are accepted and loaded whole, and the one-line test of whether a position is in a function, which the claims share with the code.
 - That no call panics. Some indexes and counters are checked at run time.
 

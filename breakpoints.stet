@@ -26,59 +26,130 @@ pub data Breakpoint {
   hits: u64 = 0,
 }
 
-// The breakpoints that a hit should be shown for, and the outermost of their scopes.
+// A thread's way into the calls that begin at one position, from the scope `first` to `last`. A
+// caller is numbered before its inlined calls, so a higher scope there is further in.
+pub data Arrival { position: Position, first: Int, last: Scope }
+
+// The breakpoints that a hit should be shown for, and the scope that they share.
 pub data Due { ids: List<BreakpointId>, scope: Scope }
 
-// Tells whether a breakpoint is hit when a thread arrives at a position. None means no arrival.
-pub spec fn Breakpoint.is_hit_by(self, arrival: Position?) -> Bool {
-  arrival is some(position) and @sites.has(position)
+// Returns the scope in which an arrival comes to a breakpoint, if it does.
+fn Breakpoint.scope_in(self, arrival: Arrival) -> Scope? {
+  scope = try @sites.get(arrival.position)
+  if arrival.first <= scope <= arrival.last { scope } else { none }
 }
 
 // Tells whether a breakpoint is in an inlined call that a thread has yet to reach, if the thread is
-// shown in `scope` at a position. A caller is numbered before its inlined calls.
+// shown in `scope` at a position.
 pub spec fn Breakpoint.lies_ahead(self, position: Position, scope: Scope) -> Bool {
   @sites.get(position) is some(own) and own > scope
 }
 
-// Tells whether a breakpoint that has counted an arrival asks for it to be shown.
-pub spec fn Breakpoint.is_due(self, arrival: Position?) -> Bool {
-  @is_hit_by(arrival) and match @rule {
+// Tells whether a breakpoint is on an arrival's way. None means no arrival.
+pub spec fn Breakpoint.is_hit_by(self, arrival: Arrival?) -> Bool {
+  arrival is some(way) and @sites.get(way.position) is some(own) and way.first <= own <= way.last
+}
+
+pub spec fn HitRule.asks_for(self, hit: Int) -> Bool {
+  match self {
     :always => true
-    :only(number) => @hits == number
-    :from(number) => @hits >= number
-    :multiples_of(number) => @hits % number == 0
+    :only(number) => hit == number
+    :from(number) => hit >= number
+    :multiples_of(number) => hit % number == 0
   }
 }
 
-pub spec fn due_ids(breakpoints: [Breakpoint], arrival: Position?) -> [BreakpointId] {
+// Tells whether a breakpoint that has counted an arrival asks for it to be shown.
+pub spec fn Breakpoint.is_due(self, arrival: Arrival?) -> Bool {
+  @is_hit_by(arrival) and @rule.asks_for(@hits)
+}
+
+pub spec fn due_ids(breakpoints: [Breakpoint], arrival: Arrival?) -> [BreakpointId] {
   breakpoints.filter(each => each.is_due(arrival)).map(each => each.id)
 }
 
-// Tells whether an arrival has added one hit to each breakpoint there, and changed nothing else.
-pub spec fn has_counted(before: [Breakpoint], after: [Breakpoint], arrival: Position?) -> Bool {
+// Tells whether an arrival has added one hit to each breakpoint on its way, and done nothing else.
+pub spec fn has_counted(before: [Breakpoint], after: [Breakpoint], arrival: Arrival?) -> Bool {
   after.size == before.size and every index, was in before {
     identical(after[index], Breakpoint { ..was, hits: after[index].hits })
       and after[index].hits == was.hits + if was.is_hit_by(arrival) { 1 } else { 0 }
   }
 }
 
-// Counts a hit for every breakpoint at a position. Returns none if no rule asks to show it.
-pub fn count_hit(edit breakpoints: List<Breakpoint>, position: Position) -> Due? {
-  claim has_counted(old breakpoints, breakpoints, position)
-  claim match result {
-    some(due) => not due.ids.is_empty() and due.ids == due_ids(breakpoints, position)
-    none => due_ids(breakpoints, position).is_empty()
+// Tells whether the breakpoints in the call that's shown have just been hit, no other hit in
+// between was due, and only counts have changed.
+pub spec fn has_shown_due_hits(before: [Breakpoint], after: [Breakpoint], shown: Arrival?) -> Bool {
+  after.size == before.size and every index, was in before {
+    now = after[index]
+    unseen = now.hits - if was.is_hit_by(shown) { 1 } else { 0 }
+    identical(now, Breakpoint { ..was, hits: now.hits }) and unseen >= was.hits and every hit: Int {
+      if was.hits < hit <= unseen { not was.rule.asks_for(hit) }
+    }
   }
+}
 
-  var ids = List<BreakpointId>(), scopes = List<Scope>()
-  for edit breakpoint in breakpoints {
-    scope = breakpoint.sites.get(position) else continue
-    breakpoint.hits += 1
-    if breakpoint.rule.shows(breakpoint.hits) {
-      ids.push(breakpoint.id)
-      scopes.push(scope)
+// Counts an arrival's hits call by call, and stops in the first call where a rule asks to show one.
+// Returns none if none does.
+pub fn count_hit(edit breakpoints: List<Breakpoint>, arrival: Arrival) -> Due? {
+  spec reached = Arrival { ..arrival, last: result?.scope else arrival.last }
+  claim has_counted(old breakpoints, breakpoints, reached)
+  claim every each in breakpoints {
+    if each.is_due(reached) {
+      result is some(due) and each.sites.get(arrival.position) == due.scope
     }
   }
 
-  Due { ids, scope: try scopes.min() }
+  claim if result is some(due) {
+    arrival.first <= due.scope <= arrival.last
+      and not due.ids.is_empty()
+      and due.ids == due_ids(breakpoints, Arrival { ..reached, first: due.scope })
+  }
+
+  // It gets no further than the outermost call with a hit that will be due.
+  var way = arrival
+  for index, breakpoint in breakpoints {
+    invariant way.position == arrival.position and way.first == arrival.first
+    invariant way.last == arrival.last
+      or (arrival.first <= way.last < arrival.last and any done in breakpoints[..index] {
+        done.is_hit_by(way) and done.rule.asks_for(done.hits + 1)
+      })
+
+    invariant every done in breakpoints[..index] {
+      if done.is_hit_by(way) and done.rule.asks_for(done.hits + 1) {
+        done.sites.get(way.position) == way.last
+      }
+    }
+
+    scope = breakpoint.scope_in(way) else continue
+    if breakpoint.rule.shows(breakpoint.hits + 1) { way.last = scope }
+  }
+
+  var ids = List<BreakpointId>()
+  for index, edit breakpoint in breakpoints {
+    invariant has_counted((old breakpoints)[..index], breakpoints[..index], way)
+    invariant identical(breakpoints[index..], (old breakpoints)[index..])
+    invariant ids == due_ids(breakpoints[..index], way)
+
+    if breakpoint.scope_in(way) is none { continue }
+    breakpoint.hits += 1
+    if breakpoint.rule.shows(breakpoint.hits) { ids.push(breakpoint.id) }
+  }
+
+  prove has_counted(old breakpoints, breakpoints, way)
+  prove ids == due_ids(breakpoints, way)
+  prove every each in breakpoints {
+    if each.is_due(way) { ids.has(each.id) }
+  }
+
+  prove if way.first <= way.last {
+    ids == due_ids(breakpoints, Arrival { ..way, first: way.last })
+  } by {
+    filter_same(
+      breakpoints,
+      each => each.is_due(way),
+      each => each.is_due(Arrival { ..way, first: way.last }),
+    )
+  }
+
+  if ids.is_empty() { none } else { Due { ids, scope: way.last } }
 }

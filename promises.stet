@@ -86,15 +86,46 @@ spec fn Controller.arrival(self, stop: Stop) -> Position? {
   if is_new { stop.stack.first() } else { none }
 }
 
-// Tells whether a call has counted just this arrival, and shows just the breakpoints that are due.
-spec fn Controller.counts(self, orders: Orders, before: Controller, arrival: Position?) -> Bool {
-  due = due_ids(@breakpoints, arrival)
-  has_counted(before.breakpoints, @breakpoints, arrival)
-    and if orders.next is :show(notice) and notice.reason is :breakpoints(ids) {
-      ids == due and not due.is_empty()
-    } else {
-      due.is_empty()
-    }
+// Tells whether the only hits that came due are those that `reason` gives, which are all that are
+// due in the call that the thread is shown in, and only the breakpoints' counts have changed.
+spec fn Controller.gives_due_hits(
+  self,
+  thread: Thread,
+  reason: Reason?,
+  before: [Breakpoint],
+) -> Bool {
+  some(:breakpoints(ids)) = reason else return has_shown_due_hits(before, @breakpoints, none)
+  visit = @visits.get(thread) else return false
+  shown = Arrival { position: visit.position, first: visit.scope, last: visit.scope }
+  has_shown_due_hits(before, @breakpoints, shown)
+    and ids == due_ids(@breakpoints, shown)
+    and not ids.is_empty()
+}
+
+// Tells whether orders show just the hits that came due in the call that made them.
+spec fn Controller.shows_due_hits(self, orders: Orders, before: Controller) -> Bool {
+  :show(notice) = orders.next else return has_shown_due_hits(before.breakpoints, @breakpoints, none)
+  @gives_due_hits(notice.thread, notice.reason, before.breakpoints)
+}
+
+// Returns the way that a stop has brought its thread anew, up to the call that it's now shown in.
+spec fn Controller.way_in(self, thread: Thread, arrival: Position?) -> Arrival? {
+  position = try arrival
+  Arrival { position, first: 0, last: @scope(thread, position) }
+}
+
+// Returns a breakpoint's count as it will be once every thread has hit it where it stands.
+spec fn Controller.full_count(self, breakpoint: Breakpoint) -> Int {
+  breakpoint.hits
+    + @visits.values().count(visit => breakpoint.lies_ahead(visit.position, visit.scope))
+}
+
+// Tells whether the only hits are those that threads had yet to make, and none of those has been
+// lost or made twice.
+spec fn Controller.keeps_counts(self, before: Controller) -> Bool {
+  @breakpoints.size == before.breakpoints.size and every index, was in before.breakpoints {
+    @full_count(@breakpoints[index]) == before.full_count(was)
+  }
 }
 
 // Tells whether a thread is shown on a calling line, with a breakpoint still to hit in that call.
@@ -102,11 +133,13 @@ spec fn Controller.is_short_of(self, thread: Thread, breakpoint: Breakpoint) -> 
   @visits.get(thread) is some(visit) and breakpoint.lies_ahead(visit.position, visit.scope)
 }
 
+spec fn Controller.has_caught_up(self, thread: Thread) -> Bool {
+  every breakpoint in @breakpoints { not @is_short_of(thread, breakpoint) }
+}
+
 // Tells whether every thread has hit all of the breakpoints where it stands, unless all are paused.
 spec fn Controller.leaves_no_hit_behind(self) -> Bool {
-  @mode is :paused or every thread: Thread {
-    every breakpoint in @breakpoints { not @is_short_of(thread, breakpoint) }
-  }
+  @mode is :paused or every thread: Thread { @has_caught_up(thread) }
 }
 
 // What all orders promise, given the controller as it was before the call that made them.
@@ -156,6 +189,15 @@ spec fn Controller.reaches_end(self, stop: Stop) -> Bool {
     and stepping.step.ends_at(@tables, position, stop.stack.size)
 }
 
+// Returns the call that a stop's step ends in, if it ends there.
+spec fn Controller.ending_scope(self, stop: Stop) -> Scope? {
+  if not @reaches_end(stop) { return none }
+  match (try @stepping).step.progress(@tables, stop.stack) {
+    :finish(scope) | :leave(scope) => scope
+    :go_on | :replace(_) => none
+  }
+}
+
 // Returns why a stop has to be shown, leaving aside any breakpoints that are due.
 spec fn Controller.reason_for(self, stop: Stop) -> Reason? {
   if stop.cause is :paused { return :paused }
@@ -185,11 +227,9 @@ spec fn Controller.may_end(self, stepping: Stepping, stop: Stop, notice: Notice)
   visit = @visits.get(stop.thread) else return false
   step = stepping.step
 
-  // A breakpoint is shown in the call that it was set in, which may be an inlined one.
   is_too_deep = stop.stack.size > step.depth
-    or (notice.reason is not :breakpoints(_)
-      and (step.is_deeper(@tables, stop.stack.size, visit.scope)
-        or step.overshoots_caller(@tables, position, stop.stack.size, visit.scope)))
+    or step.is_deeper(@tables, stop.stack.size, visit.scope)
+    or step.overshoots_caller(@tables, position, stop.stack.size, visit.scope)
   must_leave = step.kind is :out or notice.reason is :unwound
   stop.thread == stepping.thread
     and not is_too_deep

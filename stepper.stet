@@ -5,7 +5,10 @@
 
 part promises
 
-import ./breakpoints { Breakpoint, BreakpointId, HitRule, count_hit, due_ids, has_counted }
+import ./breakpoints {
+  Arrival, Breakpoint, BreakpointId, Due, HitRule, count_hit, due_ids, has_counted,
+  has_shown_due_hits,
+}
 import ./steps { Step, StepKind, begins_statement_at, has_nowhere_to_end }
 import ./tables { BadTable, Function, Line, Place, Position, Scope, Tables }
 import ./traps { Patches, Traps }
@@ -43,7 +46,7 @@ pub data Stop {
 // Why the developer is shown a stop.
 pub type Reason =
   | step_finished
-  // The breakpoints here whose rules ask to show this hit.
+  // The breakpoints here, all in one call, whose rules ask to show this hit.
   | breakpoints(List<BreakpointId>)
   | paused
   | error
@@ -99,10 +102,11 @@ Refusal is Shown {
 // What the host was last told to do.
 type Mode = paused | running | running_one(Thread)
 
-// Where a thread stopped. Its hit there has been counted, so it has to get past any trap at that
-// position before it runs freely.
+// Where a thread stopped. Its arrival there has been counted, so it has to get past any trap at
+// that position before it runs freely.
 data Visit {
   position: Position,
+  // The call that it's shown in. It has yet to hit any breakpoints here that are further in.
   scope: Scope,
   // True if it couldn't pass the trap alone. It stays behind the trap while the others run, and
   // tries again when it next reports it.
@@ -126,6 +130,10 @@ pub type Controller {
     identical(@traps.user, old @traps.user)
   }
   claim every position: Position { @traps.user.has(position) == @has_breakpoint(position) }
+  // A thread in the innermost call at a position has come to all of the breakpoints there.
+  claim every breakpoint in @breakpoints {
+    every position, scope in breakpoint.sites { @tables.has_scope(position, scope) }
+  }
   claim every method { identical(@tables, old @tables) }
   // No id is given twice, even after its breakpoint has been removed.
   claim every method { @last_id >= old @last_id }
@@ -224,12 +232,17 @@ export fn Controller.hits(self, id: BreakpointId) -> u64 fails Refusal {
   breakpoint.hits
 }
 
-// Starts or continues a paused program.
+// Starts or continues a paused program. A thread that's on a calling line may stop at once, at a
+// breakpoint in the inlined call.
 export fn Controller.resume(edit self) -> Orders fails Refusal {
   claim fails == (old @mode is not :paused)
   claim if fails { identical(self, old self) } else { @stands_by(result, old self) }
-  claim if succeeds { result.next is not :show(_) and @stepping is none }
-  claim if succeeds { @counts(result, old self, none) }
+  claim if succeeds { @stepping is none and @shows_due_hits(result, old self) }
+  claim if succeeds and result.next is :show(notice) {
+    notice.reason is :breakpoints(_) and not notice.step_cut_short
+  }
+
+  claim if succeeds { @keeps_counts(old self) }
   claim if succeeds {
     every thread: Thread {
       @counted_at(thread) == @still_counted(result, (old self).counted_at(thread))
@@ -237,7 +250,7 @@ export fn Controller.resume(edit self) -> Orders fails Refusal {
   }
 
   if @mode is not :paused { fail :not_paused }
-  @run_on()
+  @go_on()
 }
 
 // Starts a step of any thread of a paused program, given its stack as in a Stop. The other threads
@@ -246,9 +259,16 @@ export fn Controller.step(edit self, thread: Thread, kind: StepKind, stack: [Pos
     fails Refusal {
   claim if fails { identical(self, old self) } else { @stands_by(result, old self) }
   claim if succeeds { @follows_threads(result, old self, thread, stack[0]) }
+  claim if succeeds { @shows_due_hits(result, old self) }
+
+  // As for a resume, but a thread that was paused just before this position arrives there too.
   claim if succeeds {
-    is_counted = (old self).counted_at(thread) == stack[0]
-    @counts(result, old self, if is_counted { none } else { stack[0] })
+    is_new = (old self).counted_at(thread) != stack[0]
+    every index, was in old @breakpoints {
+      arrives = is_new and was.sites.has(stack[0])
+      has_left = is_new and (old self).is_short_of(thread, was)
+      @full_count(@breakpoints[index]) == (old self).full_count(was) + Int(arrives) - Int(has_left)
+    }
   }
 
   claim if old @mode is not :paused or stack.is_empty() {
@@ -262,14 +282,16 @@ export fn Controller.step(edit self, thread: Thread, kind: StepKind, stack: [Pos
   // The step is under way, unless a breakpoint comes first or it only enters an inlined call.
   claim if succeeds {
     if result.next is :show(notice) {
-      notice.thread == thread
-        and if notice.ends_step() {
-          kind is :into
-            and notice.reason is :step_finished
-            and begins_statement_at(@tables, stack[0])
-        } else {
-          notice.reason is :breakpoints(_)
-        }
+      if notice.ends_step() {
+        notice.thread == thread
+          and kind is :into
+          and notice.reason is :step_finished | :breakpoints(_)
+          and begins_statement_at(@tables, stack[0])
+          and @tables.call_to_enter(stack[0], (old self).scope(thread, stack[0])) is some(inner)
+          and (old self).scope(thread, stack[0]) < @scope(thread, stack[0]) <= inner
+      } else {
+        notice.reason is :breakpoints(_)
+      }
     } else {
       @stepping is some(stepping)
         and stepping.thread == thread
@@ -286,18 +308,20 @@ export fn Controller.step(edit self, thread: Thread, kind: StepKind, stack: [Pos
 
   // The thread is already at a statement of the inlined call, so entering it runs nothing.
   if kind is :into and @tables.call_to_enter(position, scope) is some(inner) {
-    @visits[thread].scope = inner
-    return @pause(thread, :step_finished, stack)
+    reason = @enter(thread, inner) else :step_finished
+    return @pause(thread, reason, position)
   }
 
   @follow(thread, step)
 
   // A thread that was paused just before a breakpoint has yet to hit it.
-  if not @is_visiting(thread, position) and @count_visit(thread, position) is some(reason) {
-    return @pause(thread, reason, stack)
+  hit = if @is_visiting(thread, position) {
+    @catch_up(thread)
+  } else {
+    @count_visit(thread, position, scope)
   }
 
-  @run_on()
+  if hit is some(reason) { @pause(thread, reason, position) } else { @go_on() }
 }
 
 // Takes the stop that followed the last orders, and returns the next ones. If several threads
@@ -310,7 +334,10 @@ export fn Controller.report(edit self, stop: Stop) -> Orders fails Refusal {
     @follows_threads(result, old self, stop.thread, (old self).counted_after(stop))
   }
 
-  claim if succeeds { @counts(result, old self, (old self).arrival(stop)) }
+  claim if succeeds { @shows_due_hits(result, old self) }
+  claim if succeeds {
+    has_counted(old @breakpoints, @breakpoints, @way_in(stop.thread, (old self).arrival(stop)))
+  }
 
   // No breakpoint counts a thread that's still shown outside its call.
   claim every index, was in old @breakpoints {
@@ -325,13 +352,22 @@ export fn Controller.report(edit self, stop: Stop) -> Orders fails Refusal {
   // A stop is shown just when there's a reason. A breakpoint that's due takes any other's place.
   claim if succeeds {
     reason = (old self).reason_for(stop)
+    is_finished =
+      reason == :step_finished and @visits.get(stop.thread)?.scope == (old self).ending_scope(stop)
     if result.next is :show(notice) {
       notice.thread == stop.thread
         and (notice.reason == reason or notice.reason is :breakpoints(_))
-        and notice.step_cut_short == (old @stepping is not none and reason != :step_finished)
+        and notice.step_cut_short == (old @stepping is not none and not is_finished)
     } else {
       reason is none and @keeps_step(old self, stop)
     }
+  }
+
+  // A step's end is shown in the call where it ends, unless a breakpoint further out comes first.
+  claim if succeeds and (old self).ending_scope(stop) is some(end) {
+    result.next is :show(notice)
+      and @visits.get(stop.thread) is some(visit)
+      and (visit.scope == end or (visit.scope < end and notice.reason is :breakpoints(_)))
   }
 
   // A step over or out ends in its own thread, and never in a deeper call. A step out, or one
@@ -348,7 +384,7 @@ export fn Controller.report(edit self, stop: Stop) -> Orders fails Refusal {
   if stop.stack.is_empty() and stop.cause is not :exited { fail :empty_stack }
 
   match @record(stop) {
-    some(reason) => @pause(stop.thread, reason, stop.stack)
+    some(reason) => @pause(stop.thread, reason, stop.stack.first())
     none => @run_on()
   }
 }
@@ -417,34 +453,83 @@ fn Controller.record(edit self, stop: Stop) -> Reason? {
 // Takes a thread's arrival at a position to the breakpoints and to the step. A breakpoint that's
 // due is the reason, even where the step has finished too.
 fn Controller.arrive(edit self, stop: Stop) -> Reason? {
-  hit = @count_visit(stop.thread, stop.stack[0])
-  stepping = @stepping else return hit
-  if stepping.thread != stop.thread { return hit }
-
-  progress = stepping.step.progress(@tables, stop.stack)
-  match progress {
-    :go_on => hit
-    :replace(step) => {
-      @follow(stop.thread, step)
-      hit
-    }
-
-    :finish(scope) | :leave(scope) => {
-      is_unwound = stop.cause is :caught and progress is :leave(_)
-      if not is_unwound { @stepping = none }
-      if hit is not none { return hit }
-
-      @visits[stop.thread].scope = scope
-      if is_unwound { :unwound } else { :step_finished }
-    }
+  thread = stop.thread
+  position = stop.stack[0]
+  progress = match @stepping {
+    some(stepping) if stepping.thread == thread => stepping.step.progress(@tables, stop.stack)
+    else => :go_on
   }
+
+  if progress is :finish(scope) | :leave(scope) {
+    hit = @count_visit(thread, position, scope)
+    is_unwound = stop.cause is :caught and progress is :leave(_)
+
+    // A breakpoint on a calling line may have stopped it short of the call where the step ends.
+    if not is_unwound and @visits[thread].scope == scope { @stepping = none }
+    return hit else if is_unwound { :unwound } else { :step_finished }
+  }
+
+  if progress is :replace(step) { @follow(thread, step) }
+  @count_visit(thread, position, @tables.innermost_scope(position))
 }
 
-// Counts a hit of any breakpoints at a position, and returns those that are due.
-fn Controller.count_visit(edit self, thread: Thread, position: Position) -> Reason? {
-  due = if @traps.user.has(position) { count_hit(edit @breakpoints, position) } else { none }
-  @visits[thread] = Visit { position, scope: due?.scope else @tables.innermost_scope(position) }
+// Brings a thread to a position, as far in as the scope `last`, unless breakpoints are due first.
+fn Controller.count_visit(edit self, thread: Thread, position: Position, last: Scope) -> Reason? {
+  claim @gives_due_hits(thread, result, old @breakpoints) and result is none | some(:breakpoints(_))
+  claim @counted_at(thread) == position
+  claim @visits[thread].scope <= last and (result is not none or @visits[thread].scope == last)
+  claim every other: Thread {
+    other == thread or @visits.get(other) == (old @visits).get(other)
+  }
+
+  claim has_counted(old @breakpoints, @breakpoints, @way_in(thread, position))
+  claim every index, was in old @breakpoints {
+    @full_count(@breakpoints[index])
+      == (old self).full_count(was)
+        + Int(was.sites.has(position))
+        - Int((old self).is_short_of(thread, was))
+  }
+
+  due = @count(Arrival { position, first: 0, last })
+  @visits[thread] = Visit { position, scope: due?.scope else last }
   :breakpoints(try due?.ids)
+}
+
+// Takes a thread further in where it stands, as far as `last`, unless breakpoints are due first.
+fn Controller.enter(edit self, thread: Thread, last: Scope) -> Reason? {
+  proved require @visits.has(thread) and @visits[thread].scope < last
+  claim @gives_due_hits(thread, result, old @breakpoints) and result is none | some(:breakpoints(_))
+  claim @keeps_counts(old self)
+  claim @counted_at(thread) == (old self).counted_at(thread)
+  claim (old @visits)[thread].scope < @visits[thread].scope <= last
+  claim result is not none or @visits[thread].scope == last
+  claim every other: Thread {
+    other == thread or @visits.get(other) == (old @visits).get(other)
+  }
+
+  visit = @visits[thread]
+  due = @count(Arrival { position: visit.position, first: visit.scope + 1, last })
+  @visits[thread].scope = due?.scope else last
+  :breakpoints(try due?.ids)
+}
+
+fn Controller.count(edit self, arrival: Arrival) -> Due? {
+  if @traps.user.has(arrival.position) { count_hit(edit @breakpoints, arrival) } else { none }
+}
+
+// Has a thread that's on a calling line hit any breakpoints in the inlined calls that begin there.
+fn Controller.catch_up(edit self, thread: Thread) -> Reason? {
+  claim @gives_due_hits(thread, result, old @breakpoints) and result is none | some(:breakpoints(_))
+  claim @keeps_counts(old self) and (result is not none or @has_caught_up(thread))
+  claim @counted_at(thread) == (old self).counted_at(thread)
+  claim every other: Thread {
+    other == thread or @visits.get(other) == (old @visits).get(other)
+  }
+
+  visit = @visits[thread]
+  has_more =
+    @breakpoints.any(each => each.sites.get(visit.position) is some(scope) and scope > visit.scope)
+  if has_more { @enter(thread, @tables.innermost_scope(visit.position)) } else { none }
 }
 
 fn Controller.follow(edit self, thread: Thread, step: Step) {
@@ -474,8 +559,13 @@ export fn Controller.place(self, thread: Thread, position: Position) -> Place? {
 }
 
 // Shows a stop. Every step ends here, whether it finished or not.
-fn Controller.pause(edit self, thread: Thread, take reason: Reason, stack: [Position]) -> Orders {
-  place = if reason is :thread_exited { none } else { @place(thread, stack[0]) }
+fn Controller.pause(edit self, thread: Thread, take reason: Reason, position: Position?) -> Orders {
+  place = if position is some(at) and reason is not :thread_exited {
+    @place(thread, at)
+  } else {
+    none
+  }
+
   notice = Notice { thread, reason, place, step_cut_short: @stepping is not none }
   @mode = :paused
   @stepping = none
@@ -484,9 +574,44 @@ fn Controller.pause(edit self, thread: Thread, take reason: Reason, stack: [Posi
   Orders { patches: @traps.settle(), next: :show(notice) }
 }
 
+// Lets a paused program go on. Every thread catches up before any runs, since a stop that was shown
+// in answer to `ran_one` would leave no turn for a pause or an error that came with it.
+fn Controller.go_on(edit self) -> Orders {
+  claim @stands_by(result, old self) and @shows_due_hits(result, old self)
+  claim @keeps_counts(old self) and @leaves_no_hit_behind()
+  claim every thread: Thread {
+    @counted_at(thread) == @still_counted(result, (old self).counted_at(thread))
+  }
+
+  claim if result.next is :show(notice) {
+    notice.reason is :breakpoints(_) and notice.step_cut_short == (old @stepping is not none)
+  } else {
+    @stepping == old @stepping
+  }
+
+  threads = @visits.keys().sorted()
+  for index, thread in threads {
+    invariant identical(@traps, old @traps)
+      and @stepping == old @stepping
+      and identical(@tables, old @tables)
+    invariant has_shown_due_hits(old @breakpoints, @breakpoints, none) and @keeps_counts(old self)
+    invariant every each: Thread { @counted_at(each) == (old self).counted_at(each) }
+    invariant every done in threads[..index] { @has_caught_up(done) }
+
+    if @catch_up(thread) is some(reason) { return @pause(thread, reason, @visits[thread].position) }
+  }
+
+  @run_on()
+}
+
 // Moves the next thread that's at a trap past it, or else lets all threads run.
 fn Controller.run_on(edit self) -> Orders {
   claim result.next is not :show(_) and @stands_by(result, old self)
+  claim @keeps_counts(old self)
+  claim every thread: Thread {
+    not @visits.has(thread) or @visits.get(thread) == (old @visits).get(thread)
+  }
+
   claim every thread: Thread {
     @counted_at(thread) == @still_counted(result, (old self).counted_at(thread))
   }

@@ -559,3 +559,73 @@ test "each of two threads is shown on the calling line, and later in the inlined
 
   expect debugger.hits(outer) == 2 and debugger.hits(inner) == 2
 }
+
+test "breakpoints at one position are hit call by call, at any depth, and together within a call" {
+  var debugger = controller()
+  ids = [u32(41), 31, 22, 31].map(number => debugger.break_at(number))
+  _ = debugger.resume()
+  expect debugger.stop(1, :trap, [310]).next == shown(1, :breakpoints([ids[2]]), "price", 22)
+  expect debugger.resume().next == shown(1, :breakpoints([ids[1], ids[3]]), "fee", 31)
+  expect debugger.resume().next == shown(1, :breakpoints([ids[0]]), "round", 41)
+  expect debugger.resume().next == :run_one(1)
+  expect ids.all(id => debugger.hits(id) == 1)
+}
+
+test "step into only hits the breakpoints of the one call that it enters" {
+  var debugger = controller()
+  id = debugger.break_at(41)
+  _ = debugger.step(1, :over, [300])
+  expect debugger.stop(1, :trap, [310]).next == finished("price", 22)
+  expect debugger.step(1, :into, [310]).next == finished("fee", 31)
+  expect debugger.hits(id) == 0
+  expect debugger.step(1, :out, [310]).next == cut_short(1, :breakpoints([id]), "round", 41)
+}
+
+test "a line that begins in several of the calls at a position is hit once, in the outermost" {
+  rows: List<Row> = [statement(300, 2), statement(310, 3, 1)]
+  var debugger = Controller.new([Function { ..payout(), rows }])
+  id = debugger.break_at(3)
+  _ = debugger.resume()
+  expect debugger.stop(1, :trap, [310]).next == shown(1, :breakpoints([id]), "payout", 3)
+  expect debugger.resume().next == :run_one(1)
+  expect debugger.hits(id) == 1
+}
+
+test "a step into that loops back to a breakpoint on its calling line hasn't entered the call" {
+  rows: List<Row> = [statement(310, 13, 1), filler(320, 3)]
+  var debugger = Controller.new([Function { ..payout(), rows }])
+  id = debugger.break_at(3)
+  _ = debugger.step(1, :into, [320])
+  expect debugger.stop(1, :trap, [310]).next == cut_short(1, :breakpoints([id]), "payout", 3)
+}
+
+test "a thread on a calling line goes on when another is stepped, and can cut that step short" {
+  var debugger = Controller.new([payout()])
+  id = debugger.break_at(13)
+  expect debugger.steps_to_fee()
+  expect debugger.step(2, :over, [330]) == orders(cut_short(1, :breakpoints([id]), "fee", 13))
+}
+
+test "threads on a calling line all hit what's in the call before any of them runs" {
+  var debugger = Controller.new([payout()])
+  outer = debugger.break_at(3)
+  inner = debugger.break_at(13, :only(2))
+  for thread in [u64(2), 1] {
+    expect debugger.step(thread, :over, [310]).next
+      == cut_short(thread, :breakpoints([outer]), "payout", 3)
+  }
+
+  expect debugger.resume().next == shown(2, :breakpoints([inner]), "fee", 13)
+  expect debugger.hits(inner) == 2
+}
+
+test "a thread that has hit a breakpoint in an inlined call is in that call, though it can't run" {
+  var debugger = Controller.new([payout()])
+  id = debugger.break_at(13, :only(2))
+  expect debugger.steps_to_fee()
+  expect debugger.resume().next == :run_one(1)
+  if each(false, true) { _ = debugger.stop(1, :blocked, [310]) }
+  expect debugger.stop(1, :paused, [310]).next == shown(1, :paused, "fee", 13)
+  expect debugger.resume().next is not :show(_)
+  expect debugger.hits(id) == 1
+}

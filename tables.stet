@@ -248,6 +248,11 @@ pub fn Code.place(self, position: Position, scope: Scope) -> Place {
 
 // Adds each position where a statement on `line` begins, with the scope of that statement.
 fn Code.find_statements(self, line: Line, edit found: Map<Position, Scope>) {
+  claim every position, scope in found {
+    (old found).get(position) == scope
+      or any row in @rows() { row.start == position and scope <= row.scope }
+  }
+
   var previous: Row? = none
   for row in @function.rows {
     if not row.begins_statement { continue }
@@ -302,13 +307,26 @@ pub fn Tables.code_at(self, position: Position) -> read Code? {
 
 // Returns each position where a statement on `line` begins, in every copy that was inlined too.
 pub fn Tables.statements_on(self, line: Line) -> Map<Position, Scope> {
+  claim every position, scope in result { @has_scope(position, scope) }
+
   var found = Map<Position, Scope>()
   for code in @functions { code.find_statements(line, edit found) }
   found
 }
 
+// Tells whether a row starts at a position, in a scope that's at least this far in.
+pub spec fn Tables.has_scope(self, position: Position, scope: Scope) -> Bool {
+  any code in @functions {
+    any row in code.rows() { row.start == position and scope <= row.scope }
+  }
+}
+
 // Returns the scope that the instruction at a position came from, which is 0 if it has no line.
 pub fn Tables.innermost_scope(self, position: Position) -> Scope {
+  claim every scope: Scope {
+    if @has_scope(position, scope) { scope <= result }
+  }
+
   if @code_at(position) is some(code) { code.row_at(position).scope } else { 0 }
 }
 
