@@ -629,3 +629,93 @@ test "a thread that has hit a breakpoint in an inlined call is in that call, tho
   expect debugger.resume().next is not :show(_)
   expect debugger.hits(id) == 1
 }
+
+// Plays a host in which a thread comes to each of these stacks in turn, one instruction apart,
+// while the others stand still. Returns the index of the one where a stop is shown, and the orders
+// there.
+fn Controller.goes_through(edit self, thread: Thread, stacks: [List<Position>]) -> (Int, Next)? {
+  for index, stack in stacks {
+    if @mode == :running_one(thread) { expect @stop(thread, :ran_one, stack).next == :resume_all }
+    if not @traps.planted.has(stack[0]) { continue }
+    next = @stop(thread, :trap, stack).next
+    if next is :show(_) { return (index, next) }
+  }
+
+  none
+}
+
+// The instruction at 115 of `f` either makes a tail call or goes on to 120. `g` has no lines, and
+// is at 900. If `scope` is 1, lines 2 and 3 are in an inlined call.
+fn with_conditional_tail_call(scope: Scope = 0) -> Controller {
+  f = Function {
+    name: "f",
+    rows: [
+      statement(100, 1),
+      statement(110, 2, scope),
+      statement(120, 3, scope),
+      statement(130, 4),
+    ],
+    end: 140,
+    inlined_calls: [InlinedCall { name: "inner", line: line(1) }],
+    tail_calls: [115],
+  }
+
+  main = Function { name: "main", rows: [statement(200, 10), statement(210, 11)], end: 220 }
+  Controller.new([f, main])
+}
+
+// Starts a step of thread 1 in `f`, at or before its tail call, and brings the thread to that call.
+fn Controller.steps_to_tail_call(edit self, kind: StepKind) -> Bool {
+  start = each(Position(110), 115)
+  _ = @step(1, kind, [start, 205])
+  start == 115 or @goes_through(1, [[115, 205]]) is none
+}
+
+const not_called: List<List<Position>> = [[120, 205], [130, 205], [205], [210]]
+const called: List<List<Position>> = [[100, 205], [110, 205], [115, 205]] + not_called
+
+test "a step goes on past a listed tail call that isn't made" {
+  (kind, expected) = each(
+    (StepKind.over, (0, finished("f", 3))),
+    (StepKind.into, (0, finished("f", 3))),
+    (StepKind.out, (2, finished("main", 10))),
+  )
+
+  var debugger = with_conditional_tail_call()
+  expect debugger.steps_to_tail_call(kind)
+  expect debugger.goes_through(1, not_called) == expected
+}
+
+test "only step into ends in a listed tail call that's made" {
+  (kind, expected) = each(
+    (StepKind.over, (5, finished("main", 10))),
+    (StepKind.into, (0, finished("f", 1))),
+    (StepKind.out, (5, finished("main", 10))),
+  )
+
+  var debugger = with_conditional_tail_call()
+  expect debugger.steps_to_tail_call(kind)
+  expect debugger.goes_through(1, called) == expected
+  expect debugger.traps.planted.is_empty()
+}
+
+test "another thread that runs through a listed tail call doesn't move a step's end" {
+  (run, expected) = each((not_called, (0, finished("f", 3))), (called, (5, finished("main", 10))))
+  var debugger = with_conditional_tail_call()
+  _ = debugger.step(1, :over, [110, 205])
+  expect debugger.goes_through(2, [[115, 205]] + called) is none
+  expect debugger.goes_through(1, [[115, 205]] + run) == (expected.0 + 1, expected.1)
+}
+
+test "a step in an inlined call only ends in the caller if a listed tail call there is made" {
+  (kind, run, expected) = each(
+    (StepKind.over, not_called, (0, finished("inner", 3))),
+    (StepKind.out, not_called, (1, finished("f", 4))),
+    (StepKind.over, called, (5, finished("main", 10))),
+    (StepKind.out, called, (5, finished("main", 10))),
+  )
+
+  var debugger = with_conditional_tail_call(1)
+  expect debugger.steps_to_tail_call(kind)
+  expect debugger.goes_through(1, run) == expected
+}
