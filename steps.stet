@@ -37,6 +37,11 @@ pub fn Step.new(tables: Tables, kind: StepKind, stack: [Position], scope: Scope)
   claim if result is some(step) { step.kind == kind and step.begins_at(tables, stack, scope) }
   claim (result is none) == has_nowhere_to_end(tables, kind, stack, scope)
 
+  // Whatever instruction it begins on, a step that could end in this frame watches for that.
+  claim if tables.code_at(stack[0]) is not none and (kind is not :out or scope > 0) {
+    result is some(step) and step.depth == stack.size and step.origin is not none
+  }
+
   if tables.code_at(stack[0]) is some(code) and (kind is not :out or scope > 0) {
     // A tail call gives the frame away. Whatever runs in it after that is a deeper call, even if
     // it's the same function.
@@ -150,8 +155,8 @@ pub fn Step.progress(self, tables: Tables, stack: [Position]) -> Progress {
   claim if result is :go_on { @continues(self, tables, stack) }
   claim if result is :replace(next) { next.continues(self, tables, stack) }
 
-  // Nothing that a deeper call does can make the step lose its own frame.
-  claim if result is :replace(next) and stack.size > @depth {
+  // Coming to an instruction, in the step's own frame or a deeper one, can't make it lose that frame.
+  claim if result is :replace(next) and stack.size >= @depth {
     next.depth == @depth and next.origin == @origin and next.return_address == @return_address
   }
 

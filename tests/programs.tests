@@ -1,6 +1,7 @@
 // Makes up programs, compiles them, and records what their threads would do. The programs have
-// recursion, inlined calls, tail calls, calls that never return, loops, caught errors, waits,
-// included lines and code without source lines. A prologue may call, throw or return too.
+// recursion, inlined calls, tail calls that may be conditional, calls that never return, loops,
+// caught errors, waits, included lines and code without source lines. A prologue may call, throw or
+// return too.
 
 import random { Rng }
 import ../tables { Function, InlinedCall, Line, Position, Row }
@@ -15,7 +16,16 @@ const max_instruction_size = 4
 const max_inlining = 2
 const max_call_depth = 6
 
-type Operation = work | call(Size) | inline(Size) | tail_call(Size) | leave | repeat | throw | wait
+type Operation =
+  | work
+  | call(Size)
+  | inline(Size)
+  | tail_call(Size)
+  | may_tail_call(Size)
+  | leave
+  | repeat
+  | throw
+  | wait
 
 data Statement { is_included: Bool, operations: List<Operation> }
 
@@ -29,7 +39,7 @@ data Routine {
 
 fn random_operation(edit rng: Rng) -> Operation {
   callee = rng.below(routine_count)
-  match rng.below(15) {
+  match rng.below(17) {
     0..=3 => :call(callee)
     4..=6 => :inline(callee)
     7 => :tail_call(callee)
@@ -37,6 +47,7 @@ fn random_operation(edit rng: Rng) -> Operation {
     9 => :throw
     10 => :wait
     11 => :leave
+    12 | 13 => :may_tail_call(callee)
     else => :work
   }
 }
@@ -64,6 +75,8 @@ pub type Action =
   | work
   | call(Size)
   | tail_call(Size)
+  // It makes its call, goes on to the next instruction, or throws.
+  | may_tail_call(Size)
   | may_skip
   | may_repeat(Size)
   | throw
@@ -142,6 +155,7 @@ fn Compiler.emit_operation(edit self, operation: Operation, starts: [Size], edit
     :throw => @emit(:throw, edit rng)
     :wait => @emit(:wait, edit rng)
     :tail_call(callee) => @emit_optional(:tail_call(callee), edit rng)
+    :may_tail_call(callee) => @emit(:may_tail_call(callee), edit rng)
     :leave => @emit_optional(:leave, edit rng)
   }
 }
@@ -229,7 +243,9 @@ fn Compiler.table(self, routine: Size, entry: Size) -> Function {
       rows.push(Row { start, line: level.line, begins_statement, scope: level.scope })
     }
 
-    if instruction.action is :tail_call(_) { tail_calls.push(instruction.position) }
+    if instruction.action is :tail_call(_) | :may_tail_call(_) {
+      tail_calls.push(instruction.position)
+    }
   }
 
   Function { name: "f{routine}", rows, end: @position, inlined_calls: @inlined_calls, tail_calls }
@@ -276,6 +292,12 @@ pub fn Program.random_run(self, length: Int, edit rng: Rng) -> List<Snapshot> {
       :call(routine) if may_branch and frames.size < max_call_depth =>
         frames.push(Frame { id: run.size, routine, at: @entries[routine] })
       :tail_call(routine) => frames[top] = Frame { id: run.size, routine, at: @entries[routine] }
+      :may_tail_call(routine) if may_branch and rng.chance(0.4) => frames[top] = Frame {
+        id: run.size,
+        routine,
+        at: @entries[routine],
+      }
+      :may_tail_call(_) => throws = may_branch and rng.chance(0.2)
       :may_skip if not may_branch or rng.chance(0.6) => frames[top].at += 1
       :may_repeat(start) if may_branch and rng.chance(0.5) => frames[top].at = start
       :throw => throws = may_branch and rng.chance(0.5)

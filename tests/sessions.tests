@@ -41,6 +41,7 @@ data Tally {
   overtaken_orders: Int = 0,
   stops_without_running: Int = 0,
   unseen_hits_without_running: Int = 0,
+  stepped_conditional_tail_calls: Int = 0,
 }
 
 data Session {
@@ -221,6 +222,10 @@ fn Session.execute(edit self, thread: Size) -> Cause? {
 
   if @threads_to_start > 0 and @rng.chance(0.02) { @start_thread() }
 
+  if @step?.thread == thread and @instruction(thread).action is :may_tail_call(_) {
+    @tally.stepped_conditional_tail_calls += 1
+  }
+
   @idle_orders = 0
   @threads[thread].index += 1
   @threads[thread].level = none
@@ -399,4 +404,5 @@ test "the same holds for a fixed set of sessions" {
   expect tallies.sum(tally => tally.overtaken_orders) > 20
   expect tallies.sum(tally => tally.stops_without_running) > 100
   expect tallies.sum(tally => tally.unseen_hits_without_running) > 100
+  expect tallies.sum(tally => tally.stepped_conditional_tail_calls) > 5000
 }
