@@ -1,14 +1,14 @@
 # Notes
 
 ## Open questions
-- **Can a conditional tail call be described?** It can't be listed, so a step over one to the same function can end in it, against rule 1.
+None.
 
 ## Rules that must always hold
-1. Stepping over a call never finishes inside a deeper call of the same function.
+1. Stepping over a call never finishes inside a deeper call of the same function, whether or not a listed tail call is made.
 2. Other threads stay paused whenever one of my breakpoints is briefly lifted.
 3. When a step ends or is canceled, exactly my own breakpoints remain.
 4. Each time a thread reaches my breakpoint it counts once, and is shown if it's due, whether or not the call was inlined.
-5. A step never runs past the place where it should end, and another thread never ends it in my thread's place.
+5. A step never runs past the place where it should end, whether or not a listed tail call is made, and another thread never ends it in my thread's place.
 6. A call that's refused changes nothing.
 
 ## Other rules
@@ -16,6 +16,7 @@
 - A step that returns ends at once, in the middle of the caller's line. If the caller has no source lines, it goes on to the nearest one that does. If there's none, the thread runs on, though step into still ends at the next call that has lines.
 - Step out is refused if no caller has source lines. So is step over, in code that has none itself.
 - Step into goes through a call that returns or throws before its first statement, as step over would.
+- An error at a listed tail call that's caught in the same function doesn't count as the call, even if the handler is at the function's start.
 - A loop that stays on one line is stepped over whole.
 - A step that reaches the start of an inlined call is shown on the caller's line. Step into then enters it, hits the breakpoints of that one call, and runs nothing but its prologue, if it has one.
 - A breakpoint that's due is shown even inside a call that's being stepped over. Where a step finishes on one, the breakpoint is given as the reason. One on a calling line cuts short a step that would have ended inside that inlined call.

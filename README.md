@@ -52,7 +52,9 @@ While the program is paused, call `set_breakpoint`, `remove_breakpoint`, `step` 
 | `Caught` | An error unwound it to a handler. Report every one, or a step may miss that its frame has gone. |
 | `Exited` | It ended. Report this before any stop of a new thread that has the same number. |
 
-In the tables, each function is one run of positions. Start a row wherever the line or the inlined call changes, and wherever a handler or a jump from another line lands. Steps stop and breakpoints go where a row `begins_statement`, so clear that for a prologue and for the later rows of a statement. List any tail calls. Steps run through code that has no table.
+In the tables, each function is one run of positions. Start a row wherever the line or the inlined call changes, and wherever a handler or a jump from another line lands. Steps stop and breakpoints go where a row `begins_statement`, so clear that for a prologue and for the later rows of a statement. Steps run through code that has no table.
+
+List any tail calls, conditional or not. A listed instruction has made its call if it takes the thread to the start of its own function, or out of that function, in the same frame. Otherwise a step goes on as after any other instruction. The library tells which from the stack that comes with `RanOne`, so give all of it there too.
 
 [NOTES.md](NOTES.md) has the finer rules of steps and breakpoints.
 
@@ -73,6 +75,7 @@ These hold for any tables and any order of calls, as long as the call doesn't pa
 
 **Steps**
 - Unless another stop cuts it short, a step over or out ends in its own thread, and never with a deeper stack than it began with. That holds whether it finishes, finishes on a breakpoint that's due, or is unwound. Once its frame has made a tail call that the tables list, it can only end in a caller.
+- A step of any kind takes a listed tail call as made just when its own thread has run that instruction, and is at the function's start or outside it, with a stack of the step's depth. Until then it keeps its frame and its line, even if it began on that instruction.
 - Such a step doesn't end in a deeper inlined call of its own frame, even if a breakpoint is there. If it returns, it isn't shown in an inlined call that it wasn't called from.
 - A step out has left the call that it began in, real or inlined, by the time that it finishes.
 - When a step's thread reports a trap or a handler where the step should end, the stop is shown. Any step should end on leaving an inlined call, or back in the nearest caller with lines. Step over and into should also end at a statement on another line or in another file, and step into at a callee's first statement. A deeper call can't make a step lose its own frame. Another thread can cut a step short, but can't finish it or change its plan.
@@ -97,6 +100,6 @@ These hold for any tables and any order of calls, as long as the call doesn't pa
 - That sound tables are accepted and loaded whole, and the one-line test of whether a position is in a function, which the claims share with the code.
 - That no call panics. Some indexes and counters are checked at run time.
 
-Thousands of random sessions compare every stop and hit count with a model that reads ahead in each thread's run. Their threads start in mid-run, reuse numbers and wait for each other. Their programs have instructions of several sizes, lines from other files, calls that never return, and prologues that call, throw or return, even when inlined. They keep within the limits above. The Rust host is tested against the toy engine only.
+Thousands of random sessions compare every stop and hit count with a model that reads ahead in each thread's run. Their threads start in mid-run, reuse numbers and wait for each other. Their programs have instructions of several sizes, lines from other files, calls that never return, conditional tail calls, and prologues that call, throw or return, even when inlined. They keep within the limits above. The Rust host is tested against the toy engine only.
 
 With 100,000 functions and two million lines, loading took 120 ms, setting a breakpoint 11 ms, and passing a hit under 1 µs. Starting a step into took 8 ms, and gave the host 100,000 patches.

@@ -102,9 +102,6 @@ pub spec fn Step.begins_at(self, tables: Tables, stack: [Position], scope: Scope
   code = tables.code_at(position) else return @waits_for_caller(tables, stack)
   if @kind is :out and scope == 0 { return @waits_for_caller(tables, stack) }
 
-  // Whatever runs in the frame after a tail call is a deeper call.
-  if any call in code.tail_calls() { call == position } { return @waits_for_caller(tables, stack) }
-
   row = code.row_at(position)
   line = code.seen_from(scope, row.scope, row.line)
   @origin == Origin { entry: code.entry(), scope, line }
@@ -119,12 +116,32 @@ pub spec fn Step.continues(self, earlier: Step, tables: Tables, stack: [Position
   if stack.size < earlier.depth { return @waits_for_caller(tables, stack) }
 
   code = tables.code_at(position) else return self == earlier
-  if earlier.is_at_home(code, stack.size) {
-    if code.tail_calls().has(position) { @waits_for_caller(tables, stack) } else { self == earlier }
-  } else if @kind is :into and position == code.entry() and not earlier.entered.has(position) {
+  is_new_callee = not earlier.is_at_home(code, stack.size)
+    and position == code.entry()
+    and not earlier.entered.has(position)
+  if @kind is :into and is_new_callee {
     self == Step { ..earlier, entered: @entered } and @entered == earlier.entered + [position]
   } else {
     self == earlier
+  }
+}
+
+// Tells whether a listed instruction has given the step's frame to a call, by taking its thread out
+// of the function or to its start. An error that unwinds it to that start isn't a call.
+pub spec fn Step.is_tail_called(
+  self,
+  tables: Tables,
+  from: Position,
+  stack: [Position],
+  is_at_handler: Bool,
+) -> Bool {
+  position = stack.first() else return false
+  any code in tables.functions {
+    stack.size == @depth
+      and @origin is some(origin)
+      and code.has(origin.entry)
+      and code.tail_calls().has(from)
+      and if code.has(position) { position == code.entry() and not is_at_handler }
   }
 }
 

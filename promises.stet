@@ -181,9 +181,24 @@ spec fn Notice.ends_step(self) -> Bool {
   @reason is :step_finished | :unwound or not @step_cut_short
 }
 
+// Tells whether a stop shows that the frame that's being stepped has just made a listed tail call.
+spec fn Controller.shows_tail_call(self, stop: Stop) -> Bool {
+  @stepping is some(stepping)
+    and stepping.thread == stop.thread
+    and stop.cause is :ran_one | :caught
+    and @counted_at(stop.thread) is some(from)
+    and stepping.step.is_tail_called(@tables, from, stop.stack, stop.cause is :caught)
+}
+
+// Returns the step that a stop is judged by, which allows for any tail call that it shows.
+spec fn Controller.stepping_at(self, stop: Stop) -> Stepping? {
+  step = @after_tail_call(stop) else return @stepping
+  Stepping { thread: stop.thread, step }
+}
+
 // Tells whether a stop brings the thread that's being stepped to where its step ends.
 spec fn Controller.reaches_end(self, stop: Stop) -> Bool {
-  @stepping is some(stepping)
+  @stepping_at(stop) is some(stepping)
     and stepping.thread == stop.thread
     and @arrival(stop) is some(position)
     and stepping.step.ends_at(@tables, position, stop.stack.size)
@@ -192,7 +207,7 @@ spec fn Controller.reaches_end(self, stop: Stop) -> Bool {
 // Returns the call that a stop's step ends in, if it ends there.
 spec fn Controller.ending_scope(self, stop: Stop) -> Scope? {
   if not @reaches_end(stop) { return none }
-  match (try @stepping).step.progress(@tables, stop.stack) {
+  match (try @stepping_at(stop)).step.progress(@tables, stop.stack) {
     :finish(scope) | :leave(scope) => scope
     :go_on | :replace(_) => none
   }
@@ -203,7 +218,7 @@ spec fn Controller.reason_for(self, stop: Stop) -> Reason? {
   if stop.cause is :paused { return :paused }
   if stop.cause is :error { return :error }
 
-  stepping = try @stepping
+  stepping = try @stepping_at(stop)
   if stop.cause is :exited and stop.thread == stepping.thread { return :thread_exited }
   if not @reaches_end(stop) { return none }
 
@@ -213,7 +228,7 @@ spec fn Controller.reason_for(self, stop: Stop) -> Reason? {
 
 // Tells whether any step has come through a stop that wasn't shown. Only its own thread changes it.
 spec fn Controller.keeps_step(self, before: Controller, stop: Stop) -> Bool {
-  was = before.stepping else return @stepping is none
+  was = before.stepping_at(stop) else return @stepping is none
   if stop.thread != was.thread or before.arrival(stop) is none { return @stepping == was }
 
   @stepping is some(now)

@@ -417,6 +417,8 @@ fn Controller.record(edit self, stop: Stop) -> Reason? {
   }
 
   thread = stop.thread
+  if @after_tail_call(stop) is some(step) { @follow(thread, step) }
+
   match stop.cause {
     :blocked => {
       @visits[thread].is_blocked = true
@@ -448,6 +450,19 @@ fn Controller.record(edit self, stop: Stop) -> Reason? {
       if @stepping?.thread == thread { :thread_exited } else { none }
     }
   }
+}
+
+// Returns the step to take instead, if a stop shows that the stepped frame has made a tail call.
+fn Controller.after_tail_call(self, stop: Stop) -> Step? {
+  claim (result is not none) == @shows_tail_call(stop)
+  claim if result is some(step) {
+    step.kind == @stepping?.step.kind and step.waits_for_caller(@tables, stop.stack)
+  }
+
+  stepping = try @stepping
+  if stepping.thread != stop.thread or stop.cause is not :ran_one | :caught { return none }
+  from = try @visits.get(stop.thread)?.position
+  stepping.step.after_tail_call(@tables, from, stop.stack, stop.cause is :caught)
 }
 
 // Takes a thread's arrival at a position to the breakpoints and to the step. A breakpoint that's

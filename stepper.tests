@@ -408,19 +408,23 @@ fn with_tail_call(position: Position) -> Controller {
 test "step over doesn't end in a tail call of the same function" {
   var debugger = with_tail_call(224)
   _ = debugger.step(1, :over, [220, 105])
-  expect debugger.stop(1, :trap, [224, 105]) == orders(:resume_all, lift: [210, 230, 224])
+  expect debugger.stop(1, :trap, [224, 105]) == orders(:run_one(1), lift: [224])
+  expect debugger.stop(1, :ran_one, [200, 105]) == orders(:resume_all, lift: [210, 230])
   expect debugger.stop(1, :trap, [105]).next == finished("main", 2)
 }
 
-test "a step that begins at a tail call only waits for the caller" {
+test "a step that begins at a tail call only waits for the caller once that call is made" {
   var debugger = with_tail_call(220)
-  expect debugger.step(1, :over, [220, 105]) == orders(:resume_all, [105])
+  expect debugger.step(1, :over, [220, 105]) == orders(:run_one(1), [210, 230, 105])
+  expect debugger.stop(1, :ran_one, [each(100, 200, 240), 105])
+    == orders(:resume_all, lift: [210, 230])
 }
 
 test "step into follows a tail call" {
   var debugger = with_tail_call(224)
   _ = debugger.step(1, :into, [220, 105])
   _ = debugger.stop(1, :trap, [224, 105])
+  _ = debugger.stop(1, :ran_one, [200, 105])
   expect debugger.stop(1, :trap, [200, 105]).next == :run_one(1)
   _ = debugger.stop(1, :ran_one, [201, 105])
   expect debugger.stop(1, :trap, [210, 105]).next == finished("compound", 11)
@@ -630,9 +634,8 @@ test "a thread that has hit a breakpoint in an inlined call is in that call, tho
   expect debugger.hits(id) == 1
 }
 
-// Plays a host in which a thread comes to each of these stacks in turn, one instruction apart,
-// while the others stand still. Returns the index of the one where a stop is shown, and the orders
-// there.
+// Plays a host in which one thread comes to each of these stacks in turn, an instruction apart.
+// Returns the first stop that's shown, with the index of its stack.
 fn Controller.goes_through(edit self, thread: Thread, stacks: [List<Position>]) -> (Int, Next)? {
   for index, stack in stacks {
     if @mode == :running_one(thread) { expect @stop(thread, :ran_one, stack).next == :resume_all }
@@ -644,8 +647,8 @@ fn Controller.goes_through(edit self, thread: Thread, stacks: [List<Position>]) 
   none
 }
 
-// The instruction at 115 of `f` either makes a tail call or goes on to 120. `g` has no lines, and
-// is at 900. If `scope` is 1, lines 2 and 3 are in an inlined call.
+// The instruction at 115 of `f` either makes a tail call or goes on to 120. If `scope` is 1, lines
+// 2 and 3 are in an inlined call.
 fn with_conditional_tail_call(scope: Scope = 0) -> Controller {
   f = Function {
     name: "f",
@@ -718,4 +721,45 @@ test "a step in an inlined call only ends in the caller if a listed tail call th
   var debugger = with_conditional_tail_call(1)
   expect debugger.steps_to_tail_call(kind)
   expect debugger.goes_through(1, run) == expected
+}
+
+test "a deeper call's tail call doesn't take the stepped frame" {
+  var debugger = with_conditional_tail_call()
+  _ = debugger.step(1, :over, [110, 205])
+  deeper: List<List<Position>> = [[115, 112, 205], [100, 112, 205], [130, 112, 205]]
+  expect debugger.goes_through(1, deeper + [[115, 205], [120, 205]]) == (4, finished("f", 3))
+}
+
+test "a listed tail call that's blocked at first is judged when it runs" {
+  (run, expected) = each((not_called, (0, finished("f", 3))), (called, (5, finished("main", 10))))
+  var debugger = with_conditional_tail_call()
+  expect debugger.steps_to_tail_call(:over)
+  expect debugger.stop(1, :blocked, [115, 205]).next == :resume_all
+  expect debugger.stop(1, :trap, [115, 205]).next == :run_one(1)
+  expect debugger.goes_through(1, run) == expected
+}
+
+test "a tail call that returns in its one instruction ends the step in the caller" {
+  var debugger = with_conditional_tail_call()
+  expect debugger.steps_to_tail_call(each(:into, :over))
+  expect debugger.goes_through(1, [[205]]) == (0, finished("main", 10))
+}
+
+test "an error at a listed tail call ends the step at a handler in its function or a caller" {
+  (stack, expected): (List<Position>, Next) = each(
+    ([100, 205], finished("f", 1)),
+    ([130, 205], finished("f", 4)),
+    ([210], cut_short(1, :unwound, "main", 11)),
+  )
+
+  var debugger = with_conditional_tail_call()
+  expect debugger.steps_to_tail_call(:over)
+  expect debugger.stop(1, :caught, stack).next == expected
+}
+
+test "a tail call has been made if its callee catches an error that came with it" {
+  var debugger = with_conditional_tail_call()
+  expect debugger.steps_to_tail_call(:over)
+  expect debugger.stop(1, :caught, [900, 205]).next == :resume_all
+  expect debugger.goes_through(1, called) == (5, finished("main", 10))
 }

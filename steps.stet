@@ -43,10 +43,6 @@ pub fn Step.new(tables: Tables, kind: StepKind, stack: [Position], scope: Scope)
   }
 
   if tables.code_at(stack[0]) is some(code) and (kind is not :out or scope > 0) {
-    // A tail call gives the frame away. Whatever runs in it after that is a deeper call, even if
-    // it's the same function.
-    if code.tail_calls().has(stack[0]) { return Step.to_caller(tables, kind, stack) }
-
     line = code.line_in(code.row_at(stack[0]), scope)
     origin = Origin { entry: code.entry(), scope, line }
     return Step { kind, depth: stack.size, origin, return_address: stack.get(1) }
@@ -93,6 +89,7 @@ pub fn Step.positions(self, tables: Tables) -> List<Position> {
       if @ending_scope(origin, code, row) is not none { positions.push(row.start) }
     }
 
+    // A thread is sent past a trap alone, which shows whether it made the call.
     positions.extend(code.tail_calls())
   }
 
@@ -133,6 +130,31 @@ fn Step.ending_scope(self, origin: Origin, code: Code, row: Row) -> Scope? {
   code.next_scope(origin.scope, row.scope)
 }
 
+// Returns the step to take instead, if its thread has come to `stack` by making a listed tail call
+// at `from`. Whatever runs in the frame after that is a deeper call, even of the same function.
+pub fn Step.after_tail_call(
+  self,
+  tables: Tables,
+  from: Position,
+  stack: [Position],
+  is_at_handler: Bool,
+) -> Step? {
+  require not stack.is_empty()
+  claim (result is not none) == @is_tail_called(tables, from, stack, is_at_handler)
+  claim if result is some(next) { next.kind == @kind and next.waits_for_caller(tables, stack) }
+
+  if stack.size != @depth { return none }
+  code = try tables.code_at(try @origin?.entry)
+
+  // An error that's caught at the start of the function is still in the same call.
+  has_called = not code.has(stack[0]) or (stack[0] == code.entry() and not is_at_handler)
+  if has_called and code.tail_calls().has(from) {
+    Step.to_caller(tables, @kind, stack)
+  } else {
+    none
+  }
+}
+
 pub type Progress =
   | go_on
   // It ends in the call that it began in, or in one that it has entered.
@@ -155,7 +177,7 @@ pub fn Step.progress(self, tables: Tables, stack: [Position]) -> Progress {
   claim if result is :go_on { @continues(self, tables, stack) }
   claim if result is :replace(next) { next.continues(self, tables, stack) }
 
-  // Coming to an instruction, in the step's own frame or a deeper one, can't make it lose that frame.
+  // Merely coming to an instruction, in its frame or a deeper one, can't lose the step that frame.
   claim if result is :replace(next) and stack.size >= @depth {
     next.depth == @depth and next.origin == @origin and next.return_address == @return_address
   }
@@ -188,8 +210,6 @@ pub fn Step.progress(self, tables: Tables, stack: [Position]) -> Progress {
       // A caller is numbered before its inlined calls.
       return if scope < origin.scope { :leave(scope) } else { :finish(scope) }
     }
-
-    if code.tail_calls().has(position) { return :replace(Step.to_caller(tables, @kind, stack)) }
   } else if @kind is :into {
     is_entered = @entered.has(code.entry())
     if not is_entered and position != code.entry() { return :go_on }

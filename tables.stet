@@ -36,8 +36,9 @@ pub data Function {
   // The position just past its last instruction.
   end: Position,
   inlined_calls: List<InlinedCall> = [],
-  // The instructions that always call a function by giving it this one's frame. The stack doesn't
-  // grow then, so a tail call that isn't listed is taken for a jump.
+  // The instructions that may call a function by giving it this one's frame. One has made its call
+  // if it takes a thread out of this function or to its start. The stack doesn't grow then, so a
+  // tail call that isn't listed is taken for a jump.
   tail_calls: List<Position> = [],
 }
 

@@ -330,9 +330,15 @@ fn Session.take_step(edit self, thread: Size, kind: StepKind) {
   @drive(orders, notice)
 }
 
-fn Session.set_breakpoint(edit self) {
-  file = u32(@rng.below(included_file + 1))
-  line = Line { file, number: u32(1 + @rng.below(max_statements)) }
+// Half of the lines are those of the calls where a thread stands, which may share a position.
+fn Session.random_line(edit self, thread: Size) -> Line {
+  levels = copy @instruction(thread).levels
+  if @rng.chance(0.5) and @rng.choice(levels) is some(level) { return level.line }
+  Line { file: u32(@rng.below(included_file + 1)), number: u32(1 + @rng.below(max_statements)) }
+}
+
+fn Session.set_breakpoint(edit self, thread: Size) {
+  line = @random_line(thread)
   n = u64(1 + @rng.below(5))
   rule: HitRule = match @rng.below(4) {
     0 => :always
@@ -353,7 +359,7 @@ fn Session.set_breakpoint(edit self) {
 
 fn Session.give_command(edit self, thread: Size) {
   match @rng.below(16) {
-    0 | 1 => @set_breakpoint()
+    0 | 1 => @set_breakpoint(thread)
     2 | 3 => if not @breakpoints.is_empty() {
       removed = @breakpoints.remove(@rng.below(@breakpoints.size))
       patches = @controller.remove_breakpoint(removed.id)
