@@ -606,9 +606,6 @@ fn Controller.go_on(edit self) -> Orders {
 
   threads = @visits.keys().sorted()
   for index, thread in threads {
-    invariant identical(@traps, old @traps)
-      and @stepping == old @stepping
-      and identical(@tables, old @tables)
     invariant has_shown_due_hits(old @breakpoints, @breakpoints, none) and @keeps_counts(old self)
     invariant every each: Thread { @counted_at(each) == (old self).counted_at(each) }
     invariant every done in threads[..index] { @has_caught_up(done) }

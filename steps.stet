@@ -95,11 +95,7 @@ pub fn Step.positions(self, tables: Tables) -> List<Position> {
 
   // The tables don't say where calls go, and code without lines may call back to any function.
   if @kind is :into {
-    for index, code in tables.functions {
-      invariant every done in tables.functions[..index] { positions.has(done.entry()) }
-
-      positions.push(code.entry())
-    }
+    for code in tables.functions { positions.push(code.entry()) }
   }
 
   for entry in @entered {
