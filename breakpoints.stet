@@ -107,21 +107,23 @@ pub fn count_hit(edit breakpoints: List<Breakpoint>, arrival: Arrival) -> Due? {
 
   // It gets no further than the outermost call with a hit that will be due.
   var way = arrival
-  for index, breakpoint in breakpoints {
-    invariant way.position == arrival.position and way.first == arrival.first
-    invariant way.last == arrival.last
-      or (arrival.first <= way.last < arrival.last and any done in breakpoints[..index] {
-        done.is_hit_by(way) and done.rule.asks_for(done.hits + 1)
-      })
+  if arrival.first < arrival.last {
+    for index, breakpoint in breakpoints {
+      invariant way.position == arrival.position and way.first == arrival.first
+      invariant way.last == arrival.last
+        or (arrival.first <= way.last < arrival.last and any done in breakpoints[..index] {
+          done.is_hit_by(way) and done.rule.asks_for(done.hits + 1)
+        })
 
-    invariant every done in breakpoints[..index] {
-      if done.is_hit_by(way) and done.rule.asks_for(done.hits + 1) {
-        done.sites.get(way.position) == way.last
+      invariant every done in breakpoints[..index] {
+        if done.is_hit_by(way) and done.rule.asks_for(done.hits + 1) {
+          done.sites.get(way.position) == way.last
+        }
       }
-    }
 
-    scope = breakpoint.scope_in(way) else continue
-    if breakpoint.rule.shows(breakpoint.hits + 1) { way.last = scope }
+      scope = breakpoint.scope_in(way) else continue
+      if breakpoint.rule.shows(breakpoint.hits + 1) { way.last = scope }
+    }
   }
 
   var ids = List<BreakpointId>()
