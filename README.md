@@ -75,9 +75,9 @@ These hold for any tables and any order of calls, as long as the call doesn't pa
 
 **Steps**
 - Unless another stop cuts it short, a step over or out ends in its own thread, and never with a deeper stack than it began with. That holds whether it finishes, finishes on a breakpoint that's due, or is unwound. Once its frame has made a tail call that the tables list, it can only end in a caller.
-- A step of any kind takes a listed tail call as made just when its own thread has run that instruction, and is at the function's start or outside it, with a stack of the step's depth. Until then it keeps its frame and its line, even if it began on that instruction.
 - Such a step doesn't end in a deeper inlined call of its own frame, even if a breakpoint is there. If it returns, it isn't shown in an inlined call that it wasn't called from.
 - A step out has left the call that it began in, real or inlined, by the time that it finishes.
+- A step of any kind that could end in its own frame takes a listed tail call as made just when its own thread has run that instruction, and is at the function's start or outside it, with a stack of the step's depth. Until then it keeps its frame and its line, even if it began on that instruction.
 - When a step's thread reports a trap or a handler where the step should end, the stop is shown. Any step should end on leaving an inlined call, or back in the nearest caller with lines. Step over and into should also end at a statement on another line or in another file, and step into at a callee's first statement. A deeper call can't make a step lose its own frame. Another thread can cut a step short, but can't finish it or change its plan.
 - Whenever all threads resume, a trap is planted at each of those places that the step could reach next, or on the only way there. The exception is a handler, which the host has to report.
 - Whenever a stop is shown, no step is left, and exactly the user's breakpoints are planted.
@@ -98,6 +98,7 @@ These hold for any tables and any order of calls, as long as the call doesn't pa
 - Finding the positions where a line's statements begin, and the inlined call that each is in. The proofs about a breakpoint start from what was found.
 - The line and the name that a stop is shown with, and which inlined call it's shown in, beyond the limits above. That includes a handler in a caller, and which call is entered by a step into that runs nothing. The proofs about a step start from the call that its thread was shown in.
 - That sound tables are accepted and loaded whole, and the one-line test of whether a position is in a function, which the claims share with the code.
+- The order in which several threads on calling lines make their hits.
 - That no call panics. Some indexes and counters are checked at run time.
 
 Thousands of random sessions compare every stop and hit count with a model that reads ahead in each thread's run. Their threads start in mid-run, reuse numbers and wait for each other. Their programs have instructions of several sizes, lines from other files, calls that never return, conditional tail calls, and prologues that call, throw or return, even when inlined. They keep within the limits above. The Rust host is tested against the toy engine only.
