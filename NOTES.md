@@ -7,24 +7,32 @@ None.
 1. Stepping over a call never finishes inside a deeper call of the same function, whether or not a listed tail call is made.
 2. Other threads stay paused whenever one of my breakpoints is briefly lifted.
 3. When a step ends or is canceled, exactly my own breakpoints remain.
-4. Each time a thread reaches my breakpoint it counts once, and is shown if it's due, whether or not the call was inlined.
+4. Each time a thread reaches my breakpoint it counts once, and is shown or held if it's due, whether or not the call was inlined.
 5. A step never runs past the place where it should end, whether or not a listed tail call is made, and another thread never ends it in my thread's place.
 6. A call that's refused changes nothing.
+7. A held thread runs no instruction, and its hit is shown exactly once, unless I remove its breakpoints or the thread ends first.
+8. If I never follow a thread, none is held, and following makes no difference to any stop, patch or count.
 
 ## Other rules
-- All threads run during a step, so a step over a call that waits for another thread can finish.
+- All threads that aren't held run during a step, so a step over a call that waits for another thread can finish.
 - A step that returns ends at once, in the middle of the caller's line. If the caller has no source lines, it goes on to the nearest one that does. If there's none, the thread runs on, though step into still ends at the next call that has lines.
 - Step out is refused if no caller has source lines. So is step over, in code that has none itself.
 - Step into goes through a call that returns or throws before its first statement, as step over would.
 - An error at a listed tail call that's caught in the same function doesn't count as the call, even if the handler is at the function's start.
 - A loop that stays on one line is stepped over whole.
 - A step that reaches the start of an inlined call is shown on the caller's line. Step into then enters it, hits the breakpoints of that one call, and runs nothing but its prologue, if it has one.
-- A breakpoint that's due is shown even inside a call that's being stepped over. Where a step finishes on one, the breakpoint is given as the reason. One on a calling line cuts short a step that would have ended inside that inlined call.
+- Unless its thread is held for it, a breakpoint that's due is shown even inside a call that's being stepped over. Where a step finishes on one, the breakpoint is given as the reason. One on a calling line cuts short a step that would have ended inside that inlined call.
 - An error that's caught inside the call being stepped, or deeper, doesn't end the step. One that leaves that call ends it at the handler. If the handler has no source lines, the step goes on as if the call had returned there.
 - A breakpoint has one hit count for all threads and all inlined copies of its line. A line where no statement begins is refused, and isn't moved to the next.
 - Breakpoints that share a position are hit call by call, outermost first. Those in one call are hit together. One whose line begins there in several of the calls is hit once, in the outermost.
-- A thread that's shown on a calling line hasn't reached the inlined call. It hits the breakpoints inside, old or new, when the program is next resumed or any thread's step runs. One that's due is a stop of its own, with nothing run in between.
+- A thread that's shown on a calling line hasn't reached the inlined call. It hits the breakpoints inside, old or new, when the program is next resumed or any thread's step runs, unless it's held. One that's due is a stop or a held hit of its own, with nothing run in between.
 - If several threads have such hits to make, the one that's being stepped goes first, and then the others in order of number. One that has made them, with none due, is from then on shown in the innermost call there.
 - A thread that's paused just before a breakpoint hits it when it's next resumed or stepped.
 - A breakpoint that's set where a thread has already stopped at a breakpoint or a step isn't hit by that thread until it comes back there, unless it's in an inlined call that the thread hasn't reached.
 - Breakpoints can only be set or removed while the program is paused.
+- While the program is paused, I can follow one thread, change to another or stop following, which runs and shows nothing. A step of any other thread is refused. The followed thread's exit is shown, even outside a step, and ends the following.
+- While I follow a thread, another's hit is counted as usual. If it's due, that thread is held where it is, and no step is canceled. Pauses and errors in any thread are still shown.
+- A pause or an error leaves a held thread held, wherever it's said to be. Its exit drops its hit, which stays counted, and is only in turn after an order to resume. Any other report of it is refused.
+- Removing a breakpoint takes it out of every held hit, and setting one adds to none. A thread with none left is no longer held. It stays in the call where it was held, and makes any hits further in when the program goes on.
+- A held hit is shown as an ordinary breakpoint stop, in the call where it came due, before anything runs or is counted, and cuts short any step. A resume or a step shows the followed thread's. If I follow none, it shows the stepped thread's, or else the oldest. A step that would be refused is still refused.
+- If the host reports after an order to resume that nothing can run, the oldest held hit is shown, and I still follow my thread.
