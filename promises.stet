@@ -217,6 +217,7 @@ spec fn Controller.ending_scope(self, stop: Stop) -> Scope? {
 spec fn Controller.reason_for(self, stop: Stop) -> Reason? {
   if stop.cause is :paused { return :paused }
   if stop.cause is :error { return :error }
+  if stop.cause is :exited and @following == stop.thread { return :thread_exited }
 
   stepping = try @stepping_at(stop)
   if stop.cause is :exited and stop.thread == stepping.thread { return :thread_exited }

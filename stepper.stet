@@ -52,7 +52,7 @@ pub type Reason =
   | error
   // An error left the call that was being stepped, and the thread is at its handler.
   | unwound
-  // The thread that was being stepped has ended.
+  // The thread that was being stepped or followed has ended.
   | thread_exited
 
 // A stop to show to the developer.
@@ -85,6 +85,8 @@ pub type Refusal =
   | unknown_breakpoint
   // The step could only end in a caller, and no caller has source lines.
   | no_caller
+  // Another thread is being followed, and only that one can be stepped.
+  | not_followed
 
 Refusal is Shown {
   fn text(self) -> Text {
@@ -95,6 +97,7 @@ Refusal is Shown {
       :no_statement(line) => "no statement begins on line {line.number} of file {line.file}"
       :unknown_breakpoint => "there's no such breakpoint"
       :no_caller => "no caller has source lines"
+      :not_followed => "another thread is being followed"
     }
   }
 }
@@ -123,6 +126,7 @@ pub type Controller {
   last_id: Int = 0,
   visits: Map<Thread, Visit> = Map(),
   stepping: Stepping? = none,
+  following: Thread? = none,
   mode: Mode = :paused,
 }
   // Running and stepping never add, move or drop one of the user's breakpoints.
@@ -232,6 +236,27 @@ export fn Controller.hits(self, id: BreakpointId) -> u64 fails Refusal {
   breakpoint.hits
 }
 
+// Follows one thread, in place of any other. The program has to be paused.
+export fn Controller.follow(edit self, thread: Thread) fails Refusal {
+  claim fails == (old @mode is not :paused)
+  claim identical(self, if fails { old self } else { Controller { ..old self, following: thread } })
+
+  if @mode is not :paused { fail :not_paused }
+  @following = thread
+}
+
+// Stops following any thread. The program has to be paused.
+export fn Controller.unfollow(edit self) fails Refusal {
+  claim fails == (old @mode is not :paused)
+  claim identical(self, if fails { old self } else { Controller { ..old self, following: none } })
+
+  if @mode is not :paused { fail :not_paused }
+  @following = none
+}
+
+// Returns the thread that's being followed. Following ends when that thread does.
+export fn Controller.followed(self) -> Thread? { @following }
+
 // Starts or continues a paused program. A thread that's on a calling line may stop at once, at a
 // breakpoint in the inlined call.
 export fn Controller.resume(edit self) -> Orders fails Refusal {
@@ -253,8 +278,8 @@ export fn Controller.resume(edit self) -> Orders fails Refusal {
   @go_on()
 }
 
-// Starts a step of any thread of a paused program, given its stack as in a Stop. The other threads
-// run meanwhile.
+// Starts a step of a thread of a paused program, given its stack as in a Stop. If a thread is being
+// followed, it has to be that one. The other threads run meanwhile.
 export fn Controller.step(edit self, thread: Thread, kind: StepKind, stack: [Position]) -> Orders
     fails Refusal {
   claim if fails { identical(self, old self) } else { @stands_by(result, old self) }
@@ -273,6 +298,8 @@ export fn Controller.step(edit self, thread: Thread, kind: StepKind, stack: [Pos
 
   claim if old @mode is not :paused or stack.is_empty() {
     fails
+  } else if old @following is some(followed) and followed != thread {
+    fails :not_followed
   } else if has_nowhere_to_end(@tables, kind, stack, (old self).scope(thread, stack[0])) {
     fails :no_caller
   } else {
@@ -303,6 +330,7 @@ export fn Controller.step(edit self, thread: Thread, kind: StepKind, stack: [Pos
 
   if @mode is not :paused { fail :not_paused }
   position = stack.first() else fail :empty_stack
+  if @follows_another(thread) { fail :not_followed }
   scope = @scope(thread, position)
   step = Step.new(@tables, kind, stack, scope) else fail :no_caller
 
@@ -312,7 +340,7 @@ export fn Controller.step(edit self, thread: Thread, kind: StepKind, stack: [Pos
     return @pause(thread, reason, position)
   }
 
-  @follow(thread, step)
+  @set_step(thread, step)
 
   // A thread that was paused just before a breakpoint has yet to hit it.
   hit = if @is_visiting(thread, position) {
@@ -417,7 +445,7 @@ fn Controller.record(edit self, stop: Stop) -> Reason? {
   }
 
   thread = stop.thread
-  if @after_tail_call(stop) is some(step) { @follow(thread, step) }
+  if @after_tail_call(stop) is some(step) { @set_step(thread, step) }
 
   match stop.cause {
     :blocked => {
@@ -447,7 +475,9 @@ fn Controller.record(edit self, stop: Stop) -> Reason? {
 
     :exited => {
       @visits.swap_remove(thread)
-      if @stepping?.thread == thread { :thread_exited } else { none }
+      is_followed = @following == thread
+      if is_followed { @following = none }
+      if is_followed or @stepping?.thread == thread { :thread_exited } else { none }
     }
   }
 }
@@ -484,7 +514,7 @@ fn Controller.arrive(edit self, stop: Stop) -> Reason? {
     return hit else if is_unwound { :unwound } else { :step_finished }
   }
 
-  if progress is :replace(step) { @follow(thread, step) }
+  if progress is :replace(step) { @set_step(thread, step) }
   @count_visit(thread, position, @tables.innermost_scope(position))
 }
 
@@ -547,10 +577,14 @@ fn Controller.catch_up(edit self, thread: Thread) -> Reason? {
   if has_more { @enter(thread, @tables.innermost_scope(visit.position)) } else { none }
 }
 
-fn Controller.follow(edit self, thread: Thread, step: Step) {
+fn Controller.set_step(edit self, thread: Thread, step: Step) {
   @mode = :running
   @stepping = Stepping { thread, step }
   @traps.set_temporary(step.positions(@tables))
+}
+
+fn Controller.follows_another(self, thread: Thread) -> Bool {
+  @following is some(followed) and followed != thread
 }
 
 fn Controller.is_visiting(self, thread: Thread, position: Position) -> Bool {

@@ -763,3 +763,48 @@ test "a tail call has been made if its callee catches an error that came with it
   expect debugger.stop(1, :caught, [900, 205]).next == :resume_all
   expect debugger.goes_through(1, called) == (5, finished("main", 10))
 }
+
+test "following runs and shows nothing, and only changes while the program is paused" {
+  var debugger = controller()
+  debugger.follow(1)
+  debugger.follow(2)
+  expect debugger.resume() == orders(:resume_all)
+  expect debugger.follow(1) fails :not_paused
+  expect debugger.unfollow() fails :not_paused
+  expect debugger.followed() == 2
+}
+
+test "only the followed thread can be stepped" {
+  var debugger = controller()
+  debugger.follow(1)
+  expect debugger.step(2, each(StepKind.all), [220, 105]) fails :not_followed
+  if each(true, false) { debugger.follow(2) } else { debugger.unfollow() }
+  expect debugger.step(2, :out, [220, 105]) == orders(:resume_all, [105])
+}
+
+fn exited(thread: Thread, step_cut_short: Bool) -> Next {
+  :show(Notice { thread, reason: :thread_exited, place: none, step_cut_short })
+}
+
+test "the followed thread's exit is shown, in a step or not, and ends the following" {
+  is_stepped = each(true, false)
+  var debugger = controller()
+  debugger.follow(1)
+  _ = if is_stepped { debugger.step(1, :over, [120]) } else { debugger.resume() }
+  expect debugger.stop(2, :exited, []) == orders(:resume_all)
+  expect debugger.stop(1, :exited, []).next == exited(1, is_stepped)
+  expect debugger.followed() is none
+
+  // A new thread that takes its number isn't followed.
+  _ = debugger.resume()
+  expect debugger.stop(1, :exited, []) == orders(:resume_all)
+}
+
+test "a pause or an error in another thread still cancels the followed thread's step" {
+  (cause, reason) = each((Cause.paused, Reason.paused), (:error, :error))
+  var debugger = controller()
+  debugger.follow(1)
+  _ = debugger.step(1, :out, [220, 105])
+  expect debugger.stop(2, cause, [100]) == orders(cut_short(2, reason, "main", 2), lift: [105])
+  expect debugger.followed() == 1
+}
