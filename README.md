@@ -31,7 +31,7 @@ fn main() -> Result<(), Box<dyn std::error::Error>> {
 
     // Thread 7 is paused on line 1. A stack is its position, and then each return address.
     let orders = controller.step(7, StepKind::Over, &[100])?;
-    assert_eq!((orders.patches.plant, orders.next), (vec![110], Next::ResumeAll));
+    assert_eq!((orders.patches.plant, orders.next), (vec![110], Next::ResumeAllBut(vec![])));
 
     let orders = controller.report(&Stop { thread: 7, cause: Cause::Trap, stack: vec![110] })?;
     assert_eq!(orders.patches.lift, [110]);

@@ -26,7 +26,7 @@ spec fn Controller.counted_at(self, thread: Thread) -> Position? { @visits.get(t
 spec fn Controller.has_ordered(self, next: Next) -> Bool {
   match next {
     :show(_) => @mode is :paused
-    :resume_all => @mode is :running
+    :resume_all_but(_) => @mode is :running
     :run_one(thread) => @mode == :running_one(thread)
   }
 }
@@ -61,7 +61,11 @@ spec fn Controller.counted_after(self, stop: Stop) -> Position? {
 // threads resume, any of them may move unless a planted trap holds it back.
 spec fn Controller.still_counted(self, orders: Orders, known: Position?) -> Position? {
   position = try known
-  if orders.next is :resume_all and not @traps.planted.has(position) { none } else { position }
+  if orders.next is :resume_all_but(_) and not @traps.planted.has(position) {
+    none
+  } else {
+    position
+  }
 }
 
 // Tells whether a call has placed one thread at `position`, and left the others where they were.
@@ -152,7 +156,7 @@ spec fn Controller.stands_by(self, orders: Orders, before: Controller) -> Bool {
 
       // Other threads only run while all of the user's breakpoints are in place, and all of the
       // step's.
-      :resume_all => every position: Position {
+      :resume_all_but(_) => every position: Position {
         if @has_breakpoint(position) or @step_needs(position) { @traps.planted.has(position) }
       }
 

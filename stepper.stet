@@ -67,8 +67,8 @@ pub data Notice {
 
 // What the host does once it has made the patches.
 pub type Next =
-  // Let every thread run, and report the next stop.
-  | resume_all
+  // Keep these threads paused, let every other run, and report the next stop.
+  | resume_all_but(List<Thread>)
   // Run one instruction of this thread with all others paused, and report its stop.
   | run_one(Thread)
   // Keep every thread paused, and wait for the developer.
@@ -671,7 +671,7 @@ fn Controller.run_on(edit self) -> Orders {
   @mode = :running
   @visits.retain((_, visit) => @traps.is_needed(visit.position))
   @traps.set_lifted(none)
-  Orders { patches: @traps.settle(), next: :resume_all }
+  Orders { patches: @traps.settle(), next: :resume_all_but([]) }
 }
 
 fn Controller.next_to_pass(self) -> (Thread, Position)? {

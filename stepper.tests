@@ -11,6 +11,8 @@ fn Controller.stop(edit self, thread: Thread, cause: Cause, stack: [Position]) -
   @report(Stop { thread, cause, stack })
 }
 
+const resume_all: Next = :resume_all_but([])
+
 fn orders(next: Next, plant: [Position] = [], lift: [Position] = []) -> Orders {
   Orders { patches: Patches { plant, lift }, next }
 }
@@ -39,17 +41,17 @@ fn finished(function: Str, number: u32) -> Next { shown(1, :step_finished, funct
 fn Controller.passes(edit self, thread: Thread, stack: [Position]) -> Bool {
   position = stack[0]
   @stop(thread, :trap, stack) == orders(:run_one(thread), lift: [position])
-    and @stop(thread, :ran_one, [position + 1] + stack[1..]) == orders(:resume_all, [position])
+    and @stop(thread, :ran_one, [position + 1] + stack[1..]) == orders(resume_all, [position])
 }
 
 test "a thread passes its breakpoint alone, and then all threads run" {
   var debugger = controller()
   (id, patches) = debugger.set_breakpoint(line(11), :always)
   expect patches == Patches { plant: [210], lift: [] }
-  expect debugger.resume() == orders(:resume_all)
+  expect debugger.resume() == orders(resume_all)
   expect debugger.stop(1, :trap, [210, 105]) == orders(shown(1, :breakpoints([id]), "compound", 11))
   expect debugger.resume() == orders(:run_one(1), lift: [210])
-  expect debugger.stop(1, :ran_one, [211, 105]) == orders(:resume_all, plant: [210])
+  expect debugger.stop(1, :ran_one, [211, 105]) == orders(resume_all, plant: [210])
 }
 
 test "threads share a hit count, and a hit that isn't due is passed unseen" {
@@ -80,7 +82,7 @@ test "an instruction that ran has to be reported before a pause, so one that loo
   expect debugger.stop(1, each(:paused, :error), [211]) fails :unexpected_stop
   _ = debugger.stop(1, :ran_one, [210])
   _ = debugger.stop(1, :paused, [210])
-  expect debugger.resume() == orders(:resume_all)
+  expect debugger.resume() == orders(resume_all)
   expect debugger.stop(1, :trap, [210]).next == shown(1, :breakpoints([id]), "compound", 11)
 }
 
@@ -102,7 +104,7 @@ test "a thread that's paused just before its trap still hits it" {
   _ = debugger.break_at(11)
   _ = debugger.resume()
   _ = debugger.stop(1, :paused, [210, 105])
-  expect debugger.resume() == orders(:resume_all)
+  expect debugger.resume() == orders(resume_all)
 }
 
 test "a trap stays until the last breakpoint there is removed" {
@@ -142,7 +144,7 @@ test "calls that are out of turn are refused" {
 
 test "step over ignores deeper calls of the same function, and their returns" {
   var debugger = controller()
-  expect debugger.step(1, :over, [220, 225, 105]) == orders(:resume_all, [210, 230, 225])
+  expect debugger.step(1, :over, [220, 225, 105]) == orders(resume_all, [210, 230, 225])
   expect debugger.passes(1, [210, 225, 225, 105])
   expect debugger.passes(1, [230, 225, 225, 105])
   expect debugger.passes(1, [225, 225, 105])
@@ -167,7 +169,7 @@ test "a breakpoint that's shown cancels the step, and only the user's breakpoint
   thread = each(u64(1), 2)
   var debugger = controller()
   id = debugger.break_at(11)
-  expect debugger.step(1, :over, [220, 105]) == orders(:resume_all, [230, 105])
+  expect debugger.step(1, :over, [220, 105]) == orders(resume_all, [230, 105])
   expect debugger.stop(thread, :trap, [210, 225, 105])
     == orders(cut_short(thread, :breakpoints([id]), "compound", 11), lift: [230, 105])
 }
@@ -178,7 +180,7 @@ test "a step that ends on a breakpoint counts the hit, and leaves it planted" {
   _ = debugger.step(1, :over, [220, 105])
   expect debugger.stop(1, :trap, [230, 105]) == orders(finished("compound", 13), lift: [210, 105])
   _ = debugger.step(2, :over, [220, 105])
-  expect debugger.stop(1, :ran_one, [231, 105]) == orders(:resume_all, [230])
+  expect debugger.stop(1, :ran_one, [231, 105]) == orders(resume_all, [230])
   expect debugger.stop(2, :trap, [230, 105]).next == shown(2, :breakpoints([id]), "compound", 13)
 }
 
@@ -200,18 +202,18 @@ test "a pause cancels a step" {
 test "a step that returns to code without lines goes on to a caller that has them" {
   var debugger = controller()
   _ = debugger.step(1, :over, [230, 905, 115])
-  expect debugger.stop(1, :trap, [905, 115]) == orders(:resume_all, [115], [210, 220, 905])
+  expect debugger.stop(1, :trap, [905, 115]) == orders(resume_all, [115], [210, 220, 905])
   expect debugger.stop(1, :trap, [115]).next == finished("main", 3)
 }
 
 test "step out waits for the nearest caller with lines, however many lie between" {
   var debugger = controller()
-  expect debugger.step(1, :out, [230, 905, 955, 115]) == orders(:resume_all, [115])
+  expect debugger.step(1, :out, [230, 905, 955, 115]) == orders(resume_all, [115])
 }
 
 test "a call that's its function's last instruction is still in that function" {
   var debugger = controller()
-  expect debugger.step(1, :out, [220, 130]) == orders(:resume_all, [130])
+  expect debugger.step(1, :out, [220, 130]) == orders(resume_all, [130])
   expect debugger.stop(1, :caught, [120]).next == cut_short(1, :unwound, "main", 4)
 }
 
@@ -219,7 +221,7 @@ test "a call that's its function's last instruction is still in that function" {
 test "a caller without lines isn't taken for the function that follows it" {
   var debugger = controller()
   expect debugger.step(1, :out, [300, 200]) fails :no_caller
-  expect debugger.step(1, :out, [300, 200, 115]) == orders(:resume_all, [115])
+  expect debugger.step(1, :out, [300, 200, 115]) == orders(resume_all, [115])
 }
 
 test "a line with the same number in another file is another line" {
@@ -236,7 +238,7 @@ test "step over takes a line's inlined calls as part of it" {
   var debugger = controller()
   _ = debugger.step(1, :over, [300])
   expect debugger.stop(1, :trap, [310]).next == finished("price", 22)
-  expect debugger.step(1, :over, [310]) == orders(:resume_all, [300, 350])
+  expect debugger.step(1, :over, [310]) == orders(resume_all, [300, 350])
 }
 
 test "step out leaves one inlined call at a time, and doesn't enter the next" {
@@ -274,7 +276,7 @@ test "step into goes to the next line if the callee leaves before its first stat
 
   // It returns early, or throws an error that the rest of line 2 catches.
   if cause is :caught or debugger.traps.planted.has(position) {
-    expect debugger.stop(1, cause, [position]).next == :resume_all
+    expect debugger.stop(1, cause, [position]).next == resume_all
   }
 
   expect debugger.stop(1, :trap, [110]).next == finished("main", 3)
@@ -310,7 +312,7 @@ test "step into enters inlined calls one at a time, without running anything" {
   expect debugger.stop(1, :trap, [310]).next == finished("price", 22)
   expect debugger.step(1, :into, [310]) == orders(finished("fee", 31))
   expect debugger.step(1, :into, [310]) == orders(finished("round", 41))
-  expect debugger.step(1, :into, [310]).next == :resume_all
+  expect debugger.step(1, :into, [310]).next == resume_all
   expect debugger.stop(1, :trap, [320]).next == finished("fee", 32)
 }
 
@@ -341,7 +343,7 @@ test "step into ends past an inlined call's prologue" {
   var debugger = Controller.new([Function { ..price(), rows }])
   _ = debugger.step(1, :out, [320])
   expect debugger.stop(1, :trap, [330]).next == finished("price", 22)
-  expect debugger.step(1, :into, [330]).next == :resume_all
+  expect debugger.step(1, :into, [330]).next == resume_all
   expect debugger.stop(1, :trap, [335]).next == finished("round", 41)
 }
 
@@ -366,8 +368,8 @@ test "an error under a lifted breakpoint puts it back" {
 test "an error that's caught in a deeper call or another thread doesn't end a step" {
   var debugger = controller()
   _ = debugger.step(1, :over, [220, 105])
-  expect debugger.stop(1, :caught, [235, 225, 105]) == orders(:resume_all)
-  expect debugger.stop(2, :caught, [120]) == orders(:resume_all)
+  expect debugger.stop(1, :caught, [235, 225, 105]) == orders(resume_all)
+  expect debugger.stop(2, :caught, [120]) == orders(resume_all)
   expect debugger.stop(1, :caught, [230, 105]).next == finished("compound", 13)
 }
 
@@ -387,7 +389,7 @@ test "an error that leaves a stepped inlined call ends the step at its handler" 
 test "a step ends when its own thread exits, and not when another does" {
   var debugger = controller()
   _ = debugger.step(1, :over, [120])
-  expect debugger.stop(2, :exited, []) == orders(:resume_all)
+  expect debugger.stop(2, :exited, []) == orders(resume_all)
   notice = Notice { thread: 1, reason: :thread_exited, place: none, step_cut_short: true }
   expect debugger.stop(1, :exited, []) == orders(:show(notice), lift: [100, 110])
 }
@@ -397,7 +399,7 @@ test "a thread that takes an ended thread's number has its own hit counted" {
   id = debugger.break_at(4, :only(2))
   _ = debugger.resume()
   expect debugger.stop(1, :trap, [120]).next == :run_one(1)
-  expect debugger.stop(1, :exited, []) == orders(:resume_all, [120])
+  expect debugger.stop(1, :exited, []) == orders(resume_all, [120])
   expect debugger.stop(1, :trap, [120]).next == shown(1, :breakpoints([id]), "main", 4)
 }
 
@@ -409,7 +411,7 @@ test "step over doesn't end in a tail call of the same function" {
   var debugger = with_tail_call(224)
   _ = debugger.step(1, :over, [220, 105])
   expect debugger.stop(1, :trap, [224, 105]) == orders(:run_one(1), lift: [224])
-  expect debugger.stop(1, :ran_one, [200, 105]) == orders(:resume_all, lift: [210, 230])
+  expect debugger.stop(1, :ran_one, [200, 105]) == orders(resume_all, lift: [210, 230])
   expect debugger.stop(1, :trap, [105]).next == finished("main", 2)
 }
 
@@ -417,7 +419,7 @@ test "a step that begins at a tail call only waits for the caller once that call
   var debugger = with_tail_call(220)
   expect debugger.step(1, :over, [220, 105]) == orders(:run_one(1), [210, 230, 105])
   expect debugger.stop(1, :ran_one, [each(100, 200, 240), 105])
-    == orders(:resume_all, lift: [210, 230])
+    == orders(resume_all, lift: [210, 230])
 }
 
 test "step into follows a tail call" {
@@ -443,7 +445,7 @@ test "a thread that's blocked under a breakpoint waits behind it, and counts onc
   id = debugger.break_at(11, :only(3))
   _ = debugger.resume()
   _ = debugger.stop(1, :trap, [210])
-  expect debugger.stop(1, :blocked, [210]) == orders(:resume_all, [210])
+  expect debugger.stop(1, :blocked, [210]) == orders(resume_all, [210])
   expect debugger.stop(1, :blocked, [210]) fails :unexpected_stop
   expect debugger.passes(2, [210]) and debugger.passes(1, [210])
   expect debugger.hits(id) == 2
@@ -471,7 +473,7 @@ test "a blocked thread that's found elsewhere is counted when it comes back" {
   _ = debugger.stop(1, :trap, [210])
   _ = debugger.stop(1, :blocked, [210])
   _ = debugger.stop(1, each(:paused, :error), [900])
-  expect debugger.resume() == orders(:resume_all)
+  expect debugger.resume() == orders(resume_all)
   expect debugger.stop(1, :trap, [210]).next == shown(1, :breakpoints([id]), "compound", 11)
 }
 
@@ -489,8 +491,7 @@ test "a breakpoint that's set where a thread has stopped isn't hit until it come
 
 // Steps thread 1 over line 2 of `payout`, which should leave it on the line that calls `fee`.
 fn Controller.steps_to_fee(edit self) -> Bool {
-  @step(1, :over, [300]).next == :resume_all
-    and @stop(1, :trap, [310]).next == finished("payout", 3)
+  @step(1, :over, [300]).next == resume_all and @stop(1, :trap, [310]).next == finished("payout", 3)
 }
 
 test "a breakpoint that's set in an inlined call stops a thread that's on the calling line" {
@@ -500,7 +501,7 @@ test "a breakpoint that's set in an inlined call stops a thread that's on the ca
   expect debugger.resume() == orders(shown(1, :breakpoints([id]), "fee", 13))
   expect debugger.hits(id) == 1
   expect debugger.resume() == orders(:run_one(1), lift: [310])
-  expect debugger.stop(1, :ran_one, [311]) == orders(:resume_all, [310])
+  expect debugger.stop(1, :ran_one, [311]) == orders(resume_all, [310])
   expect debugger.hits(id) == 1
 }
 
@@ -558,7 +559,7 @@ test "each of two threads is shown on the calling line, and later in the inlined
       == shown(thread, :breakpoints([outer]), "payout", 3)
     expect debugger.resume().next == shown(thread, :breakpoints([inner]), "fee", 13)
     expect debugger.resume().next == :run_one(thread)
-    expect debugger.stop(thread, :ran_one, [311]).next == :resume_all
+    expect debugger.stop(thread, :ran_one, [311]).next == resume_all
   }
 
   expect debugger.hits(outer) == 2 and debugger.hits(inner) == 2
@@ -638,7 +639,7 @@ test "a thread that has hit a breakpoint in an inlined call is in that call, tho
 // Returns the first stop that's shown, with the index of its stack.
 fn Controller.goes_through(edit self, thread: Thread, stacks: [List<Position>]) -> (Int, Next)? {
   for index, stack in stacks {
-    if @mode == :running_one(thread) { expect @stop(thread, :ran_one, stack).next == :resume_all }
+    if @mode == :running_one(thread) { expect @stop(thread, :ran_one, stack).next == resume_all }
     if not @traps.planted.has(stack[0]) { continue }
     next = @stop(thread, :trap, stack).next
     if next is :show(_) { return (index, next) }
@@ -734,7 +735,7 @@ test "a listed tail call that's blocked at first is judged when it runs" {
   (run, expected) = each((not_called, (0, finished("f", 3))), (called, (5, finished("main", 10))))
   var debugger = with_conditional_tail_call()
   expect debugger.steps_to_tail_call(:over)
-  expect debugger.stop(1, :blocked, [115, 205]).next == :resume_all
+  expect debugger.stop(1, :blocked, [115, 205]).next == resume_all
   expect debugger.stop(1, :trap, [115, 205]).next == :run_one(1)
   expect debugger.goes_through(1, run) == expected
 }
@@ -760,7 +761,7 @@ test "an error at a listed tail call ends the step at a handler in its function 
 test "a tail call has been made if its callee catches an error that came with it" {
   var debugger = with_conditional_tail_call()
   expect debugger.steps_to_tail_call(:over)
-  expect debugger.stop(1, :caught, [900, 205]).next == :resume_all
+  expect debugger.stop(1, :caught, [900, 205]).next == resume_all
   expect debugger.goes_through(1, called) == (5, finished("main", 10))
 }
 
@@ -768,7 +769,7 @@ test "following runs and shows nothing, and only changes while the program is pa
   var debugger = controller()
   debugger.follow(1)
   debugger.follow(2)
-  expect debugger.resume() == orders(:resume_all)
+  expect debugger.resume() == orders(resume_all)
   expect debugger.follow(1) fails :not_paused
   expect debugger.unfollow() fails :not_paused
   expect debugger.followed() == 2
@@ -779,7 +780,7 @@ test "only the followed thread can be stepped" {
   debugger.follow(1)
   expect debugger.step(2, each(StepKind.all), [220, 105]) fails :not_followed
   if each(true, false) { debugger.follow(2) } else { debugger.unfollow() }
-  expect debugger.step(2, :out, [220, 105]) == orders(:resume_all, [105])
+  expect debugger.step(2, :out, [220, 105]) == orders(resume_all, [105])
 }
 
 fn exited(thread: Thread, step_cut_short: Bool) -> Next {
@@ -791,13 +792,13 @@ test "the followed thread's exit is shown, in a step or not, and ends the follow
   var debugger = controller()
   debugger.follow(1)
   _ = if is_stepped { debugger.step(1, :over, [120]) } else { debugger.resume() }
-  expect debugger.stop(2, :exited, []) == orders(:resume_all)
+  expect debugger.stop(2, :exited, []) == orders(resume_all)
   expect debugger.stop(1, :exited, []).next == exited(1, is_stepped)
   expect debugger.followed() is none
 
   // A new thread that takes its number isn't followed.
   _ = debugger.resume()
-  expect debugger.stop(1, :exited, []) == orders(:resume_all)
+  expect debugger.stop(1, :exited, []) == orders(resume_all)
 }
 
 test "a pause or an error in another thread still cancels the followed thread's step" {

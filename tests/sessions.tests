@@ -299,7 +299,7 @@ fn Session.drive(edit self, take first: Orders, take first_notice: Notice?) {
       expect not @planted.has(@position(Int(alone)))
       @run_one(Int(alone))
     } else {
-      expect orders.next is :resume_all and missing.is_empty()
+      expect orders.next == :resume_all_but([]) and missing.is_empty()
       @run_all() else return
     }
 

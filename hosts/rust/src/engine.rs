@@ -100,11 +100,11 @@ impl Engine {
         frames.rev().map(|frame| frame.position).collect()
     }
 
-    /// Runs the threads in turn until one stops. Returns `None` if none is left.
-    pub fn run_all(&mut self) -> Option<Stop> {
+    /// Runs the threads that aren't held, in turn, until one stops. Returns `None` if there's none.
+    pub fn run_all_but(&mut self, held: &[u64]) -> Option<Stop> {
         loop {
             let mut in_turn = self.threads.range(self.last_run + 1..).chain(&self.threads);
-            let thread = *in_turn.next()?.0;
+            let thread = *in_turn.find(|(thread, _)| !held.contains(thread))?.0;
             self.last_run = thread;
             match self.execute(thread) {
                 Cause::RanOne => {}

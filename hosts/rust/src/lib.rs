@@ -31,22 +31,22 @@ impl Debugger {
 
     pub fn resume(&mut self) -> Result<Option<Notice>> {
         let orders = self.controller.resume()?;
-        self.follow(orders)
+        self.obey(orders)
     }
 
     pub fn step(&mut self, thread: u64, kind: StepKind) -> Result<Option<Notice>> {
         let orders = self.controller.step(thread, kind, &self.engine.stack(thread))?;
-        self.follow(orders)
+        self.obey(orders)
     }
 
     /// Follows orders until there's a stop to show. Returns `None` if the program ends first.
-    fn follow(&mut self, mut orders: Orders) -> Result<Option<Notice>> {
+    fn obey(&mut self, mut orders: Orders) -> Result<Option<Notice>> {
         loop {
             self.engine.patch(&orders.patches);
             let stop = match orders.next {
                 Next::Show(notice) => return Ok(Some(notice)),
                 Next::RunOne(thread) => self.engine.run_one(thread),
-                Next::ResumeAll => match self.engine.run_all() {
+                Next::ResumeAllBut(held) => match self.engine.run_all_but(&held) {
                     Some(stop) => stop,
                     None => return Ok(None),
                 },

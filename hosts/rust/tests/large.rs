@@ -26,7 +26,7 @@ fn pass(controller: &mut Controller, thread: u64, stack: Vec<u64>) -> Result<()>
     assert_eq!(controller.report(&stop)?.next, Next::RunOne(thread));
     stop.cause = Cause::RanOne;
     stop.stack[0] += 1;
-    assert_eq!(controller.report(&stop)?.next, Next::ResumeAll);
+    assert_eq!(controller.report(&stop)?.next, Next::ResumeAllBut(vec![]));
     Ok(())
 }
 
