@@ -65,9 +65,13 @@ pub data Notice {
   step_cut_short: Bool,
 }
 
+// A hit that came due while another thread was followed, and has yet to be shown.
+pub data HeldHit { thread: Thread, breakpoints: List<BreakpointId>, place: Place }
+
 // What the host does once it has made the patches.
 pub type Next =
-  // Keep these threads paused, let every other run, and report the next stop.
+  // Keep these held threads paused, let every other run, and report the next stop. The one with the
+  // oldest hit is first.
   | resume_all_but(List<Thread>)
   // Run one instruction of this thread with all others paused, and report its stop.
   | run_one(Thread)
@@ -127,6 +131,8 @@ pub type Controller {
   visits: Map<Thread, Visit> = Map(),
   stepping: Stepping? = none,
   following: Thread? = none,
+  // The breakpoints that each held thread is held for, oldest hit first. Its visit says where.
+  held: Map<Thread, List<BreakpointId>> = Map(),
   mode: Mode = :paused,
 }
   // Running and stepping never add, move or drop one of the user's breakpoints.
@@ -236,7 +242,8 @@ export fn Controller.hits(self, id: BreakpointId) -> u64 fails Refusal {
   breakpoint.hits
 }
 
-// Follows one thread, in place of any other. The program has to be paused.
+// Follows one thread, in place of any other. Another thread's hit that's due then isn't shown, and
+// that thread is held where it is. The program has to be paused.
 export fn Controller.follow(edit self, thread: Thread) fails Refusal {
   claim fails == (old @mode is not :paused)
   claim identical(self, if fails { old self } else { Controller { ..old self, following: thread } })
@@ -256,6 +263,14 @@ export fn Controller.unfollow(edit self) fails Refusal {
 
 // Returns the thread that's being followed. Following ends when that thread does.
 export fn Controller.followed(self) -> Thread? { @following }
+
+// Returns the hits that threads are held for, oldest first.
+export fn Controller.held_hits(self) -> List<HeldHit> {
+  @held.map((thread, breakpoints) => {
+    place = @place(thread, @visits[thread].position) else panic("a breakpoint is always on a line")
+    HeldHit { thread, breakpoints, place }
+  })
+}
 
 // Starts or continues a paused program. A thread that's on a calling line may stop at once, at a
 // breakpoint in the inlined call.
@@ -418,6 +433,8 @@ export fn Controller.report(edit self, stop: Stop) -> Orders fails Refusal {
 }
 
 fn Controller.allows(self, stop: Stop) -> Bool {
+  if @held.has(stop.thread) and stop.cause is not :paused | :error | :exited { return false }
+
   match @mode {
     :paused => false
     :running => stop.cause is not :ran_one | :blocked
@@ -467,13 +484,15 @@ fn Controller.record(edit self, stop: Stop) -> Reason? {
       none
     }
 
-    // If it was passing a trap, it still has to.
+    // If it was passing a trap, it still has to, and if it was held, it still is.
     :paused | :error => {
-      if not @is_visiting(thread, stop.stack[0]) { @visits.swap_remove(thread) }
+      has_stayed = @held.has(thread) or @is_visiting(thread, stop.stack[0])
+      if not has_stayed { @visits.swap_remove(thread) }
       if stop.cause is :error { :error } else { :paused }
     }
 
     :exited => {
+      if @held.has(thread) { @release(thread) }
       @visits.swap_remove(thread)
       is_followed = @following == thread
       if is_followed { @following = none }
@@ -515,8 +534,22 @@ fn Controller.arrive(edit self, stop: Stop) -> Reason? {
   }
 
   if progress is :replace(step) { @set_step(thread, step) }
-  @count_visit(thread, position, @tables.innermost_scope(position))
+  hit = @count_visit(thread, position, @tables.innermost_scope(position))
+  @show_or_hold(thread, hit)
 }
+
+// Returns the reason to show a hit that a thread has just made, unless the thread is held for it.
+fn Controller.show_or_hold(edit self, thread: Thread, take hit: Reason?) -> Reason? {
+  if @follows_another(thread) and hit is some(:breakpoints(ids)) {
+    @held[thread] = ids
+    return none
+  }
+
+  hit
+}
+
+// Stops holding a thread, and keeps the others in order.
+fn Controller.release(edit self, thread: Thread) { @held.retain((each, _) => each != thread) }
 
 // Brings a thread to a position, as far in as the scope `last`, unless breakpoints are due first.
 fn Controller.count_visit(edit self, thread: Thread, position: Position, last: Scope) -> Reason? {
@@ -623,8 +656,9 @@ fn Controller.pause(edit self, thread: Thread, take reason: Reason, position: Po
   Orders { patches: @traps.settle(), next: :show(notice) }
 }
 
-// Lets a paused program go on. Every thread catches up before any runs, since a stop that was shown
-// in answer to `ran_one` would leave no turn for a pause or an error that came with it.
+// Lets a paused program go on. Every thread that isn't held catches up before any runs, since a
+// stop that was shown in answer to `ran_one` would leave no turn for a pause or an error that came
+// with it.
 fn Controller.go_on(edit self) -> Orders {
   claim @stands_by(result, old self) and @shows_due_hits(result, old self)
   claim @keeps_counts(old self) and @leaves_no_hit_behind()
@@ -644,13 +678,18 @@ fn Controller.go_on(edit self) -> Orders {
     invariant every each: Thread { @counted_at(each) == (old self).counted_at(each) }
     invariant every done in threads[..index] { @has_caught_up(done) }
 
-    if @catch_up(thread) is some(reason) { return @pause(thread, reason, @visits[thread].position) }
+    if @held.has(thread) { continue }
+    hit = @catch_up(thread)
+    if @show_or_hold(thread, hit) is some(reason) {
+      return @pause(thread, reason, @visits[thread].position)
+    }
   }
 
   @run_on()
 }
 
-// Moves the next thread that's at a trap past it, or else lets all threads run.
+// Moves the next thread that's at a trap past it, or else lets all threads run. Those that are held
+// stay where they are.
 fn Controller.run_on(edit self) -> Orders {
   claim result.next is not :show(_) and @stands_by(result, old self)
   claim @keeps_counts(old self)
@@ -671,12 +710,13 @@ fn Controller.run_on(edit self) -> Orders {
   @mode = :running
   @visits.retain((_, visit) => @traps.is_needed(visit.position))
   @traps.set_lifted(none)
-  Orders { patches: @traps.settle(), next: :resume_all_but([]) }
+  Orders { patches: @traps.settle(), next: :resume_all_but(@held.keys()) }
 }
 
 fn Controller.next_to_pass(self) -> (Thread, Position)? {
   for thread, visit in @visits {
-    if not visit.is_blocked and @traps.is_needed(visit.position) { return (thread, visit.position) }
+    if visit.is_blocked or @held.has(thread) { continue }
+    if @traps.is_needed(visit.position) { return (thread, visit.position) }
   }
 
   none

@@ -809,3 +809,101 @@ test "a pause or an error in another thread still cancels the followed thread's 
   expect debugger.stop(2, cause, [100]) == orders(cut_short(2, reason, "main", 2), lift: [105])
   expect debugger.followed() == 1
 }
+
+// Workers call `price` from line 30, and the breakpoints are on its first line.
+fn worker_pool() -> Controller {
+  rows = [statement(100, 21), statement(110, 22), statement(120, 23), statement(130, 24)]
+  Controller.new([
+    Function { name: "price", rows, end: 140 },
+    Function { name: "main", rows: [statement(200, 30), statement(210, 31)], end: 220 },
+    payout(),
+  ])
+}
+
+fn held(thread: Thread, breakpoints: [BreakpointId], function: Str, number: u32) -> HeldHit {
+  HeldHit { thread, breakpoints, place: Place { function, line: line(number) } }
+}
+
+fn Controller.reaches(edit self, thread: Thread, position: Position) -> Next {
+  @stop(thread, :trap, [position, 205]).next
+}
+
+// Follows thread 1 from a breakpoint to line 23, while threads 3 and 2 come to be held at it.
+fn following_one_of_three() -> (Controller, BreakpointId) {
+  var debugger = worker_pool()
+  id = debugger.break_at(21)
+  _ = debugger.resume()
+  expect debugger.reaches(1, 100) == shown(1, :breakpoints([id]), "price", 21)
+
+  debugger.follow(1)
+  expect debugger.step(1, :over, [100, 205]).next == :run_one(1)
+  expect debugger.stop(1, :ran_one, [101, 205]) == orders(resume_all, [100])
+  expect debugger.stop(3, :trap, [100, 205]) == orders(:resume_all_but([3]))
+  expect debugger.stop(2, :trap, [100, 205]) == orders(:resume_all_but([3, 2]))
+  expect debugger.reaches(1, 110) == finished("price", 22)
+  expect debugger.traps.planted == Set.of([100]) and debugger.hits(id) == 3
+  expect debugger.held_hits() == [held(3, [id], "price", 21), held(2, [id], "price", 21)]
+
+  expect debugger.step(1, :over, [110, 205]).next == :resume_all_but([3, 2])
+  expect debugger.reaches(1, 120) == finished("price", 23)
+  (debugger, id)
+}
+
+test "other threads are held at their breakpoint while the followed one is stepped" {
+  (debugger, id) = following_one_of_three()
+  expect debugger.held_hits() == [held(3, [id], "price", 21), held(2, [id], "price", 21)]
+  expect debugger.hits(id) == 3
+}
+
+test "held threads stay held through an error, and one that ends loses its hit but not its count" {
+  var (debugger, id) = following_one_of_three()
+  _ = debugger.step(1, :over, [120, 205])
+  expect debugger.stop(4, :error, [210]).next == cut_short(4, :error, "main", 31)
+  expect debugger.resume() == orders(:resume_all_but([3, 2]))
+  expect debugger.stop(2, each(:trap, :ran_one, :blocked, :caught), [
+    100, 205,
+  ]) fails :unexpected_stop
+  expect debugger.follow(2) fails :not_paused
+
+  expect debugger.stop(3, :exited, []) == orders(:resume_all_but([2]))
+  expect debugger.reaches(3, 100) == :resume_all_but([2, 3])
+  expect debugger.hits(id) == 4
+}
+
+test "the held threads stay in order when the oldest ends" {
+  var (debugger, _) = following_one_of_three()
+  _ = debugger.resume()
+  expect debugger.reaches(4, 100) == :resume_all_but([3, 2, 4])
+  expect debugger.stop(3, :exited, []).next == :resume_all_but([2, 4])
+}
+
+test "a pause or an error leaves a held thread held, even if it's said to be elsewhere" {
+  var (debugger, id) = following_one_of_three()
+  _ = debugger.resume()
+  expect debugger.stop(3, each(:paused, :error), [each(100, 900), 205]).next is :show(notice)
+    and notice.reason is :paused | :error
+  expect debugger.held_hits() == [held(3, [id], "price", 21), held(2, [id], "price", 21)]
+  expect debugger.resume() == orders(:resume_all_but([3, 2]))
+}
+
+test "a thread that's unwound to a breakpoint while it runs alone is held there" {
+  var debugger = worker_pool()
+  _ = debugger.break_at(21, :only(2))
+  id = debugger.break_at(31)
+  debugger.follow(1)
+  _ = debugger.resume()
+  expect debugger.reaches(2, 100) == :run_one(2)
+  expect debugger.stop(2, :caught, [210]) == orders(:resume_all_but([2]), [100])
+  expect debugger.held_hits() == [held(2, [id], "main", 31)]
+}
+
+test "threads on a calling line are held in the call, in order of number, and cancel no step" {
+  var debugger = worker_pool()
+  _ = debugger.break_at(3)
+  for thread in [u64(3), 2] { _ = debugger.step(thread, :over, [310]) }
+  id = debugger.break_at(13)
+  debugger.follow(1)
+  expect debugger.step(1, :over, [100, 205]).next == :resume_all_but([2, 3])
+  expect debugger.held_hits() == [held(2, [id], "fee", 13), held(3, [id], "fee", 13)]
+  expect debugger.reaches(1, 110) == finished("price", 22)
+}
