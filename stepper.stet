@@ -272,8 +272,8 @@ export fn Controller.held_hits(self) -> List<HeldHit> {
   })
 }
 
-// Starts or continues a paused program. A thread that's on a calling line may stop at once, at a
-// breakpoint in the inlined call.
+// Starts or continues a paused program. It may stop at once, to show a held hit, or because a
+// thread that's on a calling line hits a breakpoint in the inlined call.
 export fn Controller.resume(edit self) -> Orders fails Refusal {
   claim fails == (old @mode is not :paused)
   claim if fails { identical(self, old self) } else { @stands_by(result, old self) }
@@ -290,7 +290,7 @@ export fn Controller.resume(edit self) -> Orders fails Refusal {
   }
 
   if @mode is not :paused { fail :not_paused }
-  @go_on()
+  if @held_to_show(none) is some(thread) { @show_held(thread) } else { @go_on() }
 }
 
 // Starts a step of a thread of a paused program, given its stack as in a Stop. If a thread is being
@@ -348,6 +348,11 @@ export fn Controller.step(edit self, thread: Thread, kind: StepKind, stack: [Pos
   if @follows_another(thread) { fail :not_followed }
   scope = @scope(thread, position)
   step = Step.new(@tables, kind, stack, scope) else fail :no_caller
+
+  if @held_to_show(thread) is some(held) {
+    @set_step(thread, step)  // The notice has to say that it's cut short.
+    return @show_held(held)
+  }
 
   // The thread is already at a statement of the inlined call, so entering it runs nothing.
   if kind is :into and @tables.call_to_enter(position, scope) is some(inner) {
@@ -546,6 +551,22 @@ fn Controller.show_or_hold(edit self, thread: Thread, take hit: Reason?) -> Reas
   }
 
   hit
+}
+
+// Returns the thread whose held hit comes before a resume, or before a step of `stepped`.
+fn Controller.held_to_show(self, stepped: Thread?) -> Thread? {
+  if (@following else stepped) is some(own) and @held.has(own) { return own }
+  if @following is none { @oldest_held() } else { none }
+}
+
+fn Controller.oldest_held(self) -> Thread? {
+  if @held.is_empty() { none } else { @held.key_at(0) }
+}
+
+fn Controller.show_held(edit self, thread: Thread) -> Orders {
+  reason = Reason.breakpoints(@held[thread])
+  @release(thread)
+  @pause(thread, reason, @visits[thread].position)
 }
 
 // Stops holding a thread, and keeps the others in order.

@@ -907,3 +907,92 @@ test "threads on a calling line are held in the call, in order of number, and ca
   expect debugger.held_hits() == [held(2, [id], "fee", 13), held(3, [id], "fee", 13)]
   expect debugger.reaches(1, 110) == finished("price", 22)
 }
+
+// Has the thread that was told to run alone at 100 do so, and returns the next order.
+fn Controller.runs_alone(edit self, thread: Thread) -> Next {
+  @stop(thread, :ran_one, [101, 205]).next
+}
+
+test "with no thread followed, each resume shows the oldest held hit, and doesn't count it again" {
+  var (debugger, id) = following_one_of_three()
+  debugger.unfollow()
+  expect debugger.resume() == orders(shown(3, :breakpoints([id]), "price", 21))
+  expect debugger.resume() == orders(shown(2, :breakpoints([id]), "price", 21))
+  expect debugger.hits(id) == 3 and debugger.held_hits().is_empty()
+
+  :run_one(first) = debugger.resume().next else panic("one has to pass its breakpoint")
+  :run_one(second) = debugger.runs_alone(first) else panic("so has the other")
+  expect Set.of([first, second]) == Set.of([3, 2])
+  expect debugger.runs_alone(second) == resume_all
+}
+
+test "a held thread that's followed is shown at its next step, and the one after that runs" {
+  var (debugger, id) = following_one_of_three()
+  debugger.follow(2)
+  expect debugger.step(2, :over, [100, 205])
+    == orders(cut_short(2, :breakpoints([id]), "price", 21))
+
+  // Thread 1 stands on one of the step's traps, so it runs alone too.
+  expect debugger.step(2, :over, [100, 205]).next == :run_one(2)
+  expect debugger.runs_alone(2) == :run_one(1)
+  expect debugger.stop(1, :ran_one, [121, 205]).next == :resume_all_but([3])
+  expect debugger.reaches(2, 110) == shown(2, :step_finished, "price", 22)
+  expect debugger.held_hits() == [held(3, [id], "price", 21)]
+}
+
+test "a held thread that's followed is shown at the next resume, ahead of an older hit" {
+  var (debugger, id) = following_one_of_three()
+  debugger.follow(3)
+  debugger.follow(2)
+  expect debugger.held_hits().size == 2
+  expect debugger.resume() == orders(shown(2, :breakpoints([id]), "price", 21))
+  expect debugger.resume().next == :run_one(2)
+  expect debugger.runs_alone(2) == :resume_all_but([3])
+}
+
+test "with no thread followed, a step shows its own thread's held hit, or else the oldest" {
+  (stepped, position, first) = each((Thread(2), Position(100), Thread(2)), (1, 120, 3), (4, 100, 3))
+  var (debugger, id) = following_one_of_three()
+  debugger.unfollow()
+  expect debugger.step(stepped, :out, [position]) fails :no_caller
+  expect debugger.step(stepped, each(StepKind.all), [position, 205])
+    == orders(cut_short(first, :breakpoints([id]), "price", 21))
+
+  // Thread 4 was paused just before the breakpoint, and has still to hit it.
+  expect debugger.hits(id) == 3 and debugger.held_hits().size == 1
+}
+
+// Follows thread 1 while thread 2 is held on the line that calls `fee`, and pauses. Returns the
+// breakpoints on that line and in the call.
+fn holding_on_calling_line() -> (Controller, BreakpointId, BreakpointId) {
+  var debugger = worker_pool()
+  outer = debugger.break_at(3)
+  inner = debugger.break_at(13)
+  debugger.follow(1)
+  _ = debugger.resume()
+  expect debugger.reaches(2, 310) == :resume_all_but([2])
+  expect debugger.held_hits() == [held(2, [outer], "payout", 3)]
+  _ = debugger.stop(1, :paused, [200])
+  (debugger, outer, inner)
+}
+
+test "a thread that's held on a calling line makes no hit further in until it has been shown" {
+  var (debugger, outer, inner) = holding_on_calling_line()
+  expect debugger.resume().next == :resume_all_but([2])
+  _ = debugger.stop(1, :paused, [200])
+  debugger.unfollow()
+  expect debugger.resume() == orders(shown(2, :breakpoints([outer]), "payout", 3))
+  expect debugger.hits(inner) == 0
+
+  debugger.follow(1)
+  expect debugger.resume() == orders(:resume_all_but([2]))
+  expect debugger.held_hits() == [held(2, [inner], "fee", 13)] and debugger.hits(inner) == 1
+}
+
+test "a step into doesn't enter an inlined call before the hit on its calling line is shown" {
+  var (debugger, outer, inner) = holding_on_calling_line()
+  debugger.follow(2)
+  expect debugger.step(2, :into, [310, 205]).next
+    == cut_short(2, :breakpoints([outer]), "payout", 3)
+  expect debugger.step(2, :into, [310, 205]).next == shown(2, :breakpoints([inner]), "fee", 13)
+}
