@@ -207,7 +207,8 @@ export fn Controller.set_breakpoint(edit self, line: Line, rule: HitRule) -> (Br
   (id, @traps.settle())
 }
 
-// Removes a breakpoint. The program has to be paused.
+// Removes a breakpoint, from any held hits too. A thread that was held for it alone is no longer
+// held. The program has to be paused.
 export fn Controller.remove_breakpoint(edit self, id: BreakpointId) -> Patches fails Refusal {
   claim succeeds == (old @mode is :paused and (old self).has_id(id))
   claim if fails { identical(self, old self) }
@@ -224,6 +225,9 @@ export fn Controller.remove_breakpoint(edit self, id: BreakpointId) -> Patches f
 
   if @mode is not :paused { fail :not_paused }
   index = @breakpoints.find_where(each => each.id == id) else fail :unknown_breakpoint
+
+  for _, edit ids in @held { ids.retain(each => each != id) }
+  @held.retain((_, ids) => not ids.is_empty())
 
   removed = @breakpoints.remove(index)
   unshared = removed.sites.keys().filter(site => not @breakpoints.any(each => each.sites.has(site)))

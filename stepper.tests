@@ -996,3 +996,47 @@ test "a step into doesn't enter an inlined call before the hit on its calling li
     == cut_short(2, :breakpoints([outer]), "payout", 3)
   expect debugger.step(2, :into, [310, 205]).next == shown(2, :breakpoints([inner]), "fee", 13)
 }
+
+test "removing a breakpoint takes it out of a held hit, and setting one adds nothing to it" {
+  var debugger = worker_pool()
+  first = debugger.break_at(21)
+  second = debugger.break_at(21)
+  debugger.follow(1)
+  _ = debugger.resume()
+  expect debugger.reaches(2, 100) == :resume_all_but([2])
+  expect debugger.held_hits() == [held(2, [first, second], "price", 21)]
+  expect debugger.stop(2, :paused, [100, 205]).next == shown(2, :paused, "price", 21)
+
+  _ = debugger.remove_breakpoint(first)
+  third = debugger.break_at(21)
+  expect debugger.held_hits() == [held(2, [second], "price", 21)]
+  _ = debugger.remove_breakpoint(second)
+  expect debugger.held_hits().is_empty()
+
+  expect debugger.resume() == orders(:run_one(2), lift: [100])
+  expect debugger.runs_alone(2) == resume_all
+  expect debugger.hits(third) == 0
+}
+
+test "a thread that's let go on a calling line makes its hits further in when the program goes on" {
+  var (debugger, outer, inner) = holding_on_calling_line()
+  _ = debugger.remove_breakpoint(outer)
+  expect debugger.held_hits().is_empty() and debugger.hits(inner) == 0
+  expect debugger.resume() == orders(:resume_all_but([2]))
+  expect debugger.held_hits() == [held(2, [inner], "fee", 13)] and debugger.hits(inner) == 1
+}
+
+test "removing a breakpoint lets go of just the threads held for it, and keeps the rest in order" {
+  var debugger = worker_pool()
+  id = debugger.break_at(21)
+  _ = debugger.break_at(22)
+  debugger.follow(1)
+  _ = debugger.resume()
+  for (thread, position) in [(Thread(5), Position(100)), (4, 110), (3, 100), (2, 110), (6, 110)] {
+    _ = debugger.reaches(thread, position)
+  }
+
+  _ = debugger.stop(1, :paused, [200])
+  expect debugger.remove_breakpoint(id) == Patches { plant: [], lift: [100] }
+  expect debugger.resume() == orders(:resume_all_but([4, 2, 6]))
+}
