@@ -441,6 +441,14 @@ export fn Controller.report(edit self, stop: Stop) -> Orders fails Refusal {
   }
 }
 
+// Takes the host's word, after an order to resume, that nothing can run: each thread that isn't
+// held is waiting or is blocked at a trap, or there's none. They may need something that a held
+// thread has, so the oldest held hit is shown.
+export fn Controller.report_stall(edit self) -> Orders fails Refusal {
+  if @mode is not :running { fail :unexpected_stop }
+  @show_held(@oldest_held() else fail :unexpected_stop)
+}
+
 fn Controller.allows(self, stop: Stop) -> Bool {
   if @held.has(stop.thread) and stop.cause is not :paused | :error | :exited { return false }
 

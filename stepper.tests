@@ -1040,3 +1040,45 @@ test "removing a breakpoint lets go of just the threads held for it, and keeps t
   expect debugger.remove_breakpoint(id) == Patches { plant: [], lift: [100] }
   expect debugger.resume() == orders(:resume_all_but([4, 2, 6]))
 }
+
+test "when nothing can run, the oldest held hit is shown, and I still follow my thread" {
+  var (debugger, id) = following_one_of_three()
+  _ = debugger.step(1, :over, [120, 205])
+  expect debugger.report_stall().next == cut_short(3, :breakpoints([id]), "price", 21)
+  expect debugger.traps.planted == Set.of([100])
+  expect debugger.step(3, :over, [100, 205]) fails :not_followed
+
+  expect debugger.resume() == orders(:run_one(3), lift: [100])
+  expect debugger.runs_alone(3) == :resume_all_but([2])
+  expect debugger.reaches(3, 100) == :resume_all_but([2, 3])
+  expect debugger.hits(id) == 4
+}
+
+test "a stall can only be reported after an order to resume, even if a thread is blocked at a trap" {
+  var (debugger, id) = following_one_of_three()
+  expect debugger.report_stall() fails :unexpected_stop
+  _ = debugger.break_at(23)
+  expect debugger.resume().next == :run_one(1)
+  expect debugger.report_stall() fails :unexpected_stop
+  expect debugger.stop(1, :blocked, [120, 205]).next == :resume_all_but([3, 2])
+  expect debugger.report_stall() == orders(shown(3, :breakpoints([id]), "price", 21))
+}
+
+test "only a hit that's due is held, and it's shown whatever the count is by then" {
+  var debugger = worker_pool()
+  id = debugger.break_at(21, :only(3))
+  debugger.follow(1)
+  _ = debugger.resume()
+  expect debugger.passes(2, [100, 205]) and debugger.passes(3, [100, 205])
+  expect debugger.reaches(4, 100) == :resume_all_but([4])
+  expect debugger.reaches(1, 100) == :run_one(1)
+  expect debugger.runs_alone(1) == :resume_all_but([4])
+  expect debugger.stop(1, :exited, []) == orders(exited(1, false))
+
+  expect debugger.resume() == orders(shown(4, :breakpoints([id]), "price", 21))
+  expect debugger.hits(id) == 4
+  expect debugger.resume().next == :run_one(4)
+  expect debugger.runs_alone(4) == resume_all
+  expect debugger.report_stall() fails :unexpected_stop
+  expect debugger.passes(2, [100, 205])
+}
