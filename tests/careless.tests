@@ -35,14 +35,18 @@ fn any_position(edit rng: Rng) -> Position {
 }
 
 fn make_any_call(edit controller: Controller, edit rng: Rng) {
-  thread = u64(rng.below(2))
+  thread = u64(rng.below(3))
   stack = List.filled_by(rng.below(4), _ => any_position(edit rng))
-  match rng.below(12) {
+  match rng.below(16) {
     0 => _ = controller.set_breakpoint(any_line(edit rng), :multiples_of(2))
     1 => _ = controller.remove_breakpoint(BreakpointId(rng.below(6)))
     2 => _ = controller.resume()
     3 => _ = controller.place(thread, any_position(edit rng))
     4..=6 => _ = controller.step(thread, StepKind.all[rng.below(StepKind.all.size)], stack)
+    7 => controller.follow(thread)
+    8 => controller.unfollow()
+    9 => _ = controller.held_hits()
+    10 => _ = controller.report_stall()
     else =>
       _ = controller.report(Stop { thread, cause: Cause.all[rng.below(Cause.all.size)], stack })
   }
@@ -52,7 +56,7 @@ test "no calls in any order cause a panic" (seed: u32) {
   var rng = random.new(seed)
   functions = [any_function(0, edit rng), any_function(u64.max_value() - function_size, edit rng)]
   var controller = Controller.new(functions)
-  for _ in 0..2000 {
+  for _ in 0..3000 {
     make_any_call(edit controller, edit rng) catch _ {}
   }
 }

@@ -1,10 +1,11 @@
 // A random developer debugs a random program, whose threads are scheduled at random. Three run from
 // the start, and they may start two more, and wait for each other. The host checks every order, and
-// compares each stop that's shown with what the model expects.
+// compares each stop that's shown with what the model expects. In some sessions the developer also
+// follows threads, so that others are held.
 
 import random { Rng }
 import ../breakpoints { BreakpointId, HitRule }
-import ../stepper { Cause, Controller, Next, Notice, Orders, Reason, Stop }
+import ../stepper { Cause, Controller, HeldHit, Next, Notice, Orders, Reason, Stop }
 import ../steps { StepKind }
 import ../tables { Line, Place, Position }
 import ../traps { Patches }
@@ -25,11 +26,18 @@ data Runner {
   // Once it has arrived at this instruction, the level that it has reached and is shown in.
   level: Size? = none,
   wait: Wait? = none,
+  // True if that wait has kept it from passing a trap.
+  is_blocked: Bool = false,
 }
 
 fn Runner.has_ended(self) -> Bool { @index == @run.size }
 
 data Watched { id: BreakpointId, line: Line, rule: HitRule, hits: u64 = 0 }
+
+data Held { thread: Size, ids: List<BreakpointId> }
+
+// What the host has to report next.
+type Event = stop(Size, Cause) | stall
 
 data Expected { thread: Size, ending: Ending? }
 
@@ -42,6 +50,12 @@ data Tally {
   stops_without_running: Int = 0,
   unseen_hits_without_running: Int = 0,
   stepped_conditional_tail_calls: Int = 0,
+  holds: Int = 0,
+  holds_without_running: Int = 0,
+  held_exits: Int = 0,
+  releases_by_removal: Int = 0,
+  stalls: Int = 0,
+  stalls_under_traps: Int = 0,
 }
 
 data Session {
@@ -56,6 +70,9 @@ data Session {
   planted: Set<Position> = Set(),
   breakpoints: List<Watched> = [],
   step: Expected? = none,
+  followed: Size? = none,
+  // Oldest first.
+  held: List<Held> = [],
   // A pause or an error that came with a thread's one instruction, and is the next stop to report.
   late_stop: (Size, Cause)? = none,
 }
@@ -68,6 +85,8 @@ fn Session.live_threads(self) -> List<Size> {
 
   live
 }
+
+fn Session.is_held(self, thread: Size) -> Bool { @held.any(hit => hit.thread == thread) }
 
 fn Session.now(self, thread: Size) -> read Snapshot { @threads[thread].run[@threads[thread].index] }
 
@@ -160,19 +179,43 @@ fn Session.arrive(edit self, thread: Size) -> Notice? {
     }
   }
 
-  if due.is_empty() { none } else { @notice(thread, :breakpoints(due)) }
+  if due.is_empty() { return none }
+  if @followed is none or @followed == thread { return @notice(thread, :breakpoints(due)) }
+  @held.push(Held { thread, ids: due })
+  @tally.holds += 1
+  none
+}
+
+fn Session.show_held(edit self, index: Size) -> Notice {
+  hit = @held.remove(index)
+  @notice(hit.thread, :breakpoints(hit.ids))
+}
+
+// Returns the held hit that a resume or a step should show before it does anything else.
+fn Session.held_notice(edit self, stepped: Size?) -> Notice? {
+  if @followed is some(followed) {
+    return @show_held(try @held.find_where(hit => hit.thread == followed))
+  }
+
+  if @held.is_empty() { return none }
+  @show_held(@held.find_where(hit => hit.thread == stepped) else 0)
 }
 
 // Lets the threads that are shown on a calling line go on, and returns the first stop to show.
 fn Session.go_on(edit self) -> Notice? {
   for thread in @live_threads() {
+    if @is_held(thread) { continue }
     if @threads[thread].level is none or not @has_hit_to_come(thread) { continue }
     if @arrive(thread) is some(notice) {
       @tally.stops_without_running += 1
       return notice
     }
 
-    @tally.unseen_hits_without_running += 1
+    if @is_held(thread) {
+      @tally.holds_without_running += 1
+    } else {
+      @tally.unseen_hits_without_running += 1
+    }
   }
 
   none
@@ -216,9 +259,10 @@ fn Session.wake_waiters(edit self, thread: Size) {
 
 // Runs one instruction, and returns the stop that it causes, if any.
 fn Session.execute(edit self, thread: Size) -> Cause? {
-  // No step runs past its end, and no hit is missed.
+  // No step runs past its end, no hit is missed, and no held thread runs.
   expect @ending_here(thread) is none
   expect not @has_hit_to_come(thread)
+  expect not @is_held(thread)
 
   if @threads_to_start > 0 and @rng.chance(0.02) { @start_thread() }
 
@@ -229,6 +273,7 @@ fn Session.execute(edit self, thread: Size) -> Cause? {
   @idle_orders = 0
   @threads[thread].index += 1
   @threads[thread].level = none
+  @threads[thread].is_blocked = false
   @wake_waiters(thread)
   if @threads[thread].has_ended() { return :exited }
 
@@ -244,19 +289,47 @@ fn Session.random_interruption(edit self) -> Cause? {
   }
 }
 
-fn Session.run_all(edit self) -> (Size, Cause)? {
+// Tells whether a thread is waiting for another, and has no trap to report first.
+fn Session.is_waiting(self, thread: Size) -> Bool {
+  runner = @threads[thread]
+  runner.wait is not none and (runner.is_blocked or not @planted.has(@position(thread)))
+}
+
+// Something outside the program ends a held thread.
+fn Session.kill(edit self, thread: Size) {
+  @threads[thread].index = @threads[thread].run.size
+  @held.retain(hit => hit.thread != thread)
+  @wake_waiters(thread)
+  @tally.held_exits += 1
+}
+
+// Returns none if the program ends.
+fn Session.run_all_but(edit self, paused: [u64]) -> Event? {
   for thread in @live_threads() {
     if not @planted.has(@position(thread)) { @threads[thread].level = none }
   }
 
-  if @late_stop.take() is some(stop) { return stop }
+  if @late_stop.take() is some((thread, cause)) { return :stop(thread, cause) }
   loop {
     live = @live_threads()
     thread = try @rng.choice(live)
-    if @random_interruption() is some(cause) { return (thread, cause) }
-    if @planted.has(@position(thread)) { return (thread, :trap) }
+    free = live.filter(each => not paused.has(u64(each)))
+    if free.all(each => @is_waiting(each)) {
+      @tally.stalls += 1
+      if free.any(each => @threads[each].is_blocked) { @tally.stalls_under_traps += 1 }
+      return :stall
+    }
+
+    if @random_interruption() is some(cause) { return :stop(thread, cause) }
+    if paused.has(u64(thread)) {
+      if not @rng.chance(0.003) { continue }
+      @kill(thread)
+      return :stop(thread, :exited)
+    }
+
+    if @planted.has(@position(thread)) { return :stop(thread, :trap) }
     if @threads[thread].wait is not none { continue }
-    if @execute(thread) is some(cause) { return (thread, cause) }
+    if @execute(thread) is some(cause) { return :stop(thread, cause) }
   }
 }
 
@@ -269,6 +342,7 @@ fn Session.run_one(edit self, thread: Size) -> (Size, Cause) {
   if @random_interruption() is some(cause) { return (thread, cause) }
   if @threads[thread].wait is not none {
     @tally.waits_under_traps += 1
+    @threads[thread].is_blocked = true
     return (thread, :blocked)
   }
 
@@ -294,13 +368,22 @@ fn Session.drive(edit self, take first: Orders, take first_notice: Notice?) {
     expect @idle_orders <= max_idle_orders
 
     missing = @user_positions().difference(@planted)
-    (thread, cause) = if orders.next is :run_one(alone) {
+    event: Event = if orders.next is :run_one(alone) {
+      expect not @is_held(Int(alone))
       expect missing.all(position => position == @position(Int(alone)))
       expect not @planted.has(@position(Int(alone)))
-      @run_one(Int(alone))
+      (stopped, why) = @run_one(Int(alone))
+      :stop(stopped, why)
     } else {
-      expect orders.next == :resume_all_but([]) and missing.is_empty()
-      @run_all() else return
+      paused = @held.map(hit => u64(hit.thread))
+      expect orders.next == :resume_all_but(paused) and missing.is_empty()
+      @run_all_but(paused) else return
+    }
+
+    :stop(thread, cause) = event else {
+      orders = @controller.report_stall()
+      notice = @show_held(0)
+      continue
     }
 
     stack: List<Position> = if cause is :exited { [] } else { @program.stack(@now(thread)) }
@@ -309,6 +392,10 @@ fn Session.drive(edit self, take first: Orders, take first_notice: Notice?) {
       :trap | :caught => @arrive(thread)
       :paused => @notice(thread, :paused)
       :error => @notice(thread, :error)
+      :exited if @followed == thread => {
+        @followed = none
+        @notice(thread, :thread_exited)
+      }
       :exited if @step?.thread == thread => @notice(thread, :thread_exited)
       :exited | :ran_one | :blocked => none
     }
@@ -317,6 +404,11 @@ fn Session.drive(edit self, take first: Orders, take first_notice: Notice?) {
 
 fn Session.take_step(edit self, thread: Size, kind: StepKind) {
   stack = @program.stack(@now(thread))
+  if @followed is some(followed) and followed != thread {
+    expect @controller.step(u64(thread), kind, stack) fails :not_followed
+    return
+  }
+
   if is_hopeless(@program, @now(thread), @level(thread), kind) {
     expect @controller.step(u64(thread), kind, stack) fails :no_caller
     return
@@ -326,7 +418,7 @@ fn Session.take_step(edit self, thread: Size, kind: StepKind) {
   ending = step_ending(@program, runner.run, runner.index, @level(thread), kind)
   @step = Expected { thread, ending }
   orders = @controller.step(u64(thread), kind, stack)
-  notice = @arrive(thread) else @go_on()
+  notice = @held_notice(thread) else @arrive(thread) else @go_on()
   @drive(orders, notice)
 }
 
@@ -357,17 +449,40 @@ fn Session.set_breakpoint(edit self, thread: Size) {
   @patch(patches)
 }
 
+fn Session.remove_breakpoint(edit self) {
+  removed = @breakpoints.remove(@rng.below(@breakpoints.size))
+  @tally.releases_by_removal += @held.count(hit => hit.ids == [removed.id])
+  @held.retain(hit => hit.ids != [removed.id])
+  for edit hit in @held { hit.ids.retain(id => id != removed.id) }
+
+  patches = @controller.remove_breakpoint(removed.id)
+  @patch(patches)
+}
+
+fn Session.change_following(edit self, thread: Size) {
+  if @rng.chance(0.7) {
+    @followed = thread
+    @controller.follow(u64(thread))
+  } else {
+    @followed = none
+    @controller.unfollow()
+  }
+}
+
+fn Session.held_hits(self) -> List<HeldHit> {
+  @held.map(hit => {
+    place = @place(hit.thread) else panic("a breakpoint is on a line")
+    HeldHit { thread: u64(hit.thread), breakpoints: hit.ids, place }
+  })
+}
+
 fn Session.give_command(edit self, thread: Size) {
   match @rng.below(16) {
     0 | 1 => @set_breakpoint(thread)
-    2 | 3 => if not @breakpoints.is_empty() {
-      removed = @breakpoints.remove(@rng.below(@breakpoints.size))
-      patches = @controller.remove_breakpoint(removed.id)
-      @patch(patches)
-    }
+    2 | 3 => if not @breakpoints.is_empty() { @remove_breakpoint() }
     4 => {
       orders = @controller.resume()
-      notice = @go_on()
+      notice = @held_notice(none) else @go_on()
       @drive(orders, notice)
     }
     5..=10 => @take_step(thread, :into)
@@ -376,7 +491,7 @@ fn Session.give_command(edit self, thread: Size) {
   }
 }
 
-fn debug_to_the_end(seed: i128) -> Tally {
+fn debug_to_the_end(seed: i128, may_follow: Bool) -> Tally {
   var rng = random.new(seed)
   program = random_program(edit rng)
   threads = List.filled_by(3, _ => Runner { run: program.random_run(run_length, edit rng) })
@@ -386,8 +501,13 @@ fn debug_to_the_end(seed: i128) -> Tally {
     thread = session.rng.choice(live) else return session.tally
     expect session.planted == session.user_positions()
 
+    if may_follow and session.rng.chance(0.1) { session.change_following(thread) }
+
     // Mostly staying with one thread makes long chains of steps.
-    session.give_command(if session.rng.chance(0.7) { live[0] } else { thread })
+    usual = session.followed else live[0]
+    session.give_command(if session.rng.chance(0.7) { usual } else { thread })
+    expect session.controller.followed() == session.followed.map(followed => u64(followed))
+    expect session.controller.held_hits() == session.held_hits()
     for watched in session.breakpoints {
       expect session.controller.hits(watched.id) == watched.hits
     }
@@ -399,11 +519,15 @@ fn debug_to_the_end(seed: i128) -> Tally {
 }
 
 test "every order is safe, and every stop is the one that the model expects" (seed: u32) {
-  _ = debug_to_the_end(seed)
+  _ = debug_to_the_end(seed, false)
+}
+
+test "the same holds while threads are followed and held" (seed: u32) {
+  _ = debug_to_the_end(seed, true)
 }
 
 test "the same holds for a fixed set of sessions" {
-  tallies = List.filled_by(2000, seed => debug_to_the_end(seed))
+  tallies = List.filled_by(2000, seed => debug_to_the_end(seed, false))
   expect tallies.sum(tally => tally.new_numbers) > 500
   expect tallies.sum(tally => tally.reused_numbers) > 500
   expect tallies.sum(tally => tally.waits_under_traps) > 500
@@ -411,4 +535,14 @@ test "the same holds for a fixed set of sessions" {
   expect tallies.sum(tally => tally.stops_without_running) > 100
   expect tallies.sum(tally => tally.unseen_hits_without_running) > 100
   expect tallies.sum(tally => tally.stepped_conditional_tail_calls) > 5000
+}
+
+test "the same holds for a fixed set of sessions that follow threads" {
+  tallies = List.filled_by(2000, seed => debug_to_the_end(seed, true))
+  expect tallies.sum(tally => tally.holds) > 5000
+  expect tallies.sum(tally => tally.holds_without_running) > 100
+  expect tallies.sum(tally => tally.held_exits) > 100
+  expect tallies.sum(tally => tally.releases_by_removal) > 1000
+  expect tallies.sum(tally => tally.stalls_under_traps) > 1000
+  expect tallies.sum(tally => tally.stalls - tally.stalls_under_traps) > 500
 }
