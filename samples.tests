@@ -67,3 +67,13 @@ pub fn payout() -> Function {
   inlined_calls: List<InlinedCall> = [InlinedCall { name: "fee", line: line(3) }]
   Function { name: "payout", rows, end: 340, inlined_calls }
 }
+
+// Workers call a `price` of four plain lines from line 30, and it returns to 205.
+pub fn worker_functions() -> List<Function> {
+  rows = [statement(100, 21), statement(110, 22), statement(120, 23), statement(130, 24)]
+  [
+    Function { name: "price", rows, end: 140 },
+    Function { name: "main", rows: [statement(200, 30), statement(210, 31)], end: 220 },
+    payout(),
+  ]
+}

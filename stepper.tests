@@ -1,4 +1,6 @@
-import ./samples { compound, filler, line, main_function, payout, price, statement }
+import ./samples {
+  compound, filler, line, main_function, payout, price, statement, worker_functions,
+}
 import ./tables { InlinedCall, Row }
 
 fn controller() -> Controller { Controller.new([main_function(), compound(), price()]) }
@@ -810,15 +812,7 @@ test "a pause or an error in another thread still cancels the followed thread's 
   expect debugger.followed() == 1
 }
 
-// Workers call `price` from line 30, and the breakpoints are on its first line.
-fn worker_pool() -> Controller {
-  rows = [statement(100, 21), statement(110, 22), statement(120, 23), statement(130, 24)]
-  Controller.new([
-    Function { name: "price", rows, end: 140 },
-    Function { name: "main", rows: [statement(200, 30), statement(210, 31)], end: 220 },
-    payout(),
-  ])
-}
+fn worker_pool() -> Controller { Controller.new(worker_functions()) }
 
 fn held(thread: Thread, breakpoints: [BreakpointId], function: Str, number: u32) -> HeldHit {
   HeldHit { thread, breakpoints, place: Place { function, line: line(number) } }
