@@ -43,15 +43,16 @@ impl Debugger {
     fn obey(&mut self, mut orders: Orders) -> Result<Option<Notice>> {
         loop {
             self.engine.patch(&orders.patches);
-            let stop = match orders.next {
+            orders = match orders.next {
                 Next::Show(notice) => return Ok(Some(notice)),
-                Next::RunOne(thread) => self.engine.run_one(thread),
+                Next::RunOne(thread) => self.controller.report(&self.engine.run_one(thread))?,
                 Next::ResumeAllBut(held) => match self.engine.run_all_but(&held) {
-                    Some(stop) => stop,
-                    None => return Ok(None),
+                    Some(stop) => self.controller.report(&stop)?,
+                    None if held.is_empty() => return Ok(None),
+                    // The toy engine's threads never wait, so it only stalls when all are held.
+                    None => self.controller.report_stall()?,
                 },
             };
-            orders = self.controller.report(&stop)?;
         }
     }
 }

@@ -3,9 +3,15 @@
 use debugger::engine::{Engine, SOURCE};
 use debugger::{Debugger, Result};
 use std::process::ExitCode;
-use stet_stepper::{HitRule, Notice, Reason, StepKind};
+use stet_stepper::{HeldHit, HitRule, Notice, Place, Reason, StepKind};
 
-const USAGE: &str = "the commands are break:LINE, break:LINE:HIT, continue, into, over and out";
+const USAGE: &str = "the commands are break:LINE, break:LINE:HIT, continue, into, over, out, \
+                     follow:THREAD, unfollow and held";
+
+fn locate(place: &Place) -> String {
+    let source = SOURCE.lines().nth(place.line.number as usize - 1).expect("the tables match the source");
+    format!("at {}:{}  {}", place.function, place.line.number, source.trim())
+}
 
 fn describe(notice: &Notice) -> String {
     let reason = match notice.reason {
@@ -21,10 +27,14 @@ fn describe(notice: &Notice) -> String {
         text += " (step canceled)";
     }
     if let Some(place) = &notice.place {
-        let source = SOURCE.lines().nth(place.line.number as usize - 1).expect("the tables match the source");
-        text += &format!(" at {}:{}  {}", place.function, place.line.number, source.trim());
+        text += &format!(" {}", locate(place));
     }
     text
+}
+
+fn describe_held(hit: &HeldHit) -> String {
+    let ids: Vec<String> = hit.breakpoints.iter().map(|id| format!("breakpoint {}", id.0)).collect();
+    format!("thread {} is held for {} {}", hit.thread, ids.join(" and "), locate(&hit.place))
 }
 
 fn run(commands: &[String]) -> Result<()> {
@@ -36,8 +46,9 @@ fn run(commands: &[String]) -> Result<()> {
     }
 
     let mut debugger = Debugger::new(Engine::new(&[2, 5]))?;
-    let mut thread = 1;
+    let mut last_shown = 1;
     for command in commands {
+        let thread = debugger.controller.followed()?.unwrap_or(last_shown);
         let notice = match command.split(':').collect::<Vec<_>>()[..] {
             ["break", line] => {
                 debugger.set_breakpoint(line.parse()?, HitRule::Always)?;
@@ -45,6 +56,24 @@ fn run(commands: &[String]) -> Result<()> {
             }
             ["break", line, hit] => {
                 debugger.set_breakpoint(line.parse()?, HitRule::Only(hit.parse()?))?;
+                continue;
+            }
+            ["follow", number] => {
+                debugger.controller.follow(number.parse()?)?;
+                continue;
+            }
+            ["unfollow"] => {
+                debugger.controller.unfollow()?;
+                continue;
+            }
+            ["held"] => {
+                let hits = debugger.controller.held_hits()?;
+                if hits.is_empty() {
+                    println!("{command:8}  no thread is held");
+                }
+                for hit in hits {
+                    println!("{command:8}  {}", describe_held(&hit));
+                }
                 continue;
             }
             ["continue"] => debugger.resume()?,
@@ -59,7 +88,7 @@ fn run(commands: &[String]) -> Result<()> {
             break;
         };
         println!("{command:8}  {}", describe(&notice));
-        thread = notice.thread;
+        last_shown = notice.thread;
     }
     Ok(())
 }

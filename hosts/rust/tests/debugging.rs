@@ -51,6 +51,23 @@ fn an_error_cuts_a_step_short_and_leaves_only_the_users_breakpoints() -> Result<
 }
 
 #[test]
+fn the_host_reports_a_stall_when_every_thread_is_held() -> Result<()> {
+    let mut debugger = Debugger::new(Engine::new(&[2, 4]))?;
+    let id = debugger.set_breakpoint(2, HitRule::Always)?;
+    // There's no such thread.
+    debugger.controller.follow(3)?;
+    for thread in [1, 2] {
+        let notice = debugger.resume()?.unwrap();
+        assert_eq!((notice.thread, notice.reason), (thread, Reason::Breakpoints(vec![id])));
+        assert_eq!(debugger.engine.stack(2), [1]);
+    }
+
+    assert_eq!(debugger.resume()?, None);
+    assert_eq!((debugger.controller.hits(id)?, debugger.engine.results.len()), (2, 2));
+    Ok(())
+}
+
+#[test]
 fn mistakes_come_back_as_errors_and_leave_the_controller_usable() -> Result<()> {
     let twice = [engine::tables(), engine::tables()].concat();
     let refused = Controller::new(&twice);

@@ -48,3 +48,33 @@ continue  the program ended with {1: 1091, 2: 1262}
 "
     );
 }
+
+#[test]
+fn the_readmes_session_that_follows_a_thread_prints_what_it_says() {
+    assert_eq!(
+        session("break:2 continue follow:1 over over held unfollow continue held continue"),
+        "\
+continue  thread 1 hit a breakpoint at payout:2  balance = compound(years)
+over      thread 1 stepped at payout:3  fee = one_percent(balance)
+over      thread 1 stepped at payout:4  balance - fee
+held      thread 2 is held for breakpoint 1 at payout:2  balance = compound(years)
+continue  thread 2 hit a breakpoint at payout:2  balance = compound(years)
+held      no thread is held
+continue  the program ended with {1: 1091, 2: 1262}
+"
+    );
+}
+
+#[test]
+fn steps_go_to_the_followed_thread_and_not_to_the_last_one_shown() {
+    assert_eq!(
+        session("break:2 break:2 continue follow:1 continue held follow:2 over over"),
+        "\
+continue  thread 1 hit a breakpoint at payout:2  balance = compound(years)
+continue  thread 1 exited
+held      thread 2 is held for breakpoint 1 and breakpoint 2 at payout:2  balance = compound(years)
+over      thread 2 hit a breakpoint (step canceled) at payout:2  balance = compound(years)
+over      thread 2 stepped at payout:3  fee = one_percent(balance)
+"
+    );
+}

@@ -6,6 +6,7 @@ use stet_stepper::{Cause, Controller, Function, HitRule, Next, Reason, Row, Step
 
 const FUNCTIONS: u64 = 100_000;
 const LINES: u64 = 20;
+const WORKERS: u64 = 3000;
 
 fn timed<T>(what: &str, work: impl FnOnce() -> T) -> T {
     let start = Instant::now();
@@ -56,5 +57,32 @@ fn two_million_lines_a_thousand_threads_and_a_deep_recursion() -> Result<()> {
             .try_for_each(|depth| pass(&mut controller, 0, [vec![42], vec![41; depth], vec![3]].concat()))
     })?;
     assert!(finishes(&mut controller, vec![42, 3])?);
+    Ok(())
+}
+
+#[test]
+fn thousands_of_threads_are_held_and_then_shown_in_order() -> Result<()> {
+    let mut controller = Controller::new(&[function(0)])?;
+    let (id, _) = controller.set_breakpoint(&line(5), &HitRule::Always)?;
+    controller.follow(0)?;
+    controller.step(0, StepKind::Over, &[2])?;
+    timed("hold 3,000 threads", || -> Result<()> {
+        for thread in 1..=WORKERS {
+            let orders = controller.report(&Stop { thread, cause: Cause::Trap, stack: vec![10] })?;
+            assert_eq!(orders.next, Next::ResumeAllBut((1..=thread).collect()));
+        }
+        Ok(())
+    })?;
+    assert!(finishes(&mut controller, vec![4])?);
+    assert_eq!(timed("list them", || controller.held_hits())?.len() as u64, WORKERS);
+
+    controller.unfollow()?;
+    timed("show them", || -> Result<()> {
+        for thread in 1..=WORKERS {
+            assert!(matches!(controller.resume()?.next, Next::Show(notice) if notice.thread == thread));
+        }
+        Ok(())
+    })?;
+    assert_eq!(controller.hits(id)?, WORKERS);
     Ok(())
 }
