@@ -88,6 +88,28 @@ pub spec fn has_shown_due_hits(before: [Breakpoint], after: [Breakpoint], shown:
   }
 }
 
+// Tells whether only the breakpoints' counts have changed.
+pub spec fn has_same_rules(before: [Breakpoint], after: [Breakpoint]) -> Bool {
+  after.size == before.size and every index, was in before {
+    identical(after[index], Breakpoint { ..was, hits: after[index].hits })
+  }
+}
+
+// Returns how many of a breakpoint's first hits a rule asks for.
+pub spec fn HitRule.due_among(self, hits: Int) -> Int {
+  decreases hits
+
+  if hits <= 0 { 0 } else { @due_among(hits - 1) + Int(@asks_for(hits)) }
+}
+
+// Tells whether each of these breakpoints has had one more hit that's due, and no other has had
+// any.
+pub spec fn has_come_due(before: [Breakpoint], after: [Breakpoint], ids: [BreakpointId]) -> Bool {
+  has_same_rules(before, after) and every index, was in before {
+    was.rule.due_among(after[index].hits) == was.rule.due_among(was.hits) + Int(ids.has(was.id))
+  }
+}
+
 // Counts an arrival's hits call by call, and stops in the first call where a rule asks to show one.
 // Returns none if none does.
 pub fn count_hit(edit breakpoints: List<Breakpoint>, arrival: Arrival) -> Due? {

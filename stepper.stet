@@ -6,8 +6,8 @@
 part promises
 
 import ./breakpoints {
-  Arrival, Breakpoint, BreakpointId, Due, HitRule, count_hit, due_ids, has_counted,
-  has_shown_due_hits,
+  Arrival, Breakpoint, BreakpointId, Due, HitRule, count_hit, due_ids, has_come_due, has_counted,
+  has_same_rules, has_shown_due_hits,
 }
 import ./steps { Step, StepKind, begins_statement_at, has_nowhere_to_end }
 import ./tables { BadTable, Function, Line, Place, Position, Scope, Tables }
@@ -122,6 +122,9 @@ data Visit {
 
 data Stepping { thread: Thread, step: Step }
 
+// The breakpoints that each held thread is held for, oldest hit first. Its visit says where.
+type Holds = Map<Thread, List<BreakpointId>>
+
 // Controls one run of one program.
 pub type Controller {
   tables: Tables,
@@ -131,8 +134,7 @@ pub type Controller {
   visits: Map<Thread, Visit> = Map(),
   stepping: Stepping? = none,
   following: Thread? = none,
-  // The breakpoints that each held thread is held for, oldest hit first. Its visit says where.
-  held: Map<Thread, List<BreakpointId>> = Map(),
+  held: Holds = Map(),
   mode: Mode = :paused,
 }
   // Running and stepping never add, move or drop one of the user's breakpoints.
@@ -152,9 +154,15 @@ pub type Controller {
       and every earlier in 0..index { @breakpoints[earlier].id != breakpoint.id }
   }
   // Only the calls that give orders change what's known of the threads.
-  claim every pub method except [resume, step, report] {
+  claim every pub method except [resume, step, report, report_stall] {
     identical(@visits, old @visits) and @mode == old @mode
   }
+  claim every pub method except [resume, step, report, report_stall, remove_breakpoint] {
+    identical(@held, old @held)
+  }
+  claim every pub method except [follow, unfollow, report] { @following == old @following }
+  claim every thread, ids in @held { @stands_at(thread, ids) }
+  claim if @stepping is some(stepping) { not @is_bystander(stepping.thread) }
   // No thread runs while a breakpoint where it stands has yet to count it.
   claim every pub method {
     if (old self).leaves_no_hit_behind() { @leaves_no_hit_behind() }
@@ -173,6 +181,8 @@ export fn Controller.new(take functions: List<Function>) -> Controller fails Bad
     result.traps.planted.is_empty()
       and result.breakpoints.is_empty()
       and result.visits.is_empty()
+      and result.following is none
+      and result.held.is_empty()
       and result.mode is :paused
   }
 
@@ -223,16 +233,33 @@ export fn Controller.remove_breakpoint(edit self, id: BreakpointId) -> Patches f
     }
   }
 
+  // Each held hit keeps its other breakpoints and its turn, and is only dropped if it has no other.
+  claim if succeeds { has_dropped(old @held, @held, id) }
+
   if @mode is not :paused { fail :not_paused }
   index = @breakpoints.find_where(each => each.id == id) else fail :unknown_breakpoint
 
-  for _, edit ids in @held { ids.retain(each => each != id) }
-  @held.retain((_, ids) => not ids.is_empty())
-
+  drop_breakpoint(edit @held, id)
   removed = @breakpoints.remove(index)
   unshared = removed.sites.keys().filter(site => not @breakpoints.any(each => each.sites.has(site)))
   @traps.remove_user(unshared)
   @traps.settle()
+}
+
+fn drop_breakpoint(edit held: Holds, id: BreakpointId) {
+  claim has_dropped(old held, held, id)
+
+  held.retain((_, ids) => ids.any(each => each != id))
+  spec kept = held.entry_list()
+  for index in 0..held.size {
+    invariant held.size == kept.size and every at, hit in held.entry_list() {
+      hit.key == kept[at].key
+        and hit.value
+          == if at < index { kept[at].value.filter(each => each != id) } else { kept[at].value }
+    }
+
+    held.value_at(index).retain(each => each != id)
+  }
 }
 
 // Returns how often threads have reached a breakpoint, whether or not that was shown.
@@ -270,6 +297,13 @@ export fn Controller.followed(self) -> Thread? { @following }
 
 // Returns the hits that threads are held for, oldest first.
 export fn Controller.held_hits(self) -> List<HeldHit> {
+  claim result.size == @held.size
+  claim every index, hit in result {
+    hit.thread == @held.keys()[index]
+      and @held.get(hit.thread) == hit.breakpoints
+      and hit.place == @held_place(hit.thread)
+  }
+
   @held.map((thread, breakpoints) => {
     place = @place(thread, @visits[thread].position) else panic("a breakpoint is always on a line")
     HeldHit { thread, breakpoints, place }
@@ -281,7 +315,7 @@ export fn Controller.held_hits(self) -> List<HeldHit> {
 export fn Controller.resume(edit self) -> Orders fails Refusal {
   claim fails == (old @mode is not :paused)
   claim if fails { identical(self, old self) } else { @stands_by(result, old self) }
-  claim if succeeds { @stepping is none and @shows_due_hits(result, old self) }
+  claim if succeeds { @stepping is none and @delivers_hits(result, old self, none) }
   claim if succeeds and result.next is :show(notice) {
     notice.reason is :breakpoints(_) and not notice.step_cut_short
   }
@@ -301,12 +335,15 @@ export fn Controller.resume(edit self) -> Orders fails Refusal {
 // followed, it has to be that one. The other threads run meanwhile.
 export fn Controller.step(edit self, thread: Thread, kind: StepKind, stack: [Position]) -> Orders
     fails Refusal {
+  spec shows_held_hit = (old self).first_in_line(thread) is not none
+
   claim if fails { identical(self, old self) } else { @stands_by(result, old self) }
-  claim if succeeds { @follows_threads(result, old self, thread, stack[0]) }
-  claim if succeeds { @shows_due_hits(result, old self) }
+  claim if succeeds { @delivers_hits(result, old self, thread) }
+  claim if succeeds and shows_held_hit { result.next is :show(notice) and notice.step_cut_short }
+  claim if succeeds and not shows_held_hit { @follows_threads(result, old self, thread, stack[0]) }
 
   // As for a resume, but a thread that was paused just before this position arrives there too.
-  claim if succeeds {
+  claim if succeeds and not shows_held_hit {
     is_new = (old self).counted_at(thread) != stack[0]
     every index, was in old @breakpoints {
       arrives = is_new and was.sites.has(stack[0])
@@ -317,7 +354,7 @@ export fn Controller.step(edit self, thread: Thread, kind: StepKind, stack: [Pos
 
   claim if old @mode is not :paused or stack.is_empty() {
     fails
-  } else if old @following is some(followed) and followed != thread {
+  } else if (old self).is_bystander(thread) {
     fails :not_followed
   } else if has_nowhere_to_end(@tables, kind, stack, (old self).scope(thread, stack[0])) {
     fails :no_caller
@@ -358,6 +395,8 @@ export fn Controller.step(edit self, thread: Thread, kind: StepKind, stack: [Pos
     return @show_held(held)
   }
 
+  prove keeps_turns(@held, @held, none)
+
   // The thread is already at a statement of the inlined call, so entering it runs nothing.
   if kind is :into and @tables.call_to_enter(position, scope) is some(inner) {
     reason = @enter(thread, inner) else :step_finished
@@ -386,7 +425,26 @@ export fn Controller.report(edit self, stop: Stop) -> Orders fails Refusal {
     @follows_threads(result, old self, stop.thread, (old self).counted_after(stop))
   }
 
-  claim if succeeds { @shows_due_hits(result, old self) }
+  // A hit that's due is held if another thread is being followed, and is otherwise shown.
+  claim if succeeds {
+    if (old self).is_bystander(stop.thread) {
+      shown_ids(result.next).is_empty() and @holds_due_hits(stop.thread, old self)
+    } else {
+      @shows_due_hits(result, old self)
+    }
+  }
+
+  // Only a held thread's own exit ends its hold, and only the followed thread's ends the following.
+  claim if succeeds {
+    ended = stop.ended_thread()
+    @keeps_held(old self, ended)
+      and @following == if old @following == ended { none } else { old @following }
+  }
+
+  claim if succeeds {
+    every thread, _ in @held { thread == stop.thread or (old @held).has(thread) }
+  }
+
   claim if succeeds {
     has_counted(old @breakpoints, @breakpoints, @way_in(stop.thread, (old self).arrival(stop)))
   }
@@ -445,6 +503,13 @@ export fn Controller.report(edit self, stop: Stop) -> Orders fails Refusal {
 // held is waiting or is blocked at a trap, or there's none. They may need something that a held
 // thread has, so the oldest held hit is shown.
 export fn Controller.report_stall(edit self) -> Orders fails Refusal {
+  claim succeeds == (old @mode is :running and not (old @held).is_empty())
+  claim if fails { identical(self, old self) } else { @stands_by(result, old self) }
+  claim if succeeds { @shows_held(result, old self, (old @held).keys()[0]) }
+  claim if succeeds {
+    result.next is :show(notice) and notice.step_cut_short == (old @stepping is not none)
+  }
+
   if @mode is not :running { fail :unexpected_stop }
   @show_held(@oldest_held() else fail :unexpected_stop)
 }
@@ -478,6 +543,16 @@ fn Controller.record(edit self, stop: Stop) -> Reason? {
       }
   }
 
+  claim @passes_on_due_hits(stop.thread, result, old self)
+  claim has_counted(old @breakpoints, @breakpoints, @way_in(stop.thread, (old self).arrival(stop)))
+  claim if result is none {
+    (old self).reason_for(stop) is none and @keeps_step(old self, stop)
+  }
+
+  claim if result is none and (old self).is_ready_to_run() { @is_ready_to_run() }
+  claim @keeps_held(old self, stop.ended_thread())
+  claim every thread, _ in @held { thread == stop.thread or (old @held).has(thread) }
+
   thread = stop.thread
   if @after_tail_call(stop) is some(step) { @set_step(thread, step) }
 
@@ -509,7 +584,7 @@ fn Controller.record(edit self, stop: Stop) -> Reason? {
     }
 
     :exited => {
-      if @held.has(thread) { @release(thread) }
+      @release(thread)
       @visits.swap_remove(thread)
       is_followed = @following == thread
       if is_followed { @following = none }
@@ -534,6 +609,17 @@ fn Controller.after_tail_call(self, stop: Stop) -> Step? {
 // Takes a thread's arrival at a position to the breakpoints and to the step. A breakpoint that's
 // due is the reason, even where the step has finished too.
 fn Controller.arrive(edit self, stop: Stop) -> Reason? {
+  proved require not @held.has(stop.thread)
+  claim @passes_on_due_hits(stop.thread, result, old self)
+  claim has_counted(old @breakpoints, @breakpoints, @way_in(stop.thread, stop.stack[0]))
+  claim result is not none or @held.has(stop.thread) or @has_caught_up(stop.thread)
+  claim every other: Thread {
+    other == stop.thread or @visits.get(other) == (old @visits).get(other)
+  }
+
+  claim @keeps_held(old self, none)
+  claim every thread, _ in @held { thread == stop.thread or (old @held).has(thread) }
+
   thread = stop.thread
   position = stop.stack[0]
   progress = match @stepping {
@@ -557,6 +643,9 @@ fn Controller.arrive(edit self, stop: Stop) -> Reason? {
 
 // Returns the reason to show a hit that a thread has just made, unless the thread is held for it.
 fn Controller.show_or_hold(edit self, thread: Thread, take hit: Reason?) -> Reason? {
+  proved require not @held.has(thread) and @names_due_hits(thread, hit)
+  claim keeps_turns(old @held, @held, none)
+
   if @follows_another(thread) and hit is some(:breakpoints(ids)) {
     @held[thread] = ids
     return none
@@ -576,16 +665,28 @@ fn Controller.oldest_held(self) -> Thread? {
 }
 
 fn Controller.show_held(edit self, thread: Thread) -> Orders {
+  claim @shows_held(result, old self, thread) and @stands_by(result, old self)
+  claim result.next is :show(notice) and notice.step_cut_short == (old @stepping is not none)
+
   reason = Reason.breakpoints(@held[thread])
   @release(thread)
   @pause(thread, reason, @visits[thread].position)
 }
 
 // Stops holding a thread, and keeps the others in order.
-fn Controller.release(edit self, thread: Thread) { @held.retain((each, _) => each != thread) }
+fn Controller.release(edit self, thread: Thread) {
+  claim keeps_turns(old @held, @held, thread)
+  claim every each: Thread {
+    @held.get(each) == if each == thread { none } else { (old @held).get(each) }
+  }
+
+  if @held.has(thread) { @held.retain((each, _) => each != thread) }
+}
 
 // Brings a thread to a position, as far in as the scope `last`, unless breakpoints are due first.
 fn Controller.count_visit(edit self, thread: Thread, position: Position, last: Scope) -> Reason? {
+  proved require not @held.has(thread)
+  claim has_come_due(old @breakpoints, @breakpoints, ids_in(result))
   claim @gives_due_hits(thread, result, old @breakpoints) and result is none | some(:breakpoints(_))
   claim @counted_at(thread) == position
   claim @visits[thread].scope <= last and (result is not none or @visits[thread].scope == last)
@@ -608,7 +709,8 @@ fn Controller.count_visit(edit self, thread: Thread, position: Position, last: S
 
 // Takes a thread further in where it stands, as far as `last`, unless breakpoints are due first.
 fn Controller.enter(edit self, thread: Thread, last: Scope) -> Reason? {
-  proved require @visits.has(thread) and @visits[thread].scope < last
+  proved require @visits.has(thread) and @visits[thread].scope < last and not @held.has(thread)
+  claim has_come_due(old @breakpoints, @breakpoints, ids_in(result))
   claim @gives_due_hits(thread, result, old @breakpoints) and result is none | some(:breakpoints(_))
   claim @keeps_counts(old self)
   claim @counted_at(thread) == (old self).counted_at(thread)
@@ -630,6 +732,8 @@ fn Controller.count(edit self, arrival: Arrival) -> Due? {
 
 // Has a thread that's on a calling line hit any breakpoints in the inlined calls that begin there.
 fn Controller.catch_up(edit self, thread: Thread) -> Reason? {
+  proved require not @held.has(thread)
+  claim has_come_due(old @breakpoints, @breakpoints, ids_in(result))
   claim @gives_due_hits(thread, result, old @breakpoints) and result is none | some(:breakpoints(_))
   claim @keeps_counts(old self) and (result is not none or @has_caught_up(thread))
   claim @counted_at(thread) == (old self).counted_at(thread)
@@ -644,6 +748,8 @@ fn Controller.catch_up(edit self, thread: Thread) -> Reason? {
 }
 
 fn Controller.set_step(edit self, thread: Thread, step: Step) {
+  proved require not @is_bystander(thread)
+
   @mode = :running
   @stepping = Stepping { thread, step }
   @traps.set_temporary(step.positions(@tables))
@@ -693,7 +799,7 @@ fn Controller.pause(edit self, thread: Thread, take reason: Reason, position: Po
 // stop that was shown in answer to `ran_one` would leave no turn for a pause or an error that came
 // with it.
 fn Controller.go_on(edit self) -> Orders {
-  claim @stands_by(result, old self) and @shows_due_hits(result, old self)
+  claim @stands_by(result, old self) and @shows_or_holds_due_hits(result, old self)
   claim @keeps_counts(old self) and @leaves_no_hit_behind()
   claim every thread: Thread {
     @counted_at(thread) == @still_counted(result, (old self).counted_at(thread))
@@ -707,9 +813,13 @@ fn Controller.go_on(edit self) -> Orders {
 
   threads = @visits.keys().sorted()
   for index, thread in threads {
-    invariant has_shown_due_hits(old @breakpoints, @breakpoints, none) and @keeps_counts(old self)
+    invariant @keeps_counts(old self) and @keeps_held(old self, none)
+    invariant @accounts_for_hits([], old self)
+    invariant @held.size > old @held.size
+      or has_shown_due_hits(old @breakpoints, @breakpoints, none)
+    invariant has_same_rules(old @breakpoints, @breakpoints)
     invariant every each: Thread { @counted_at(each) == (old self).counted_at(each) }
-    invariant every done in threads[..index] { @has_caught_up(done) }
+    invariant every done in threads[..index] { @held.has(done) or @has_caught_up(done) }
 
     if @held.has(thread) { continue }
     hit = @catch_up(thread)
@@ -726,8 +836,9 @@ fn Controller.go_on(edit self) -> Orders {
 fn Controller.run_on(edit self) -> Orders {
   claim result.next is not :show(_) and @stands_by(result, old self)
   claim @keeps_counts(old self)
+  claim if (old self).is_ready_to_run() { @is_ready_to_run() }
   claim every thread: Thread {
-    not @visits.has(thread) or @visits.get(thread) == (old @visits).get(thread)
+    if @visits.has(thread) or @held.has(thread) { @visits.get(thread) == (old @visits).get(thread) }
   }
 
   claim every thread: Thread {
