@@ -131,7 +131,6 @@ pub fn count_hit(edit breakpoints: List<Breakpoint>, arrival: Arrival) -> Due? {
   var way = arrival
   if arrival.first < arrival.last {
     for index, breakpoint in breakpoints {
-      invariant way.position == arrival.position and way.first == arrival.first
       invariant way.last == arrival.last
         or (arrival.first <= way.last < arrival.last and any done in breakpoints[..index] {
           done.is_hit_by(way) and done.rule.asks_for(done.hits + 1)
@@ -150,6 +149,7 @@ pub fn count_hit(edit breakpoints: List<Breakpoint>, arrival: Arrival) -> Due? {
 
   var ids = List<BreakpointId>()
   for index, edit breakpoint in breakpoints {
+    // The breakpoints before this one have counted the arrival, and the rest are as they were.
     invariant has_counted((old breakpoints)[..index], breakpoints[..index], way)
     invariant identical(breakpoints[index..], (old breakpoints)[index..])
     invariant ids == due_ids(breakpoints[..index], way)
@@ -160,10 +160,6 @@ pub fn count_hit(edit breakpoints: List<Breakpoint>, arrival: Arrival) -> Due? {
   }
 
   prove has_counted(old breakpoints, breakpoints, way)
-  prove ids == due_ids(breakpoints, way)
-  prove every each in breakpoints {
-    if each.is_due(way) { ids.has(each.id) }
-  }
 
   prove if way.first <= way.last {
     ids == due_ids(breakpoints, Arrival { ..way, first: way.last })

@@ -395,7 +395,7 @@ export fn Controller.step(edit self, thread: Thread, kind: StepKind, stack: [Pos
     return @show_held(held)
   }
 
-  prove keeps_turns(@held, @held, none)
+  prove keeps_turns(@held, @held, none)  // Unless it gets to `go_on`, the rest holds no thread.
 
   // The thread is already at a statement of the inlined call, so entering it runs nothing.
   if kind is :into and @tables.call_to_enter(position, scope) is some(inner) {
