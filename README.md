@@ -1,6 +1,6 @@
 # stepper
 
-A debugger's stepping controller, as a library for a host that's written in Rust. The host runs the program and reports each stop. The library says where to plant or lift breakpoints, which threads to resume, and when to show a stop to the developer. It does step into, over and out, and breakpoints with hit counts.
+A debugger's stepping controller, as a library for a host that's written in Rust. The host runs the program and reports each stop. The library says where to plant or lift breakpoints, which threads to resume, and when to show a stop to the developer. It does step into, over and out, and breakpoints with hit counts. It can follow one thread, and hold the others at their breakpoints.
 
 ## Try it
 
@@ -15,6 +15,16 @@ That debugs a toy engine, in which two threads run the same recursive function. 
     over      thread 1 stepped at payout:3  fee = one_percent(balance)
     into      thread 1 stepped at one_percent:13  amount / 100
     out       thread 1 stepped at payout:4  balance - fee
+    continue  the program ended with {1: 1091, 2: 1262}
+
+The commands `follow:THREAD`, `unfollow` and `held` keep another thread's hit from canceling a step. This is `break:2 continue follow:1 over over held unfollow continue held continue`:
+
+    continue  thread 1 hit a breakpoint at payout:2  balance = compound(years)
+    over      thread 1 stepped at payout:3  fee = one_percent(balance)
+    over      thread 1 stepped at payout:4  balance - fee
+    held      thread 2 is held for breakpoint 1 at payout:2  balance = compound(years)
+    continue  thread 2 hit a breakpoint at payout:2  balance = compound(years)
+    held      no thread is held
     continue  the program ended with {1: 1091, 2: 1262}
 
 ## Use it
@@ -40,7 +50,7 @@ fn main() -> Result<(), Box<dyn std::error::Error>> {
 }
 ```
 
-While the program is paused, call `set_breakpoint`, `remove_breakpoint`, `step` or `resume`. Make the patches that come back, and then do what `next` says: resume all threads, run one instruction of one thread, or show a stop. Even `resume` can show one at once, if a thread is on a calling line and a breakpoint in the inlined call is due. Whenever a thread stops, pause them all and `report` it:
+While the program is paused, call `set_breakpoint`, `remove_breakpoint`, `follow`, `unfollow`, `step` or `resume`. Make the patches that come back, and then do what `next` says: resume all threads but those that it names, run one instruction of one thread, or show a stop. Even `resume` can show one at once, if a hit was held, or if a thread is on a calling line and a breakpoint in the inlined call is due. Whenever a thread stops, pause them all and `report` it:
 
 | Cause | When |
 |-|-|
@@ -56,7 +66,16 @@ In the tables, each function is one run of positions. Start a row wherever the l
 
 List any tail calls, conditional or not. A listed instruction has made its call if it takes the thread to the start of its own function, or out of that function, in the same frame. Otherwise a step goes on as after any other instruction. The library tells which from the stack that comes with `RanOne`, so give all of it there too.
 
-[NOTES.md](NOTES.md) has the finer rules of steps and breakpoints.
+[NOTES.md](NOTES.md) has the finer rules of steps, breakpoints and held hits.
+
+### Following a thread
+
+After `follow(thread)`, only that thread can be stepped, and another thread whose hit is due is held where it is. `held_hits` lists those hits at any time, oldest first. One is shown at the next `resume` or `step` if its own thread is followed, or if none is. Following ends with `unfollow` or when the thread does, and `followed` says which thread it is. For held threads, a host has to:
+
+- **Keep every thread that `ResumeAllBut` names paused.** Each order has the whole list. A thread that's no longer in it runs like any other.
+- **Report only `Paused`, `Error` or `Exited` for one.** It stands at a trap, but don't report that again. If it's ended from outside, report that after an order to resume, as for any thread that isn't running alone.
+- **Call `report_stall` if nothing can run** after an order to resume that names any. That's when every other thread is waiting, or there's none. The oldest held hit is then shown, since its thread may have a lock that the others need.
+- **Count a thread that's blocked at a trap as waiting,** for as long as its instruction would still block. It reaches that trap again at each resume, so a host that only goes on reporting `Trap` and `Blocked` never stops.
 
 ## Limits
 
@@ -67,7 +86,8 @@ List any tail calls, conditional or not. A listed instruction has made its call 
 - **Rows that were moved into an inlined call aren't supported.** A step in that call ends at the first row that's outside it, even if the call goes on.
 - **Functions that are split into hot and cold parts aren't supported.** Step over runs through the other part.
 - **Step into plants a trap at the start of every function,** since the tables don't say where calls go. That catches indirect calls and callbacks, and costs the host one patch for each function.
-- **A stop that's shown for another reason cancels a step,** even another thread's breakpoint.
+- **A stop that's shown for another reason cancels a step,** even another thread's breakpoint, unless the stepped thread is being followed.
+- **A thread that spins on a held one looks as if it's running,** so the host can't report a stall, and the developer has to pause. To let the held thread go, stop following or follow that one, and resume.
 
 ## What's proved
 
@@ -79,28 +99,36 @@ These hold for any tables and any order of calls, as long as the call doesn't pa
 - A step out has left the call that it began in, real or inlined, by the time that it finishes.
 - A step of any kind that could end in its own frame takes a listed tail call as made just when its own thread has run that instruction, and is at the function's start or outside it, with a stack of the step's depth. Until then it keeps its frame and its line, even if it began on that instruction.
 - When a step's thread reports a trap or a handler where the step should end, the stop is shown. Any step should end on leaving an inlined call, or back in the nearest caller with lines. Step over and into should also end at a statement on another line or in another file, and step into at a callee's first statement. A deeper call can't make a step lose its own frame. Another thread can cut a step short, but can't finish it or change its plan.
-- Whenever all threads resume, a trap is planted at each of those places that the step could reach next, or on the only way there. The exception is a handler, which the host has to report.
+- Whenever threads resume together, a trap is planted at each of those places that the step could reach next, or on the only way there. The exception is a handler, which the host has to report.
 - Whenever a stop is shown, no step is left, and exactly the user's breakpoints are planted.
 
 **Breakpoints**
-- All threads are only resumed with every one of the user's breakpoints planted. One is only lifted while one thread runs alone. It's at the position that the host last gave for that thread, whose arrival there has already been counted.
-- A thread's arrival adds one hit to each breakpoint at its position, as far in as the inlined call that it's then shown in. Each one further in gets its hit when the thread goes on, even if it was set since, and no thread runs until it has. None is counted again if the thread is paused, blocked or stepped there, and each is once the thread has run and come back. Running and stepping change nothing else about the breakpoints.
-- Every hit that a rule asks for is shown, and no other. It's shown in the breakpoint's own call, with just the breakpoints that are due in that call.
+- Threads are only resumed together with every one of the user's breakpoints planted. One is only lifted while one thread runs alone. It's at the position that the host last gave for that thread, whose arrival there has already been counted.
+- A thread's arrival adds one hit to each breakpoint at its position, as far in as the inlined call that it's then shown in. Each one further in gets its hit when the thread goes on, even if it was set since, and no thread runs until it has, unless that thread is held. None is counted again if the thread is paused, blocked or stepped there, and each is once the thread has run and come back. Running and stepping change nothing else about the breakpoints.
+- Every hit that a rule asks for is shown or held, and no other. It's shown in the breakpoint's own call. Unless it was held, that's with just the breakpoints that are due in that call.
 - Setting or removing a breakpoint leaves the others, their rules and their counts as they were. A new one starts at no hits, and no id is given twice.
+
+**Following and holding**
+- Following a thread, or stopping, changes nothing else. It lasts until it's changed or that thread's exit is reported, which is always shown.
+- A hit that comes due is held just when another thread is being followed, so if none ever is, none is held. Holding it cancels no step. When a stop is reported, the thread is held for just the breakpoints that would have been shown. When threads on calling lines go on, each breakpoint's due hits are as many as are held or shown for it.
+- A held thread is never told to run alone, and every order to resume names all of them, oldest hit first. So does the list, with each one's breakpoints.
+- A held hit keeps its breakpoints, its call and its turn until it's shown, its thread ends or a breakpoint is removed. Removing one only takes that one out, and drops the hits that have no other.
+- A resume or a step first shows the followed thread's held hit. With none followed, it shows the stepped thread's, or else the oldest. A stall shows the oldest. Each cuts short any step, counts nothing, and ends that one hold, so no hit is shown twice.
 
 **Refusals**
 - A call that's refused changes nothing.
-- A resume, a step, a report or a removal is only refused if it's out of turn, has an empty stack, names no breakpoint, or is a step with no caller to end in. A pause or an error that came with `RanOne` is never out of turn.
+- A resume, a step, a report or a removal is only refused if it's out of turn, has an empty stack, names no breakpoint, is a step with no caller to end in, or is a step of another thread than the followed one. A pause or an error that came with `RanOne` is never out of turn. Anything but a pause, an error or an exit is out of turn for a held thread.
+- A stall is refused just when the last order wasn't to resume, or no thread is held. Following only changes while the program is paused, or at that exit.
 
 ## What's only tested
 
 - That a step ends at all, and that threads which wait for each other are never held up for good.
 - Finding the positions where a line's statements begin, and the inlined call that each is in. The proofs about a breakpoint start from what was found.
-- The line and the name that a stop is shown with, and which inlined call it's shown in, beyond the limits above. That includes a handler in a caller, and which call is entered by a step into that runs nothing. The proofs about a step start from the call that its thread was shown in.
+- The line and the name that a stop or a held hit is shown with, and which inlined call it's shown in, beyond the limits above. That includes a handler in a caller, and which call is entered by a step into that runs nothing. The proofs about a step start from the call that its thread was shown in.
 - That sound tables are accepted and loaded whole, and the one-line test of whether a position is in a function, which the claims share with the code.
-- The order in which several threads on calling lines make their hits.
+- The order in which several threads on calling lines make their hits, and so which of them a breakpoint with a hit count holds.
 - That no call panics. Some indexes and counters are checked at run time.
 
-Thousands of random sessions compare every stop and hit count with a model that reads ahead in each thread's run. Their threads start in mid-run, reuse numbers and wait for each other. Their programs have instructions of several sizes, lines from other files, calls that never return, conditional tail calls, and prologues that call, throw or return, even when inlined. They keep within the limits above. The Rust host is tested against the toy engine only.
+Thousands of random sessions compare every stop and hit count with a model that reads ahead in each thread's run. Their threads start in mid-run, reuse numbers and wait for each other. Their programs have instructions of several sizes, lines from other files, calls that never return, conditional tail calls, and prologues that call, throw or return, even when inlined. In half of them the developer follows threads, and the host reports stalls and ends held threads. They keep within the limits above. The Rust host is tested against the toy engine only, whose threads never wait.
 
-With 100,000 functions and two million lines, loading took 120 ms, setting a breakpoint 11 ms, and passing a hit under 1 µs. Starting a step into took 8 ms, and gave the host 100,000 patches.
+With 100,000 functions and two million lines, loading took 120 ms, setting a breakpoint 11 ms, and passing a hit under 1 µs. Starting a step into took 8 ms, and gave the host 100,000 patches. Each order to resume takes longer the more threads it names: holding 3,000 took 26 ms in all, and showing them 19 ms.

@@ -332,7 +332,7 @@ export fn Controller.resume(edit self) -> Orders fails Refusal {
 }
 
 // Starts a step of a thread of a paused program, given its stack as in a Stop. If a thread is being
-// followed, it has to be that one. The other threads run meanwhile.
+// followed, it has to be that one. The others run meanwhile, unless they're held.
 export fn Controller.step(edit self, thread: Thread, kind: StepKind, stack: [Position]) -> Orders
     fails Refusal {
   spec shows_held_hit = (old self).first_in_line(thread) is not none
