@@ -1,17 +1,19 @@
 # Notes
 
 ## Open questions
-None.
+- Should switching a breakpoint off let go of the threads that are already held for it? One that's off "stops no thread", but rule 7 only lets a held hit go unshown if I remove its breakpoints or its thread ends. For now rule 7 wins: the thread stays held, and its hit is shown once, even if the breakpoint is still off and that cuts short a step.
 
 ## Rules that must always hold
 1. Stepping over a call never finishes inside a deeper call of the same function, whether or not a listed tail call is made.
-2. Other threads stay paused whenever one of my breakpoints is briefly lifted.
-3. When a step ends or is canceled, exactly my own breakpoints remain.
-4. Each time a thread reaches my breakpoint it counts once, and is shown or held if it's due, whether or not the call was inlined.
+2. Other threads stay paused whenever one of my breakpoints that's on is briefly lifted.
+3. When a step ends or is canceled, exactly my own breakpoints that are on remain planted.
+4. Each time a thread reaches my breakpoint while it's on, it counts once, and is shown or held if it's due, whether or not the call was inlined.
 5. A step never runs past the place where it should end, whether or not a listed tail call is made, and another thread never ends it in my thread's place.
 6. A call that's refused changes nothing.
 7. A held thread runs no instruction, and its hit is shown exactly once, unless I remove its breakpoints or the thread ends first.
 8. If I never follow a thread, none is held, and following makes no difference to any stop, patch or count.
+9. A breakpoint's count never changes while it's off, or by being switched.
+10. If I never switch a breakpoint off, all are on, and switching makes no difference to any stop, patch or count.
 
 ## Other rules
 - All threads that aren't held run during a step, so a step over a call that waits for another thread can finish.
@@ -29,10 +31,12 @@ None.
 - If several threads have such hits to make, the one that's being stepped goes first, and then the others in order of number. One that has made them, with none due, is from then on shown in the innermost call there.
 - A thread that's paused just before a breakpoint hits it when it's next resumed or stepped.
 - A breakpoint that's set where a thread has already stopped at a breakpoint or a step isn't hit by that thread until it comes back there, unless it's in an inlined call that the thread hasn't reached.
-- Breakpoints can only be set or removed while the program is paused.
+- Breakpoints can only be set, removed or switched while the program is paused. Switching runs and shows nothing. Switching one to the state that it's in changes nothing, and is only refused if the program is running.
+- A breakpoint that's off keeps its id, its rule and its count, and can be removed. Threads and steps go as if it weren't set, and its traps are lifted, except where one that's on shares them.
+- A new breakpoint is on. One that's switched on again counts on from where it was. For a thread that's already standing there, it's like one that has just been set.
 - While the program is paused, I can follow one thread, change to another or stop following, which runs and shows nothing. A step of any other thread is refused. The followed thread's exit is shown, even outside a step, and ends the following.
 - While I follow a thread, another's hit is counted as usual. If it's due, that thread is held where it is, and no step is canceled. Pauses and errors in any thread are still shown.
 - A pause or an error leaves a held thread held, wherever it's said to be. Its exit drops its hit, which stays counted, and is only in turn after an order to resume. Any other report of it is refused.
-- Removing a breakpoint takes it out of every held hit, and setting one adds to none. A thread with none left is no longer held. It stays in the call where it was held, and makes any hits further in when the program goes on.
+- Removing a breakpoint takes it out of every held hit, and setting or switching one changes none. A thread with none left is no longer held. It stays in the call where it was held, and makes any hits further in when the program goes on.
 - A held hit is shown as an ordinary breakpoint stop, in the call where it came due, before anything runs or is counted, and cuts short any step. A resume or a step shows the followed thread's. If I follow none, it shows the stepped thread's, or else the oldest. A step that would be refused is still refused.
 - If the host reports after an order to resume that nothing can run, the oldest held hit is shown, and I still follow my thread.
