@@ -24,6 +24,14 @@ pub data Breakpoint {
   sites: Map<Position, Scope>,
   rule: HitRule,
   hits: u64 = 0,
+  is_on: Bool = true,
+}
+
+// Returns the scope in which a thread at a position can hit a breakpoint, if it can. One that's off
+// can't be hit anywhere.
+pub fn Breakpoint.scope_at(self, position: Position) -> Scope? {
+  scope = try @sites.get(position)
+  if @is_on { scope } else { none }
 }
 
 // A thread's way into the calls that begin at one position, from the scope `first` to `last`. A
@@ -35,7 +43,7 @@ pub data Due { ids: List<BreakpointId>, scope: Scope }
 
 // Returns the scope in which an arrival comes to a breakpoint, if it does.
 fn Breakpoint.scope_in(self, arrival: Arrival) -> Scope? {
-  scope = try @sites.get(arrival.position)
+  scope = try @scope_at(arrival.position)
   if arrival.first <= scope <= arrival.last { scope } else { none }
 }
 

@@ -138,7 +138,7 @@ pub type Controller {
   mode: Mode = :paused,
 }
   // Running and stepping never add, move or drop one of the user's breakpoints.
-  claim every pub method except [set_breakpoint, remove_breakpoint] {
+  claim every pub method except [set_breakpoint, remove_breakpoint, switch_breakpoint] {
     identical(@traps.user, old @traps.user)
   }
   claim every position: Position { @traps.user.has(position) == @has_breakpoint(position) }
@@ -241,8 +241,7 @@ export fn Controller.remove_breakpoint(edit self, id: BreakpointId) -> Patches f
 
   drop_breakpoint(edit @held, id)
   removed = @breakpoints.remove(index)
-  unshared = removed.sites.keys().filter(site => not @breakpoints.any(each => each.sites.has(site)))
-  @traps.remove_user(unshared)
+  @traps.remove_user(unwatched(removed.sites.keys(), @breakpoints))
   @traps.settle()
 }
 
@@ -262,7 +261,25 @@ fn drop_breakpoint(edit held: Holds, id: BreakpointId) {
   }
 }
 
-// Returns how often threads have reached a breakpoint, whether or not that was shown.
+// Switches a breakpoint on or off. One that's off keeps its id, its rule and its count, but no
+// thread hits it. The program has to be paused.
+export fn Controller.switch_breakpoint(edit self, id: BreakpointId, is_on: Bool) -> Patches
+    fails Refusal {
+  if @mode is not :paused { fail :not_paused }
+  index = @breakpoints.find_where(each => each.id == id) else fail :unknown_breakpoint
+
+  @breakpoints[index].is_on = is_on
+  sites = @breakpoints[index].sites.keys()
+  if is_on { @traps.add_user(sites) } else { @traps.remove_user(unwatched(sites, @breakpoints)) }
+  @traps.settle()
+}
+
+// Returns the positions where none of the breakpoints can be hit.
+fn unwatched(positions: [Position], breakpoints: [Breakpoint]) -> List<Position> {
+  positions.filter(position => breakpoints.all(each => each.scope_at(position) is none))
+}
+
+// Returns how often threads have reached a breakpoint while it was on, shown or not.
 export fn Controller.hits(self, id: BreakpointId) -> u64 fails Refusal {
   claim succeeds == @has_id(id)
   claim every each in @breakpoints {
@@ -271,6 +288,12 @@ export fn Controller.hits(self, id: BreakpointId) -> u64 fails Refusal {
 
   breakpoint = @breakpoints.first_where(each => each.id == id) else fail :unknown_breakpoint
   breakpoint.hits
+}
+
+// Tells whether a breakpoint is switched on, as a new one is.
+export fn Controller.is_on(self, id: BreakpointId) -> Bool fails Refusal {
+  breakpoint = @breakpoints.first_where(each => each.id == id) else fail :unknown_breakpoint
+  breakpoint.is_on
 }
 
 // Follows one thread, in place of any other. Another thread's hit that's due then isn't shown, and
@@ -743,7 +766,7 @@ fn Controller.catch_up(edit self, thread: Thread) -> Reason? {
 
   visit = @visits[thread]
   has_more =
-    @breakpoints.any(each => each.sites.get(visit.position) is some(scope) and scope > visit.scope)
+    @breakpoints.any(each => each.scope_at(visit.position) is some(scope) and scope > visit.scope)
   if has_more { @enter(thread, @tables.innermost_scope(visit.position)) } else { none }
 }
 

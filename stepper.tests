@@ -1076,3 +1076,154 @@ test "only a hit that's due is held, and it's shown whatever the count is by the
   expect debugger.report_stall() fails :unexpected_stop
   expect debugger.passes(2, [100, 205])
 }
+
+const no_patches = Patches { plant: [], lift: [] }
+
+fn Controller.switch_off(edit self, id: BreakpointId) -> Patches { @switch_breakpoint(id, false) }
+
+fn Controller.switch_on(edit self, id: BreakpointId) -> Patches { @switch_breakpoint(id, true) }
+
+fn Controller.pauses_in_main(edit self) -> Bool {
+  @stop(1, :paused, [210]) == orders(shown(1, :paused, "main", 31))
+}
+
+test "a breakpoint that's switched off is lifted, and counts on once it's switched on" {
+  var debugger = worker_pool()
+  id = debugger.break_at(21)
+  _ = debugger.resume()
+  expect debugger.reaches(1, 100) == shown(1, :breakpoints([id]), "price", 21)
+  expect debugger.switch_off(id) == Patches { plant: [], lift: [100] }
+  expect debugger.hits(id) == 1
+  expect debugger.resume() == orders(resume_all)
+
+  expect debugger.pauses_in_main()
+  expect debugger.switch_on(id) == Patches { plant: [100], lift: [] }
+  expect debugger.resume() == orders(resume_all)
+  expect debugger.reaches(1, 100) == shown(1, :breakpoints([id]), "price", 21)
+  expect debugger.hits(id) == 2
+}
+
+test "a breakpoint that's waiting for its third hit doesn't start over" {
+  var debugger = worker_pool()
+  id = debugger.break_at(21, :only(3))
+  _ = debugger.resume()
+  expect debugger.passes(1, [100, 205]) and debugger.passes(1, [100, 205])
+  expect debugger.pauses_in_main()
+  _ = debugger.switch_off(id)
+
+  // With nothing planted, the host has nothing to report however often `price` is called.
+  expect debugger.resume() == orders(resume_all) and debugger.traps.planted.is_empty()
+  expect debugger.pauses_in_main() and debugger.hits(id) == 2
+
+  _ = debugger.switch_on(id)
+  _ = debugger.resume()
+  expect debugger.reaches(1, 100) == shown(1, :breakpoints([id]), "price", 21)
+  expect debugger.hits(id) == 3
+}
+
+test "a shared trap stays while any breakpoint there is on, and only those count" {
+  var debugger = worker_pool()
+  first = debugger.break_at(22)
+  second = debugger.break_at(22)
+  expect debugger.switch_off(first) == no_patches
+  _ = debugger.resume()
+  expect debugger.reaches(1, 110) == shown(1, :breakpoints([second]), "price", 22)
+  expect debugger.hits(first) == 0 and debugger.hits(second) == 1
+
+  expect debugger.switch_off(second) == Patches { plant: [], lift: [110] }
+  expect debugger.switch_on(first) == Patches { plant: [110], lift: [] }
+  expect debugger.remove_breakpoint(second) == no_patches
+  expect debugger.resume() == orders(:run_one(1), lift: [110])
+  expect debugger.stop(1, :ran_one, [111, 205]) == orders(resume_all, [110])
+  expect debugger.hits(first) == 0
+}
+
+test "a breakpoint that's off keeps no trap when the one that shared it is removed" {
+  var debugger = worker_pool()
+  first = debugger.break_at(22)
+  second = debugger.break_at(22)
+  _ = debugger.switch_off(first)
+  expect debugger.remove_breakpoint(second) == Patches { plant: [], lift: [110] }
+}
+
+test "a step finishes on a breakpoint that's off as if it weren't set" {
+  var debugger = worker_pool()
+  id = debugger.break_at(22)
+  _ = debugger.switch_off(id)
+  expect debugger.step(1, :over, [100, 205]).next == resume_all
+  expect debugger.passes(2, [110, 205])
+  expect debugger.reaches(1, 110) == finished("price", 22)
+  expect debugger.traps.planted.is_empty() and debugger.hits(id) == 0
+}
+
+test "a breakpoint that's off on a calling line doesn't stop a thread short of one in the call" {
+  var debugger = worker_pool()
+  outer = debugger.break_at(3)
+  inner = debugger.break_at(13)
+  _ = debugger.switch_off(outer)
+  _ = debugger.resume()
+  expect debugger.reaches(1, 310) == shown(1, :breakpoints([inner]), "fee", 13)
+  expect debugger.hits(outer) == 0
+}
+
+// Shows thread 1 on the line that calls `fee`, and returns a breakpoint in the call that's off.
+fn short_of_one_that_is_off() -> (Controller, BreakpointId) {
+  var debugger = worker_pool()
+  outer = debugger.break_at(3)
+  inner = debugger.break_at(13)
+  _ = debugger.switch_off(inner)
+  _ = debugger.resume()
+  expect debugger.reaches(1, 310) == shown(1, :breakpoints([outer]), "payout", 3)
+  (debugger, inner)
+}
+
+test "step into enters an inlined call without hitting a breakpoint there that's off" {
+  var (debugger, inner) = short_of_one_that_is_off()
+  expect debugger.step(1, :into, [310, 205]) == orders(finished("fee", 13))
+  expect debugger.hits(inner) == 0
+}
+
+test "a breakpoint that's switched on in an inlined call stops a thread on the calling line" {
+  var (debugger, inner) = short_of_one_that_is_off()
+  expect debugger.switch_on(inner) == no_patches
+  expect debugger.resume() == orders(shown(1, :breakpoints([inner]), "fee", 13))
+  expect debugger.hits(inner) == 1
+}
+
+test "a breakpoint that's off doesn't draw a thread that can't run into its inlined call" {
+  var (debugger, inner) = short_of_one_that_is_off()
+  expect debugger.resume().next == :run_one(1)
+  expect debugger.stop(1, :paused, [310, 205]).next == shown(1, :paused, "payout", 3)
+  _ = debugger.switch_on(inner)
+  expect debugger.resume().next == shown(1, :breakpoints([inner]), "fee", 13)
+}
+
+test "a breakpoint that's switched off and on doesn't count a thread that stands there again" {
+  var debugger = worker_pool()
+  id = debugger.break_at(21)
+  _ = debugger.resume()
+  _ = debugger.reaches(1, 100)
+  _ = debugger.switch_off(id)
+  _ = debugger.switch_on(id)
+  expect debugger.resume() == orders(:run_one(1), lift: [100])
+  expect debugger.hits(id) == 1
+}
+
+test "switching is only refused for an unknown id or a running program" {
+  var debugger = worker_pool()
+  first = debugger.break_at(21)
+  expect debugger.is_on(first)
+  expect debugger.switch_on(first) == no_patches
+  expect debugger.switch_off(first) == Patches { plant: [], lift: [100] }
+  expect debugger.switch_off(first) == no_patches
+  expect not debugger.is_on(first)
+  expect debugger.remove_breakpoint(first) == no_patches
+  expect debugger.switch_on(first) fails :unknown_breakpoint
+  expect debugger.is_on(first) fails :unknown_breakpoint
+
+  (second, patches) = debugger.set_breakpoint(line(21), :always)
+  expect patches == Patches { plant: [100], lift: [] }
+  _ = debugger.resume()
+  expect debugger.switch_breakpoint(second, each(false, true)) fails :not_paused
+  expect debugger.is_on(second)
+}
