@@ -262,7 +262,7 @@ fn drop_breakpoint(edit held: Holds, id: BreakpointId) {
 }
 
 // Switches a breakpoint on or off. One that's off keeps its id, its rule and its count, but no
-// thread hits it. The program has to be paused.
+// thread hits it. A hit that's already held stays held. The program has to be paused.
 export fn Controller.switch_breakpoint(edit self, id: BreakpointId, is_on: Bool) -> Patches
     fails Refusal {
   if @mode is not :paused { fail :not_paused }
@@ -874,8 +874,9 @@ fn Controller.run_on(edit self) -> Orders {
     return Orders { patches: @traps.settle(), next: :run_one(thread) }
   }
 
+  // A held thread can't move even if it has no trap, as when its breakpoints are off.
   @mode = :running
-  @visits.retain((_, visit) => @traps.is_needed(visit.position))
+  @visits.retain((thread, visit) => @traps.is_needed(visit.position) or @held.has(thread))
   @traps.set_lifted(none)
   Orders { patches: @traps.settle(), next: :resume_all_but(@held.keys()) }
 }

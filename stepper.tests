@@ -1227,3 +1227,46 @@ test "switching is only refused for an unknown id or a running program" {
   expect debugger.switch_breakpoint(second, each(false, true)) fails :not_paused
   expect debugger.is_on(second)
 }
+
+test "a held hit is still shown once after its breakpoint is switched off and its trap is lifted" {
+  var (debugger, id) = following_one_of_three()
+  expect debugger.switch_off(id) == Patches { plant: [], lift: [100] }
+  expect debugger.step(1, :over, [120, 205]).next == :resume_all_but([3, 2])
+  expect debugger.held_hits() == [held(3, [id], "price", 21), held(2, [id], "price", 21)]
+  expect debugger.report_stall().next == cut_short(3, :breakpoints([id]), "price", 21)
+  expect debugger.resume() == orders(:resume_all_but([2]))
+  expect debugger.pauses_in_main()
+
+  debugger.unfollow()
+  expect debugger.resume() == orders(shown(2, :breakpoints([id]), "price", 21))
+  expect debugger.resume() == orders(resume_all)
+  expect debugger.hits(id) == 3
+}
+
+test "a held thread isn't counted again if its breakpoint was off while the others ran" {
+  var (debugger, id) = following_one_of_three()
+  _ = debugger.switch_off(id)
+  expect debugger.resume() == orders(:resume_all_but([3, 2]))
+  expect debugger.pauses_in_main()
+  _ = debugger.switch_on(id)
+
+  debugger.follow(2)
+  expect debugger.resume() == orders(shown(2, :breakpoints([id]), "price", 21))
+  expect debugger.resume() == orders(:run_one(2), lift: [100])
+  expect debugger.hits(id) == 3
+}
+
+test "a held thread stays on its calling line while its breakpoints are off" {
+  var (debugger, outer, inner) = holding_on_calling_line()
+  _ = debugger.switch_off(outer)
+  _ = debugger.switch_off(inner)
+  expect debugger.resume() == orders(:resume_all_but([2]))
+  expect debugger.pauses_in_main()
+  expect debugger.held_hits() == [held(2, [outer], "payout", 3)]
+
+  // Removing the one that it's held for lets it go, even though that's off.
+  expect debugger.remove_breakpoint(outer) == no_patches
+  _ = debugger.switch_on(inner)
+  debugger.unfollow()
+  expect debugger.resume() == orders(shown(2, :breakpoints([inner]), "fee", 13))
+}
