@@ -37,7 +37,7 @@ fn any_position(edit rng: Rng) -> Position {
 fn make_any_call(edit controller: Controller, edit rng: Rng) {
   thread = u64(rng.below(3))
   stack = List.filled_by(rng.below(4), _ => any_position(edit rng))
-  match rng.below(16) {
+  match rng.below(18) {
     0 => _ = controller.set_breakpoint(any_line(edit rng), :multiples_of(2))
     1 => _ = controller.remove_breakpoint(BreakpointId(rng.below(6)))
     2 => _ = controller.resume()
@@ -47,6 +47,8 @@ fn make_any_call(edit controller: Controller, edit rng: Rng) {
     8 => controller.unfollow()
     9 => _ = controller.held_hits()
     10 => _ = controller.report_stall()
+    11 => _ = controller.switch_breakpoint(BreakpointId(rng.below(6)), rng.chance(0.5))
+    12 => _ = controller.is_on(BreakpointId(rng.below(6)))
     else =>
       _ = controller.report(Stop { thread, cause: Cause.all[rng.below(Cause.all.size)], stack })
   }

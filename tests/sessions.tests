@@ -1,7 +1,7 @@
 // A random developer debugs a random program, whose threads are scheduled at random. Three run from
 // the start, and they may start two more, and wait for each other. The host checks every order, and
 // compares each stop that's shown with what the model expects. In some sessions the developer also
-// follows threads, so that others are held.
+// follows threads, so that others are held, and switches breakpoints off and on.
 
 import random { Rng }
 import ../breakpoints { BreakpointId, HitRule }
@@ -32,7 +32,12 @@ data Runner {
 
 fn Runner.has_ended(self) -> Bool { @index == @run.size }
 
-data Watched { id: BreakpointId, line: Line, rule: HitRule, hits: u64 = 0 }
+data Watched { id: BreakpointId, line: Line, rule: HitRule, hits: u64 = 0, is_on: Bool = true }
+
+// Returns the level at which an instruction hits a breakpoint, if it does.
+fn Watched.level_at(self, instruction: Instruction) -> Size? {
+  if @is_on { instruction.level_beginning(@line) } else { none }
+}
 
 data Held { thread: Size, ids: List<BreakpointId> }
 
@@ -56,6 +61,10 @@ data Tally {
   releases_by_removal: Int = 0,
   stalls: Int = 0,
   stalls_under_traps: Int = 0,
+  arrivals_while_off: Int = 0,
+  switches_on_under_threads: Int = 0,
+  holds_without_traps: Int = 0,
+  held_hits_shown_while_off: Int = 0,
 }
 
 data Session {
@@ -103,7 +112,7 @@ fn Session.level(self, thread: Size) -> Size { @threads[thread].level else @last
 fn Session.user_positions(self) -> Set<Position> {
   var positions = Set<Position>()
   for instruction in @program.code {
-    if @breakpoints.any(watched => instruction.level_beginning(watched.line) is not none) {
+    if @breakpoints.any(watched => watched.level_at(instruction) is not none) {
       positions.add(instruction.position)
     }
   }
@@ -131,9 +140,14 @@ fn Session.notice(edit self, thread: Size, reason: Reason) -> Notice {
 // Tells whether a breakpoint at a thread's instruction is in a call that it hasn't reached yet.
 fn Session.has_hit_to_come(self, thread: Size) -> Bool {
   @breakpoints.any(watched => {
-    @instruction(thread).level_beginning(watched.line) is some(level)
+    watched.level_at(@instruction(thread)) is some(level)
       and level > (@threads[thread].level else -1)
   })
+}
+
+// Tells whether a thread is at the start of a breakpoint's line, whether that's on or off.
+fn Session.is_at(self, thread: Size, watched: Watched) -> Bool {
+  @instruction(thread).level_beginning(watched.line) is not none
 }
 
 // Takes a thread into the calls at its instruction one by one, as far as the level `last`. Stops in
@@ -144,7 +158,7 @@ fn Session.enter_calls(edit self, thread: Size, last: Size) -> List<BreakpointId
   for level in (@threads[thread].level else -1) + 1..=last {
     @threads[thread].level = level
     for edit watched in @breakpoints {
-      if instruction.level_beginning(watched.line) != level { continue }
+      if watched.level_at(instruction) != level { continue }
       watched.hits += 1
       is_due = match watched.rule {
         :always => true
@@ -165,6 +179,10 @@ fn Session.enter_calls(edit self, thread: Size, last: Size) -> List<BreakpointId
 // Takes a thread as far as it gets without running its instruction, and returns what should be
 // shown for that.
 fn Session.arrive(edit self, thread: Size) -> Notice? {
+  if @breakpoints.any(watched => not watched.is_on and @is_at(thread, watched)) {
+    @tally.arrivals_while_off += 1
+  }
+
   ending = @ending_here(thread)
   if ending is none and @threads[thread].level is not none and not @has_hit_to_come(thread) {
     return none
@@ -188,6 +206,10 @@ fn Session.arrive(edit self, thread: Size) -> Notice? {
 
 fn Session.show_held(edit self, index: Size) -> Notice {
   hit = @held.remove(index)
+  if @breakpoints.any(watched => not watched.is_on and hit.ids.has(watched.id)) {
+    @tally.held_hits_shown_while_off += 1
+  }
+
   @notice(hit.thread, :breakpoints(hit.ids))
 }
 
@@ -306,7 +328,8 @@ fn Session.kill(edit self, thread: Size) {
 // Returns none if the program ends.
 fn Session.run_all_but(edit self, paused: [u64]) -> Event? {
   for thread in @live_threads() {
-    if not @planted.has(@position(thread)) { @threads[thread].level = none }
+    if @planted.has(@position(thread)) { continue }
+    if @is_held(thread) { @tally.holds_without_traps += 1 } else { @threads[thread].level = none }
   }
 
   if @late_stop.take() is some((thread, cause)) { return :stop(thread, cause) }
@@ -459,6 +482,21 @@ fn Session.remove_breakpoint(edit self) {
   @patch(patches)
 }
 
+// Now and then it's switched to the state that it's already in.
+fn Session.switch_breakpoint(edit self) {
+  index = @rng.below(@breakpoints.size)
+  was = @breakpoints[index]
+  is_on = if @rng.chance(0.8) { not was.is_on } else { was.is_on }
+  if is_on and not was.is_on and @live_threads().any(thread => @is_at(thread, was)) {
+    @tally.switches_on_under_threads += 1
+  }
+
+  @breakpoints[index].is_on = is_on
+  patches = @controller.switch_breakpoint(was.id, is_on)
+  @patch(patches)
+  expect @planted == @user_positions()
+}
+
 fn Session.change_following(edit self, thread: Size) {
   if @rng.chance(0.7) {
     @followed = thread
@@ -491,7 +529,7 @@ fn Session.give_command(edit self, thread: Size) {
   }
 }
 
-fn debug_to_the_end(seed: i128, may_follow: Bool) -> Tally {
+fn debug_to_the_end(seed: i128, may_follow: Bool, may_switch: Bool = false) -> Tally {
   var rng = random.new(seed)
   program = random_program(edit rng)
   threads = List.filled_by(3, _ => Runner { run: program.random_run(run_length, edit rng) })
@@ -502,6 +540,9 @@ fn debug_to_the_end(seed: i128, may_follow: Bool) -> Tally {
     expect session.planted == session.user_positions()
 
     if may_follow and session.rng.chance(0.1) { session.change_following(thread) }
+    while may_switch and not session.breakpoints.is_empty() and session.rng.chance(0.3) {
+      session.switch_breakpoint()
+    }
 
     // Mostly staying with one thread makes long chains of steps.
     usual = session.followed else live[0]
@@ -510,6 +551,7 @@ fn debug_to_the_end(seed: i128, may_follow: Bool) -> Tally {
     expect session.controller.held_hits() == session.held_hits()
     for watched in session.breakpoints {
       expect session.controller.hits(watched.id) == watched.hits
+      expect session.controller.is_on(watched.id) == watched.is_on
     }
 
     for each in session.live_threads() {
@@ -524,6 +566,10 @@ test "every order is safe, and every stop is the one that the model expects" (se
 
 test "the same holds while threads are followed and held" (seed: u32) {
   _ = debug_to_the_end(seed, true)
+}
+
+test "the same holds while breakpoints are switched off and on" (seed: u32, may_follow: Bool) {
+  _ = debug_to_the_end(seed, may_follow, may_switch: true)
 }
 
 test "the same holds for a fixed set of sessions" {
@@ -545,4 +591,12 @@ test "the same holds for a fixed set of sessions that follow threads" {
   expect tallies.sum(tally => tally.releases_by_removal) > 1000
   expect tallies.sum(tally => tally.stalls_under_traps) > 1000
   expect tallies.sum(tally => tally.stalls - tally.stalls_under_traps) > 500
+}
+
+test "the same holds for a fixed set of sessions that switch breakpoints" {
+  tallies = List.filled_by(2000, seed => debug_to_the_end(seed, seed % 4 > 0, may_switch: true))
+  expect tallies.sum(tally => tally.arrivals_while_off) > 5000
+  expect tallies.sum(tally => tally.switches_on_under_threads) > 1000
+  expect tallies.sum(tally => tally.holds_without_traps) > 1000
+  expect tallies.sum(tally => tally.held_hits_shown_while_off) > 200
 }
