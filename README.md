@@ -27,6 +27,12 @@ The commands `follow:THREAD`, `unfollow` and `held` keep another thread's hit fr
     held      no thread is held
     continue  the program ended with {1: 1091, 2: 1262}
 
+The commands `off:ID` and `on:ID` switch a breakpoint, which keeps its count. Breakpoints get ids from 1, as they're set. This is `break:10 break:4 continue off:1 continue on:1 continue`:
+
+    continue  thread 1 hit a breakpoint at compound:10  rest + rest / 20
+    continue  thread 1 hit a breakpoint at payout:4  balance - fee
+    continue  thread 2 hit a breakpoint at compound:10  rest + rest / 20
+
 ## Use it
 
 Add `stet_stepper = { path = "dist/rust" }` to your dependencies. [hosts/rust/src/lib.rs](hosts/rust/src/lib.rs) is a whole host to start from.

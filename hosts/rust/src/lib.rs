@@ -29,6 +29,11 @@ impl Debugger {
         Ok(())
     }
 
+    pub fn switch_breakpoint(&mut self, id: BreakpointId, is_on: bool) -> Result<()> {
+        self.engine.patch(&self.controller.switch_breakpoint(id, is_on)?);
+        Ok(())
+    }
+
     pub fn resume(&mut self) -> Result<Option<Notice>> {
         let orders = self.controller.resume()?;
         self.obey(orders)

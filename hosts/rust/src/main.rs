@@ -3,10 +3,10 @@
 use debugger::engine::{Engine, SOURCE};
 use debugger::{Debugger, Result};
 use std::process::ExitCode;
-use stet_stepper::{HeldHit, HitRule, Notice, Place, Reason, StepKind};
+use stet_stepper::{BreakpointId, HeldHit, HitRule, Notice, Place, Reason, StepKind};
 
-const USAGE: &str = "the commands are break:LINE, break:LINE:HIT, continue, into, over, out, \
-                     follow:THREAD, unfollow and held";
+const USAGE: &str = "the commands are break:LINE, break:LINE:HIT, off:ID, on:ID, continue, into, over, out, \
+                     follow:THREAD, unfollow and held. Breakpoints get ids from 1, as they're set";
 
 fn locate(place: &Place) -> String {
     let source = SOURCE.lines().nth(place.line.number as usize - 1).expect("the tables match the source");
@@ -56,6 +56,10 @@ fn run(commands: &[String]) -> Result<()> {
             }
             ["break", line, hit] => {
                 debugger.set_breakpoint(line.parse()?, HitRule::Only(hit.parse()?))?;
+                continue;
+            }
+            [state @ ("off" | "on"), id] => {
+                debugger.switch_breakpoint(BreakpointId(id.parse()?), state == "on")?;
                 continue;
             }
             ["follow", number] => {

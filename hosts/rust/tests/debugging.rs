@@ -68,6 +68,23 @@ fn the_host_reports_a_stall_when_every_thread_is_held() -> Result<()> {
 }
 
 #[test]
+fn a_breakpoint_misses_the_hits_while_it_is_off_and_then_counts_on() -> Result<()> {
+    let mut debugger = Debugger::new(Engine::new(&[9]))?;
+    let busy = debugger.set_breakpoint(10, HitRule::Always)?;
+    debugger.set_breakpoint(10, HitRule::Only(8))?;
+    debugger.resume()?;
+
+    debugger.switch_breakpoint(busy, false)?;
+    debugger.resume()?;
+    assert_eq!((debugger.controller.is_on(busy)?, debugger.controller.hits(busy)?), (false, 1));
+
+    debugger.switch_breakpoint(busy, true)?;
+    assert_eq!(debugger.resume()?.unwrap().reason, Reason::Breakpoints(vec![busy]));
+    assert_eq!((debugger.controller.is_on(busy)?, debugger.controller.hits(busy)?), (true, 2));
+    Ok(())
+}
+
+#[test]
 fn mistakes_come_back_as_errors_and_leave_the_controller_usable() -> Result<()> {
     let twice = [engine::tables(), engine::tables()].concat();
     let refused = Controller::new(&twice);

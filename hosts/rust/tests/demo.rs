@@ -78,3 +78,29 @@ over      thread 2 stepped at payout:3  fee = one_percent(balance)
 "
     );
 }
+
+#[test]
+fn the_readmes_session_that_switches_a_breakpoint_prints_what_it_says() {
+    assert_eq!(
+        session("break:10 break:4 continue off:1 continue on:1 continue"),
+        "\
+continue  thread 1 hit a breakpoint at compound:10  rest + rest / 20
+continue  thread 1 hit a breakpoint at payout:4  balance - fee
+continue  thread 2 hit a breakpoint at compound:10  rest + rest / 20
+"
+    );
+}
+
+#[test]
+fn a_hit_that_was_held_is_shown_though_its_breakpoint_is_off() {
+    assert_eq!(
+        session("break:2 continue follow:1 over off:1 over unfollow continue continue"),
+        "\
+continue  thread 1 hit a breakpoint at payout:2  balance = compound(years)
+over      thread 1 stepped at payout:3  fee = one_percent(balance)
+over      thread 1 stepped at payout:4  balance - fee
+continue  thread 2 hit a breakpoint at payout:2  balance = compound(years)
+continue  the program ended with {1: 1091, 2: 1262}
+"
+    );
+}

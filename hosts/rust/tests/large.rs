@@ -61,6 +61,22 @@ fn two_million_lines_a_thousand_threads_and_a_deep_recursion() -> Result<()> {
 }
 
 #[test]
+fn a_breakpoint_with_a_copy_in_every_function_is_switched_among_a_hundred_others() -> Result<()> {
+    let mut functions: Vec<Function> = (0..FUNCTIONS).map(function).collect();
+    functions.iter_mut().for_each(|function| function.rows[0].line = line(0));
+    let mut controller = Controller::new(&functions)?;
+    for index in 0..100 {
+        controller.set_breakpoint(&line((index * LINES + 1) as u32), &HitRule::Always)?;
+    }
+
+    let (id, patches) = controller.set_breakpoint(&line(0), &HitRule::Always)?;
+    assert_eq!(patches.plant.len() as u64, FUNCTIONS);
+    assert_eq!(timed("switch it off", || controller.switch_breakpoint(id, false))?.lift, patches.plant);
+    assert_eq!(timed("switch it on", || controller.switch_breakpoint(id, true))?, patches);
+    Ok(())
+}
+
+#[test]
 fn thousands_of_threads_are_held_and_then_shown_in_order() -> Result<()> {
     let mut controller = Controller::new(&[function(0)])?;
     let (id, _) = controller.set_breakpoint(&line(5), &HitRule::Always)?;
