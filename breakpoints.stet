@@ -47,15 +47,18 @@ fn Breakpoint.scope_in(self, arrival: Arrival) -> Scope? {
   if arrival.first <= scope <= arrival.last { scope } else { none }
 }
 
-// Tells whether a breakpoint is in an inlined call that a thread has yet to reach, if the thread is
-// shown in `scope` at a position.
+// Tells whether a breakpoint is on, and in an inlined call that a thread has yet to reach, if the
+// thread is shown in `scope` at a position.
 pub spec fn Breakpoint.lies_ahead(self, position: Position, scope: Scope) -> Bool {
-  @sites.get(position) is some(own) and own > scope
+  @is_on and @sites.get(position) is some(own) and own > scope
 }
 
-// Tells whether a breakpoint is on an arrival's way. None means no arrival.
+// Tells whether a breakpoint is on, and lies in an arrival's way. None means no arrival.
 pub spec fn Breakpoint.is_hit_by(self, arrival: Arrival?) -> Bool {
-  arrival is some(way) and @sites.get(way.position) is some(own) and way.first <= own <= way.last
+  @is_on
+    and arrival is some(way)
+    and @sites.get(way.position) is some(own)
+    and way.first <= own <= way.last
 }
 
 pub spec fn HitRule.asks_for(self, hit: Int) -> Bool {

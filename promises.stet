@@ -2,8 +2,9 @@
 
 part of stepper
 
+// Tells whether a breakpoint that's on is at a position.
 spec fn Controller.has_breakpoint(self, position: Position) -> Bool {
-  any breakpoint in @breakpoints { breakpoint.sites.has(position) }
+  any breakpoint in @breakpoints { breakpoint.is_on and breakpoint.sites.has(position) }
 }
 
 spec fn Controller.has_id(self, id: BreakpointId) -> Bool {
@@ -62,10 +63,17 @@ spec fn Controller.counted_after(self, stop: Stop) -> Position? {
 }
 
 // Returns what's left of knowing where a thread stands, once these orders are given. When all
-// threads resume, any of them may move unless a planted trap holds it back.
-spec fn Controller.still_counted(self, orders: Orders, known: Position?) -> Position? {
+// threads resume, any that isn't held may move unless a planted trap holds it back.
+spec fn Controller.still_counted(
+  self,
+  orders: Orders,
+  thread: Thread,
+  known: Position?,
+) -> Position? {
   position = try known
-  if orders.next is :resume_all_but(_) and not @traps.planted.has(position) {
+  if orders.next is :resume_all_but(_)
+      and not @held.has(thread)
+      and not @traps.planted.has(position) {
     none
   } else {
     position
@@ -82,7 +90,7 @@ spec fn Controller.follows_threads(
 ) -> Bool {
   every each: Thread {
     known = if each == thread { position } else { before.counted_at(each) }
-    @counted_at(each) == @still_counted(orders, known)
+    @counted_at(each) == @still_counted(orders, each, known)
   }
 }
 
@@ -133,6 +141,15 @@ spec fn Controller.full_count(self, breakpoint: Breakpoint) -> Int {
 spec fn Controller.keeps_counts(self, before: Controller) -> Bool {
   @breakpoints.size == before.breakpoints.size and every index, was in before.breakpoints {
     @full_count(@breakpoints[index]) == before.full_count(was)
+  }
+}
+
+// Tells whether each breakpoint that was off, or is now, has the count that it had.
+spec fn counts_only_while_on(before: [Breakpoint], after: [Breakpoint]) -> Bool {
+  every was in before {
+    every now in after {
+      if now.id == was.id and not (was.is_on and now.is_on) { now.hits == was.hits }
+    }
   }
 }
 

@@ -146,6 +146,8 @@ pub type Controller {
   claim every breakpoint in @breakpoints {
     every position, scope in breakpoint.sites { @tables.has_scope(position, scope) }
   }
+  // A breakpoint's count never changes while it's off, or by being switched.
+  claim every pub method { counts_only_while_on(old @breakpoints, @breakpoints) }
   claim every method { identical(@tables, old @tables) }
   // No id is given twice, even after its breakpoint has been removed.
   claim every method { @last_id >= old @last_id }
@@ -171,7 +173,10 @@ pub type Controller {
     if @step_needs(position) { @traps.temporary.has(position) }
   }
   claim if @mode is :paused {
-    @stepping is none and @traps.temporary.is_empty() and @traps.lifted is none
+    @stepping is none
+      and @traps.temporary.is_empty()
+      and @traps.lifted is none
+      and @has_only_users_traps()
   }
 
 // Takes control of a program that's paused, with nothing planted in it. Code that's in none of the
@@ -200,9 +205,9 @@ export fn Controller.set_breakpoint(edit self, line: Line, rule: HitRule) -> (Br
     result.1.turn(old @traps.planted, @traps.planted) and @has_only_users_traps()
   }
 
-  // It starts with no hits, and the others stay as they were.
+  // It starts on and with no hits, and the others stay as they were.
   claim if succeeds {
-    added = Breakpoint { id: result.0, sites: statements, rule, hits: 0 }
+    added = Breakpoint { id: result.0, sites: statements, rule, hits: 0, is_on: true }
     Int(added.id) > old @last_id and identical(@breakpoints, old @breakpoints + [added])
   }
 
@@ -265,6 +270,26 @@ fn drop_breakpoint(edit held: Holds, id: BreakpointId) {
 // thread hits it. A hit that's already held stays held. The program has to be paused.
 export fn Controller.switch_breakpoint(edit self, id: BreakpointId, is_on: Bool) -> Patches
     fails Refusal {
+  claim succeeds == (old @mode is :paused and (old self).has_id(id))
+  claim if fails { identical(self, old self) }
+  claim if succeeds {
+    result.turn(old @traps.planted, @traps.planted) and @has_only_users_traps()
+  }
+
+  // It keeps its id, its rule and its count, and the others stay as they were.
+  claim if succeeds {
+    @breakpoints.size == old @breakpoints.size and every at, was in old @breakpoints {
+      identical(@breakpoints[at], if was.id == id { Breakpoint { ..was, is_on } } else { was })
+    }
+  }
+
+  // Switching it to the state that it's in needs no patch.
+  claim every was in old @breakpoints {
+    if succeeds and was.id == id and was.is_on == is_on {
+      result.plant.is_empty() and result.lift.is_empty()
+    }
+  }
+
   if @mode is not :paused { fail :not_paused }
   index = @breakpoints.find_where(each => each.id == id) else fail :unknown_breakpoint
 
@@ -292,6 +317,11 @@ export fn Controller.hits(self, id: BreakpointId) -> u64 fails Refusal {
 
 // Tells whether a breakpoint is switched on, as a new one is.
 export fn Controller.is_on(self, id: BreakpointId) -> Bool fails Refusal {
+  claim succeeds == @has_id(id)
+  claim every each in @breakpoints {
+    if each.id == id { succeeds and result == each.is_on }
+  }
+
   breakpoint = @breakpoints.first_where(each => each.id == id) else fail :unknown_breakpoint
   breakpoint.is_on
 }
@@ -346,7 +376,7 @@ export fn Controller.resume(edit self) -> Orders fails Refusal {
   claim if succeeds { @keeps_counts(old self) }
   claim if succeeds {
     every thread: Thread {
-      @counted_at(thread) == @still_counted(result, (old self).counted_at(thread))
+      @counted_at(thread) == @still_counted(result, thread, (old self).counted_at(thread))
     }
   }
 
@@ -369,7 +399,7 @@ export fn Controller.step(edit self, thread: Thread, kind: StepKind, stack: [Pos
   claim if succeeds and not shows_held_hit {
     is_new = (old self).counted_at(thread) != stack[0]
     every index, was in old @breakpoints {
-      arrives = is_new and was.sites.has(stack[0])
+      arrives = is_new and was.is_on and was.sites.has(stack[0])
       has_left = is_new and (old self).is_short_of(thread, was)
       @full_count(@breakpoints[index]) == (old self).full_count(was) + Int(arrives) - Int(has_left)
     }
@@ -721,7 +751,7 @@ fn Controller.count_visit(edit self, thread: Thread, position: Position, last: S
   claim every index, was in old @breakpoints {
     @full_count(@breakpoints[index])
       == (old self).full_count(was)
-        + Int(was.sites.has(position))
+        + Int(was.is_on and was.sites.has(position))
         - Int((old self).is_short_of(thread, was))
   }
 
@@ -825,7 +855,7 @@ fn Controller.go_on(edit self) -> Orders {
   claim @stands_by(result, old self) and @shows_or_holds_due_hits(result, old self)
   claim @keeps_counts(old self) and @leaves_no_hit_behind()
   claim every thread: Thread {
-    @counted_at(thread) == @still_counted(result, (old self).counted_at(thread))
+    @counted_at(thread) == @still_counted(result, thread, (old self).counted_at(thread))
   }
 
   claim if result.next is :show(notice) {
@@ -865,7 +895,7 @@ fn Controller.run_on(edit self) -> Orders {
   }
 
   claim every thread: Thread {
-    @counted_at(thread) == @still_counted(result, (old self).counted_at(thread))
+    @counted_at(thread) == @still_counted(result, thread, (old self).counted_at(thread))
   }
 
   if @next_to_pass() is some((thread, position)) {
