@@ -1,6 +1,6 @@
 # stepper
 
-A debugger's stepping controller, as a library for a host that's written in Rust. The host runs the program and reports each stop. The library says where to plant or lift breakpoints, which threads to resume, and when to show a stop to the developer. It does step into, over and out, and breakpoints with hit counts. It can follow one thread, and hold the others at their breakpoints.
+A debugger's stepping controller, as a library for a host that's written in Rust. The host runs the program and reports each stop. The library says where to plant or lift breakpoints, which threads to resume, and when to show a stop to the developer. It does step into, over and out, and breakpoints with hit counts, which can be switched off and on. It can follow one thread, and hold the others at their breakpoints.
 
 ## Try it
 
@@ -56,7 +56,7 @@ fn main() -> Result<(), Box<dyn std::error::Error>> {
 }
 ```
 
-While the program is paused, call `set_breakpoint`, `remove_breakpoint`, `follow`, `unfollow`, `step` or `resume`. Make the patches that come back, and then do what `next` says: resume all threads but those that it names, run one instruction of one thread, or show a stop. Even `resume` can show one at once, if a hit was held, or if a thread is on a calling line and a breakpoint in the inlined call is due. Whenever a thread stops, pause them all and `report` it:
+While the program is paused, call `set_breakpoint`, `remove_breakpoint`, `switch_breakpoint`, `follow`, `unfollow`, `step` or `resume`. Make the patches that come back, and then do what `next` says: resume all threads but those that it names, run one instruction of one thread, or show a stop. Even `resume` can show one at once, if a hit was held, or if a thread is on a calling line and a breakpoint in the inlined call is due. Whenever a thread stops, pause them all and `report` it:
 
 | Cause | When |
 |-|-|
@@ -74,12 +74,18 @@ List any tail calls, conditional or not. A listed instruction has made its call 
 
 [NOTES.md](NOTES.md) has the finer rules of steps, breakpoints and held hits.
 
+### Switching a breakpoint off and on
+
+`switch_breakpoint(id, false)` takes a breakpoint out of the way, and `switch_breakpoint(id, true)` brings it back with its id, its rule and its count. Each returns just the patches to make. `is_on` and `hits` answer at any time.
+
+A hit that was already held isn't dropped by switching. Its thread stays held, and the hit is shown once, even if the breakpoint is still off. To drop it, remove the breakpoint.
+
 ### Following a thread
 
 After `follow(thread)`, only that thread can be stepped, and another thread whose hit is due is held where it is. `held_hits` lists those hits at any time, oldest first. One is shown at the next `resume` or `step` if its own thread is followed, or if none is. Following ends with `unfollow` or when the thread does, and `followed` says which thread it is. For held threads, a host has to:
 
-- **Keep every thread that `ResumeAllBut` names paused.** Each order has the whole list. A thread that's no longer in it runs like any other.
-- **Report only `Paused`, `Error` or `Exited` for one.** It stands at a trap, but don't report that again. If it's ended from outside, report that after an order to resume, as for any thread that isn't running alone.
+- **Keep every thread that `ResumeAllBut` names paused,** even if its trap has been lifted. Each order has the whole list. A thread that's no longer in it runs like any other.
+- **Report only `Paused`, `Error` or `Exited` for one.** If it stands at a trap, don't report that again. If it's ended from outside, report that after an order to resume, as for any thread that isn't running alone.
 - **Call `report_stall` if nothing can run** after an order to resume that names any. That's when every other thread is waiting, or there's none. The oldest held hit is then shown, since its thread may have a lock that the others need.
 - **Count a thread that's blocked at a trap as waiting,** for as long as its instruction would still block. It reaches that trap again at each resume, so a host that only goes on reporting `Trap` and `Blocked` never stops.
 
@@ -106,13 +112,18 @@ These hold for any tables and any order of calls, as long as the call doesn't pa
 - A step of any kind that could end in its own frame takes a listed tail call as made just when its own thread has run that instruction, and is at the function's start or outside it, with a stack of the step's depth. Until then it keeps its frame and its line, even if it began on that instruction.
 - When a step's thread reports a trap or a handler where the step should end, the stop is shown. Any step should end on leaving an inlined call, or back in the nearest caller with lines. Step over and into should also end at a statement on another line or in another file, and step into at a callee's first statement. A deeper call can't make a step lose its own frame. Another thread can cut a step short, but can't finish it or change its plan.
 - Whenever threads resume together, a trap is planted at each of those places that the step could reach next, or on the only way there. The exception is a handler, which the host has to report.
-- Whenever a stop is shown, no step is left, and exactly the user's breakpoints are planted.
+- Whenever a stop is shown, no step is left, and exactly the user's breakpoints that are on are planted.
 
 **Breakpoints**
-- Threads are only resumed together with every one of the user's breakpoints planted. One is only lifted while one thread runs alone. It's at the position that the host last gave for that thread, whose arrival there has already been counted.
-- A thread's arrival adds one hit to each breakpoint at its position, as far in as the inlined call that it's then shown in. Each one further in gets its hit when the thread goes on, even if it was set since, and no thread runs until it has, unless that thread is held. None is counted again if the thread is paused, blocked or stepped there, and each is once the thread has run and come back. Running and stepping change nothing else about the breakpoints.
+- Threads are only resumed together with every breakpoint that's on planted. One of those is only lifted while one thread runs alone. It's at the position that the host last gave for that thread, whose arrival there has already been counted.
+- A thread's arrival adds one hit to each breakpoint that's on at its position, as far in as the inlined call that it's then shown in. Each one further in gets its hit when the thread goes on, even if it was set or switched on since, and no thread runs until it has, unless that thread is held. None is counted again if the thread is paused, blocked or stepped there, and each is once the thread has run and come back. Running and stepping change nothing else about the breakpoints.
 - Every hit that a rule asks for is shown or held, and no other. It's shown in the breakpoint's own call. Unless it was held, that's with just the breakpoints that are due in that call.
-- Setting or removing a breakpoint leaves the others, their rules and their counts as they were. A new one starts at no hits, and no id is given twice.
+- Setting or removing a breakpoint leaves the others, their rules and their counts as they were. A new one starts on and at no hits, and no id is given twice.
+
+**Switching**
+- A breakpoint's count never changes while it's off, or by being switched. One that's off is never the reason for a stop, except for a hit that was already held, and no thread is newly held for it.
+- Switching changes that one breakpoint's state, and no id, rule, count or held hit, nor where any thread is shown. Nothing else switches one.
+- Its patches leave exactly the breakpoints that are on planted. Switching one to the state that it's in needs none.
 
 **Following and holding**
 - Following a thread, or stopping, changes nothing else. It lasts until it's changed or that thread's exit is reported, which is always shown.
@@ -123,7 +134,7 @@ These hold for any tables and any order of calls, as long as the call doesn't pa
 
 **Refusals**
 - A call that's refused changes nothing.
-- A resume, a step, a report or a removal is only refused if it's out of turn, has an empty stack, names no breakpoint, is a step with no caller to end in, or is a step of another thread than the followed one. A pause or an error that came with `RanOne` is never out of turn. Anything but a pause, an error or an exit is out of turn for a held thread.
+- A resume, a step, a report, a removal or a switch is only refused if it's out of turn, has an empty stack, names no breakpoint, is a step with no caller to end in, or is a step of another thread than the followed one. A pause or an error that came with `RanOne` is never out of turn. Anything but a pause, an error or an exit is out of turn for a held thread.
 - A stall is refused just when the last order wasn't to resume, or no thread is held. Following only changes while the program is paused, or at that exit.
 
 ## What's only tested
@@ -135,6 +146,6 @@ These hold for any tables and any order of calls, as long as the call doesn't pa
 - The order in which several threads on calling lines make their hits, and so which of them a breakpoint with a hit count holds.
 - That no call panics. Some indexes and counters are checked at run time.
 
-Thousands of random sessions compare every stop and hit count with a model that reads ahead in each thread's run. Their threads start in mid-run, reuse numbers and wait for each other. Their programs have instructions of several sizes, lines from other files, calls that never return, conditional tail calls, and prologues that call, throw or return, even when inlined. In half of them the developer follows threads, and the host reports stalls and ends held threads. They keep within the limits above. The Rust host is tested against the toy engine only, whose threads never wait.
+Thousands of random sessions compare every stop and hit count with a model that reads ahead in each thread's run. Their threads start in mid-run, reuse numbers and wait for each other. Their programs have instructions of several sizes, lines from other files, calls that never return, conditional tail calls, and prologues that call, throw or return, even when inlined. In about half of them the developer follows threads, and the host reports stalls and ends held threads. In a third, breakpoints are switched off and on. They keep within the limits above. The Rust host is tested against the toy engine only, whose threads never wait.
 
-With 100,000 functions and two million lines, loading took 120 ms, setting a breakpoint 11 ms, and passing a hit under 1 µs. Starting a step into took 8 ms, and gave the host 100,000 patches. Each order to resume takes longer the more threads it names: holding 3,000 took 26 ms in all, and showing them 19 ms.
+With 100,000 functions and two million lines, loading took 120 ms, setting a breakpoint 11 ms, and passing a hit under 1 µs. Starting a step into took 8 ms, and gave the host 100,000 patches. Each order to resume takes longer the more threads it names: holding 3,000 took 26 ms in all, and showing them 19 ms. Switching off a breakpoint with 100,000 positions, among 100 others, took 19 ms, and switching it on 4 ms.
