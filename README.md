@@ -103,48 +103,65 @@ After `follow(thread)`, only that thread can be stepped, and another thread whos
 
 ## What's proved
 
-These hold for any tables and any order of calls, as long as the call doesn't panic. The proofs stop at the library's edge: they take it that the host makes its patches, follows its orders and reports every stop truly. Their terms are in [promises.stet](promises.stet) and [endings.stet](endings.stet).
+These hold for any tables and any order of calls, as long as the call doesn't panic. The proofs take it that the host makes its patches, follows its orders and reports every stop truly. Their terms are in [promises.stet](promises.stet) and [endings.stet](endings.stet).
+
+A hit is *due* if its breakpoint's rule asks to show it. A thread is *on a calling line* if it stands at the start of an inlined call, and is still shown in the caller.
 
 **Steps**
-- Unless another stop cuts it short, a step over or out ends in its own thread, and never with a deeper stack than it began with. That holds whether it finishes, finishes on a breakpoint that's due, or is unwound. Once its frame has made a tail call that the tables list, it can only end in a caller.
-- Such a step doesn't end in a deeper inlined call of its own frame, even if a breakpoint is there. If it returns, it isn't shown in an inlined call that it wasn't called from.
+- Unless another stop cuts it short, a step over or out ends in its own thread, and never in a deeper call, real or inlined. That holds even if it ends on a breakpoint or at a handler. If it returns, it isn't shown in an inlined call that it wasn't called from.
 - A step out has left the call that it began in, real or inlined, by the time that it finishes.
-- A step of any kind that could end in its own frame takes a listed tail call as made just when its own thread has run that instruction, and is at the function's start or outside it, with a stack of the step's depth. Until then it keeps its frame and its line, even if it began on that instruction.
-- When a step's thread reports a trap or a handler where the step should end, the stop is shown. Any step should end on leaving an inlined call, or back in the nearest caller with lines. Step over and into should also end at a statement on another line or in another file, and step into at a callee's first statement. A deeper call can't make a step lose its own frame. Another thread can cut a step short, but can't finish it or change its plan.
+- A listed tail call counts as made just when the stepped thread has run it, and is then at the function's start or outside the function, in the same frame. A handler in that function doesn't count. Until then the step keeps its frame and its line, even if it began on that instruction. After that, a step over or out can only end in a caller.
+- A stop is shown as soon as the stepped thread reports a trap or a handler where its step should end:
+  - For any step, outside the inlined call that it began in, or back in the nearest caller with lines.
+  - For step over and into, also at a statement on another line. The statements of an inlined call count as being on the line that makes the call, even if that line is in the middle of a statement.
+  - For step into, also at a callee's first statement.
 - Whenever threads resume together, a trap is planted at each of those places that the step could reach next, or on the only way there. The exception is a handler, which the host has to report.
+- A deeper call can't make a step lose its own frame. Another thread can cut a step short, but can't finish it or change where it ends.
 - Whenever a stop is shown, no step is left, and exactly the user's breakpoints that are on are planted.
 
 **Breakpoints**
-- Threads are only resumed together with every breakpoint that's on planted. One of those is only lifted while one thread runs alone. It's at the position that the host last gave for that thread, whose arrival there has already been counted.
-- A thread's arrival adds one hit to each breakpoint that's on at its position, as far in as the inlined call that it's then shown in. Each one further in gets its hit when the thread goes on, even if it was set or switched on since, and no thread runs until it has, unless that thread is held. None is counted again if the thread is paused, blocked or stepped there, and each is once the thread has run and come back. Running and stepping change nothing else about the breakpoints.
-- Every hit that a rule asks for is shown or held, and no other. It's shown in the breakpoint's own call. Unless it was held, that's with just the breakpoints that are due in that call.
-- Setting or removing a breakpoint leaves the others, their rules and their counts as they were. A new one starts on and at no hits, and no id is given twice.
+
+These are proved for the positions that were found for a breakpoint's line. Finding them is only tested, so it isn't proved that a line counts once each time it's run.
+
+- Whenever threads resume together, every breakpoint that's on is planted. One is only lifted while a single thread runs alone, and only where that thread stands and has already been counted.
+- A thread that arrives at a position adds one hit to each breakpoint there that's on. If it's shown on a calling line, those inside the inlined call get their hit when it goes on, even if they were set or switched on since. No thread runs before that, unless this one is held.
+- A thread isn't counted again for being paused, blocked or stepped where it stands, but it is once it has run and come back. If it's resumed with no trap under it, as when its breakpoint is off, it's taken to have left, even if it never moved.
+- Every hit that's due is shown or held, and no other. It's shown in the breakpoint's own call. Unless it was held, the stop names just the breakpoints that are due in that call.
+- Running and stepping change only the breakpoints' counts. Setting or removing one leaves the others as they were. A new one starts on and at no hits, and no id is given twice.
 
 **Switching**
-- A breakpoint's count never changes while it's off, or by being switched. One that's off is never the reason for a stop, except for a hit that was already held, and no thread is newly held for it.
-- Switching changes that one breakpoint's state, and no id, rule, count or held hit, nor where any thread is shown. Nothing else switches one.
-- Its patches leave exactly the breakpoints that are on planted. Switching one to the state that it's in needs none.
+- A breakpoint's count never changes while it's off, or by being switched.
+- One that's off causes no new stop, and holds no more threads. A hit that was already held is still shown.
+- Switching changes only whether that one breakpoint is on. Ids, rules, counts, held hits and where threads are shown all stay as they were. No other call switches one.
+- After its patches, exactly the breakpoints that are on are planted. Switching one to the state that it's in needs no patch.
 
 **Following and holding**
-- Following a thread, or stopping, changes nothing else. It lasts until it's changed or that thread's exit is reported, which is always shown.
-- A hit that comes due is held just when another thread is being followed, so if none ever is, none is held. Holding it cancels no step. When a stop is reported, the thread is held for just the breakpoints that would have been shown. When threads on calling lines go on, each breakpoint's due hits are as many as are held or shown for it.
-- A held thread is never told to run alone, and every order to resume names all of them, oldest hit first. So does the list, with each one's breakpoints.
-- A held hit keeps its breakpoints, its call and its turn until it's shown, its thread ends or a breakpoint is removed. Removing one only takes that one out, and drops the hits that have no other.
-- A resume or a step first shows the followed thread's held hit. With none followed, it shows the stepped thread's, or else the oldest. A stall shows the oldest. Each cuts short any step, counts nothing, and ends that one hold, so no hit is shown twice.
+- Following a thread, or stopping, changes nothing else. It lasts until it's changed while the program is paused, or until that thread's exit is reported, which is always shown.
+- A hit that comes due is held just when another thread is being followed. So if none ever is, none is held. Holding a hit cancels no step.
+- When a reported stop is held, it's for just the breakpoints that would have been shown. When threads on calling lines go on, no due hit is lost or doubled, but which thread is held for which hit is only tested.
+- A held thread is never told to run alone. Every order to resume names all held threads, oldest hit first. So does `held_hits`, with each one's breakpoints.
+- A held hit keeps its breakpoints, its call and its turn until it's shown or its thread ends. Removing a breakpoint takes just that one out, and drops the hits that have no other.
+- A resume or a step first shows the followed thread's held hit. With none followed, it shows the stepped thread's, or else the oldest. A stall shows the oldest.
+- Showing a held hit cuts short any step, counts nothing, and ends that one hold, so no hit is shown twice.
 
 **Refusals**
 - A call that's refused changes nothing.
-- A resume, a step, a report, a removal or a switch is only refused if it's out of turn, has an empty stack, names no breakpoint, is a step with no caller to end in, or is a step of another thread than the followed one. A pause or an error that came with `RanOne` is never out of turn. Anything but a pause, an error or an exit is out of turn for a held thread.
-- A stall is refused just when the last order wasn't to resume, or no thread is held. Following only changes while the program is paused, or at that exit.
+- A resume, a step, a removal or a switch is only refused if the program isn't paused, or the breakpoint is unknown. A step is also refused if its stack is empty, it has no caller to end in, or another thread is being followed.
+- A report is only refused if it lacks a stack that it needs, or can't follow the last order. None can follow a stop that's shown. For a held thread, only a pause, an error or an exit is taken. While one thread runs alone, only a pause or an error is taken for any other.
+- A pause or an error that came with `RanOne` is always taken, if it's reported next.
+- A stall is refused just when the last order wasn't to resume, or no thread is held.
 
 ## What's only tested
 
 - That a step ends at all, and that threads which wait for each other are never held up for good.
-- Finding the positions where a line's statements begin, and the inlined call that each is in. The proofs about a breakpoint start from what was found.
-- The line and the name that a stop or a held hit is shown with, and which inlined call it's shown in, beyond the limits above. That includes a handler in a caller, and which call is entered by a step into that runs nothing. The proofs about a step start from the call that its thread was shown in.
+- Finding the positions where a line's statements begin, and the inlined call that each is in.
+- That a step into from a calling line enters the inlined call at once, and which call it enters.
+- The line and the name that a stop or a held hit is shown with, and which inlined call it's shown in, except as said above. That includes a handler in a caller. The proofs about a step start from the call that its thread was shown in.
 - That sound tables are accepted and loaded whole, and the one-line test of whether a position is in a function, which the claims share with the code.
-- The order in which several threads on calling lines make their hits, and so which of them a breakpoint with a hit count holds.
+- The order in which several threads on calling lines make their hits.
 - That no call panics. Some indexes and counters are checked at run time.
+
+[REVIEWS.md](REVIEWS.md) has cases with inlined calls where the count, the step or the line that's shown is wrong.
 
 Thousands of random sessions compare every stop and hit count with a model that reads ahead in each thread's run. Their threads start in mid-run, reuse numbers and wait for each other. Their programs have instructions of several sizes, lines from other files, calls that never return, conditional tail calls, and prologues that call, throw or return, even when inlined. In about half of them the developer follows threads, and the host reports stalls and ends held threads. In a third, breakpoints are switched off and on. They keep within the limits above. The Rust host is tested against the toy engine only, whose threads never wait.
 
