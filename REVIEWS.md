@@ -52,3 +52,40 @@ The rows are 300 (line 3), 310 (line 15), 320 (line 13), 330 (line 16) and 340 (
 - **Is it acceptable that switching off and on can count one arrival twice?** Thread 1 is shown for A at 100, whose instruction waits for a lock. I switch A off and resume, pause with the thread still at 100, switch A on and resume. It's shown for A again, and the count is 2. With no trap there, the library can't tell this from a thread that came back. But NOTES.md says, with no exception, that a thread which has stopped there doesn't hit it "until it comes back".
 - **Should a line with two statements count twice each time it's run?** With `a = 1; b = 2` as two rows, its breakpoint is shown twice and counts 2. Neither README.md nor NOTES.md says so outright.
 - **What should a host do when two threads come to handlers, or end, at once?** README.md only covers several traps, and says to report every `Caught`. If the first report is answered with `RunOne`, another thread's `Caught` or `Exited` is refused. The host has to keep it for the next order to resume. One that drops it can lose the end of a step.
+
+## 2027-01-09, a second review, at c27244c
+
+I found one more bug, a small one. The code hasn't changed since the review above, so its three bugs and four questions still stand.
+
+### What I tried
+
+I looked where that review didn't: several threads, errors that are shown, tail calls, code without lines, README.md's limits and the Rust boundary. All of it went through the built Rust library, with callers that aren't committed.
+
+- 200,000 random programs whose rows, inlined calls and jumps were in any order, with tail calls, errors and code without lines. One thread was followed and stepped alone, and then again beside one to four others, which either shared a lock with it or were held at breakpoints. Its stops were the same both times. Every count matched the arrivals at the planted positions, no step over or out finished in a deeper call, and nothing hung or panicked. Some errors were shown outside the call that raised them (bug 4).
+- 1.5 million rounds of setting, stepping, holding and removing, and 200,000 controllers made and dropped. Memory stayed level. One controller was passed through 5,000 Rust threads with 64 KB stacks, and eight ran in parallel. A scope or a hit number that's out of range is refused, and the controller goes on working.
+- Large inputs. A step out through a million frames without lines took 7 ms. Positions up to 2^44 apart were no slower than close ones. Among 100,000 functions, a step into takes 11 ms more for each different callee that returns before its first statement, so a line that called 1,000 of those took 11 s.
+
+### Bugs
+
+**4. An error in an inlined call's first instruction is shown on the calling line, if a breakpoint there has just been shown.**
+
+Take the ticket's `payout`: rows 300 (line 2), 310 (line 13), 320 (line 14) and 330 (line 4), ending at 340. Rows 310 and 320 are in `fee`, inlined on line 3. It returns to 205 in `main`. Set a breakpoint on line 3, and resume. Thread 1 reaches 310, and is shown at `payout:3`. Resume, which runs it alone. The instruction at 310 fails, as a division by zero would, so report `Error` with the stack [310, 205].
+
+- Right: the error is shown at `fee:13`, since that line raised it. The library says so itself if there's no breakpoint, if the breakpoint wasn't due, if it was switched off before the resume, or if there's another on line 13 that isn't due. README.md's limits only ask for line 3 to have a row of its own where the count would be wrong, and here the count is right.
+- Seen: the error is shown at `payout:3`, and `place` agrees. So a developer who sets a breakpoint on a call to see why it fails is sent to the wrong function. If the engine can go on after the error, a step out then runs the rest of `payout` and finishes at `main:30`. With no breakpoint, it finishes at `payout:4`.
+
+Likewise, a thread that's `Blocked` at 310 and then paused is shown at `payout:3` with that breakpoint, and at `fee:13` without it.
+
+### For the owner to decide
+
+`price` and `main` are the ticket's.
+
+- **Should a thread miss a new breakpoint because of another thread's step?** I step thread 1 over from 100. Thread 2 reaches the step's trap at 120, and is `Blocked` there, which I'm never shown. The step finishes. I set a breakpoint on line 23, or switch one on, and resume. Thread 2 goes through 120 unseen, and the count stays 0. Had it come to 120 without reporting the step's trap, it would be shown and counted. NOTES.md excuses a thread that has "stopped at a breakpoint or a step", but this step wasn't its own, and I can't tell the two cases apart.
+- **Should a step plant a trap at a return address that can't be returned to?** If `main`'s last instruction is a call that never returns, a step from [100, 220] plants 220, which is past the end of `main`. It may be data, or not be mapped. A stack that ends in 0, as some unwinders give, can have 0 planted too. README.md doesn't say that a host may skip such a patch.
+- **What should a host do with an error that comes with `Caught`?** README.md's row for `RanOne` reads as if it's reported second. But if `Caught` ends the step, a stop is shown, and the `Error` is refused. The library then never shows it.
+- **Can the engine's compiler keep within README.md's limits?** The library can't tell when one is broken, so each of these comes with no warning:
+  - If a tail call of `price` to itself at 130 isn't listed, a step over it finishes at `price:21` in the new call. That's what SPEC.md rules out, and README.md doesn't say that it's the cost of a missing entry.
+  - If line 23 is in a cold part with a table of its own, a step over from there skips line 24, and finishes in `main`.
+  - If a later row of line 4 is moved between `fee`'s two rows, steps over from `fee:13` show `payout:4` and then `payout:3`, while the thread is still in `fee`.
+  - If `fee` opens with a loop, and line 3 has no row of its own, one call with three passes counts 3 on line 3.
+  - If a row starts with a barrier, any thread's step over in that function can keep the other threads from passing it until the step ends.
