@@ -68,12 +68,55 @@ pub fn payout() -> Function {
   Function { name: "payout", rows, end: 340, inlined_calls }
 }
 
+// It calls a function from line 30, which returns to 205.
+pub fn calling_main() -> Function {
+  Function { name: "main", rows: [statement(200, 30), statement(210, 31)], end: 220 }
+}
+
 // Workers call a `price` of four plain lines from line 30, and it returns to 205.
 pub fn worker_functions() -> List<Function> {
   rows = [statement(100, 21), statement(110, 22), statement(120, 23), statement(130, 24)]
-  [
-    Function { name: "price", rows, end: 140 },
-    Function { name: "main", rows: [statement(200, 30), statement(210, 31)], end: 220 },
-    payout(),
-  ]
+  [Function { name: "price", rows, end: 140 }, calling_main(), payout()]
+}
+
+fn marked_call(name: Str, number: u32) -> InlinedCall {
+  InlinedCall { name, line: line(number), is_mid_statement: true }
+}
+
+// 2  balance = 1000
+// 3  charge = round(
+// 4    fee(balance)
+// 5  )
+// 6  balance - charge
+pub fn total() -> Function {
+  Function {
+    name: "total",
+    rows: [
+      statement(300, 2),
+      statement(310, 3),
+      statement(320, 13, 1),
+      filler(330, 3),
+      statement(340, 18, 2),
+      statement(350, 6),
+    ],
+    end: 360,
+    inlined_calls: [marked_call("fee", 4), marked_call("round", 3)],
+  }
+}
+
+// Line 3 is `if late { fee() }`, whose branch is placed last and jumps back to 320.
+pub fn settle() -> Function {
+  Function {
+    name: "settle",
+    rows: [
+      statement(300, 2),
+      statement(310, 3),
+      statement(320, 4),
+      filler(330, 3),
+      statement(340, 13, 1),
+      filler(350, 3),
+    ],
+    end: 360,
+    inlined_calls: [marked_call("fee", 3)],
+  }
 }

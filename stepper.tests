@@ -1,5 +1,6 @@
 import ./samples {
-  compound, filler, line, main_function, payout, price, statement, worker_functions,
+  calling_main, compound, filler, line, main_function, payout, price, settle, statement, total,
+  worker_functions,
 }
 import ./tables { InlinedCall, Row }
 
@@ -1269,4 +1270,55 @@ test "a held thread stays on its calling line while its breakpoints are off" {
   _ = debugger.switch_on(inner)
   debugger.unfollow()
   expect debugger.resume() == orders(shown(2, :breakpoints([inner]), "fee", 13))
+}
+
+fn debugging(function: Function) -> Controller { Controller.new([calling_main(), function]) }
+
+fn without_row(function: Function, start: Position) -> Function {
+  Function { ..function, rows: function.rows.filter(row => row.start != start) }
+}
+
+// Has thread 1 come to each of these positions in turn, in a call from `main`. Returns the first
+// stop that's shown, with its position.
+fn Controller.runs_through(edit self, positions: [Position]) -> (Position, Next)? {
+  (index, next) = try @goes_through(1, positions.map(position => [position, 205]))
+  (positions[index], next)
+}
+
+test "a statement with marked calls counts once, so its third hit is in the third call" {
+  var debugger = debugging(total())
+  (id, patches) = debugger.set_breakpoint(line(3), :only(3))
+  expect patches.plant == [310]
+  _ = debugger.resume()
+  for _ in 0..2 {
+    expect debugger.runs_through([300, 310, 320, 330, 340, 350]) is none
+  }
+
+  expect debugger.runs_through([300, 310]) == (310, shown(1, :breakpoints([id]), "total", 3))
+  _ = debugger.resume()
+  expect debugger.runs_through([320, 330, 340, 350]) is none
+  expect debugger.hits(id) == 3
+}
+
+test "a marked call's own lines take breakpoints, and a line that only makes one doesn't" {
+  var debugger = debugging(total())
+  expect debugger.break_at(4) fails :no_statement(_)
+  (id, patches) = debugger.set_breakpoint(line(13), :always)
+  expect patches.plant == [320]
+  _ = debugger.resume()
+  expect debugger.reaches(1, 320) == shown(1, :breakpoints([id]), "fee", 13)
+}
+
+test "a marked call that's placed last doesn't count its line again" {
+  (function, path): (Function, List<Position>) =
+    each((settle(), [330, 340, 350, 320]), (without_row(settle(), 330), [340, 350, 320]))
+
+  var debugger = debugging(function)
+  (id, patches) = debugger.set_breakpoint(line(3), :always)
+  expect patches.plant == [310]
+  _ = debugger.resume()
+  expect debugger.runs_through([300, 310]) == (310, shown(1, :breakpoints([id]), "settle", 3))
+  _ = debugger.step(1, :over, [310, 205])
+  expect debugger.runs_through(path) == (320, finished("settle", 4))
+  expect debugger.hits(id) == 1
 }

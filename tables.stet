@@ -26,6 +26,9 @@ pub data InlinedCall {
   line: Line,
   // The scope that makes the call, which has to come before this one.
   caller: Scope = 0,
+  // Marks a call that's made in the middle of a statement. It then never begins one of `line`, and
+  // a step from outside treats it as a real call.
+  is_mid_statement: Bool = false,
 }
 
 // A function that has source lines. Calls enter it at its first row.
