@@ -14,6 +14,7 @@
 8. If I never follow a thread, none is held, and following makes no difference to any stop, patch or count.
 9. A breakpoint's count never changes while it's off, or by being switched.
 10. If I never switch a breakpoint off, all are on, and switching makes no difference to any stop, patch or count.
+11. Inlining a marked call changes no breakpoint's count.
 
 ## Other rules
 - All threads that aren't held run during a step, so a step over a call that waits for another thread can finish.
@@ -26,6 +27,7 @@
 - Unless its thread is held for it, a breakpoint that's due is shown even inside a call that's being stepped over. Where a step finishes on one, the breakpoint is given as the reason. One on a calling line cuts short a step that would have ended inside that inlined call.
 - An error that's caught inside the call being stepped, or deeper, doesn't end the step. One that leaves that call ends it at the handler. If the handler has no source lines, the step goes on as if the call had returned there.
 - A breakpoint has one hit count for all threads and all inlined copies of its line. A line where no statement begins is refused, and isn't moved to the next.
+- A marked call never begins a statement of its calling line, or of a line further out. Its own lines take breakpoints as a real call's would.
 - Breakpoints that share a position are hit call by call, outermost first. Those in one call are hit together. One whose line begins there in several of the calls is hit once, in the outermost.
 - A thread that's shown on a calling line hasn't reached the inlined call. It hits the breakpoints inside, old or new, when the program is next resumed or any thread's step runs, unless it's held. One that's due is a stop or a held hit of its own, with nothing run in between.
 - If several threads have such hits to make, the one that's being stepped goes first, and then the others in order of number. One that has made them, with none due, is from then on shown in the innermost call there.

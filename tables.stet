@@ -101,7 +101,9 @@ fn Function.flaw(self) -> Flaw? {
 // A function whose table has been checked.
 pub type Code {
   function: Function,
-  // For each scope, where the first statement in it or in one of its inlined calls begins.
+  // For each scope, the innermost marked call that is it or encloses it, or 0 if there's none.
+  marked_scopes: List<Scope>,
+  // For each scope, where the first statement in it or in one of its unmarked calls begins.
   first_statements: List<Position?>,
 }
   claim @function.is_sound()
@@ -109,17 +111,26 @@ pub type Code {
 fn Code.new(take function: Function) -> Code {
   if function.flaw() is some(flaw) { fail BadTable { function: function.name, flaw } }
 
+  var marked_scopes = List<Scope>.filled(function.inlined_calls.size + 1, 0)
+  for index, call in function.inlined_calls {
+    marked_scopes[index + 1] = if call.is_mid_statement {
+      index + 1
+    } else {
+      marked_scopes[call.caller]
+    }
+  }
+
   var first_statements = List<Position?>.filled(function.inlined_calls.size + 1, none)
   for row in function.rows {
     if not row.begins_statement { continue }
     var scope = row.scope
     while first_statements[scope] is none {
       first_statements[scope] = row.start
-      if scope > 0 { scope = function.inlined_calls[scope - 1].caller }
+      if scope > marked_scopes[scope] { scope = function.inlined_calls[scope - 1].caller }
     }
   }
 
-  Code { function, first_statements }
+  Code { function, marked_scopes, first_statements }
 }
 
 pub fn Code.entry(self) -> Position { @function.rows[0].start }
@@ -257,24 +268,32 @@ fn Code.find_statements(self, line: Line, edit found: Map<Position, Scope>) {
       or any row in @rows() { row.start == position and scope <= row.scope }
   }
 
-  var previous: Row? = none
-  for row in @function.rows {
+  for index, row in @function.rows {
     if not row.begins_statement { continue }
     if row.line == line { found[row.start] = row.scope }
 
-    // A statement that opens with an inlined call has no row of its own to begin it.
+    // A statement that opens with an unmarked call has no row of its own to begin it.
     var scope = row.scope
     while scope > 0 and @first_statements[scope] == row.start {
       call = @inlined_call(scope)
+      if call.is_mid_statement { break }
       scope = call.caller
-      has_begun = previous is some(before)
-        and @common_scope(before.scope, scope) == scope
-        and @line_in(before, scope) == call.line
-      if call.line == line and not has_begun { found[row.start] = scope }
+      if call.line == line and not @has_begun(line, scope, index) { found[row.start] = scope }
     }
-
-    previous = row
   }
+}
+
+// Tells whether the statement before the row at `index` is on a line of `scope`. A marked call's
+// statements are kept apart from its caller's, as a real call's would be.
+fn Code.has_begun(self, line: Line, scope: Scope, index: Size) -> Bool {
+  marked = @marked_scopes[scope]
+  if @first_statements[marked] == @function.rows[index].start { return false }
+
+  earlier = @function.rows[..index]
+  previous = earlier.last_where(row => row.begins_statement and @marked_scopes[row.scope] == marked)
+  previous is some(before)
+    and @common_scope(before.scope, scope) == scope
+    and @line_in(before, scope) == line
 }
 
 // All of the program's functions that have source lines, in order of position.
