@@ -1322,3 +1322,33 @@ test "a marked call that's placed last doesn't count its line again" {
   expect debugger.runs_through(path) == (320, finished("settle", 4))
   expect debugger.hits(id) == 1
 }
+
+test "step over goes through a statement's marked calls, even if one directly follows another" {
+  var debugger = debugging(each(total(), without_row(total(), 330)))
+  _ = debugger.step(1, :over, [310, 205])
+  expect debugger.runs_through([320, 330, 340, 350]) == (350, finished("total", 6))
+}
+
+test "step over stops on the line of a call that isn't marked" {
+  inlined_calls = total().inlined_calls.map(call => InlinedCall { ..call, is_mid_statement: false })
+  var debugger = debugging(Function { ..total(), inlined_calls })
+  _ = debugger.step(1, :over, [310, 205])
+  expect debugger.runs_through([320, 330, 340, 350]) == (320, finished("total", 4))
+}
+
+test "step into finishes at a marked call's first statement, whatever line makes the call" {
+  var debugger = debugging(total())
+  _ = debugger.step(1, :into, [310, 205])
+  expect debugger.runs_through([320]) == (320, finished("fee", 13))
+  _ = debugger.step(1, :out, [320, 205])
+  expect debugger.runs_through([330]) == (330, finished("total", 3))
+  _ = debugger.step(1, :into, [330, 205])
+  expect debugger.runs_through([340]) == (340, finished("round", 18))
+}
+
+test "a step that returns just where a marked call starts is shown on the calling line" {
+  var debugger = debugging(without_row(total(), 330))
+  _ = debugger.step(1, :out, [320, 205])
+  expect debugger.runs_through([340]) == (340, finished("total", 3))
+  expect debugger.step(1, :into, [340, 205]) == orders(finished("round", 18))
+}
