@@ -14,7 +14,12 @@ fn any_line(edit rng: Rng) -> Line { Line { file: 0, number: u32(rng.below(3)) }
 // Its scopes are shuffled as no compiler would leave them.
 fn any_function(entry: Position, edit rng: Rng) -> Function {
   inlined_calls = List.filled_by(rng.below(4), index => {
-    InlinedCall { name: "g", line: any_line(edit rng), caller: rng.below(index + 1) }
+    InlinedCall {
+      name: "g",
+      line: any_line(edit rng),
+      caller: rng.below(index + 1),
+      is_mid_statement: rng.chance(0.3),
+    }
   })
 
   rows = List.filled_by(function_size / 2, index => Row {

@@ -6,6 +6,7 @@
 import random { Rng }
 import ../breakpoints { BreakpointId }
 import ../stepper { Cause, Controller, Notice, Orders, Stop }
+import ../steps { StepKind }
 import ../tables { Function, InlinedCall, Line, Position, Row, Scope }
 import ../traps { Patches }
 
@@ -148,8 +149,13 @@ fn Run.obey(edit self, take first: Orders) -> Notice? {
 // What the developer sees after a command.
 data View { is_refused: Bool, notice: Notice?, hits: List<u64> }
 
-fn Run.give_command(edit self, edit ids: List<BreakpointId>, edit rng: Rng) -> Notice? {
-  if rng.chance(0.6) {
+fn Run.give_command(
+  edit self,
+  may_step: Bool,
+  edit ids: List<BreakpointId>,
+  edit rng: Rng,
+) -> Notice? {
+  if rng.chance(if may_step { 0.1 } else { 0.6 }) {
     (id, patches) =
       @controller.set_breakpoint(any_line(edit rng), :multiples_of(u64(1 + rng.below(3))))
     ids.push(id)
@@ -157,15 +163,20 @@ fn Run.give_command(edit self, edit ids: List<BreakpointId>, edit rng: Rng) -> N
     return none
   }
 
-  orders = @controller.resume()
+  orders = if may_step and rng.chance(0.9) {
+    @controller.step(1, StepKind.all[rng.below(StepKind.all.size)], @stacks[@index])
+  } else {
+    @controller.resume()
+  }
+
   @obey(orders)
 }
 
-fn Run.debug(edit self, seed: i128) -> List<View> {
+fn Run.debug(edit self, seed: i128, may_step: Bool) -> List<View> {
   var rng = random.new(seed), ids = List<BreakpointId>(), views = List<View>()
   while not @has_ended() {
     var is_refused = false
-    notice = @give_command(edit ids, edit rng) catch _ {
+    notice = @give_command(may_step, edit ids, edit rng) catch _ {
       is_refused = true
       none
     }
@@ -176,16 +187,19 @@ fn Run.debug(edit self, seed: i128) -> List<View> {
   views
 }
 
-fn compare_builds(seed: i128) {
+fn compare_builds(seed: i128, may_step: Bool) {
   var rng = random.new(seed)
   var source = Source { is_shuffled: rng.chance(0.5) }
   source.emit_body(Frame { scope: 0, returns: [] }, 0, 0, edit rng)
   var inlined = source.with_calls_inlined(), real = source.with_real_calls()
-  expect inlined.debug(seed + 1) == real.debug(seed + 1)
+  expect inlined.debug(seed + 1, may_step) == real.debug(seed + 1, may_step)
 }
 
-test "inlining a marked call changes no stop and no count" (seed: u32) { compare_builds(seed) }
+test "inlining a marked call changes no stop and no count" (seed: u32, may_step: Bool) {
+  compare_builds(seed, may_step)
+}
 
 test "the same holds for a fixed set of functions" {
-  for seed in 0..3000 { compare_builds(seed) }
+  may_step = each(false, true)
+  for seed in 0..3000 { compare_builds(seed, may_step) }
 }

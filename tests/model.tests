@@ -19,7 +19,10 @@ pub fn step_ending(
   start_levels = program.code[start.top().at].levels
   is_at_statement = program.code[start.top().at].begins_from is not none
   if kind is :into and is_at_statement and level + 1 < start_levels.size {
-    return Ending { index: from, level: level + 1 }
+    return Ending {
+      index: from,
+      level: max(level + 1, program.code[start.top().at].marked_level()),
+    }
   }
 
   for index in from + 1..run.size {
@@ -35,14 +38,17 @@ pub fn step_ending(
           return Ending { index, level: each_level - 1, is_in_caller: true }
         }
       }
+    }
 
+    // A marked call is taken for a real one.
+    if frame.id == start.top().id and instruction.marked_level() <= level {
       if kind is :out or not begins_statement { continue }
       if levels[level].line != start_levels[level].line { return Ending { index, level } }
       if kind is :into and levels.size > level + 1 { return Ending { index, level: level + 1 } }
-    } else if start.frames.any(caller => caller.id == frame.id) {
+    } else if start.frames[..start.frames.size - 1].any(caller => caller.id == frame.id) {
       return Ending { index, level: instruction.last_entered, is_in_caller: true }
     } else if kind is :into and begins_statement {
-      return Ending { index, level: 0 }
+      return Ending { index, level: instruction.marked_level() }
     }
   }
 

@@ -1,7 +1,7 @@
 // Makes up programs, compiles them, and records what their threads would do. The programs have
-// recursion, inlined calls, tail calls that may be conditional, calls that never return, loops,
-// caught errors, waits, included lines and code without source lines. A prologue may call, throw or
-// return too.
+// recursion, inlined calls that may be marked, tail calls that may be conditional, calls that never
+// return, loops, caught errors, waits, included lines and code without source lines. A prologue may
+// call, throw or return too.
 
 import random { Rng }
 import ../tables { Function, InlinedCall, Line, Position, Row }
@@ -20,6 +20,7 @@ type Operation =
   | work
   | call(Size)
   | inline(Size)
+  | inline_marked(Size)
   | tail_call(Size)
   | may_tail_call(Size)
   | leave
@@ -39,7 +40,7 @@ data Routine {
 
 fn random_operation(edit rng: Rng) -> Operation {
   callee = rng.below(routine_count)
-  match rng.below(17) {
+  match rng.below(19) {
     0..=3 => :call(callee)
     4..=6 => :inline(callee)
     7 => :tail_call(callee)
@@ -48,6 +49,7 @@ fn random_operation(edit rng: Rng) -> Operation {
     10 => :wait
     11 => :leave
     12 | 13 => :may_tail_call(callee)
+    14 | 15 => :inline_marked(callee)
     else => :work
   }
 }
@@ -58,7 +60,7 @@ fn random_routine(edit rng: Rng) -> Routine {
     operations: List.filled_by(1 + rng.below(2), _ => random_operation(edit rng)),
   })
 
-  // A prologue has no statements to go back to, and no inlined call begins any.
+  // A prologue has no statements to go back to, and no unmarked call begins any.
   prologue = List
     .filled_by(rng.below(3), _ => random_operation(edit rng))
     .filter(operation => operation is not :repeat | :inline(_))
@@ -84,7 +86,7 @@ pub type Action =
   | leave
 
 // One of the calls that an instruction is in.
-pub data Level { routine: Size, scope: Size, line: Line }
+pub data Level { routine: Size, scope: Size, line: Line, is_marked: Bool = false }
 
 fn Level.at_start(routine: Size, scope: Size) -> Level {
   Level { routine, scope, line: Line { file: u32(routine), number: 0 } }
@@ -150,7 +152,8 @@ fn Compiler.emit_operation(edit self, operation: Operation, starts: [Size], edit
   match operation {
     :work => @emit(:work, edit rng)
     :call(callee) => @emit(:call(callee), edit rng)
-    :inline(callee) => @emit_inlined(callee, edit rng)
+    :inline(callee) => @emit_inlined(callee, false, edit rng)
+    :inline_marked(callee) => @emit_marked(callee, edit rng)
     :repeat => @emit(:may_repeat(starts[rng.below(starts.size)]), edit rng)
     :throw => @emit(:throw, edit rng)
     :wait => @emit(:wait, edit rng)
@@ -192,16 +195,32 @@ fn Compiler.emit_body(edit self, routine: Size, edit rng: Rng) -> List<Size> {
   starts
 }
 
-fn Compiler.emit_inlined(edit self, callee: Size, edit rng: Rng) {
+// The call comes after its statement has begun, and may be made on another line.
+fn Compiler.emit_marked(edit self, callee: Size, edit rng: Rng) {
+  if @begins_from is not none { @emit(:work, edit rng) }
+  level = @levels.size - 1
+  line = @levels[level].line
+  @levels[level].line.number += u32(rng.below(2))
+  @emit_inlined(callee, true, edit rng)
+  @levels[level].line = line
+}
+
+fn Compiler.emit_inlined(edit self, callee: Size, is_marked: Bool, edit rng: Rng) {
   if @levels.size > max_inlining {
     @emit(:call(callee), edit rng)
     return
   }
 
   caller = @levels[@levels.size - 1]
-  @inlined_calls.push(InlinedCall { name: "f{callee}", line: caller.line, caller: caller.scope })
+  @inlined_calls.push(InlinedCall {
+    name: "f{callee}",
+    line: caller.line,
+    caller: caller.scope,
+    is_mid_statement: is_marked,
+  })
+
   if @last_entered is none { @last_entered = @levels.size - 1 }
-  @levels.push(Level.at_start(callee, @inlined_calls.size))
+  @levels.push(Level { ..Level.at_start(callee, @inlined_calls.size), is_marked })
   @emit_prologue(callee, edit rng)
   _ = @emit_body(callee, edit rng)
   _ = @levels.pop()
@@ -329,4 +348,9 @@ pub fn Instruction.level_beginning(self, line: Line) -> Size? {
   }
 
   none
+}
+
+// Returns the level of the innermost marked call that an instruction is in, or 0 if there's none.
+pub fn Instruction.marked_level(self) -> Size {
+  @levels.find_last_where(level => level.is_marked) else 0
 }

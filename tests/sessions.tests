@@ -55,6 +55,7 @@ data Tally {
   stops_without_running: Int = 0,
   unseen_hits_without_running: Int = 0,
   stepped_conditional_tail_calls: Int = 0,
+  stepped_marked_instructions: Int = 0,
   holds: Int = 0,
   holds_without_running: Int = 0,
   held_exits: Int = 0,
@@ -290,6 +291,10 @@ fn Session.execute(edit self, thread: Size) -> Cause? {
 
   if @step?.thread == thread and @instruction(thread).action is :may_tail_call(_) {
     @tally.stepped_conditional_tail_calls += 1
+  }
+
+  if @step?.thread == thread and @instruction(thread).marked_level() > 0 {
+    @tally.stepped_marked_instructions += 1
   }
 
   @idle_orders = 0
@@ -581,6 +586,7 @@ test "the same holds for a fixed set of sessions" {
   expect tallies.sum(tally => tally.stops_without_running) > 100
   expect tallies.sum(tally => tally.unseen_hits_without_running) > 100
   expect tallies.sum(tally => tally.stepped_conditional_tail_calls) > 5000
+  expect tallies.sum(tally => tally.stepped_marked_instructions) > 5000
 }
 
 test "the same holds for a fixed set of sessions that follow threads" {
