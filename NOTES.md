@@ -14,7 +14,7 @@
 8. If I never follow a thread, none is held, and following makes no difference to any stop, patch or count.
 9. A breakpoint's count never changes while it's off, or by being switched.
 10. If I never switch a breakpoint off, all are on, and switching makes no difference to any stop, patch or count.
-11. Inlining a marked call changes no breakpoint's count.
+11. Inlining a marked call changes no breakpoint's count, and adds no stop to a step over.
 
 ## Other rules
 - All threads that aren't held run during a step, so a step over a call that waits for another thread can finish.
@@ -23,7 +23,8 @@
 - Step into goes through a call that returns or throws before its first statement, as step over would.
 - An error at a listed tail call that's caught in the same function doesn't count as the call, even if the handler is at the function's start.
 - A loop that stays on one line is stepped over whole.
-- A step that reaches the start of an inlined call is shown on the caller's line. Step into then enters it, hits the breakpoints of that one call, and runs nothing but its prologue, if it has one.
+- A step from outside a marked call treats it as a real call, at any depth of inlining. Step over goes through it, and step into finishes at its first statement.
+- A step that reaches the start of an unmarked call, or returns just where any inlined call starts, is shown on the caller's line. Step into then enters it, hits the breakpoints of that one call, and runs nothing but its prologue, if it has one.
 - Unless its thread is held for it, a breakpoint that's due is shown even inside a call that's being stepped over. Where a step finishes on one, the breakpoint is given as the reason. One on a calling line cuts short a step that would have ended inside that inlined call.
 - An error that's caught inside the call being stepped, or deeper, doesn't end the step. One that leaves that call ends it at the handler. If the handler has no source lines, the step goes on as if the call had returned there.
 - A breakpoint has one hit count for all threads and all inlined copies of its line. A line where no statement begins is refused, and isn't moved to the next.

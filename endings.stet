@@ -18,7 +18,8 @@ spec fn Step.ends_on(self, code: Code, row: Row) -> Bool {
   is_new_line = code.seen_from(origin.scope, row.scope, row.line) != origin.line
   @is_outside(code, row) or match @kind {
     :out => false
-    :over => row.begins_statement and is_new_line
+    :over =>
+      row.begins_statement and is_new_line and not code.is_marked_between(origin.scope, row.scope)
     :into => row.begins_statement and (is_new_line or row.scope != origin.scope)
   }
 }

@@ -121,6 +121,13 @@ fn Step.ending_scope(self, origin: Origin, code: Code, row: Row) -> Scope? {
   if common != origin.scope { return common }
 
   if @kind is :out or not row.begins_statement { return none }
+
+  // From outside, a marked call is like a real one.
+  marked = code.marked_scope(row)
+  if marked > origin.scope {
+    return if @kind is :into { marked } else { none }
+  }
+
   if code.line_in(row, origin.scope) != origin.line { return origin.scope }
   if @kind is :over or row.scope == origin.scope { return none }
   code.next_scope(origin.scope, row.scope)
@@ -209,7 +216,7 @@ pub fn Step.progress(self, tables: Tables, stack: [Position]) -> Progress {
   } else if @kind is :into {
     is_entered = @entered.has(code.entry())
     if not is_entered and position != code.entry() { return :go_on }
-    if code.begins_statement(position) { return :finish(0) }
+    if code.begins_statement(position) { return :finish(code.marked_scope(code.row_at(position))) }
     if not is_entered {
       return :replace(Step { ..self, entered: @entered + [position] })
     }

@@ -80,6 +80,16 @@ spec fn Function.is_sound(self) -> Bool {
     and every call in @tail_calls { @rows[0].start <= call < @end }
 }
 
+// Returns the innermost marked call that is or encloses a scope, or 0 if there's none.
+spec fn Function.marked_scope(self, scope: Scope) -> Scope {
+  claim result <= scope
+  decreases scope
+
+  call = @inlined_calls.get(scope - 1) else return 0
+  if call.is_mid_statement { return scope }
+  if call.caller < scope { @marked_scope(call.caller) } else { 0 }
+}
+
 fn Function.flaw(self) -> Flaw? {
   claim (result is none) == @is_sound()
 
@@ -101,12 +111,13 @@ fn Function.flaw(self) -> Flaw? {
 // A function whose table has been checked.
 pub type Code {
   function: Function,
-  // For each scope, the innermost marked call that is it or encloses it, or 0 if there's none.
   marked_scopes: List<Scope>,
   // For each scope, where the first statement in it or in one of its unmarked calls begins.
   first_statements: List<Position?>,
 }
   claim @function.is_sound()
+  claim @marked_scopes.size == @function.inlined_calls.size + 1
+  claim every scope, marked in @marked_scopes { marked == @function.marked_scope(scope) }
 
 fn Code.new(take function: Function) -> Code {
   if function.flaw() is some(flaw) { fail BadTable { function: function.name, flaw } }
@@ -196,6 +207,15 @@ pub fn Code.common_scope(self, first: Scope, second: Scope) -> Scope {
   }
 
   a
+}
+
+// Returns the innermost marked call that a row is in, or 0 if there's none. A statement that begins
+// at the row is no statement of any scope further out.
+pub fn Code.marked_scope(self, row: Row) -> Scope { @marked_scopes[row.scope] }
+
+// Tells whether one of the inlined calls that lead from `outer` to `inner` is marked.
+pub spec fn Code.is_marked_between(self, outer: Scope, inner: Scope) -> Bool {
+  @function.marked_scope(inner) > outer
 }
 
 // Returns the line of `outer` that a line of `inner` is part of, by going up through the calls.
@@ -290,7 +310,7 @@ fn Code.has_begun(self, line: Line, scope: Scope, index: Size) -> Bool {
   if @first_statements[marked] == @function.rows[index].start { return false }
 
   earlier = @function.rows[..index]
-  previous = earlier.last_where(row => row.begins_statement and @marked_scopes[row.scope] == marked)
+  previous = earlier.last_where(row => row.begins_statement and @marked_scope(row) == marked)
   previous is some(before)
     and @common_scope(before.scope, scope) == scope
     and @line_in(before, scope) == line
@@ -353,10 +373,11 @@ pub fn Tables.innermost_scope(self, position: Position) -> Scope {
   if @code_at(position) is some(code) { code.row_at(position).scope } else { 0 }
 }
 
-// If a statement begins at a position, inside an inlined call made by `scope`, returns that call.
+// If a statement begins at a position, in a call further in than `scope`, returns the call that a
+// step into enters. That's the next one, unless the statement belongs to a marked call beyond it.
 pub fn Tables.call_to_enter(self, position: Position, scope: Scope) -> Scope? {
   code = try @code_at(position)
-  innermost = code.row_at(position).scope
-  if innermost == scope or not code.begins_statement(position) { return none }
-  code.next_scope(scope, innermost)
+  row = code.row_at(position)
+  if row.scope == scope or not code.begins_statement(position) { return none }
+  max(code.next_scope(scope, row.scope), code.marked_scope(row))
 }
