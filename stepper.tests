@@ -1352,3 +1352,71 @@ test "a step that returns just where a marked call starts is shown on the callin
   expect debugger.runs_through([340]) == (340, finished("total", 3))
   expect debugger.step(1, :into, [340, 205]) == orders(finished("round", 18))
 }
+
+// Steps thread 1 over line 21, while thread 2 is blocked at 120, where that step has a trap.
+fn Controller.steps_while_another_is_blocked(edit self) -> Bool {
+  @step(1, :over, [100, 205]).next == resume_all
+    and @reaches(2, 120) == :run_one(2)
+    and @stop(2, :blocked, [120, 205]).next == resume_all
+    and @reaches(1, 110) == finished("price", 22)
+}
+
+test "a thread that's blocked at another's step hits a breakpoint that's then set or switched on" {
+  var debugger = worker_pool()
+  earlier: BreakpointId? = if each(false, true) { debugger.break_at(23) } else { none }
+  if earlier is some(off) { _ = debugger.switch_off(off) }
+  expect debugger.steps_while_another_is_blocked()
+  id = earlier else debugger.break_at(23)
+  _ = debugger.switch_on(id)
+
+  expect debugger.resume().next == resume_all
+  expect debugger.reaches(2, 120) == shown(2, :breakpoints([id]), "price", 23)
+  expect debugger.hits(id) == 1
+  expect debugger.resume().next == :run_one(2)
+  expect debugger.stop(2, :blocked, [120, 205]).next == resume_all
+  expect debugger.passes(2, [120, 205]) and debugger.hits(id) == 1
+}
+
+test "a thread that a breakpoint has counted at a step's trap has stopped there" {
+  var debugger = worker_pool()
+  first = debugger.break_at(23, :only(2))
+  expect debugger.steps_while_another_is_blocked()
+  second = debugger.break_at(23)
+  expect debugger.resume().next == resume_all
+  expect debugger.passes(2, [120, 205])
+  expect debugger.hits(first) == 1 and debugger.hits(second) == 0
+}
+
+test "a thread that has stopped at a breakpoint doesn't hit it again for meeting a step's trap" {
+  var debugger = worker_pool()
+  id = debugger.break_at(23)
+  _ = debugger.resume()
+  _ = debugger.reaches(2, 120)
+  _ = debugger.switch_off(id)
+  expect debugger.step(1, :over, [100, 205]).next == :run_one(2)
+  _ = debugger.stop(2, :blocked, [120, 205])
+  expect debugger.reaches(1, 110) == finished("price", 22)
+
+  _ = debugger.switch_on(id)
+  _ = debugger.resume()
+  expect debugger.passes(2, [120, 205]) and debugger.hits(id) == 1
+}
+
+test "a deeper call that's interrupted at its own thread's step trap hits a new breakpoint there" {
+  var debugger = controller()
+  stack: List<Position> = [230, 225, 105]
+  _ = debugger.step(1, :over, [220, 105])
+  expect debugger.stop(1, :trap, stack).next == :run_one(1)
+  if each(false, true) { _ = debugger.stop(1, :blocked, stack) }
+  _ = debugger.stop(1, each(:paused, :error), stack)
+
+  id = debugger.break_at(13)
+  if each(false, true) {
+    expect debugger.step(1, :over, stack).next == cut_short(1, :breakpoints([id]), "compound", 13)
+  } else {
+    expect debugger.resume().next == resume_all
+    expect debugger.stop(1, :trap, stack).next == shown(1, :breakpoints([id]), "compound", 13)
+  }
+
+  expect debugger.hits(id) == 1
+}
