@@ -23,11 +23,14 @@ data Wait { thread: Size, instructions: Int }
 data Runner {
   run: List<Snapshot>,
   index: Size = 0,
-  // Once it has arrived at this instruction, the level that it has reached and is shown in.
+  // Once it has stopped at this instruction, the level that it has reached and is shown in. It has
+  // only stopped if a step has ended here, or a breakpoint has counted it.
   level: Size? = none,
   wait: Wait? = none,
   // True if that wait has kept it from passing a trap.
   is_blocked: Bool = false,
+  // True if it has reported a trap here.
+  has_met_trap: Bool = false,
 }
 
 fn Runner.has_ended(self) -> Bool { @index == @run.size }
@@ -56,6 +59,7 @@ data Tally {
   unseen_hits_without_running: Int = 0,
   stepped_conditional_tail_calls: Int = 0,
   stepped_marked_instructions: Int = 0,
+  breakpoints_set_at_steps_traps: Int = 0,
   holds: Int = 0,
   holds_without_running: Int = 0,
   held_exits: Int = 0,
@@ -185,9 +189,7 @@ fn Session.arrive(edit self, thread: Size) -> Notice? {
   }
 
   ending = @ending_here(thread)
-  if ending is none and @threads[thread].level is not none and not @has_hit_to_come(thread) {
-    return none
-  }
+  if ending is none and not @has_hit_to_come(thread) { return none }
 
   due = @enter_calls(thread, ending?.level else @last_level(thread))
   if ending is some(end) and @threads[thread].level == end.level {
@@ -301,6 +303,7 @@ fn Session.execute(edit self, thread: Size) -> Cause? {
   @threads[thread].index += 1
   @threads[thread].level = none
   @threads[thread].is_blocked = false
+  @threads[thread].has_met_trap = false
   @wake_waiters(thread)
   if @threads[thread].has_ended() { return :exited }
 
@@ -355,7 +358,11 @@ fn Session.run_all_but(edit self, paused: [u64]) -> Event? {
       return :stop(thread, :exited)
     }
 
-    if @planted.has(@position(thread)) { return :stop(thread, :trap) }
+    if @planted.has(@position(thread)) {
+      @threads[thread].has_met_trap = true
+      return :stop(thread, :trap)
+    }
+
     if @threads[thread].wait is not none { continue }
     if @execute(thread) is some(cause) { return :stop(thread, cause) }
   }
@@ -474,6 +481,11 @@ fn Session.set_breakpoint(edit self, thread: Size) {
 
   (id, patches) = @controller.set_breakpoint(line, rule)
   @breakpoints.push(Watched { id, line, rule })
+  runner = @threads[thread]
+  if runner.has_met_trap and runner.level is none and @has_hit_to_come(thread) {
+    @tally.breakpoints_set_at_steps_traps += 1
+  }
+
   @patch(patches)
 }
 
@@ -587,6 +599,7 @@ test "the same holds for a fixed set of sessions" {
   expect tallies.sum(tally => tally.unseen_hits_without_running) > 100
   expect tallies.sum(tally => tally.stepped_conditional_tail_calls) > 5000
   expect tallies.sum(tally => tally.stepped_marked_instructions) > 5000
+  expect tallies.sum(tally => tally.breakpoints_set_at_steps_traps) > 100
 }
 
 test "the same holds for a fixed set of sessions that follow threads" {
