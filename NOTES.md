@@ -15,6 +15,7 @@
 9. A breakpoint's count never changes while it's off, or by being switched.
 10. If I never switch a breakpoint off, all are on, and switching makes no difference to any stop, patch or count.
 11. Inlining a marked call changes no breakpoint's count, and adds no stop to a step over.
+12. Passing a step's trap never makes a thread miss my breakpoint, or hit it twice.
 
 ## Other rules
 - All threads that aren't held run during a step, so a step over a call that waits for another thread can finish.
@@ -34,6 +35,7 @@
 - If several threads have such hits to make, the one that's being stepped goes first, and then the others in order of number. One that has made them, with none due, is from then on shown in the innermost call there.
 - A thread that's paused just before a breakpoint hits it when it's next resumed or stepped.
 - A breakpoint that's set where a thread has already stopped at a breakpoint or a step isn't hit by that thread until it comes back there, unless it's in an inlined call that the thread hasn't reached.
+- Meeting a step's trap isn't stopping there, unless that step ends there or one of my breakpoints counts the thread. Nor is beginning a step. A thread that's still there, even in a deeper call of the stepped thread, is like one that's paused just before any breakpoint that I then set or switch on.
 - Breakpoints can only be set, removed or switched while the program is paused. Switching runs and shows nothing. Switching one to the state that it's in changes nothing, and is only refused if the program is running.
 - A breakpoint that's off keeps its id, its rule and its count, and can be removed. Threads and steps go as if it weren't set, and its traps are lifted, except where one that's on shares them.
 - A new breakpoint is on. One that's switched on again counts on from where it was. For a thread that's already standing there, it's like one that has just been set.

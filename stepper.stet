@@ -109,12 +109,15 @@ Refusal is Shown {
 // What the host was last told to do.
 type Mode = paused | running | running_one(Thread)
 
-// Where a thread stopped. Its arrival there has been counted, so it has to get past any trap at
-// that position before it runs freely.
+// Where a thread stands. Its arrival there has been counted, so it has to get past any trap at that
+// position before it runs freely.
 data Visit {
   position: Position,
   // The call that it's shown in. It has yet to hit any breakpoints here that are further in.
   scope: Scope,
+  // True if a step has ended here, or a breakpoint has counted it. Otherwise it's only passing, and
+  // the visit is forgotten at the next pause, so that it hits any breakpoint that's then set here.
+  has_stopped: Bool,
   // True if it couldn't pass the trap alone. It stays behind the trap while the others run, and
   // tries again when it next reports it.
   is_blocked: Bool = false,
@@ -682,6 +685,7 @@ fn Controller.arrive(edit self, stop: Stop) -> Reason? {
 
   if progress is :finish(scope) | :leave(scope) {
     hit = @count_visit(thread, position, scope)
+    @visits[thread].has_stopped = true
     is_unwound = stop.cause is :caught and progress is :leave(_)
 
     // A breakpoint on a calling line may have stopped it short of the call where the step ends.
@@ -756,7 +760,8 @@ fn Controller.count_visit(edit self, thread: Thread, position: Position, last: S
   }
 
   due = @count(Arrival { position, first: 0, last })
-  @visits[thread] = Visit { position, scope: due?.scope else last }
+  has_stopped = @traps.user.has(position)
+  @visits[thread] = Visit { position, scope: due?.scope else last, has_stopped }
   :breakpoints(try due?.ids)
 }
 
@@ -843,6 +848,7 @@ fn Controller.pause(edit self, thread: Thread, take reason: Reason, position: Po
   notice = Notice { thread, reason, place, step_cut_short: @stepping is not none }
   @mode = :paused
   @stepping = none
+  @visits.retain((_, visit) => visit.has_stopped)
   @traps.set_temporary([])
   @traps.set_lifted(none)
   Orders { patches: @traps.settle(), next: :show(notice) }
