@@ -1420,3 +1420,41 @@ test "a deeper call that's interrupted at its own thread's step trap hits a new 
 
   expect debugger.hits(id) == 1
 }
+
+// Shows thread 1 for a breakpoint on the line that calls `fee`, and then has it run alone.
+fn about_to_run_fee() -> (Controller, BreakpointId) {
+  var debugger = debugging(payout())
+  id = debugger.break_at(3)
+  _ = debugger.resume()
+  expect debugger.reaches(1, 310) == shown(1, :breakpoints([id]), "payout", 3)
+  expect debugger.resume().next == :run_one(1)
+  (debugger, id)
+}
+
+test "a thread whose instruction fails or is blocked is shown in the innermost call, and steps there" {
+  var (debugger, id) = about_to_run_fee()
+  if each(true, false) {
+    expect debugger.stop(1, :error, [310, 205]).next == shown(1, :error, "fee", 13)
+  } else {
+    _ = debugger.stop(1, :blocked, [310, 205])
+    expect debugger.stop(1, :paused, [310, 205]).next == shown(1, :paused, "fee", 13)
+  }
+
+  expect debugger.place(1, 310) == Place { function: "fee", line: line(13) }
+  _ = debugger.step(1, :out, [310, 205])
+  if debugger.mode is :running { expect debugger.reaches(1, 310) == :run_one(1) }
+  expect debugger.runs_through([320, 330]) == (330, finished("payout", 4))
+  expect debugger.hits(id) == 1
+}
+
+test "a thread that's paused before it has tried its instruction is still on the calling line" {
+  var (debugger, _) = about_to_run_fee()
+  expect debugger.stop(1, :paused, [310, 205]).next == shown(1, :paused, "payout", 3)
+}
+
+test "an error leaves a held thread on the calling line where it's held" {
+  var (debugger, outer, _) = holding_on_calling_line()
+  _ = debugger.resume()
+  expect debugger.stop(2, :error, [310, 205]).next == shown(2, :error, "payout", 3)
+  expect debugger.held_hits() == [held(2, [outer], "payout", 3)]
+}
