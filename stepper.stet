@@ -510,6 +510,14 @@ export fn Controller.report(edit self, stop: Stop) -> Orders fails Refusal {
     if @is_short_of(stop.thread, was) { @breakpoints[index].hits == was.hits }
   }
 
+  // A thread whose instruction has failed or been blocked is in the innermost call there, unless
+  // it's held.
+  claim if succeeds and stop.cause is :error | :blocked and not (old @held).has(stop.thread) {
+    position = stop.stack[0]
+    @scope(stop.thread, position) == @tables.innermost_scope(position)
+      and if result.next is :show(notice) { notice.place == @place(stop.thread, position) }
+  }
+
   // The host can always go on to report a pause or an error that came with an instruction.
   claim if succeeds and stop.cause is :ran_one {
     @expects(Stop { ..stop, cause: :paused }) and @expects(Stop { ..stop, cause: :error })

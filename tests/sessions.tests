@@ -60,6 +60,7 @@ data Tally {
   stepped_conditional_tail_calls: Int = 0,
   stepped_marked_instructions: Int = 0,
   breakpoints_set_at_steps_traps: Int = 0,
+  tries_from_calling_lines: Int = 0,
   holds: Int = 0,
   holds_without_running: Int = 0,
   held_exits: Int = 0,
@@ -205,6 +206,13 @@ fn Session.arrive(edit self, thread: Size) -> Notice? {
   @held.push(Held { thread, ids: due })
   @tally.holds += 1
   none
+}
+
+// A thread that has tried its instruction has reached the innermost call there, unless it's held.
+fn Session.try_instruction(edit self, thread: Size) {
+  if @is_held(thread) or @level(thread) == @last_level(thread) { return }
+  @threads[thread].level = @last_level(thread)
+  @tally.tries_from_calling_lines += 1
 }
 
 fn Session.show_held(edit self, index: Size) -> Notice {
@@ -423,6 +431,7 @@ fn Session.drive(edit self, take first: Orders, take first_notice: Notice?) {
 
     stack: List<Position> = if cause is :exited { [] } else { @program.stack(@now(thread)) }
     orders = @controller.report(Stop { thread: u64(thread), cause, stack })
+    if cause is :error | :blocked { @try_instruction(thread) }
     notice = match cause {
       :trap | :caught => @arrive(thread)
       :paused => @notice(thread, :paused)
@@ -600,6 +609,7 @@ test "the same holds for a fixed set of sessions" {
   expect tallies.sum(tally => tally.stepped_conditional_tail_calls) > 5000
   expect tallies.sum(tally => tally.stepped_marked_instructions) > 5000
   expect tallies.sum(tally => tally.breakpoints_set_at_steps_traps) > 100
+  expect tallies.sum(tally => tally.tries_from_calling_lines) > 100
 }
 
 test "the same holds for a fixed set of sessions that follow threads" {
