@@ -623,6 +623,7 @@ fn Controller.record(edit self, stop: Stop) -> Reason? {
   match stop.cause {
     :blocked => {
       @visits[thread].is_blocked = true
+      @reach_innermost(thread)
       none
     }
 
@@ -644,7 +645,9 @@ fn Controller.record(edit self, stop: Stop) -> Reason? {
     :paused | :error => {
       has_stayed = @held.has(thread) or @is_visiting(thread, stop.stack[0])
       if not has_stayed { @visits.swap_remove(thread) }
-      if stop.cause is :error { :error } else { :paused }
+      if stop.cause is :paused { return :paused }
+      if has_stayed and not @held.has(thread) { @reach_innermost(thread) }
+      :error
     }
 
     :exited => {
@@ -655,6 +658,15 @@ fn Controller.record(edit self, stop: Stop) -> Reason? {
       if is_followed or @stepping?.thread == thread { :thread_exited } else { none }
     }
   }
+}
+
+// Takes a thread that has tried its instruction into the call that the instruction came from. It
+// has no hit to make on the way, since every thread catches up before any runs.
+fn Controller.reach_innermost(edit self, thread: Thread) {
+  proved require @visits.has(thread) and not @held.has(thread)
+
+  edit visit = @visits[thread]
+  visit.scope = @tables.innermost_scope(visit.position)
 }
 
 // Returns the step to take instead, if a stop shows that the stepped frame has made a tail call.
