@@ -1458,3 +1458,38 @@ test "an error leaves a held thread on the calling line where it's held" {
   expect debugger.stop(2, :error, [310, 205]).next == shown(2, :error, "payout", 3)
   expect debugger.held_hits() == [held(2, [outer], "payout", 3)]
 }
+
+// `audit` has `fee` inlined on line 3. A thread enters it at 320, and 310 is its handler.
+fn auditing() -> Controller {
+  audit = Function {
+    name: "audit",
+    rows: [
+      statement(300, 3),
+      statement(310, 15, 1),
+      statement(320, 13, 1),
+      statement(330, 16, 1),
+      statement(340, 4),
+    ],
+    end: 350,
+    inlined_calls: [InlinedCall { name: "fee", line: line(3) }],
+  }
+
+  g = Function { name: "g", rows: [statement(100, 40)], end: 110 }
+  Controller.new([calling_main(), audit, g])
+}
+
+test "a step that's unwound to a handler in an inlined call that it was in is shown there" {
+  stack: List<Position> = each([100, 325, 205], [100, 105, 325, 205], [900, 905, 325, 205])
+  var debugger = auditing()
+  _ = debugger.step(1, each(StepKind.all), stack)
+  expect debugger.stop(1, :caught, [310, 205]).next == cut_short(1, :unwound, "fee", 15)
+  _ = debugger.step(1, :over, [310, 205])
+  expect debugger.runs_through([330]) == (330, finished("fee", 16))
+}
+
+test "a step that's unwound to the start of an inlined call that it wasn't in is shown outside it" {
+  stack: List<Position> = each([100, 305, 205], [100, 310, 205], [100, 325, 305, 205])
+  var debugger = auditing()
+  _ = debugger.step(1, :over, stack)
+  expect debugger.stop(1, :caught, [310, 205]).next == cut_short(1, :unwound, "audit", 3)
+}
