@@ -46,7 +46,11 @@ pub fn step_ending(
       if levels[level].line != start_levels[level].line { return Ending { index, level } }
       if kind is :into and levels.size > level + 1 { return Ending { index, level: level + 1 } }
     } else if start.frames[..start.frames.size - 1].any(caller => caller.id == frame.id) {
-      return Ending { index, level: instruction.last_entered, is_in_caller: true }
+      // It's still in each inlined call that led to the step's frame.
+      was_in = program.code[frame.ran].levels
+      kept =
+        levels.find_last_where(each => was_in.any(earlier => earlier.scope == each.scope)) else 0
+      return Ending { index, level: max(kept, instruction.last_entered), is_in_caller: true }
     } else if kind is :into and begins_statement {
       return Ending { index, level: instruction.marked_level() }
     }

@@ -110,8 +110,8 @@ pub data Program {
   code: List<Instruction> = [],
   entries: List<Size> = [],
   ends: List<Size> = [],
-  // Where each routine may catch an error.
-  handlers: List<List<Size>> = [],
+  // Where each routine may catch an error, by its number and the scope that catches it.
+  handlers: Map<(Size, Size), List<Size>> = Map(),
   functions: List<Function> = [],
 }
 
@@ -176,8 +176,8 @@ fn Compiler.emit_prologue(edit self, routine: Size, edit rng: Rng) {
   @begins_from = begins_from
 }
 
-// Returns where each of the statements begins.
-fn Compiler.emit_body(edit self, routine: Size, edit rng: Rng) -> List<Size> {
+// Each of the statements is a handler too.
+fn Compiler.emit_body(edit self, routine: Size, edit rng: Rng) {
   var starts = List<Size>()
   statements = copy @routines[routine].statements
   for index, statement in statements {
@@ -192,7 +192,7 @@ fn Compiler.emit_body(edit self, routine: Size, edit rng: Rng) -> List<Size> {
     for operation in statement.operations { @emit_operation(operation, starts, edit rng) }
   }
 
-  starts
+  @program.handlers[(@levels[0].routine, @levels[@levels.size - 1].scope)] = starts
 }
 
 // The call comes after its statement has begun, and may be made on another line.
@@ -222,7 +222,7 @@ fn Compiler.emit_inlined(edit self, callee: Size, is_marked: Bool, edit rng: Rng
   if @last_entered is none { @last_entered = @levels.size - 1 }
   @levels.push(Level { ..Level.at_start(callee, @inlined_calls.size), is_marked })
   @emit_prologue(callee, edit rng)
-  _ = @emit_body(callee, edit rng)
+  @emit_body(callee, edit rng)
   _ = @levels.pop()
 }
 
@@ -231,8 +231,8 @@ fn Compiler.emit_routine(edit self, routine: Size, edit rng: Rng) {
   @levels = [Level.at_start(routine, 0)]
   @inlined_calls = []
   @emit_prologue(routine, edit rng)
-  starts = @emit_body(routine, edit rng)
-  @begin_statement(routine, starts.size + 1)
+  @emit_body(routine, edit rng)
+  @begin_statement(routine, @routines[routine].statements.size + 1)
   @emit(
     if @routines[routine].last_callee is some(callee) { :call(callee) } else { :leave },
     edit rng,
@@ -240,7 +240,6 @@ fn Compiler.emit_routine(edit self, routine: Size, edit rng: Rng) {
 
   @program.entries.push(entry)
   @program.ends.push(@program.code.size)
-  @program.handlers.push(starts)
   if @routines[routine].has_lines {
     @program.functions.push(@table(routine, entry))
   } else {
@@ -277,7 +276,13 @@ pub fn random_program(edit rng: Rng) -> Program {
 }
 
 // Every call has its own `id`, which is how the model tells calls apart.
-pub data Frame { id: Int, routine: Size, at: Size }
+pub data Frame {
+  id: Int,
+  routine: Size,
+  at: Size,
+  // The instruction that it ran last, once it has run one.
+  ran: Size = 0,
+}
 
 // A thread just before it runs an instruction. The outermost frame is first.
 pub data Snapshot { frames: List<Frame>, is_at_handler: Bool }
@@ -303,6 +308,7 @@ pub fn Program.random_run(self, length: Int, edit rng: Rng) -> List<Snapshot> {
     run.push(Snapshot { frames, is_at_handler })
     top = frames.size - 1
     action = @code[frames[top].at].action
+    frames[top].ran = frames[top].at
     frames[top].at += 1
 
     may_branch = run.size < length
@@ -333,7 +339,8 @@ pub fn Program.random_run(self, length: Int, edit rng: Rng) -> List<Snapshot> {
     if throws {
       catcher = rng.below(frames.size)
       frames.truncate(catcher + 1)
-      handlers = @handlers[frames[catcher].routine]
+      scope = rng.choice(@code[frames[catcher].ran].levels)?.scope else 0
+      handlers = @handlers[(frames[catcher].routine, scope)]
       frames[catcher].at = handlers[rng.below(handlers.size)]
     }
   }

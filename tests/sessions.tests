@@ -61,6 +61,7 @@ data Tally {
   stepped_marked_instructions: Int = 0,
   breakpoints_set_at_steps_traps: Int = 0,
   tries_from_calling_lines: Int = 0,
+  handlers_at_starts_of_calls: Int = 0,
   holds: Int = 0,
   holds_without_running: Int = 0,
   held_exits: Int = 0,
@@ -196,6 +197,10 @@ fn Session.arrive(edit self, thread: Size) -> Notice? {
   if ending is some(end) and @threads[thread].level == end.level {
     is_unwound = end.is_in_caller and @now(thread).is_at_handler
     if not is_unwound { @step = none }
+    if is_unwound and end.level > @instruction(thread).last_entered {
+      @tally.handlers_at_starts_of_calls += 1
+    }
+
     if due.is_empty() {
       return @notice(thread, if is_unwound { :unwound } else { :step_finished })
     }
@@ -610,6 +615,7 @@ test "the same holds for a fixed set of sessions" {
   expect tallies.sum(tally => tally.stepped_marked_instructions) > 5000
   expect tallies.sum(tally => tally.breakpoints_set_at_steps_traps) > 100
   expect tallies.sum(tally => tally.tries_from_calling_lines) > 100
+  expect tallies.sum(tally => tally.handlers_at_starts_of_calls) > 100
 }
 
 test "the same holds for a fixed set of sessions that follow threads" {
