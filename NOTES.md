@@ -27,7 +27,7 @@
 - A step from outside a marked call treats it as a real call, at any depth of inlining. Step over goes through it, and step into finishes at its first statement.
 - A step that reaches the start of an unmarked call, or returns just where any inlined call starts, is shown on the caller's line. Step into then enters it, hits the breakpoints of that one call, and runs nothing but its prologue, if it has one.
 - Unless its thread is held for it, a breakpoint that's due is shown even inside a call that's being stepped over. Where a step finishes on one, the breakpoint is given as the reason. One on a calling line cuts short a step that would have ended inside that inlined call.
-- An error that's caught inside the call being stepped, or deeper, doesn't end the step. One that leaves that call ends it at the handler. If the handler has no source lines, the step goes on as if the call had returned there.
+- An error that's caught inside the call being stepped, or deeper, doesn't end the step. One that leaves that call ends it at the handler, which is shown inside each inlined call there that the thread was already in. Any other inlined call that has yet to begin a statement there hasn't been entered. If the handler has no source lines, the step goes on as if the call had returned there.
 - A breakpoint has one hit count for all threads and all inlined copies of its line. A line where no statement begins is refused, and isn't moved to the next.
 - A marked call never begins a statement of its calling line, or of a line further out. Its own lines take breakpoints as a real call's would.
 - Breakpoints that share a position are hit call by call, outermost first. Those in one call are hit together. One whose line begins there in several of the calls is hit once, in the outermost.

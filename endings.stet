@@ -71,9 +71,27 @@ pub spec fn Step.overshoots_caller(
 ) -> Bool {
   code = tables.code_at(position) else return false
   stack_size == @depth - 1
-    and @return_address == position
+    and @return_address() == position
     and position > code.entry()
     and not code.encloses(scope, code.row_at(position - 1).scope)
+}
+
+// Tells whether a thread has come back to a caller, and showing it in `scope` would put it outside
+// an inlined call there that had led to the step's frame.
+pub spec fn Step.falls_short_in_caller(
+  self,
+  tables: Tables,
+  position: Position,
+  stack_size: Int,
+  scope: Scope,
+) -> Bool {
+  code = tables.code_at(position) else return false
+  address = @callers.get(@callers.size - stack_size) else return false
+  address > 0 and code.has(address - 1) and any call: Scope {
+    call > scope
+      and code.encloses(call, code.row_at(address - 1).scope)
+      and code.encloses(call, code.row_at(position).scope)
+  }
 }
 
 pub spec fn begins_statement_at(tables: Tables, position: Position) -> Bool {
@@ -92,9 +110,9 @@ pub spec fn Step.waits_for_caller(self, tables: Tables, stack: [Position]) -> Bo
   caller = stack.size - @depth + 1
   @origin is none
     and 1 <= @depth <= stack.size
-    and @return_address == stack.get(caller)
+    and @callers == stack[caller..]
     and every index in 1..caller { not returns_to_lines(tables, stack[index]) }
-    and if @return_address is some(address) { returns_to_lines(tables, address) }
+    and if @return_address() is some(address) { returns_to_lines(tables, address) }
 }
 
 // Tells whether this is the step to take from a stack, for a thread that's shown in `scope`.
@@ -107,7 +125,7 @@ pub spec fn Step.begins_at(self, tables: Tables, stack: [Position], scope: Scope
   line = code.seen_from(scope, row.scope, row.line)
   @origin == Origin { entry: code.entry(), scope, line }
     and @depth == stack.size
-    and @return_address == stack.get(1)
+    and @callers == stack[1..]
 }
 
 // Tells whether this is what becomes of a step when its thread arrives where it doesn't end.
@@ -161,7 +179,7 @@ pub spec fn has_nowhere_to_end(
 
 // Tells whether the step has to hear of its thread at a position, to end there or to plan anew.
 pub spec fn Step.needs(self, tables: Tables, position: Position) -> Bool {
-  @return_address == position or any code in tables.functions {
+  @return_address() == position or any code in tables.functions {
     (@kind is :into and position == code.entry())
       or @ends_in_callee(code, position)
       or (@is_at_home(code, @depth)

@@ -25,12 +25,16 @@ pub type Step {
   pub readonly depth: Int,
   // This is none if the step is only waiting for its frame to go.
   origin: Origin?,
-  // Where that frame returns to. This is none for the outermost frame.
-  return_address: Position?,
+  // The return address in each of that frame's callers, innermost first.
+  callers: List<Position>,
   // The entries of the callees whose prologues a step into has seen begin. It ends at whichever of
   // their statements comes first, but they may all return or throw before they reach one.
   entered: List<Position> = [],
 }
+  claim @callers.size == @depth - 1
+
+// Returns where the step's frame returns to. This is none for the outermost frame.
+fn Step.return_address(self) -> Position? { @callers.first() }
 
 // Plans a step of a thread that's shown in `scope`. Returns none if it has nowhere to end.
 pub fn Step.new(tables: Tables, kind: StepKind, stack: [Position], scope: Scope) -> Step? {
@@ -45,7 +49,7 @@ pub fn Step.new(tables: Tables, kind: StepKind, stack: [Position], scope: Scope)
   if tables.code_at(stack[0]) is some(code) and (kind is not :out or scope > 0) {
     line = code.line_in(code.row_at(stack[0]), scope)
     origin = Origin { entry: code.entry(), scope, line }
-    return Step { kind, depth: stack.size, origin, return_address: stack.get(1) }
+    return Step { kind, depth: stack.size, origin, callers: stack[1..] }
   }
 
   step = Step.to_caller(tables, kind, stack)
@@ -61,16 +65,11 @@ fn Step.to_caller(tables: Tables, kind: StepKind, stack: [Position]) -> Step {
   for index in 1..stack.size {
     // A call may be its function's last instruction, so it's looked for before its return address.
     if stack[index] > 0 and tables.code_at(stack[index] - 1) is not none {
-      return Step {
-        kind,
-        depth: stack.size - index + 1,
-        origin: none,
-        return_address: stack[index],
-      }
+      return Step { kind, depth: stack.size - index + 1, origin: none, callers: stack[index..] }
     }
   }
 
-  Step { kind, depth: 1, origin: none, return_address: none }
+  Step { kind, depth: 1, origin: none, callers: [] }
 }
 
 // Returns where the step needs temporary breakpoints.
@@ -103,7 +102,7 @@ pub fn Step.positions(self, tables: Tables) -> List<Position> {
     positions.extend(code.statement_starts())
   }
 
-  if @return_address is some(address) { positions.push(address) }
+  if @return_address() is some(address) { positions.push(address) }
   positions
 }
 
@@ -174,6 +173,7 @@ pub fn Step.progress(self, tables: Tables, stack: [Position]) -> Progress {
       and (@kind is not :out or result is :leave(_))
       and (@kind is :into or not @is_deeper(tables, stack.size, scope))
       and not @overshoots_caller(tables, stack[0], stack.size, scope)
+      and not @falls_short_in_caller(tables, stack[0], stack.size, scope)
   }
 
   claim if result is not :go_on and stack.size >= @depth { @needs(tables, stack[0]) }
@@ -182,7 +182,7 @@ pub fn Step.progress(self, tables: Tables, stack: [Position]) -> Progress {
 
   // Merely coming to an instruction, in its frame or a deeper one, can't lose the step that frame.
   claim if result is :replace(next) and stack.size >= @depth {
-    next.depth == @depth and next.origin == @origin and next.return_address == @return_address
+    next.depth == @depth and next.origin == @origin and next.callers == @callers
   }
 
   // Only step into ever ends in a deeper call.
@@ -197,13 +197,7 @@ pub fn Step.progress(self, tables: Tables, stack: [Position]) -> Progress {
   position = stack[0]
   if stack.size < @depth {
     code = tables.code_at(position) else return :replace(Step.to_caller(tables, @kind, stack))
-
-    // A call that's its function's last instruction never returns, whatever function follows it.
-    has_returned =
-      stack.size == @depth - 1 and @return_address == position and position > code.entry()
-    return :leave(
-      if has_returned { code.return_scope(position) } else { code.arrival_scope(position) }
-    )
+    return :leave(@scope_in_caller(code, position, stack.size))
   }
 
   code = tables.code_at(position) else return :go_on
@@ -223,4 +217,17 @@ pub fn Step.progress(self, tables: Tables, stack: [Position]) -> Progress {
   }
 
   :go_on
+}
+
+// Returns the scope to show a thread in when it has come back to a caller, by a return or an error.
+// It's still in each inlined call there that had led to the step's frame.
+fn Step.scope_in_caller(self, code: Code, position: Position, stack_size: Int) -> Scope {
+  address = @callers[@callers.size - stack_size]
+
+  // A call that's its function's last instruction never returns, whatever function follows it.
+  if address == 0 or not code.has(address - 1) { return code.arrival_scope(position) }
+
+  kept = code.common_scope(code.row_at(address - 1).scope, code.row_at(position).scope)
+  has_returned = stack_size == @depth - 1 and address == position
+  if has_returned { kept } else { max(kept, code.arrival_scope(position)) }
 }

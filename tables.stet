@@ -256,14 +256,9 @@ pub fn Code.next_scope(self, outer: Scope, inner: Scope) -> Scope {
   scope
 }
 
-// Returns the scope to show a thread in when a call returns to a position. That's the one that made
-// the call, or what's around it if it has ended too.
-pub fn Code.return_scope(self, position: Position) -> Scope {
-  @common_scope(@row_at(position - 1).scope, @row_at(position).scope)
-}
-
-// Returns the scope to show a thread in when it arrives at a handler. An inlined call that has yet
-// to run a statement hasn't been entered, so the developer can still step over it.
+// Returns the scope that a thread is in at a handler, as far as the position alone can tell. An
+// inlined call that has yet to run a statement hasn't been entered, so it can still be stepped
+// over.
 pub fn Code.arrival_scope(self, position: Position) -> Scope {
   var scope = @row_at(position).scope
   while scope > 0 and position <= (@first_statements[scope] else position) {
