@@ -23,6 +23,12 @@ spec fn Controller.has_only_users_traps(self) -> Bool {
 // can't have moved since. `follows_threads` is what makes it so.
 spec fn Controller.counted_at(self, thread: Thread) -> Position? { @visits.get(thread)?.position }
 
+// Tells whether a step has ended where a thread stands, or a breakpoint has counted it there.
+// `follows_threads` is what makes it so.
+spec fn Controller.has_stopped(self, thread: Thread) -> Bool {
+  @visits.get(thread) is some(visit) and visit.has_stopped
+}
+
 // Tells whether the host was last told to do this.
 spec fn Controller.has_ordered(self, next: Next) -> Bool {
   match next {
@@ -62,21 +68,40 @@ spec fn Controller.counted_after(self, stop: Stop) -> Position? {
   }
 }
 
-// Returns what's left of knowing where a thread stands, once these orders are given. When all
-// threads resume, any that isn't held may move unless a planted trap holds it back.
-spec fn Controller.still_counted(
+// Tells whether a thread has stopped where it stands after its stop. Meeting a step's trap isn't
+// stopping, unless that step ends there or a breakpoint counts the thread.
+spec fn Controller.has_stopped_after(self, stop: Stop) -> Bool {
+  position = @arrival(stop) else return @has_stopped(stop.thread)
+  @has_breakpoint(position) or @reaches_end(stop)
+}
+
+// Tells whether just the right part of knowing where a thread stands is left, once these orders are
+// given. When all threads resume, any that isn't held may move unless a planted trap holds it back.
+// When a stop is shown, one that hasn't stopped is left to arrive anew.
+spec fn Controller.still_knows(
   self,
   orders: Orders,
   thread: Thread,
   known: Position?,
-) -> Position? {
-  position = try known
-  if orders.next is :resume_all_but(_)
-      and not @held.has(thread)
-      and not @traps.planted.has(position) {
-    none
+  has_stopped: Bool,
+) -> Bool {
+  is_kept = known is some(position) and match orders.next {
+    :resume_all_but(_) => @held.has(thread) or @traps.planted.has(position)
+    :run_one(_) => true
+    :show(_) => has_stopped
+  }
+
+  if is_kept {
+    @counted_at(thread) == known and @has_stopped(thread) == has_stopped
   } else {
-    position
+    @counted_at(thread) is none
+  }
+}
+
+// Tells whether a call has left every thread where it was.
+spec fn Controller.keeps_threads(self, orders: Orders, before: Controller) -> Bool {
+  every each: Thread {
+    @still_knows(orders, each, before.counted_at(each), before.has_stopped(each))
   }
 }
 
@@ -87,10 +112,17 @@ spec fn Controller.follows_threads(
   before: Controller,
   thread: Thread,
   position: Position?,
+  has_stopped: Bool,
 ) -> Bool {
+  @still_knows(orders, thread, position, has_stopped) and every each: Thread {
+    each == thread or @still_knows(orders, each, before.counted_at(each), before.has_stopped(each))
+  }
+}
+
+// Tells whether all is still known of the threads that have stopped, and nothing of any other.
+spec fn Controller.keeps_only_stopped(self, before: Controller) -> Bool {
   every each: Thread {
-    known = if each == thread { position } else { before.counted_at(each) }
-    @counted_at(each) == @still_counted(orders, each, known)
+    @visits.get(each) == if before.has_stopped(each) { before.visits.get(each) } else { none }
   }
 }
 
@@ -289,7 +321,7 @@ spec fn Controller.is_bystander(self, thread: Thread) -> Bool {
 // position where it stands.
 spec fn Controller.stands_at(self, thread: Thread, ids: [BreakpointId]) -> Bool {
   visit = @visits.get(thread) else return false
-  not ids.is_empty() and every id in ids {
+  visit.has_stopped and not ids.is_empty() and every id in ids {
     any each in @breakpoints {
       each.id == id and each.sites.get(visit.position) == visit.scope
     }
@@ -411,7 +443,7 @@ spec fn Controller.shows_held(self, orders: Orders, before: Controller, thread: 
     and @keeps_held(before, thread)
     and every each, _ in @held { before.held.has(each) }
     and identical(@breakpoints, before.breakpoints)
-    and identical(@visits, before.visits)
+    and @keeps_only_stopped(before)
 }
 
 // Returns the thread whose held hit has to come before a resume, or before a step of `stepped`.

@@ -166,6 +166,10 @@ pub type Controller {
     identical(@held, old @held)
   }
   claim every pub method except [follow, unfollow, report] { @following == old @following }
+  // A thread that's only passing has no breakpoint to miss, and can't have one set under it.
+  claim every _, visit in @visits {
+    visit.has_stopped or (@mode is not :paused and not @traps.user.has(visit.position))
+  }
   claim every thread, ids in @held { @stands_at(thread, ids) }
   claim if @stepping is some(stepping) { not @is_bystander(stepping.thread) }
   // No thread runs while a breakpoint where it stands has yet to count it.
@@ -377,11 +381,7 @@ export fn Controller.resume(edit self) -> Orders fails Refusal {
   }
 
   claim if succeeds { @keeps_counts(old self) }
-  claim if succeeds {
-    every thread: Thread {
-      @counted_at(thread) == @still_counted(result, thread, (old self).counted_at(thread))
-    }
-  }
+  claim if succeeds { @keeps_threads(result, old self) }
 
   if @mode is not :paused { fail :not_paused }
   if @held_to_show(none) is some(thread) { @show_held(thread) } else { @go_on() }
@@ -396,7 +396,10 @@ export fn Controller.step(edit self, thread: Thread, kind: StepKind, stack: [Pos
   claim if fails { identical(self, old self) } else { @stands_by(result, old self) }
   claim if succeeds { @delivers_hits(result, old self, thread) }
   claim if succeeds and shows_held_hit { result.next is :show(notice) and notice.step_cut_short }
-  claim if succeeds and not shows_held_hit { @follows_threads(result, old self, thread, stack[0]) }
+  claim if succeeds and not shows_held_hit {
+    has_stopped = (old self).counted_at(thread) == stack[0] or @has_breakpoint(stack[0])
+    @follows_threads(result, old self, thread, stack[0], has_stopped)
+  }
 
   // As for a resume, but a thread that was paused just before this position arrives there too.
   claim if succeeds and not shows_held_hit {
@@ -478,7 +481,8 @@ export fn Controller.report(edit self, stop: Stop) -> Orders fails Refusal {
   claim succeeds == (old self).expects(stop)
   claim if fails { identical(self, old self) } else { @stands_by(result, old self) }
   claim if succeeds {
-    @follows_threads(result, old self, stop.thread, (old self).counted_after(stop))
+    has_stopped = (old self).has_stopped_after(stop)
+    @follows_threads(result, old self, stop.thread, (old self).counted_after(stop), has_stopped)
   }
 
   // A hit that's due is held if another thread is being followed, and is otherwise shown.
@@ -607,10 +611,37 @@ fn Controller.record(edit self, stop: Stop) -> Reason? {
       }
   }
 
+  claim every each, visit in @visits {
+    visit.has_stopped
+      == if each == stop.thread {
+        (old self).has_stopped_after(stop)
+      } else {
+        (old self).has_stopped(each)
+      }
+  }
+
   claim @passes_on_due_hits(stop.thread, result, old self)
   claim has_counted(old @breakpoints, @breakpoints, @way_in(stop.thread, (old self).arrival(stop)))
   claim if result is none {
     (old self).reason_for(stop) is none and @keeps_step(old self, stop)
+  }
+
+  claim if result is some(given) {
+    reason = (old self).reason_for(stop)
+    is_finished =
+      reason == :step_finished and @visits.get(stop.thread)?.scope == (old self).ending_scope(stop)
+    (given == reason or given is :breakpoints(_))
+      and (@stepping is not none) == (old @stepping is not none and not is_finished)
+  }
+
+  claim if (old self).ending_scope(stop) is some(end) {
+    @visits.get(stop.thread) is some(visit)
+      and visit.has_stopped
+      and (visit.scope == end or (visit.scope < end and result is some(:breakpoints(_))))
+  }
+
+  claim if stop.cause is :error | :blocked and not (old @held).has(stop.thread) {
+    @scope(stop.thread, stop.stack[0]) == @tables.innermost_scope(stop.stack[0])
   }
 
   claim if result is none and (old self).is_ready_to_run() { @is_ready_to_run() }
@@ -685,7 +716,7 @@ fn Controller.after_tail_call(self, stop: Stop) -> Step? {
 // Takes a thread's arrival at a position to the breakpoints and to the step. A breakpoint that's
 // due is the reason, even where the step has finished too.
 fn Controller.arrive(edit self, stop: Stop) -> Reason? {
-  proved require not @held.has(stop.thread)
+  proved require @mode is not :paused and not @held.has(stop.thread)
   claim @passes_on_due_hits(stop.thread, result, old self)
   claim has_counted(old @breakpoints, @breakpoints, @way_in(stop.thread, stop.stack[0]))
   claim result is not none or @held.has(stop.thread) or @has_caught_up(stop.thread)
@@ -762,10 +793,10 @@ fn Controller.release(edit self, thread: Thread) {
 
 // Brings a thread to a position, as far in as the scope `last`, unless breakpoints are due first.
 fn Controller.count_visit(edit self, thread: Thread, position: Position, last: Scope) -> Reason? {
-  proved require not @held.has(thread)
+  proved require @mode is not :paused and not @held.has(thread)
   claim has_come_due(old @breakpoints, @breakpoints, ids_in(result))
   claim @gives_due_hits(thread, result, old @breakpoints) and result is none | some(:breakpoints(_))
-  claim @counted_at(thread) == position
+  claim @counted_at(thread) == position and @has_stopped(thread) == @has_breakpoint(position)
   claim @visits[thread].scope <= last and (result is not none or @visits[thread].scope == last)
   claim every other: Thread {
     other == thread or @visits.get(other) == (old @visits).get(other)
@@ -792,6 +823,7 @@ fn Controller.enter(edit self, thread: Thread, last: Scope) -> Reason? {
   claim @gives_due_hits(thread, result, old @breakpoints) and result is none | some(:breakpoints(_))
   claim @keeps_counts(old self)
   claim @counted_at(thread) == (old self).counted_at(thread)
+  claim @has_stopped(thread) == (old self).has_stopped(thread)
   claim (old @visits)[thread].scope < @visits[thread].scope <= last
   claim result is not none or @visits[thread].scope == last
   claim every other: Thread {
@@ -813,8 +845,10 @@ fn Controller.catch_up(edit self, thread: Thread) -> Reason? {
   proved require not @held.has(thread)
   claim has_come_due(old @breakpoints, @breakpoints, ids_in(result))
   claim @gives_due_hits(thread, result, old @breakpoints) and result is none | some(:breakpoints(_))
-  claim @keeps_counts(old self) and (result is not none or @has_caught_up(thread))
+  claim @keeps_counts(old self)
+    and if result is none { @has_caught_up(thread) } else { @has_stopped(thread) }
   claim @counted_at(thread) == (old self).counted_at(thread)
+  claim @has_stopped(thread) == (old self).has_stopped(thread)
   claim every other: Thread {
     other == thread or @visits.get(other) == (old @visits).get(other)
   }
@@ -859,6 +893,17 @@ export fn Controller.place(self, thread: Thread, position: Position) -> Place? {
 
 // Shows a stop. Every step ends here, whether it finished or not.
 fn Controller.pause(edit self, thread: Thread, take reason: Reason, position: Position?) -> Orders {
+  claim @keeps_only_stopped(old self) and @keeps_counts(old self)
+  claim @stands_by(result, old self) and @keeps_held(old self, none)
+  claim result.next is :show(notice)
+    and notice.thread == thread
+    and notice.reason == old reason
+    and notice.step_cut_short == (old @stepping is not none)
+    and if position is some(at) and old reason is not :thread_exited {
+      notice.place == @place(thread, at)
+    }
+
+  @forget_passing()
   place = if position is some(at) and reason is not :thread_exited {
     @place(thread, at)
   } else {
@@ -868,10 +913,16 @@ fn Controller.pause(edit self, thread: Thread, take reason: Reason, position: Po
   notice = Notice { thread, reason, place, step_cut_short: @stepping is not none }
   @mode = :paused
   @stepping = none
-  @visits.retain((_, visit) => visit.has_stopped)
   @traps.set_temporary([])
   @traps.set_lifted(none)
   Orders { patches: @traps.settle(), next: :show(notice) }
+}
+
+// Leaves each thread that hasn't stopped where it stands to arrive there anew.
+fn Controller.forget_passing(edit self) {
+  claim @keeps_only_stopped(old self) and @keeps_counts(old self)
+
+  @visits.retain((_, visit) => visit.has_stopped)
 }
 
 // Lets a paused program go on. Every thread that isn't held catches up before any runs, since a
@@ -880,9 +931,7 @@ fn Controller.pause(edit self, thread: Thread, take reason: Reason, position: Po
 fn Controller.go_on(edit self) -> Orders {
   claim @stands_by(result, old self) and @shows_or_holds_due_hits(result, old self)
   claim @keeps_counts(old self) and @leaves_no_hit_behind()
-  claim every thread: Thread {
-    @counted_at(thread) == @still_counted(result, thread, (old self).counted_at(thread))
-  }
+  claim @keeps_threads(result, old self)
 
   claim if result.next is :show(notice) {
     notice.reason is :breakpoints(_) and notice.step_cut_short == (old @stepping is not none)
@@ -897,12 +946,22 @@ fn Controller.go_on(edit self) -> Orders {
     invariant @held.size > old @held.size
       or has_shown_due_hits(old @breakpoints, @breakpoints, none)
     invariant has_same_rules(old @breakpoints, @breakpoints)
-    invariant every each: Thread { @counted_at(each) == (old self).counted_at(each) }
+    invariant every each: Thread {
+      @counted_at(each) == (old self).counted_at(each)
+        and @has_stopped(each) == (old self).has_stopped(each)
+    }
+
     invariant every done in threads[..index] { @held.has(done) or @has_caught_up(done) }
 
     if @held.has(thread) { continue }
     hit = @catch_up(thread)
     if @show_or_hold(thread, hit) is some(reason) {
+      prove @has_stopped(thread)
+      prove every each: Thread {
+        @counted_at(each) == (old self).counted_at(each)
+          and @has_stopped(each) == (old self).has_stopped(each)
+      }
+
       return @pause(thread, reason, @visits[thread].position)
     }
   }
@@ -920,9 +979,7 @@ fn Controller.run_on(edit self) -> Orders {
     if @visits.has(thread) or @held.has(thread) { @visits.get(thread) == (old @visits).get(thread) }
   }
 
-  claim every thread: Thread {
-    @counted_at(thread) == @still_counted(result, thread, (old self).counted_at(thread))
-  }
+  claim @keeps_threads(result, old self)
 
   if @next_to_pass() is some((thread, position)) {
     @mode = :running_one(thread)
