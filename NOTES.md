@@ -1,7 +1,7 @@
 # Notes
 
 ## Open questions
-- Should switching a breakpoint off let go of the threads that are already held for it? One that's off "stops no thread", but rule 7 only lets a held hit go unshown if I remove its breakpoints or its thread ends. For now rule 7 wins: the thread stays held, and its hit is shown once, even if the breakpoint is still off and that cuts short a step.
+- Should a thread that has stopped on a calling line hit a new breakpoint in the inlined call, if it has since been blocked there, unseen, at a step's trap? Being blocked takes it into the call, where it's like any thread that has stopped at that position. But without the step's trap it would hit the breakpoint, so rule 12 could be read the other way. For now it doesn't hit it.
 
 ## Rules that must always hold
 1. Stepping over a call never finishes inside a deeper call of the same function, whether or not a listed tail call is made.
@@ -35,7 +35,7 @@
 - If several threads have such hits to make, the one that's being stepped goes first, and then the others in order of number. One that has made them, with none due, is from then on shown in the innermost call there.
 - A thread whose instruction has failed or been blocked has reached the innermost call there, unless it's held. It's shown there, and steps begin there.
 - A thread that's paused just before a breakpoint hits it when it's next resumed or stepped.
-- A breakpoint that's set where a thread has already stopped at a breakpoint or a step isn't hit by that thread until it comes back there, unless it's in an inlined call that the thread hasn't reached.
+- A breakpoint that's set where a thread has already stopped at a breakpoint or a step isn't hit by that thread until it comes back there, unless it's in an inlined call that the thread hasn't reached. A thread that's resumed with no trap under it is taken to have left.
 - Meeting a step's trap isn't stopping there, unless that step ends there or one of my breakpoints counts the thread. Nor is beginning a step. A thread that's still there, even in a deeper call of the stepped thread, is like one that's paused just before any breakpoint that I then set or switch on.
 - Breakpoints can only be set, removed or switched while the program is paused. Switching runs and shows nothing. Switching one to the state that it's in changes nothing, and is only refused if the program is running.
 - A breakpoint that's off keeps its id, its rule and its count, and can be removed. Threads and steps go as if it weren't set, and its traps are lifted, except where one that's on shares them.

@@ -68,7 +68,14 @@ While the program is paused, call `set_breakpoint`, `remove_breakpoint`, `switch
 | `Caught` | An error unwound it to a handler. Report every one, or a step may miss that its frame has gone. |
 | `Exited` | It ended. Report this before any stop of a new thread that has the same number. |
 
-In the tables, each function is one run of positions. Start a row wherever the line or the inlined call changes, and wherever a handler or a jump from another line lands. Steps stop and breakpoints go where a row `begins_statement`, so clear that for a prologue and for the later rows of a statement. Steps run through code that has no table.
+Stops can come together:
+
+- **If several threads reach handlers or end at once,** report one, and keep the other reports, with their threads paused. After each order to resume, make its patches and report the next one without running anything. They're refused while a thread is to run alone or a stop is shown, so obey those orders first. If the developer steps such a thread in the meantime, drop its `Caught`, since that step begins at the handler.
+- **If an error or a pause comes with a handler,** report `Caught` first, make the patches, and report the other without running anything. But if `Caught` is answered with a stop to show, the program is paused and the second report would be refused. Show the error yourself, along with that stop.
+
+A host may skip a patch at a position that holds no instruction, such as the return address of a call that never returns.
+
+In the tables, each function is one run of positions. Start a row wherever the line or the inlined call changes, and wherever a handler or a jump from another line lands. Steps stop and breakpoints go where a row `begins_statement`, so clear that for a prologue and for the later rows of a statement. A line with two statements counts a hit for each. Steps run through code that has no table.
 
 List any tail calls, conditional or not. A listed instruction has made its call if it takes the thread to the start of its own function, or out of that function, in the same frame. Otherwise a step goes on as after any other instruction. The library tells which from the stack that comes with `RanOne`, so give all of it there too.
 
@@ -78,7 +85,9 @@ List any tail calls, conditional or not. A listed instruction has made its call 
 
 `switch_breakpoint(id, false)` takes a breakpoint out of the way, and `switch_breakpoint(id, true)` brings it back with its id, its rule and its count. Each returns just the patches to make. `is_on` and `hits` answer at any time.
 
-A hit that was already held isn't dropped by switching. Its thread stays held, and the hit is shown once, even if the breakpoint is still off. To drop it, remove the breakpoint.
+Switching a breakpoint off lets no held thread go. Its hit is still shown once, even if the breakpoint is still off. To drop the hit, remove the breakpoint.
+
+A thread that's resumed with no trap under it is taken to have left. So one that never moved, as when it waits for a lock, is counted again if its breakpoint was off for that resume and is then switched on.
 
 ### Following a thread
 
@@ -90,6 +99,8 @@ After `follow(thread)`, only that thread can be stepped, and another thread whos
 - **Count a thread that's blocked at a trap as waiting,** for as long as its instruction would still block. It reaches that trap again at each resume, so a host that only goes on reporting `Trap` and `Blocked` never stops.
 
 ## Limits
+
+The library can't tell when one of these is broken. Breaking one, or leaving a tail call unlisted, gives wrong steps or counts with no warning. A step over an unlisted tail call can even finish in the new call.
 
 - **The engine** has to stop all threads together, run one instruction of one thread when asked, and give the whole call stack at each stop.
 - **Threads have to take turns** when several reach traps at once. A host that always reports the same one can hang, if that thread is waiting for one of the others.

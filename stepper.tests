@@ -1493,3 +1493,35 @@ test "a step that's unwound to the start of an inlined call that it wasn't in is
   _ = debugger.step(1, :over, stack)
   expect debugger.stop(1, :caught, [310, 205]).next == cut_short(1, :unwound, "audit", 3)
 }
+
+test "a line with two statements counts each" {
+  var debugger =
+    debugging(Function { name: "f", rows: [statement(100, 2), statement(110, 2)], end: 120 })
+  id = debugger.break_at(2, :only(2))
+  _ = debugger.resume()
+  expect debugger.runs_through([100, 110]) == (110, shown(1, :breakpoints([id]), "f", 2))
+}
+
+test "a handler or an exit that came with another thread's waits for the next order to resume" {
+  var debugger = worker_pool()
+  _ = debugger.step(1, :over, [100, 205])
+  expect debugger.stop(2, :caught, [120, 205]).next == :run_one(2)
+
+  (cause, stack, expected): (Cause, List<Position>, Next) =
+    each((:caught, [210], cut_short(1, :unwound, "main", 31)), (:exited, [], exited(1, true)))
+  expect debugger.stop(1, cause, stack) fails :unexpected_stop
+  expect debugger.stop(2, :ran_one, [121, 205]).next == resume_all
+  expect debugger.stop(1, cause, stack).next == expected
+}
+
+test "an error that came with a handler is taken next, unless that handler is shown" {
+  stack: List<Position> = each([105, 205], [110, 105, 205], [210])
+  var debugger = worker_pool()
+  _ = debugger.step(1, :over, [100, 205])
+  if debugger.stop(1, :caught, stack).next is :show(notice) {
+    expect stack == [210] and notice.reason is :unwound
+    expect debugger.stop(1, :error, stack) fails :unexpected_stop
+  } else {
+    expect debugger.stop(1, :error, stack).next is :show(notice) and notice.reason is :error
+  }
+}
