@@ -2,7 +2,7 @@
 
 use debugger::{engine::line, Result};
 use std::time::Instant;
-use stet_stepper::{Cause, Controller, Function, HitRule, Next, Reason, Row, StepKind, Stop};
+use stet_stepper::{Cause, Controller, Function, HitRule, InlinedCall, Next, Reason, Row, StepKind, Stop};
 
 const FUNCTIONS: u64 = 100_000;
 const LINES: u64 = 20;
@@ -100,5 +100,45 @@ fn thousands_of_threads_are_held_and_then_shown_in_order() -> Result<()> {
         Ok(())
     })?;
     assert_eq!(controller.hits(id)?, WORKERS);
+    Ok(())
+}
+
+#[test]
+fn a_statement_with_a_hundred_thousand_marked_calls_counts_once_and_is_stepped_over_whole() -> Result<()> {
+    // Each call of `fee` is made on line 4, and opens with an unmarked call on line 13.
+    let mut total =
+        Function::with_defaults("total".into(), vec![Row::with_defaults(0, line(3))], FUNCTIONS + 2);
+    for position in 1..=FUNCTIONS {
+        let calls = &mut total.inlined_calls;
+        calls.push(InlinedCall {
+            is_mid_statement: true,
+            ..InlinedCall::with_defaults("fee".into(), line(4))
+        });
+        calls.push(InlinedCall {
+            caller: calls.len() as _,
+            ..InlinedCall::with_defaults("round".into(), line(13))
+        });
+        total.rows.push(Row { scope: calls.len() as _, ..Row::with_defaults(position, line(18)) });
+    }
+    total.rows.push(Row::with_defaults(FUNCTIONS + 1, line(6)));
+
+    let mut controller = Controller::new(&[total])?;
+    let never = HitRule::From(u64::MAX);
+    assert_eq!(controller.set_breakpoint(&line(3), &never)?.1.plant, [0]);
+    let (_, patches) = timed("set one in every call", || controller.set_breakpoint(&line(13), &never))?;
+    assert_eq!(patches.plant.len() as u64, FUNCTIONS);
+    let orders = timed("step over them", || controller.step(0, StepKind::Over, &[0]))?;
+    assert_eq!(orders.patches.plant, [FUNCTIONS + 1]);
+    Ok(())
+}
+
+#[test]
+fn a_step_a_million_frames_deep_lets_other_threads_pass_and_is_unwound() -> Result<()> {
+    let mut controller = Controller::new(&[function(0)])?;
+    let stack = [vec![2], vec![7; 1_000_000]].concat();
+    timed("start a deep step", || controller.step(0, StepKind::Over, &stack))?;
+    timed("pass 100,000 of its traps", || (0..100_000).try_for_each(|_| pass(&mut controller, 1, vec![10])))?;
+    let orders = controller.report(&Stop { thread: 0, cause: Cause::Caught, stack: vec![20] })?;
+    assert!(matches!(orders.next, Next::Show(notice) if notice.reason == Reason::Unwound));
     Ok(())
 }
