@@ -77,6 +77,8 @@ A host may skip a patch at a position that holds no instruction, such as the ret
 
 In the tables, each function is one run of positions. Start a row wherever the line or the inlined call changes, and wherever a handler or a jump from another line lands. Steps stop and breakpoints go where a row `begins_statement`, so clear that for a prologue and for the later rows of a statement. A line with two statements counts a hit for each. Steps run through code that has no table.
 
+Set `is_mid_statement` on an inlined call that's made after its statement has begun, such as both calls in `charge = round(fee(balance))` if the line has an instruction ahead of them. Such a call is *marked*. It never begins a statement of its calling line, so that line's breakpoint doesn't go there, and its own lines take breakpoints as usual. A step from outside treats it as a real call, at any depth of inlining: step over goes through it, and step into finishes at its first statement.
+
 List any tail calls, conditional or not. A listed instruction has made its call if it takes the thread to the start of its own function, or out of that function, in the same frame. Otherwise a step goes on as after any other instruction. The library tells which from the stack that comes with `RanOne`, so give all of it there too.
 
 [NOTES.md](NOTES.md) has the finer rules of steps, breakpoints and held hits.
@@ -106,6 +108,7 @@ The library can't tell when one of these is broken. Breaking one, or leaving a t
 - **Threads have to take turns** when several reach traps at once. A host that always reports the same one can hang, if that thread is waiting for one of the others.
 - **An instruction that two threads must be in at once, such as a barrier, can't hold a trap,** since each thread is only ever sent past a trap alone. Traps go only at the start of a row, at a return address and on a listed tail call. So put another instruction, such as a no-op, just before it in the same row, and don't list it. In code that has no table, it only has to be kept from directly following a call.
 - **The compiler has to give a line that opens with an inlined call an instruction and a row of its own,** ahead of the call, wherever the count would otherwise be wrong. Without that, a hit of that line is an arrival at the call's lowest statement. It then counts every pass of a loop that opens the call, counts adjacent unrolled copies once, and misses a call whose code doesn't start at its lowest statement.
+- **The compiler has to mark each inlined call that's in the middle of a statement.** An unmarked call is taken to open a statement of its calling line, unless the statement before it in the table is on that line. So a statement that spans lines, or has a branch placed elsewhere, can count twice, and step over stops on each line that makes such a call.
 - **Rows that were moved into an inlined call aren't supported.** A step in that call ends at the first row that's outside it, even if the call goes on.
 - **Functions that are split into hot and cold parts aren't supported.** Step over runs through the other part.
 - **Step into plants a trap at the start of every function,** since the tables don't say where calls go. That catches indirect calls and callbacks, and costs the host one patch for each function.
@@ -124,8 +127,11 @@ A hit is *due* if its breakpoint's rule asks to show it. A thread is *on a calli
 - A listed tail call counts as made just when the stepped thread has run it, and is then at the function's start or outside the function, in the same frame. A handler in that function doesn't count. Until then the step keeps its frame and its line, even if it began on that instruction. After that, a step over or out can only end in a caller.
 - A stop is shown as soon as the stepped thread reports a trap or a handler where its step should end:
   - For any step, outside the inlined call that it began in, or back in the nearest caller with lines.
-  - For step over and into, also at a statement on another line. The statements of an inlined call count as being on the line that makes the call, even if that line is in the middle of a statement.
-  - For step into, also at a callee's first statement.
+  - For step over and into, also at a statement on another line. The statements of an unmarked inlined call count as being on the line that makes the call.
+  - For step into, also at a callee's first statement, whether the call is real or inlined.
+- No statement in a marked call ends a step over that began outside it, unless the step returns or is unwound to there.
+- A step that's unwound to a caller's frame is shown inside each inlined call there that the thread was already in, unless a breakpoint further out is due.
+- A thread whose instruction has failed or been blocked is then in the innermost call there, unless it's held.
 - Whenever threads resume together, a trap is planted at each of those places that the step could reach next, or on the only way there. The exception is a handler, which the host has to report.
 - A deeper call can't make a step lose its own frame. Another thread can cut a step short, but can't finish it or change where it ends.
 - Whenever a stop is shown, no step is left, and exactly the user's breakpoints that are on are planted.
@@ -137,6 +143,7 @@ These are proved for the positions that were found for a breakpoint's line. Find
 - Whenever threads resume together, every breakpoint that's on is planted. One is only lifted while a single thread runs alone, and only where that thread stands and has already been counted.
 - A thread that arrives at a position adds one hit to each breakpoint there that's on. If it's shown on a calling line, those inside the inlined call get their hit when it goes on, even if they were set or switched on since. No thread runs before that, unless this one is held.
 - A thread isn't counted again for being paused, blocked or stepped where it stands, but it is once it has run and come back. If it's resumed with no trap under it, as when its breakpoint is off, it's taken to have left, even if it never moved.
+- A thread has stopped at a position just if a step has ended there or a breakpoint has counted it there. One that has only met a step's trap arrives anew after any stop that's shown, so it hits a breakpoint that's then set or switched on.
 - Every hit that's due is shown or held, and no other. It's shown in the breakpoint's own call. Unless it was held, the stop names just the breakpoints that are due in that call.
 - Running and stepping change only the breakpoints' counts. Setting or removing one leaves the others as they were. A new one starts on and at no hits, and no id is given twice.
 
@@ -165,15 +172,15 @@ These are proved for the positions that were found for a breakpoint's line. Find
 ## What's only tested
 
 - That a step ends at all, and that threads which wait for each other are never held up for good.
-- Finding the positions where a line's statements begin, and the inlined call that each is in.
+- Finding the positions where a line's statements begin, and the inlined call that each is in. So it's only tested that inlining a marked call changes no count.
 - That a step into from a calling line enters the inlined call at once, and which call it enters.
-- The line and the name that a stop or a held hit is shown with, and which inlined call it's shown in, except as said above. That includes a handler in a caller. The proofs about a step start from the call that its thread was shown in.
+- The line and the name that a stop or a held hit is shown with, and which inlined call it's shown in, except as said above. That includes a step into a marked call, and a handler in a call that the thread wasn't in. The proofs about a step start from the call that its thread was shown in.
 - That sound tables are accepted and loaded whole, and the one-line test of whether a position is in a function, which the claims share with the code.
 - The order in which several threads on calling lines make their hits.
 - That no call panics. Some indexes and counters are checked at run time.
 
-[REVIEWS.md](REVIEWS.md) has cases with inlined calls where the count, the step or the line that's shown is wrong.
+Thousands of random sessions compare every stop and hit count with a model that reads ahead in each thread's run. Their threads start in mid-run, reuse numbers and wait for each other. Their programs have instructions of several sizes, lines from other files, calls that never return, conditional tail calls, marked calls, handlers in inlined calls, and prologues that call, throw or return, even when inlined. In about half of them the developer follows threads, and the host reports stalls and ends held threads. In a third, breakpoints are switched off and on. They keep within the limits above.
 
-Thousands of random sessions compare every stop and hit count with a model that reads ahead in each thread's run. Their threads start in mid-run, reuse numbers and wait for each other. Their programs have instructions of several sizes, lines from other files, calls that never return, conditional tail calls, and prologues that call, throw or return, even when inlined. In about half of them the developer follows threads, and the host reports stalls and ends held threads. In a third, breakpoints are switched off and on. They keep within the limits above. The Rust host is tested against the toy engine only, whose threads never wait.
+Thousands of random functions are also built twice, with their marked calls inlined and with real calls, and have to give the same stops and counts. Those have one thread, and no loops or errors. The Rust host is tested against the toy engine only, whose threads never wait.
 
 With 100,000 functions and two million lines, loading took 120 ms, setting a breakpoint 11 ms, and passing a hit under 1 µs. Starting a step into took 8 ms, and gave the host 100,000 patches. Each order to resume takes longer the more threads it names: holding 3,000 took 26 ms in all, and showing them 19 ms. Switching off a breakpoint with 100,000 positions, among 100 others, took 19 ms, and switching it on 4 ms.

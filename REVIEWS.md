@@ -1,5 +1,7 @@
 # Reviews
 
+The four bugs below have since been fixed, and the owner has answered the questions. README.md and NOTES.md say what holds today.
+
 ## 2027-01-09, at 3b8eab5
 
 I found three bugs, all in inlined calls, and none in switching or following.

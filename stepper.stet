@@ -956,6 +956,7 @@ fn Controller.go_on(edit self) -> Orders {
     if @held.has(thread) { continue }
     hit = @catch_up(thread)
     if @show_or_hold(thread, hit) is some(reason) {
+      // Only a thread that has stopped has a hit to make, so the pause doesn't forget this one.
       prove @has_stopped(thread)
       prove every each: Thread {
         @counted_at(each) == (old self).counted_at(each)
