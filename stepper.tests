@@ -1452,6 +1452,32 @@ test "a thread that's paused before it has tried its instruction is still on the
   expect debugger.stop(1, :paused, [310, 205]).next == shown(1, :paused, "payout", 3)
 }
 
+test "a thread that has tried its instruction at my breakpoint doesn't hit a new one in the call" {
+  var (debugger, _) = about_to_run_fee()
+  _ = debugger.stop(1, :error, [310, 205])
+  id = debugger.break_at(13)
+  expect debugger.resume().next == :run_one(1) and debugger.hits(id) == 0
+}
+
+test "a thread on a calling line that tries a step's trap still hits a new breakpoint in the call" {
+  var debugger = debugging(payout())
+  expect debugger.steps_to_fee()
+  expect debugger.step(2, :over, [300, 205]).next == :run_one(1)
+  if each(true, false) {
+    _ = debugger.stop(1, :error, [310])
+  } else {
+    _ = debugger.stop(1, :blocked, [310])
+    _ = debugger.reaches(2, 330)
+  }
+
+  expect debugger.place(1, 310) == Place { function: "fee", line: line(13) }
+  outer = debugger.break_at(3)
+  inner = debugger.break_at(13)
+  expect debugger.resume().next == shown(1, :breakpoints([inner]), "fee", 13)
+  expect debugger.resume().next is not :show(_)
+  expect debugger.hits(outer) == 0 and debugger.hits(inner) == 1
+}
+
 test "an error leaves a held thread on the calling line where it's held" {
   var (debugger, outer, _) = holding_on_calling_line()
   _ = debugger.resume()

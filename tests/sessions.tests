@@ -29,6 +29,8 @@ data Runner {
   wait: Wait? = none,
   // True if that wait has kept it from passing a trap.
   is_blocked: Bool = false,
+  // True if it's shown in the innermost call instead, for having tried its instruction.
+  has_tried: Bool = false,
   // True if it has reported a trap here.
   has_met_trap: Bool = false,
 }
@@ -114,7 +116,10 @@ fn Session.instruction(self, thread: Size) -> read Instruction {
 
 fn Session.last_level(self, thread: Size) -> Size { max(@instruction(thread).levels.size - 1, 0) }
 
-fn Session.level(self, thread: Size) -> Size { @threads[thread].level else @last_level(thread) }
+fn Session.level(self, thread: Size) -> Size {
+  if @threads[thread].has_tried { return @last_level(thread) }
+  @threads[thread].level else @last_level(thread)
+}
 
 fn Session.user_positions(self) -> Set<Position> {
   var positions = Set<Position>()
@@ -164,6 +169,7 @@ fn Session.enter_calls(edit self, thread: Size, last: Size) -> List<BreakpointId
   instruction = copy @instruction(thread)
   for level in (@threads[thread].level else -1) + 1..=last {
     @threads[thread].level = level
+    @threads[thread].has_tried = false
     for edit watched in @breakpoints {
       if watched.level_at(instruction) != level { continue }
       watched.hits += 1
@@ -214,10 +220,12 @@ fn Session.arrive(edit self, thread: Size) -> Notice? {
 }
 
 // A thread that has tried its instruction has reached the innermost call there, unless it's held.
+// But a step's trap can't make it miss a breakpoint that's later set there.
 fn Session.try_instruction(edit self, thread: Size) {
-  if @is_held(thread) or @level(thread) == @last_level(thread) { return }
-  @threads[thread].level = @last_level(thread)
-  @tally.tries_from_calling_lines += 1
+  if @is_held(thread) or @threads[thread].level is none { return }
+  if @level(thread) < @last_level(thread) { @tally.tries_from_calling_lines += 1 }
+  @threads[thread].has_tried = true
+  if @user_positions().has(@position(thread)) { @threads[thread].level = @last_level(thread) }
 }
 
 fn Session.show_held(edit self, index: Size) -> Notice {
