@@ -1,8 +1,5 @@
 # Notes
 
-## Open questions
-- Should a thread that has stopped on a calling line hit a new breakpoint in the inlined call, if it has since been blocked there, unseen, at a step's trap? Being blocked takes it into the call, where it's like any thread that has stopped at that position. But without the step's trap it would hit the breakpoint, so rule 12 could be read the other way. For now it doesn't hit it.
-
 ## Rules that must always hold
 1. Stepping over a call never finishes inside a deeper call of the same function, whether or not a listed tail call is made.
 2. Other threads stay paused whenever one of my breakpoints that's on is briefly lifted.
@@ -33,7 +30,7 @@
 - Breakpoints that share a position are hit call by call, outermost first. Those in one call are hit together. One whose line begins there in several of the calls is hit once, in the outermost.
 - A thread that's shown on a calling line hasn't reached the inlined call. It hits the breakpoints inside, old or new, when the program is next resumed or any thread's step runs, unless it's held. One that's due is a stop or a held hit of its own, with nothing run in between.
 - If several threads have such hits to make, the one that's being stepped goes first, and then the others in order of number. One that has made them, with none due, is from then on shown in the innermost call there.
-- A thread whose instruction has failed or been blocked has reached the innermost call there, unless it's held. It's shown there, and steps begin there.
+- A thread whose instruction has failed or been blocked has reached the innermost call there, unless it's held. It's shown there, and steps begin there. But if only a step had a trap there, rule 12 wins: the thread still hits a breakpoint that I then set or switch on in a call that it hadn't reached before.
 - A thread that's paused just before a breakpoint hits it when it's next resumed or stepped.
 - A breakpoint that's set where a thread has already stopped at a breakpoint or a step isn't hit by that thread until it comes back there, unless it's in an inlined call that the thread hasn't reached. A thread that's resumed with no trap under it is taken to have left.
 - Meeting a step's trap isn't stopping there, unless that step ends there or one of my breakpoints counts the thread. Nor is beginning a step. A thread that's still there, even in a deeper call of the stepped thread, is like one that's paused just before any breakpoint that I then set or switch on.

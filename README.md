@@ -176,6 +176,7 @@ These are proved for the positions that were found for a breakpoint's line. Find
 - That a step into from a calling line enters the inlined call at once, and which call it enters.
 - The line and the name that a stop or a held hit is shown with, and which inlined call it's shown in, except as said above. That includes a step into a marked call, and a handler in a call that the thread wasn't in. The proofs about a step start from the call that its thread was shown in.
 - That sound tables are accepted and loaded whole, and the one-line test of whether a position is in a function, which the claims share with the code.
+- That a thread which stopped on a calling line, and has only tried its instruction for a step's trap, still hits a new breakpoint in the inlined call.
 - The order in which several threads on calling lines make their hits.
 - That no call panics. Some indexes and counters are checked at run time.
 

@@ -165,7 +165,7 @@ spec fn Controller.way_in(self, thread: Thread, arrival: Position?) -> Arrival? 
 // Returns a breakpoint's count as it will be once every thread has hit it where it stands.
 spec fn Controller.full_count(self, breakpoint: Breakpoint) -> Int {
   breakpoint.hits
-    + @visits.values().count(visit => breakpoint.lies_ahead(visit.position, visit.scope))
+    + @visits.values().count(visit => breakpoint.lies_ahead(visit.position, visit.counted_to))
 }
 
 // Tells whether the only hits are those that threads had yet to make, and none of those has been
@@ -185,9 +185,10 @@ spec fn counts_only_while_on(before: [Breakpoint], after: [Breakpoint]) -> Bool 
   }
 }
 
-// Tells whether a thread is shown on a calling line, with a breakpoint still to hit in that call.
+// Tells whether a thread has stopped on a calling line, with a breakpoint still to hit in that
+// call.
 spec fn Controller.is_short_of(self, thread: Thread, breakpoint: Breakpoint) -> Bool {
-  @visits.get(thread) is some(visit) and breakpoint.lies_ahead(visit.position, visit.scope)
+  @visits.get(thread) is some(visit) and breakpoint.lies_ahead(visit.position, visit.counted_to)
 }
 
 spec fn Controller.has_caught_up(self, thread: Thread) -> Bool {

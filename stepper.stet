@@ -113,8 +113,11 @@ type Mode = paused | running | running_one(Thread)
 // position before it runs freely.
 data Visit {
   position: Position,
-  // The call that it's shown in. It has yet to hit any breakpoints here that are further in.
+  // The call that it's shown in.
   scope: Scope,
+  // It has yet to hit any breakpoints here that are further in than this call. That's the one that
+  // it's shown in, unless it has tried its instruction for a step's trap.
+  counted_to: Scope,
   // True if a step has ended here, or a breakpoint has counted it. Otherwise it's only passing, and
   // the visit is forgotten at the next pause, so that it hits any breakpoint that's then set here.
   has_stopped: Bool,
@@ -169,6 +172,9 @@ pub type Controller {
   // A thread that's only passing has no breakpoint to miss, and can't have one set under it.
   claim every _, visit in @visits {
     visit.has_stopped or (@mode is not :paused and not @traps.user.has(visit.position))
+  }
+  claim every _, visit in @visits {
+    visit.counted_to == visit.scope or visit.scope == @tables.innermost_scope(visit.position)
   }
   claim every thread, ids in @held { @stands_at(thread, ids) }
   claim if @stepping is some(stepping) { not @is_bystander(stepping.thread) }
@@ -640,6 +646,10 @@ fn Controller.record(edit self, stop: Stop) -> Reason? {
       and (visit.scope == end or (visit.scope < end and result is some(:breakpoints(_))))
   }
 
+  claim if (old self).arrival(stop) is not none {
+    @visits.get(stop.thread) is some(visit) and visit.counted_to == visit.scope
+  }
+
   claim if stop.cause is :error | :blocked and not (old @held).has(stop.thread) {
     @scope(stop.thread, stop.stack[0]) == @tables.innermost_scope(stop.stack[0])
   }
@@ -698,6 +708,9 @@ fn Controller.reach_innermost(edit self, thread: Thread) {
 
   edit visit = @visits[thread]
   visit.scope = @tables.innermost_scope(visit.position)
+
+  // A step's trap alone mustn't make it miss a breakpoint that's later set in that call.
+  if @traps.user.has(visit.position) { visit.counted_to = visit.scope }
 }
 
 // Returns the step to take instead, if a stop shows that the stepped frame has made a tail call.
@@ -798,6 +811,7 @@ fn Controller.count_visit(edit self, thread: Thread, position: Position, last: S
   claim @gives_due_hits(thread, result, old @breakpoints) and result is none | some(:breakpoints(_))
   claim @counted_at(thread) == position and @has_stopped(thread) == @has_breakpoint(position)
   claim @visits[thread].scope <= last and (result is not none or @visits[thread].scope == last)
+  claim @visits[thread].counted_to == @visits[thread].scope
   claim every other: Thread {
     other == thread or @visits.get(other) == (old @visits).get(other)
   }
@@ -811,28 +825,31 @@ fn Controller.count_visit(edit self, thread: Thread, position: Position, last: S
   }
 
   due = @count(Arrival { position, first: 0, last })
+  scope = due?.scope else last
   has_stopped = @traps.user.has(position)
-  @visits[thread] = Visit { position, scope: due?.scope else last, has_stopped }
+  @visits[thread] = Visit { position, scope, counted_to: scope, has_stopped }
   :breakpoints(try due?.ids)
 }
 
 // Takes a thread further in where it stands, as far as `last`, unless breakpoints are due first.
 fn Controller.enter(edit self, thread: Thread, last: Scope) -> Reason? {
-  proved require @visits.has(thread) and @visits[thread].scope < last and not @held.has(thread)
+  proved require @visits.has(thread) and @visits[thread].counted_to < last and not @held.has(thread)
   claim has_come_due(old @breakpoints, @breakpoints, ids_in(result))
   claim @gives_due_hits(thread, result, old @breakpoints) and result is none | some(:breakpoints(_))
   claim @keeps_counts(old self)
   claim @counted_at(thread) == (old self).counted_at(thread)
   claim @has_stopped(thread) == (old self).has_stopped(thread)
-  claim (old @visits)[thread].scope < @visits[thread].scope <= last
+  claim (old @visits)[thread].counted_to < @visits[thread].scope <= last
   claim result is not none or @visits[thread].scope == last
+  claim @visits[thread].counted_to == @visits[thread].scope
   claim every other: Thread {
     other == thread or @visits.get(other) == (old @visits).get(other)
   }
 
   visit = @visits[thread]
-  due = @count(Arrival { position: visit.position, first: visit.scope + 1, last })
-  @visits[thread].scope = due?.scope else last
+  due = @count(Arrival { position: visit.position, first: visit.counted_to + 1, last })
+  scope = due?.scope else last
+  @visits[thread] = Visit { ..visit, scope, counted_to: scope }
   :breakpoints(try due?.ids)
 }
 
@@ -854,8 +871,9 @@ fn Controller.catch_up(edit self, thread: Thread) -> Reason? {
   }
 
   visit = @visits[thread]
-  has_more =
-    @breakpoints.any(each => each.scope_at(visit.position) is some(scope) and scope > visit.scope)
+  has_more = @breakpoints.any(
+    each => each.scope_at(visit.position) is some(scope) and scope > visit.counted_to
+  )
   if has_more { @enter(thread, @tables.innermost_scope(visit.position)) } else { none }
 }
 
