@@ -284,6 +284,8 @@ fn Code.find_statements(self, line: Line, edit found: Map<Position, Scope>) {
   }
 
   for index, row in @function.rows {
+    // Most rows are on another line, and in no inlined call.
+    if row.scope == 0 and row.line != line { continue }
     if not row.begins_statement { continue }
     if row.line == line { found[row.start] = row.scope }
 
