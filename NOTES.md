@@ -4,15 +4,10 @@
 1. Stepping over a call never finishes inside a deeper call of the same function, whether or not a listed tail call is made.
 2. Other threads stay paused whenever one of my breakpoints that's on is briefly lifted.
 3. When a step ends or is canceled, exactly my own breakpoints that are on remain planted.
-4. Each time a thread reaches my breakpoint while it's on, it counts once, and is shown or held if it's due, whether or not the call was inlined.
-5. A step never runs past the place where it should end, whether or not a listed tail call is made, and another thread never ends it in my thread's place.
+4. Each time a thread reaches my breakpoint while it's on, it counts once, and is shown or held if it's due. Nothing else changes a count, so neither inlining a call, passing a step's trap nor switching the breakpoint adds a hit or loses one.
+5. A step never runs past the place where it should end, whether or not a listed tail call is made. Another thread never ends it in my thread's place, and inlining a marked call adds no stop to a step over.
 6. A call that's refused changes nothing.
 7. A held thread runs no instruction, and its hit is shown exactly once, unless I remove its breakpoints or the thread ends first.
-8. If I never follow a thread, none is held, and following makes no difference to any stop, patch or count.
-9. A breakpoint's count never changes while it's off, or by being switched.
-10. If I never switch a breakpoint off, all are on, and switching makes no difference to any stop, patch or count.
-11. Inlining a marked call changes no breakpoint's count, and adds no stop to a step over.
-12. Passing a step's trap never makes a thread miss my breakpoint, or hit it twice.
 
 ## Other rules
 - All threads that aren't held run during a step, so a step over a call that waits for another thread can finish.
@@ -30,7 +25,7 @@
 - Breakpoints that share a position are hit call by call, outermost first. Those in one call are hit together. One whose line begins there in several of the calls is hit once, in the outermost.
 - A thread that's shown on a calling line hasn't reached the inlined call. It hits the breakpoints inside, old or new, when the program is next resumed or any thread's step runs, unless it's held. One that's due is a stop or a held hit of its own, with nothing run in between.
 - If several threads have such hits to make, the one that's being stepped goes first, and then the others in order of number. One that has made them, with none due, is from then on shown in the innermost call there.
-- A thread whose instruction has failed or been blocked has reached the innermost call there, unless it's held. It's shown there, and steps begin there. But if only a step had a trap there, rule 12 wins: the thread still hits a breakpoint that I then set or switch on in a call that it hadn't reached before.
+- A thread whose instruction has failed or been blocked has reached the innermost call there, unless it's held. It's shown there, and steps begin there. But if only a step had a trap there, rule 4 wins: the thread still hits a breakpoint that I then set or switch on in a call that it hadn't reached before.
 - A thread that's paused just before a breakpoint hits it when it's next resumed or stepped.
 - A breakpoint that's set where a thread has already stopped at a breakpoint or a step isn't hit by that thread until it comes back there, unless it's in an inlined call that the thread hasn't reached. A thread that's resumed with no trap under it is taken to have left.
 - Meeting a step's trap isn't stopping there, unless that step ends there or one of my breakpoints counts the thread. Nor is beginning a step. A thread that's still there, even in a deeper call of the stepped thread, is like one that's paused just before any breakpoint that I then set or switch on.
