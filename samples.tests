@@ -120,3 +120,43 @@ pub fn settle() -> Function {
     inlined_calls: [marked_call("fee", 3)],
   }
 }
+
+// Line 3 makes a marked call of `fee`, whose line 13 opens with an unmarked call of `round`.
+pub fn bill() -> Function {
+  Function {
+    name: "bill",
+    rows: [
+      statement(300, 2),
+      statement(310, 3),
+      statement(320, 18, 2),
+      statement(330, 14, 1),
+      statement(340, 4),
+    ],
+    end: 350,
+    inlined_calls: [
+      marked_call("fee", 3),
+      InlinedCall { name: "round", line: line(13), caller: 1 },
+    ],
+  }
+}
+
+// This is like `bill`, but line 3 opens with its call of `fee`, which isn't marked.
+pub fn quote() -> Function {
+  Function { ..without_marks(without_row(bill(), 310)), name: "quote" }
+}
+
+// Its prologue makes a marked call of `fee`, so its first statement is in that call.
+pub fn open() -> Function {
+  rows = [filler(300, 1), statement(310, 13, 1), statement(320, 2)]
+  Function { name: "open", rows, end: 330, inlined_calls: [marked_call("fee", 1)] }
+}
+
+pub fn without_row(function: Function, start: Position) -> Function {
+  Function { ..function, rows: function.rows.filter(row => row.start != start) }
+}
+
+pub fn without_marks(function: Function) -> Function {
+  inlined_calls =
+    function.inlined_calls.map(call => InlinedCall { ..call, is_mid_statement: false })
+  Function { ..function, inlined_calls }
+}

@@ -1,6 +1,6 @@
 import ./samples {
-  calling_main, compound, filler, line, main_function, payout, price, settle, statement, total,
-  worker_functions,
+  bill, calling_main, compound, filler, line, main_function, open, payout, price, quote, settle,
+  statement, total, without_marks, without_row, worker_functions,
 }
 import ./tables { InlinedCall, Row }
 
@@ -1274,10 +1274,6 @@ test "a held thread stays on its calling line while its breakpoints are off" {
 
 fn debugging(function: Function) -> Controller { Controller.new([calling_main(), function]) }
 
-fn without_row(function: Function, start: Position) -> Function {
-  Function { ..function, rows: function.rows.filter(row => row.start != start) }
-}
-
 // Has thread 1 come to each of these positions in turn, in a call from `main`. Returns the first
 // stop that's shown, with its position.
 fn Controller.runs_through(edit self, positions: [Position]) -> (Position, Next)? {
@@ -1330,8 +1326,7 @@ test "step over goes through a statement's marked calls, even if one directly fo
 }
 
 test "step over stops on the line of a call that isn't marked" {
-  inlined_calls = total().inlined_calls.map(call => InlinedCall { ..call, is_mid_statement: false })
-  var debugger = debugging(Function { ..total(), inlined_calls })
+  var debugger = debugging(without_marks(total()))
   _ = debugger.step(1, :over, [310, 205])
   expect debugger.runs_through([320, 330, 340, 350]) == (320, finished("total", 4))
 }
@@ -1550,4 +1545,80 @@ test "an error that came with a handler is taken next, unless that handler is sh
   } else {
     expect debugger.stop(1, :error, stack).next is :show(notice) and notice.reason is :error
   }
+}
+
+test "step into finishes in a marked call, short of an unmarked one that opens it" {
+  var debugger = debugging(bill())
+  _ = debugger.step(1, :into, [310, 205])
+  expect debugger.runs_through([320]) == (320, finished("fee", 13))
+  expect debugger.step(1, :into, [320, 205]) == orders(finished("round", 18))
+  _ = debugger.step(1, :out, [320, 205])
+  expect debugger.runs_through([330, 340]) == (330, finished("fee", 14))
+}
+
+test "a breakpoint in a marked call holds another thread, and cuts short the followed one's step" {
+  var debugger = debugging(bill())
+  (id, patches) = debugger.set_breakpoint(line(13), :always)
+  expect patches == Patches { plant: [320], lift: [] }
+  debugger.follow(1)
+  expect debugger.step(1, :over, [310, 205]).next == resume_all
+  expect debugger.reaches(2, 320) == :resume_all_but([2])
+  expect debugger.held_hits() == [held(2, [id], "fee", 13)]
+  expect debugger.reaches(1, 320) == cut_short(1, :breakpoints([id]), "fee", 13)
+  expect debugger.hits(id) == 2 and debugger.held_hits() == [held(2, [id], "fee", 13)]
+}
+
+test "step into finishes in a marked call that the callee's prologue makes" {
+  var debugger = debugging(open())
+  expect debugger.step(1, :into, [200]).next == :run_one(1)
+  expect debugger.stop(1, :ran_one, [201]).next == resume_all
+  expect debugger.reaches(1, 300) == :run_one(1)
+  expect debugger.runs_through([301, 310]) == (310, finished("fee", 13))
+  _ = debugger.step(1, :out, [310, 205])
+  expect debugger.runs_through([320]) == (320, finished("open", 2))
+}
+
+test "a thread whose step is canceled where it began hits a breakpoint that's then set there" {
+  var debugger = worker_pool()
+  _ = debugger.step(1, :over, [100, 205])
+  expect debugger.stop(1, :paused, [100, 205]).next == cut_short(1, :paused, "price", 21)
+  id = debugger.break_at(21)
+  expect debugger.resume() == orders(resume_all)
+  expect debugger.reaches(1, 100) == shown(1, :breakpoints([id]), "price", 21)
+  expect debugger.hits(id) == 1
+}
+
+// Leaves thread 1 blocked at a trap of thread 2's step, on a line of `quote` that opens with two
+// calls. Returns a breakpoint that's then set in the outer call.
+fn blocked_on_calling_line() -> (Controller, BreakpointId) {
+  var debugger = debugging(quote())
+  _ = debugger.step(1, :over, [300, 205])
+  expect debugger.runs_through([320]) == (320, finished("quote", 3))
+  expect debugger.step(2, :over, [300, 205]).next == :run_one(1)
+  expect debugger.stop(1, :blocked, [320, 205]).next == resume_all
+  expect debugger.stop(2, :paused, [301, 205]).next == cut_short(2, :paused, "quote", 2)
+  expect debugger.place(1, 320) == Place { function: "round", line: line(18) }
+  id = debugger.break_at(13)
+  (debugger, id)
+}
+
+test "a thread that was blocked at a step's trap is shown further out, for a new breakpoint there" {
+  var (debugger, id) = blocked_on_calling_line()
+  expect debugger.resume() == orders(shown(1, :breakpoints([id]), "fee", 13))
+  expect debugger.hits(id) == 1
+}
+
+test "a thread that was blocked at a step's trap is held further out, for a new breakpoint there" {
+  var (debugger, id) = blocked_on_calling_line()
+  debugger.follow(2)
+  expect debugger.resume() == orders(:resume_all_but([1]))
+  expect debugger.held_hits() == [held(1, [id], "fee", 13)] and debugger.hits(id) == 1
+}
+
+test "a breakpoint at a handler in an inlined call is the reason that an unwound step is shown" {
+  var debugger = auditing()
+  id = debugger.break_at(15)
+  _ = debugger.step(1, :over, [100, 325, 205])
+  expect debugger.stop(1, :caught, [310, 205]).next == cut_short(1, :breakpoints([id]), "fee", 15)
+  expect debugger.hits(id) == 1
 }
