@@ -2,21 +2,8 @@
 
 part of stepper
 
-// Tells whether a breakpoint that's on is at a position.
-spec fn Controller.has_breakpoint(self, position: Position) -> Bool {
-  any breakpoint in @breakpoints { breakpoint.is_on and breakpoint.sites.has(position) }
-}
-
-spec fn Controller.has_id(self, id: BreakpointId) -> Bool {
-  any breakpoint in @breakpoints { breakpoint.id == id }
-}
-
 spec fn Controller.step_needs(self, position: Position) -> Bool {
   @stepping is some(stepping) and stepping.step.needs(@tables, position)
-}
-
-spec fn Controller.has_only_users_traps(self) -> Bool {
-  every position: Position { @traps.planted.has(position) == @has_breakpoint(position) }
 }
 
 // Returns where the host last said that a thread was, if its arrival there has been counted and it
@@ -173,15 +160,6 @@ spec fn Controller.full_count(self, breakpoint: Breakpoint) -> Int {
 spec fn Controller.keeps_counts(self, before: Controller) -> Bool {
   @breakpoints.size == before.breakpoints.size and every index, was in before.breakpoints {
     @full_count(@breakpoints[index]) == before.full_count(was)
-  }
-}
-
-// Tells whether each breakpoint that was off, or is now, has the count that it had.
-spec fn counts_only_while_on(before: [Breakpoint], after: [Breakpoint]) -> Bool {
-  every was in before {
-    every now in after {
-      if now.id == was.id and not (was.is_on and now.is_on) { now.hits == was.hits }
-    }
   }
 }
 
