@@ -50,7 +50,7 @@ export fn Controller.remove_breakpoint(edit self, id: BreakpointId) -> Patches f
   claim if succeeds { has_dropped(old @held, @held, id) }
 
   if @mode is not :paused { fail :not_paused }
-  index = @breakpoints.find_where(each => each.id == id) else fail :unknown_breakpoint
+  index = @index_of(id)
 
   drop_breakpoint(edit @held, id)
   removed = @breakpoints.remove(index)
@@ -83,7 +83,7 @@ export fn Controller.switch_breakpoint(edit self, id: BreakpointId, is_on: Bool)
   }
 
   if @mode is not :paused { fail :not_paused }
-  index = @breakpoints.find_where(each => each.id == id) else fail :unknown_breakpoint
+  index = @index_of(id)
 
   @breakpoints[index].is_on = is_on
   sites = @breakpoints[index].sites.keys()
@@ -98,8 +98,7 @@ export fn Controller.hits(self, id: BreakpointId) -> u64 fails Refusal {
     if each.id == id { succeeds and result == each.hits }
   }
 
-  breakpoint = @breakpoints.first_where(each => each.id == id) else fail :unknown_breakpoint
-  breakpoint.hits
+  @breakpoints[@index_of(id)].hits
 }
 
 // Tells whether a breakpoint is switched on, as a new one is.
@@ -109,8 +108,11 @@ export fn Controller.is_on(self, id: BreakpointId) -> Bool fails Refusal {
     if each.id == id { succeeds and result == each.is_on }
   }
 
-  breakpoint = @breakpoints.first_where(each => each.id == id) else fail :unknown_breakpoint
-  breakpoint.is_on
+  @breakpoints[@index_of(id)].is_on
+}
+
+fn Controller.index_of(self, id: BreakpointId) -> Size fails Refusal {
+  @breakpoints.find_where(each => each.id == id) else fail :unknown_breakpoint
 }
 
 // Returns the positions where none of the breakpoints can be hit.
