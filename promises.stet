@@ -6,16 +6,6 @@ spec fn Controller.step_needs(self, position: Position) -> Bool {
   @stepping is some(stepping) and stepping.step.needs(@tables, position)
 }
 
-// Returns where the host last said that a thread was, if its arrival there has been counted and it
-// can't have moved since. `follows_threads` is what makes it so.
-spec fn Controller.counted_at(self, thread: Thread) -> Position? { @visits.get(thread)?.position }
-
-// Tells whether a step has ended where a thread stands, or a breakpoint has counted it there.
-// `follows_threads` is what makes it so.
-spec fn Controller.has_stopped(self, thread: Thread) -> Bool {
-  @visits.get(thread) is some(visit) and visit.has_stopped
-}
-
 // Tells whether the host was last told to do this.
 spec fn Controller.has_ordered(self, next: Next) -> Bool {
   match next {
@@ -38,147 +28,6 @@ spec fn Controller.expects(self, stop: Stop) -> Bool {
     }
   }
 }
-
-// Returns where a thread stands counted after its stop, from what the host has said alone.
-spec fn Controller.counted_after(self, stop: Stop) -> Position? {
-  if @held.has(stop.thread) and stop.cause is not :exited { return @counted_at(stop.thread) }
-
-  position = stop.stack.first()
-  match stop.cause {
-    :trap | :caught => position
-    :ran_one | :exited => none
-    :blocked | :paused | :error => if @counted_at(stop.thread) == position {
-      position
-    } else {
-      none
-    }
-  }
-}
-
-// Tells whether a thread has stopped where it stands after its stop. Meeting a step's trap isn't
-// stopping, unless that step ends there or a breakpoint counts the thread.
-spec fn Controller.has_stopped_after(self, stop: Stop) -> Bool {
-  position = @arrival(stop) else return @has_stopped(stop.thread)
-  @has_breakpoint(position) or @reaches_end(stop)
-}
-
-// Tells whether just the right part of knowing where a thread stands is left, once these orders are
-// given. When all threads resume, any that isn't held may move unless a planted trap holds it back.
-// When a stop is shown, one that hasn't stopped is left to arrive anew.
-spec fn Controller.still_knows(
-  self,
-  orders: Orders,
-  thread: Thread,
-  known: Position?,
-  has_stopped: Bool,
-) -> Bool {
-  is_kept = known is some(position) and match orders.next {
-    :resume_all_but(_) => @held.has(thread) or @traps.planted.has(position)
-    :run_one(_) => true
-    :show(_) => has_stopped
-  }
-
-  if is_kept {
-    @counted_at(thread) == known and @has_stopped(thread) == has_stopped
-  } else {
-    @counted_at(thread) is none
-  }
-}
-
-// Tells whether a call has left every thread where it was.
-spec fn Controller.keeps_threads(self, orders: Orders, before: Controller) -> Bool {
-  every each: Thread {
-    @still_knows(orders, each, before.counted_at(each), before.has_stopped(each))
-  }
-}
-
-// Tells whether a call has placed one thread at `position`, and left the others where they were.
-spec fn Controller.follows_threads(
-  self,
-  orders: Orders,
-  before: Controller,
-  thread: Thread,
-  position: Position?,
-  has_stopped: Bool,
-) -> Bool {
-  @still_knows(orders, thread, position, has_stopped) and every each: Thread {
-    each == thread or @still_knows(orders, each, before.counted_at(each), before.has_stopped(each))
-  }
-}
-
-// Tells whether all is still known of the threads that have stopped, and nothing of any other.
-spec fn Controller.keeps_only_stopped(self, before: Controller) -> Bool {
-  every each: Thread {
-    @visits.get(each) == if before.has_stopped(each) { before.visits.get(each) } else { none }
-  }
-}
-
-// Returns where a stop brings its thread anew. A thread that reports the trap that has been holding
-// it back hasn't arrived again, but one that comes to a handler has run to get there.
-spec fn Controller.arrival(self, stop: Stop) -> Position? {
-  is_new = stop.cause is :caught
-    or (stop.cause is :trap and @counted_at(stop.thread) != stop.stack.first())
-  if is_new { stop.stack.first() } else { none }
-}
-
-// Tells whether the only hits that came due are those that `reason` gives, which are all that are
-// due in the call that the thread is shown in, and only the breakpoints' counts have changed.
-spec fn Controller.gives_due_hits(
-  self,
-  thread: Thread,
-  reason: Reason?,
-  before: [Breakpoint],
-) -> Bool {
-  some(:breakpoints(ids)) = reason else return has_shown_due_hits(before, @breakpoints, none)
-  visit = @visits.get(thread) else return false
-  shown = Arrival { position: visit.position, first: visit.scope, last: visit.scope }
-  has_shown_due_hits(before, @breakpoints, shown)
-    and ids == due_ids(@breakpoints, shown)
-    and not ids.is_empty()
-}
-
-// Tells whether orders show just the hits that came due in the call that made them.
-spec fn Controller.shows_due_hits(self, orders: Orders, before: Controller) -> Bool {
-  :show(notice) = orders.next else return has_shown_due_hits(before.breakpoints, @breakpoints, none)
-  @gives_due_hits(notice.thread, notice.reason, before.breakpoints)
-}
-
-// Returns the way that a stop has brought its thread anew, up to the call that it's now shown in.
-spec fn Controller.way_in(self, thread: Thread, arrival: Position?) -> Arrival? {
-  position = try arrival
-  Arrival { position, first: 0, last: @scope(thread, position) }
-}
-
-// Returns a breakpoint's count as it will be once every thread has hit it where it stands.
-spec fn Controller.full_count(self, breakpoint: Breakpoint) -> Int {
-  breakpoint.hits
-    + @visits.values().count(visit => breakpoint.lies_ahead(visit.position, visit.counted_to))
-}
-
-// Tells whether the only hits are those that threads had yet to make, and none of those has been
-// lost or made twice.
-spec fn Controller.keeps_counts(self, before: Controller) -> Bool {
-  @breakpoints.size == before.breakpoints.size and every index, was in before.breakpoints {
-    @full_count(@breakpoints[index]) == before.full_count(was)
-  }
-}
-
-// Tells whether a thread has stopped on a calling line, with a breakpoint still to hit in that
-// call.
-spec fn Controller.is_short_of(self, thread: Thread, breakpoint: Breakpoint) -> Bool {
-  @visits.get(thread) is some(visit) and breakpoint.lies_ahead(visit.position, visit.counted_to)
-}
-
-spec fn Controller.has_caught_up(self, thread: Thread) -> Bool {
-  every breakpoint in @breakpoints { not @is_short_of(thread, breakpoint) }
-}
-
-// Tells whether every thread that isn't held has hit all of the breakpoints where it stands.
-spec fn Controller.is_ready_to_run(self) -> Bool {
-  every thread: Thread { @held.has(thread) or @has_caught_up(thread) }
-}
-
-spec fn Controller.leaves_no_hit_behind(self) -> Bool { @mode is :paused or @is_ready_to_run() }
 
 // What all orders promise, given the controller as it was before the call that made them.
 spec fn Controller.stands_by(self, orders: Orders, before: Controller) -> Bool {
@@ -289,22 +138,6 @@ spec fn Controller.may_end(self, stepping: Stepping, stop: Stop, notice: Notice)
   stop.thread == stepping.thread
     and not is_too_deep
     and if must_leave { step.is_left(@tables, position, stop.stack.size) }
-}
-
-spec fn ids_in(reason: Reason?) -> [BreakpointId] {
-  if reason is some(:breakpoints(ids)) { ids } else { [] }
-}
-
-spec fn shown_ids(next: Next) -> [BreakpointId] {
-  if next is :show(notice) { ids_in(notice.reason) } else { [] }
-}
-
-// Tells whether any breakpoints that a reason gives are just those that are due in a thread's call.
-spec fn Controller.names_due_hits(self, thread: Thread, reason: Reason?) -> Bool {
-  some(:breakpoints(ids)) = reason else return true
-  visit = @visits.get(thread) else return false
-  shown = Arrival { position: visit.position, first: visit.scope, last: visit.scope }
-  ids == due_ids(@breakpoints, shown) and not ids.is_empty()
 }
 
 spec fn Stop.ended_thread(self) -> Thread? {

@@ -1,0 +1,132 @@
+// Where each thread stands, and which of the breakpoints there it has hit.
+
+part of stepper
+
+// Where a thread stands. Its arrival there has been counted, so it has to get past any trap at that
+// position before it runs freely.
+data Visit {
+  position: Position,
+  // The call that it's shown in.
+  scope: Scope,
+  // It has yet to hit any breakpoints here that are further in than this call. That's the one that
+  // it's shown in, unless it has tried its instruction for a step's trap.
+  counted_to: Scope,
+  // True if a step has ended here, or a breakpoint has counted it. Otherwise it's only passing, and
+  // the visit is forgotten at the next pause, so that it hits any breakpoint that's then set here.
+  has_stopped: Bool,
+  // True if it couldn't pass the trap alone. It stays behind the trap while the others run, and
+  // tries again when it next reports it.
+  is_blocked: Bool = false,
+}
+
+// Returns where the developer sees a paused thread, given the position of its next instruction.
+// That's none in code without source lines.
+export fn Controller.place(self, thread: Thread, position: Position) -> Place? {
+  code = try @tables.code_at(position)
+  code.place(position, @scope(thread, position))
+}
+
+// Returns the scope that the developer sees a thread in.
+fn Controller.scope(self, thread: Thread, position: Position) -> Scope {
+  if @is_visiting(thread, position) {
+    @visits[thread].scope
+  } else {
+    @tables.innermost_scope(position)
+  }
+}
+
+fn Controller.is_visiting(self, thread: Thread, position: Position) -> Bool {
+  @visits.get(thread)?.position == position
+}
+
+// Brings a thread to a position, as far in as the scope `last`, unless breakpoints are due first.
+fn Controller.count_visit(edit self, thread: Thread, position: Position, last: Scope) -> Reason? {
+  proved require @mode is not :paused and not @held.has(thread)
+  claim has_come_due(old @breakpoints, @breakpoints, ids_in(result))
+  claim @gives_due_hits(thread, result, old @breakpoints) and result is none | some(:breakpoints(_))
+  claim @counted_at(thread) == position and @has_stopped(thread) == @has_breakpoint(position)
+  claim @visits[thread].scope <= last and (result is not none or @visits[thread].scope == last)
+  claim @visits[thread].counted_to == @visits[thread].scope
+  claim every other: Thread {
+    other == thread or @visits.get(other) == (old @visits).get(other)
+  }
+
+  claim has_counted(old @breakpoints, @breakpoints, @way_in(thread, position))
+  claim every index, was in old @breakpoints {
+    @full_count(@breakpoints[index])
+      == (old self).full_count(was)
+        + Int(was.is_on and was.sites.has(position))
+        - Int((old self).is_short_of(thread, was))
+  }
+
+  due = @count(Arrival { position, first: 0, last })
+  scope = due?.scope else last
+  has_stopped = @traps.user.has(position)
+  @visits[thread] = Visit { position, scope, counted_to: scope, has_stopped }
+  :breakpoints(try due?.ids)
+}
+
+// Takes a thread further in where it stands, as far as `last`, unless breakpoints are due first.
+fn Controller.enter(edit self, thread: Thread, last: Scope) -> Reason? {
+  proved require @visits.has(thread) and @visits[thread].counted_to < last and not @held.has(thread)
+  claim has_come_due(old @breakpoints, @breakpoints, ids_in(result))
+  claim @gives_due_hits(thread, result, old @breakpoints) and result is none | some(:breakpoints(_))
+  claim @keeps_counts(old self)
+  claim @counted_at(thread) == (old self).counted_at(thread)
+  claim @has_stopped(thread) == (old self).has_stopped(thread)
+  claim (old @visits)[thread].counted_to < @visits[thread].scope <= last
+  claim result is not none or @visits[thread].scope == last
+  claim @visits[thread].counted_to == @visits[thread].scope
+  claim every other: Thread {
+    other == thread or @visits.get(other) == (old @visits).get(other)
+  }
+
+  visit = @visits[thread]
+  due = @count(Arrival { position: visit.position, first: visit.counted_to + 1, last })
+  scope = due?.scope else last
+  @visits[thread] = Visit { ..visit, scope, counted_to: scope }
+  :breakpoints(try due?.ids)
+}
+
+fn Controller.count(edit self, arrival: Arrival) -> Due? {
+  if @traps.user.has(arrival.position) { count_hit(edit @breakpoints, arrival) } else { none }
+}
+
+// Has a thread that's on a calling line hit any breakpoints in the inlined calls that begin there.
+fn Controller.catch_up(edit self, thread: Thread) -> Reason? {
+  proved require not @held.has(thread)
+  claim has_come_due(old @breakpoints, @breakpoints, ids_in(result))
+  claim @gives_due_hits(thread, result, old @breakpoints) and result is none | some(:breakpoints(_))
+  claim @keeps_counts(old self)
+    and if result is none { @has_caught_up(thread) } else { @has_stopped(thread) }
+  claim @counted_at(thread) == (old self).counted_at(thread)
+  claim @has_stopped(thread) == (old self).has_stopped(thread)
+  claim every other: Thread {
+    other == thread or @visits.get(other) == (old @visits).get(other)
+  }
+
+  visit = @visits[thread]
+  has_more = @breakpoints.any(
+    each => each.scope_at(visit.position) is some(scope) and scope > visit.counted_to
+  )
+  if has_more { @enter(thread, @tables.innermost_scope(visit.position)) } else { none }
+}
+
+// Takes a thread that has tried its instruction into the call that the instruction came from. It
+// has no hit to make on the way, since every thread catches up before any runs.
+fn Controller.reach_innermost(edit self, thread: Thread) {
+  proved require @visits.has(thread) and not @held.has(thread)
+
+  edit visit = @visits[thread]
+  visit.scope = @tables.innermost_scope(visit.position)
+
+  // A step's trap alone mustn't make it miss a breakpoint that's later set in that call.
+  if @traps.user.has(visit.position) { visit.counted_to = visit.scope }
+}
+
+// Leaves each thread that hasn't stopped where it stands to arrive there anew.
+fn Controller.forget_passing(edit self) {
+  claim @keeps_only_stopped(old self) and @keeps_counts(old self)
+
+  @visits.retain((_, visit) => visit.has_stopped)
+}

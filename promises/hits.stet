@@ -1,0 +1,78 @@
+// Terms for the claims that each hit is counted once, and is shown if it's due.
+
+part of stepper
+
+// Returns the way that a stop has brought its thread anew, up to the call that it's now shown in.
+spec fn Controller.way_in(self, thread: Thread, arrival: Position?) -> Arrival? {
+  position = try arrival
+  Arrival { position, first: 0, last: @scope(thread, position) }
+}
+
+// Tells whether a thread has stopped on a calling line, with a breakpoint still to hit in that
+// call.
+spec fn Controller.is_short_of(self, thread: Thread, breakpoint: Breakpoint) -> Bool {
+  @visits.get(thread) is some(visit) and breakpoint.lies_ahead(visit.position, visit.counted_to)
+}
+
+spec fn Controller.has_caught_up(self, thread: Thread) -> Bool {
+  every breakpoint in @breakpoints { not @is_short_of(thread, breakpoint) }
+}
+
+// Tells whether every thread that isn't held has hit all of the breakpoints where it stands.
+spec fn Controller.is_ready_to_run(self) -> Bool {
+  every thread: Thread { @held.has(thread) or @has_caught_up(thread) }
+}
+
+spec fn Controller.leaves_no_hit_behind(self) -> Bool { @mode is :paused or @is_ready_to_run() }
+
+// Returns a breakpoint's count as it will be once every thread has hit it where it stands.
+spec fn Controller.full_count(self, breakpoint: Breakpoint) -> Int {
+  breakpoint.hits
+    + @visits.values().count(visit => breakpoint.lies_ahead(visit.position, visit.counted_to))
+}
+
+// Tells whether the only hits are those that threads had yet to make, and none of those has been
+// lost or made twice.
+spec fn Controller.keeps_counts(self, before: Controller) -> Bool {
+  @breakpoints.size == before.breakpoints.size and every index, was in before.breakpoints {
+    @full_count(@breakpoints[index]) == before.full_count(was)
+  }
+}
+
+spec fn ids_in(reason: Reason?) -> [BreakpointId] {
+  if reason is some(:breakpoints(ids)) { ids } else { [] }
+}
+
+spec fn shown_ids(next: Next) -> [BreakpointId] {
+  if next is :show(notice) { ids_in(notice.reason) } else { [] }
+}
+
+// Tells whether any breakpoints that a reason gives are just those that are due in a thread's call.
+spec fn Controller.names_due_hits(self, thread: Thread, reason: Reason?) -> Bool {
+  some(:breakpoints(ids)) = reason else return true
+  visit = @visits.get(thread) else return false
+  shown = Arrival { position: visit.position, first: visit.scope, last: visit.scope }
+  ids == due_ids(@breakpoints, shown) and not ids.is_empty()
+}
+
+// Tells whether the only hits that came due are those that `reason` gives, which are all that are
+// due in the call that the thread is shown in, and only the breakpoints' counts have changed.
+spec fn Controller.gives_due_hits(
+  self,
+  thread: Thread,
+  reason: Reason?,
+  before: [Breakpoint],
+) -> Bool {
+  some(:breakpoints(ids)) = reason else return has_shown_due_hits(before, @breakpoints, none)
+  visit = @visits.get(thread) else return false
+  shown = Arrival { position: visit.position, first: visit.scope, last: visit.scope }
+  has_shown_due_hits(before, @breakpoints, shown)
+    and ids == due_ids(@breakpoints, shown)
+    and not ids.is_empty()
+}
+
+// Tells whether orders show just the hits that came due in the call that made them.
+spec fn Controller.shows_due_hits(self, orders: Orders, before: Controller) -> Bool {
+  :show(notice) = orders.next else return has_shown_due_hits(before.breakpoints, @breakpoints, none)
+  @gives_due_hits(notice.thread, notice.reason, before.breakpoints)
+}
