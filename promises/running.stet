@@ -1,4 +1,4 @@
-// The terms that the controller's claims are stated in. None of this is ever built.
+// Terms for the claims about the orders that a host is given.
 
 part of stepper
 
