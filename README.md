@@ -117,7 +117,7 @@ The library can't tell when one of these is broken. Breaking one, or leaving a t
 
 ## What's proved
 
-These hold for any tables and any order of calls, as long as the call doesn't panic. The proofs take it that the host makes its patches, follows its orders and reports every stop truly. Their terms are in [promises.stet](promises.stet) and [endings.stet](endings.stet).
+These hold for any tables and any order of calls, as long as the call doesn't panic. The proofs take it that the host makes its patches, follows its orders and reports every stop truly. Their terms are in [promises/](promises) and [endings.stet](endings.stet).
 
 A hit is *due* if its breakpoint's rule asks to show it. A thread is *on a calling line* if it stands at the start of an inlined call, and is still shown in the caller.
 

@@ -106,6 +106,15 @@ pub spec fn has_same_rules(before: [Breakpoint], after: [Breakpoint]) -> Bool {
   }
 }
 
+// Tells whether each breakpoint that was off, or is now, has the count that it had.
+pub spec fn counts_only_while_on(before: [Breakpoint], after: [Breakpoint]) -> Bool {
+  every was in before {
+    every now in after {
+      if now.id == was.id and not (was.is_on and now.is_on) { now.hits == was.hits }
+    }
+  }
+}
+
 // Returns how many of a breakpoint's first hits a rule asks for.
 pub spec fn HitRule.due_among(self, hits: Int) -> Int {
   decreases hits

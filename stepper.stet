@@ -3,21 +3,27 @@
 // The host pauses every thread whenever one of them stops, reports that stop, and follows the
 // orders that come back.
 
-part controller/messages, controller/reports, controller/running
+// The controller's code, by subject.
+part controller/messages
 part controller/breakpoint_calls
-part controller/holding
 part controller/visits
 part controller/stepping
-part promises/breakpoints, promises/running
-part promises/holding
+part controller/holding
+part controller/reports
+part controller/running
+
+// The terms that its claims are stated in, by subject. None of these is ever built.
+part promises/breakpoints
 part promises/visits
 part promises/hits
 part promises/stepping
+part promises/holding
 part promises/reports
+part promises/running
 
 import ./breakpoints {
-  Arrival, Breakpoint, BreakpointId, Due, HitRule, count_hit, due_ids, has_come_due, has_counted,
-  has_same_rules, has_shown_due_hits,
+  Arrival, Breakpoint, BreakpointId, Due, HitRule, count_hit, counts_only_while_on, due_ids,
+  has_come_due, has_counted, has_same_rules, has_shown_due_hits,
 }
 import ./steps { Step, StepKind, begins_statement_at, has_nowhere_to_end }
 import ./tables { BadTable, Function, Line, Place, Position, Scope, Tables }

@@ -14,12 +14,3 @@ spec fn Controller.has_breakpoint(self, position: Position) -> Bool {
 spec fn Controller.has_only_users_traps(self) -> Bool {
   every position: Position { @traps.planted.has(position) == @has_breakpoint(position) }
 }
-
-// Tells whether each breakpoint that was off, or is now, has the count that it had.
-spec fn counts_only_while_on(before: [Breakpoint], after: [Breakpoint]) -> Bool {
-  every was in before {
-    every now in after {
-      if now.id == was.id and not (was.is_on and now.is_on) { now.hits == was.hits }
-    }
-  }
-}
