@@ -47,10 +47,10 @@ fn Breakpoint.scope_in(self, arrival: Arrival) -> Scope? {
   if arrival.first <= scope <= arrival.last { scope } else { none }
 }
 
-// Tells whether a breakpoint is on, and in an inlined call that a thread has yet to reach, if the
-// thread is shown in `scope` at a position.
-pub spec fn Breakpoint.lies_ahead(self, position: Position, scope: Scope) -> Bool {
-  @is_on and @sites.get(position) is some(own) and own > scope
+// Tells whether a breakpoint is on, and has yet to be hit by a thread at a position that has only
+// made its hits there as far in as the call `reached`.
+pub spec fn Breakpoint.lies_ahead(self, position: Position, reached: Scope) -> Bool {
+  @is_on and @sites.get(position) is some(own) and own > reached
 }
 
 // Tells whether a breakpoint is on, and lies in an arrival's way. None means no arrival.

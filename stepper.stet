@@ -74,7 +74,7 @@ pub type Controller {
   claim every _, visit in @visits {
     visit.counted_to == visit.scope or visit.scope == @tables.innermost_scope(visit.position)
   }
-  claim every thread, ids in @held { @stands_at(thread, ids) }
+  claim every thread, ids in @held { @has_stopped_at(thread, ids) }
   claim if @stepping is some(stepping) { not @is_bystander(stepping.thread) }
   // No thread runs while a breakpoint where it stands has yet to count it.
   claim every pub method {

@@ -10,7 +10,13 @@ export fn Controller.report(edit self, stop: Stop) -> Orders fails Refusal {
   claim if fails { identical(self, old self) } else { @stands_by(result, old self) }
   claim if succeeds {
     has_stopped = (old self).has_stopped_after(stop)
-    @follows_threads(result, old self, stop.thread, (old self).counted_after(stop), has_stopped)
+    @places_thread(
+      result,
+      old self,
+      stop.thread,
+      (old self).known_position_after(stop),
+      has_stopped,
+    )
   }
 
   // A hit that's due is held if another thread is being followed, and is otherwise shown.
@@ -116,11 +122,11 @@ fn Controller.allows(self, stop: Stop) -> Bool {
 fn Controller.record(edit self, stop: Stop) -> Reason? {
   proved require @expects(stop)
   claim every each: Thread {
-    @counted_at(each)
+    @known_position(each)
       == if each == stop.thread {
-        (old self).counted_after(stop)
+        (old self).known_position_after(stop)
       } else {
-        (old self).counted_at(each)
+        (old self).known_position(each)
       }
   }
 

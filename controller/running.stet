@@ -16,7 +16,7 @@ export fn Controller.resume(edit self) -> Orders fails Refusal {
   }
 
   claim if succeeds { @keeps_counts(old self) }
-  claim if succeeds { @keeps_threads(result, old self) }
+  claim if succeeds { @keeps_places(result, old self) }
 
   if @mode is not :paused { fail :not_paused }
   if @held_to_show(none) is some(thread) { @show_held(thread) } else { @go_on() }
@@ -28,7 +28,7 @@ export fn Controller.resume(edit self) -> Orders fails Refusal {
 fn Controller.go_on(edit self) -> Orders {
   claim @stands_by(result, old self) and @shows_or_holds_due_hits(result, old self)
   claim @keeps_counts(old self) and @leaves_no_hit_behind()
-  claim @keeps_threads(result, old self)
+  claim @keeps_places(result, old self)
 
   claim if result.next is :show(notice) {
     notice.reason is :breakpoints(_) and notice.step_cut_short == (old @stepping is not none)
@@ -44,7 +44,7 @@ fn Controller.go_on(edit self) -> Orders {
       or has_shown_due_hits(old @breakpoints, @breakpoints, none)
     invariant has_same_rules(old @breakpoints, @breakpoints)
     invariant every each: Thread {
-      @counted_at(each) == (old self).counted_at(each)
+      @known_position(each) == (old self).known_position(each)
         and @has_stopped(each) == (old self).has_stopped(each)
     }
 
@@ -56,7 +56,7 @@ fn Controller.go_on(edit self) -> Orders {
       // Only a thread that has stopped has a hit to make, so the pause doesn't forget this one.
       prove @has_stopped(thread)
       prove every each: Thread {
-        @counted_at(each) == (old self).counted_at(each)
+        @known_position(each) == (old self).known_position(each)
           and @has_stopped(each) == (old self).has_stopped(each)
       }
 
@@ -77,7 +77,7 @@ fn Controller.run_on(edit self) -> Orders {
     if @visits.has(thread) or @held.has(thread) { @visits.get(thread) == (old @visits).get(thread) }
   }
 
-  claim @keeps_threads(result, old self)
+  claim @keeps_places(result, old self)
 
   if @next_to_pass() is some((thread, position)) {
     @mode = :running_one(thread)

@@ -14,13 +14,13 @@ export fn Controller.step(edit self, thread: Thread, kind: StepKind, stack: [Pos
   claim if succeeds { @delivers_hits(result, old self, thread) }
   claim if succeeds and shows_held_hit { result.next is :show(notice) and notice.step_cut_short }
   claim if succeeds and not shows_held_hit {
-    has_stopped = (old self).counted_at(thread) == stack[0] or @has_breakpoint(stack[0])
-    @follows_threads(result, old self, thread, stack[0], has_stopped)
+    has_stopped = (old self).known_position(thread) == stack[0] or @has_breakpoint(stack[0])
+    @places_thread(result, old self, thread, stack[0], has_stopped)
   }
 
   // As for a resume, but a thread that was paused just before this position arrives there too.
   claim if succeeds and not shows_held_hit {
-    is_new = (old self).counted_at(thread) != stack[0]
+    is_new = (old self).known_position(thread) != stack[0]
     every index, was in old @breakpoints {
       arrives = is_new and was.is_on and was.sites.has(stack[0])
       has_left = is_new and (old self).is_short_of(thread, was)

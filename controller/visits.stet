@@ -44,7 +44,7 @@ fn Controller.count_visit(edit self, thread: Thread, position: Position, last: S
   proved require @mode is not :paused and not @held.has(thread)
   claim has_come_due(old @breakpoints, @breakpoints, ids_in(result))
   claim @gives_due_hits(thread, result, old @breakpoints) and result is none | some(:breakpoints(_))
-  claim @counted_at(thread) == position and @has_stopped(thread) == @has_breakpoint(position)
+  claim @known_position(thread) == position and @has_stopped(thread) == @has_breakpoint(position)
   claim @visits[thread].scope <= last and (result is not none or @visits[thread].scope == last)
   claim @visits[thread].counted_to == @visits[thread].scope
   claim every other: Thread {
@@ -72,7 +72,7 @@ fn Controller.enter(edit self, thread: Thread, last: Scope) -> Reason? {
   claim has_come_due(old @breakpoints, @breakpoints, ids_in(result))
   claim @gives_due_hits(thread, result, old @breakpoints) and result is none | some(:breakpoints(_))
   claim @keeps_counts(old self)
-  claim @counted_at(thread) == (old self).counted_at(thread)
+  claim @known_position(thread) == (old self).known_position(thread)
   claim @has_stopped(thread) == (old self).has_stopped(thread)
   claim (old @visits)[thread].counted_to < @visits[thread].scope <= last
   claim result is not none or @visits[thread].scope == last
@@ -99,7 +99,7 @@ fn Controller.catch_up(edit self, thread: Thread) -> Reason? {
   claim @gives_due_hits(thread, result, old @breakpoints) and result is none | some(:breakpoints(_))
   claim @keeps_counts(old self)
     and if result is none { @has_caught_up(thread) } else { @has_stopped(thread) }
-  claim @counted_at(thread) == (old self).counted_at(thread)
+  claim @known_position(thread) == (old self).known_position(thread)
   claim @has_stopped(thread) == (old self).has_stopped(thread)
   claim every other: Thread {
     other == thread or @visits.get(other) == (old @visits).get(other)

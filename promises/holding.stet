@@ -9,7 +9,7 @@ spec fn Controller.is_bystander(self, thread: Thread) -> Bool {
 
 // Tells whether these are some of the breakpoints of the call that a thread is shown in, at the
 // position where it stands.
-spec fn Controller.stands_at(self, thread: Thread, ids: [BreakpointId]) -> Bool {
+spec fn Controller.has_stopped_at(self, thread: Thread, ids: [BreakpointId]) -> Bool {
   visit = @visits.get(thread) else return false
   visit.has_stopped and not ids.is_empty() and every id in ids {
     any each in @breakpoints {
@@ -19,7 +19,7 @@ spec fn Controller.stands_at(self, thread: Thread, ids: [BreakpointId]) -> Bool 
 }
 
 spec fn Controller.held_place(self, thread: Thread) -> Place? {
-  @place(thread, try @counted_at(thread))
+  @place(thread, try @known_position(thread))
 }
 
 // Tells whether the held hits, but for that of `gone`, are still the first ones, in the same order.

@@ -11,7 +11,7 @@ spec fn Controller.expects(self, stop: Stop) -> Bool {
     :running => stop.cause is :trap | :paused | :error | :caught | :exited
     :running_one(thread) if stop.thread != thread => stop.cause is :paused | :error
     :running_one(thread) => if stop.cause is :trap | :blocked | :paused | :error {
-      @counted_at(thread) == stop.stack[0]
+      @known_position(thread) == stop.stack[0]
     }
   }
 }

@@ -25,8 +25,8 @@ spec fn Controller.stands_by(self, orders: Orders, before: Controller) -> Bool {
         if @has_breakpoint(position) or @step_needs(position) { @traps.planted.has(position) }
       }
 
-      // The only one that's ever missing is where the one thread that runs stands, already counted.
-      :run_one(thread) => @counted_at(thread) is some(passed)
+      // The only one that's ever missing is where the one thread that runs has already arrived.
+      :run_one(thread) => @known_position(thread) is some(passed)
         and not @held.has(thread)
         and not @traps.planted.has(passed)
         and every position: Position {

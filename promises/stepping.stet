@@ -19,7 +19,7 @@ spec fn Controller.shows_tail_call(self, stop: Stop) -> Bool {
   @stepping is some(stepping)
     and stepping.thread == stop.thread
     and stop.cause is :ran_one | :caught
-    and @counted_at(stop.thread) is some(from)
+    and @known_position(stop.thread) is some(from)
     and stepping.step.is_tail_called(@tables, from, stop.stack, stop.cause is :caught)
 }
 

@@ -2,12 +2,14 @@
 
 part of stepper
 
-// Returns where the host last said that a thread was, if its arrival there has been counted and it
-// can't have moved since. `follows_threads` is what makes it so.
-spec fn Controller.counted_at(self, thread: Thread) -> Position? { @visits.get(thread)?.position }
+// Returns where a thread last arrived, if it can't have moved since. It may have stopped there, or
+// only be passing a step's trap. `places_thread` is what makes it so.
+spec fn Controller.known_position(self, thread: Thread) -> Position? {
+  @visits.get(thread)?.position
+}
 
 // Tells whether a step has ended where a thread stands, or a breakpoint has counted it there.
-// `follows_threads` is what makes it so.
+// `places_thread` is what makes it so.
 spec fn Controller.has_stopped(self, thread: Thread) -> Bool {
   @visits.get(thread) is some(visit) and visit.has_stopped
 }
@@ -16,19 +18,19 @@ spec fn Controller.has_stopped(self, thread: Thread) -> Bool {
 // it back hasn't arrived again, but one that comes to a handler has run to get there.
 spec fn Controller.arrival(self, stop: Stop) -> Position? {
   is_new = stop.cause is :caught
-    or (stop.cause is :trap and @counted_at(stop.thread) != stop.stack.first())
+    or (stop.cause is :trap and @known_position(stop.thread) != stop.stack.first())
   if is_new { stop.stack.first() } else { none }
 }
 
-// Returns where a thread stands counted after its stop, from what the host has said alone.
-spec fn Controller.counted_after(self, stop: Stop) -> Position? {
-  if @held.has(stop.thread) and stop.cause is not :exited { return @counted_at(stop.thread) }
+// Returns where a thread is known to stand after its stop, from what the host has said alone.
+spec fn Controller.known_position_after(self, stop: Stop) -> Position? {
+  if @held.has(stop.thread) and stop.cause is not :exited { return @known_position(stop.thread) }
 
   position = stop.stack.first()
   match stop.cause {
     :trap | :caught => position
     :ran_one | :exited => none
-    :blocked | :paused | :error => if @counted_at(stop.thread) == position {
+    :blocked | :paused | :error => if @known_position(stop.thread) == position {
       position
     } else {
       none
@@ -60,21 +62,21 @@ spec fn Controller.still_knows(
   }
 
   if is_kept {
-    @counted_at(thread) == known and @has_stopped(thread) == has_stopped
+    @known_position(thread) == known and @has_stopped(thread) == has_stopped
   } else {
-    @counted_at(thread) is none
+    @known_position(thread) is none
   }
 }
 
 // Tells whether a call has left every thread where it was.
-spec fn Controller.keeps_threads(self, orders: Orders, before: Controller) -> Bool {
+spec fn Controller.keeps_places(self, orders: Orders, before: Controller) -> Bool {
   every each: Thread {
-    @still_knows(orders, each, before.counted_at(each), before.has_stopped(each))
+    @still_knows(orders, each, before.known_position(each), before.has_stopped(each))
   }
 }
 
 // Tells whether a call has placed one thread at `position`, and left the others where they were.
-spec fn Controller.follows_threads(
+spec fn Controller.places_thread(
   self,
   orders: Orders,
   before: Controller,
@@ -83,7 +85,8 @@ spec fn Controller.follows_threads(
   has_stopped: Bool,
 ) -> Bool {
   @still_knows(orders, thread, position, has_stopped) and every each: Thread {
-    each == thread or @still_knows(orders, each, before.counted_at(each), before.has_stopped(each))
+    each == thread
+      or @still_knows(orders, each, before.known_position(each), before.has_stopped(each))
   }
 }
 
