@@ -69,10 +69,7 @@ pub type Controller {
   claim every pub method except [follow, unfollow, report] { @following == old @following }
   // A thread that's only passing has no breakpoint to miss, and can't have one set under it.
   claim every _, visit in @visits {
-    visit.has_stopped or (@mode is not :paused and not @traps.user.has(visit.position))
-  }
-  claim every _, visit in @visits {
-    visit.counted_to == visit.scope or visit.scope == @tables.innermost_scope(visit.position)
+    if visit.standing is :passing { @mode is not :paused and not @traps.user.has(visit.position) }
   }
   claim every thread, ids in @held { @has_stopped_at(thread, ids) }
   claim if @stepping is some(stepping) { not @is_bystander(stepping.thread) }

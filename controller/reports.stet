@@ -65,7 +65,7 @@ export fn Controller.report(edit self, stop: Stop) -> Orders fails Refusal {
   claim if succeeds {
     reason = (old self).reason_for(stop)
     is_finished =
-      reason == :step_finished and @visits.get(stop.thread)?.scope == (old self).ending_scope(stop)
+      reason == :step_finished and @stopped_in(stop.thread) == (old self).ending_scope(stop)
     if result.next is :show(notice) {
       notice.thread == stop.thread
         and (notice.reason == reason or notice.reason is :breakpoints(_))
@@ -78,8 +78,8 @@ export fn Controller.report(edit self, stop: Stop) -> Orders fails Refusal {
   // A step's end is shown in the call where it ends, unless a breakpoint further out comes first.
   claim if succeeds and (old self).ending_scope(stop) is some(end) {
     result.next is :show(notice)
-      and @visits.get(stop.thread) is some(visit)
-      and (visit.scope == end or (visit.scope < end and notice.reason is :breakpoints(_)))
+      and @stopped_in(stop.thread) is some(scope)
+      and (scope == end or (scope < end and notice.reason is :breakpoints(_)))
   }
 
   // A step over or out ends in its own thread, and never in a deeper call. A step out, or one
@@ -130,8 +130,8 @@ fn Controller.record(edit self, stop: Stop) -> Reason? {
       }
   }
 
-  claim every each, visit in @visits {
-    visit.has_stopped
+  claim every each, _ in @visits {
+    @has_stopped(each)
       == if each == stop.thread {
         (old self).has_stopped_after(stop)
       } else {
@@ -148,19 +148,18 @@ fn Controller.record(edit self, stop: Stop) -> Reason? {
   claim if result is some(given) {
     reason = (old self).reason_for(stop)
     is_finished =
-      reason == :step_finished and @visits.get(stop.thread)?.scope == (old self).ending_scope(stop)
+      reason == :step_finished and @stopped_in(stop.thread) == (old self).ending_scope(stop)
     (given == reason or given is :breakpoints(_))
       and (@stepping is not none) == (old @stepping is not none and not is_finished)
   }
 
   claim if (old self).ending_scope(stop) is some(end) {
-    @visits.get(stop.thread) is some(visit)
-      and visit.has_stopped
-      and (visit.scope == end or (visit.scope < end and result is some(:breakpoints(_))))
+    @stopped_in(stop.thread) is some(scope)
+      and (scope == end or (scope < end and result is some(:breakpoints(_))))
   }
 
   claim if (old self).arrival(stop) is not none {
-    @visits.get(stop.thread) is some(visit) and visit.counted_to == visit.scope
+    @visits.get(stop.thread) is some(visit) and visit.standing is not :tried(_)
   }
 
   claim if stop.cause is :error | :blocked and not (old @held).has(stop.thread) {
@@ -237,11 +236,11 @@ fn Controller.arrive(edit self, stop: Stop) -> Reason? {
 
   if progress is :finish(scope) | :leave(scope) {
     hit = @count_visit(thread, position, scope)
-    @visits[thread].has_stopped = true
+    if @visits[thread].standing is :passing { @visits[thread].standing = :stopped(scope) }
     is_unwound = stop.cause is :caught and progress is :leave(_)
 
     // A breakpoint on a calling line may have stopped it short of the call where the step ends.
-    if not is_unwound and @visits[thread].scope == scope { @stepping = none }
+    if not is_unwound and @visits[thread].standing == :stopped(scope) { @stepping = none }
     return hit else if is_unwound { :unwound } else { :step_finished }
   }
 

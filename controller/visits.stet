@@ -2,21 +2,35 @@
 
 part of stepper
 
-// Where a thread stands. Its arrival there has been counted, so it has to get past any trap at that
-// position before it runs freely.
+// What has become of a thread at the position where it stands. Inlined calls may begin there, and
+// it hits their breakpoints call by call, outermost first.
+type Standing =
+  // It has only met a step's trap, or begun a step, and none of the user's breakpoints is here.
+  // It's shown in the innermost call. The next pause forgets it, so that it hits any that's then
+  // set.
+  | passing
+  // A step has ended here, or a breakpoint has counted it. It's shown in this call, and has yet to
+  // hit any breakpoints that are further in.
+  | stopped(Scope)
+  // It had stopped in this call, and then its instruction failed or was blocked where only a step
+  // had a trap. It's shown in the innermost call, but has the same breakpoints yet to hit.
+  | tried(Scope)
+
+// Where a thread has arrived. It has to get past any trap at that position before it runs freely.
 data Visit {
   position: Position,
-  // The call that it's shown in.
-  scope: Scope,
-  // It has yet to hit any breakpoints here that are further in than this call. That's the one that
-  // it's shown in, unless it has tried its instruction for a step's trap.
-  counted_to: Scope,
-  // True if a step has ended here, or a breakpoint has counted it. Otherwise it's only passing, and
-  // the visit is forgotten at the next pause, so that it hits any breakpoint that's then set here.
-  has_stopped: Bool,
-  // True if it couldn't pass the trap alone. It stays behind the trap while the others run, and
-  // tries again when it next reports it.
+  standing: Standing = :passing,
+  // True if it couldn't pass the trap alone, which can happen in any standing. It stays behind the
+  // trap while the others run, and tries again when it next reports it.
   is_blocked: Bool = false,
+}
+
+// Returns the outermost scope in which a thread has yet to hit any breakpoints where it stands.
+fn Visit.first_unreached(self) -> Int {
+  match @standing {
+    :passing => 0
+    :stopped(scope) | :tried(scope) => scope + 1
+  }
 }
 
 // Returns where the developer sees a paused thread, given the position of its next instruction.
@@ -28,8 +42,8 @@ export fn Controller.place(self, thread: Thread, position: Position) -> Place? {
 
 // Returns the scope that the developer sees a thread in.
 fn Controller.scope(self, thread: Thread, position: Position) -> Scope {
-  if @is_visiting(thread, position) {
-    @visits[thread].scope
+  if @is_visiting(thread, position) and @visits[thread].standing is :stopped(scope) {
+    scope
   } else {
     @tables.innermost_scope(position)
   }
@@ -45,8 +59,11 @@ fn Controller.count_visit(edit self, thread: Thread, position: Position, last: S
   claim has_come_due(old @breakpoints, @breakpoints, ids_in(result))
   claim @gives_due_hits(thread, result, old @breakpoints) and result is none | some(:breakpoints(_))
   claim @known_position(thread) == position and @has_stopped(thread) == @has_breakpoint(position)
-  claim @visits[thread].scope <= last and (result is not none or @visits[thread].scope == last)
-  claim @visits[thread].counted_to == @visits[thread].scope
+  claim if @stopped_in(thread) is some(scope) {
+    scope <= last and (result is not none or scope == last)
+  }
+
+  claim @visits[thread].standing is not :tried(_)
   claim every other: Thread {
     other == thread or @visits.get(other) == (old @visits).get(other)
   }
@@ -60,31 +77,35 @@ fn Controller.count_visit(edit self, thread: Thread, position: Position, last: S
   }
 
   due = @count(Arrival { position, first: 0, last })
-  scope = due?.scope else last
-  has_stopped = @traps.user.has(position)
-  @visits[thread] = Visit { position, scope, counted_to: scope, has_stopped }
+  standing: Standing = if @traps.user.has(position) {
+    :stopped(due?.scope else last)
+  } else {
+    :passing
+  }
+
+  @visits[thread] = Visit { position, standing }
   :breakpoints(try due?.ids)
 }
 
 // Takes a thread further in where it stands, as far as `last`, unless breakpoints are due first.
 fn Controller.enter(edit self, thread: Thread, last: Scope) -> Reason? {
-  proved require @visits.has(thread) and @visits[thread].counted_to < last and not @held.has(thread)
+  proved require @visits.has(thread)
+    and @visits[thread].first_unreached() <= last
+    and not @held.has(thread)
   claim has_come_due(old @breakpoints, @breakpoints, ids_in(result))
   claim @gives_due_hits(thread, result, old @breakpoints) and result is none | some(:breakpoints(_))
   claim @keeps_counts(old self)
   claim @known_position(thread) == (old self).known_position(thread)
-  claim @has_stopped(thread) == (old self).has_stopped(thread)
-  claim (old @visits)[thread].counted_to < @visits[thread].scope <= last
-  claim result is not none or @visits[thread].scope == last
-  claim @visits[thread].counted_to == @visits[thread].scope
+  claim @stopped_in(thread) is some(scope)
+    and (old @visits)[thread].first_unreached() <= scope <= last
+    and (result is not none or scope == last)
   claim every other: Thread {
     other == thread or @visits.get(other) == (old @visits).get(other)
   }
 
   visit = @visits[thread]
-  due = @count(Arrival { position: visit.position, first: visit.counted_to + 1, last })
-  scope = due?.scope else last
-  @visits[thread] = Visit { ..visit, scope, counted_to: scope }
+  due = @count(Arrival { position: visit.position, first: visit.first_unreached(), last })
+  @visits[thread] = Visit { ..visit, standing: :stopped(due?.scope else last) }
   :breakpoints(try due?.ids)
 }
 
@@ -107,7 +128,7 @@ fn Controller.catch_up(edit self, thread: Thread) -> Reason? {
 
   visit = @visits[thread]
   has_more = @breakpoints.any(
-    each => each.scope_at(visit.position) is some(scope) and scope > visit.counted_to
+    each => each.scope_at(visit.position) is some(scope) and scope >= visit.first_unreached()
   )
   if has_more { @enter(thread, @tables.innermost_scope(visit.position)) } else { none }
 }
@@ -118,15 +139,17 @@ fn Controller.reach_innermost(edit self, thread: Thread) {
   proved require @visits.has(thread) and not @held.has(thread)
 
   edit visit = @visits[thread]
-  visit.scope = @tables.innermost_scope(visit.position)
-
-  // A step's trap alone mustn't make it miss a breakpoint that's later set in that call.
-  if @traps.user.has(visit.position) { visit.counted_to = visit.scope }
+  if @traps.user.has(visit.position) {
+    visit.standing = :stopped(@tables.innermost_scope(visit.position))
+  } else if visit.standing is :stopped(scope) {
+    // A step's trap alone mustn't make it miss a breakpoint that's later set in that call.
+    visit.standing = :tried(scope)
+  }
 }
 
 // Leaves each thread that hasn't stopped where it stands to arrive there anew.
 fn Controller.forget_passing(edit self) {
   claim @keeps_only_stopped(old self) and @keeps_counts(old self)
 
-  @visits.retain((_, visit) => visit.has_stopped)
+  @visits.retain((_, visit) => visit.standing is not :passing)
 }

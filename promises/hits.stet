@@ -10,8 +10,12 @@ spec fn Controller.way_in(self, thread: Thread, arrival: Position?) -> Arrival? 
 
 // Tells whether a thread has stopped on a calling line, with a breakpoint still to hit in that
 // call.
+spec fn Visit.is_short_of(self, breakpoint: Breakpoint) -> Bool {
+  @standing is :stopped(reached) | :tried(reached) and breakpoint.lies_ahead(@position, reached)
+}
+
 spec fn Controller.is_short_of(self, thread: Thread, breakpoint: Breakpoint) -> Bool {
-  @visits.get(thread) is some(visit) and breakpoint.lies_ahead(visit.position, visit.counted_to)
+  @visits.get(thread) is some(visit) and visit.is_short_of(breakpoint)
 }
 
 spec fn Controller.has_caught_up(self, thread: Thread) -> Bool {
@@ -27,8 +31,7 @@ spec fn Controller.leaves_no_hit_behind(self) -> Bool { @mode is :paused or @is_
 
 // Returns a breakpoint's count as it will be once every thread has hit it where it stands.
 spec fn Controller.full_count(self, breakpoint: Breakpoint) -> Int {
-  breakpoint.hits
-    + @visits.values().count(visit => breakpoint.lies_ahead(visit.position, visit.counted_to))
+  breakpoint.hits + @visits.values().count(visit => visit.is_short_of(breakpoint))
 }
 
 // Tells whether the only hits are those that threads had yet to make, and none of those has been
@@ -47,11 +50,16 @@ spec fn shown_ids(next: Next) -> [BreakpointId] {
   if next is :show(notice) { ids_in(notice.reason) } else { [] }
 }
 
+// Returns the last part of a thread's way in, which is into just the call that it has stopped in.
+spec fn Controller.way_into_shown_call(self, thread: Thread) -> Arrival? {
+  scope = try @stopped_in(thread)
+  Arrival { position: try @known_position(thread), first: scope, last: scope }
+}
+
 // Tells whether any breakpoints that a reason gives are just those that are due in a thread's call.
 spec fn Controller.names_due_hits(self, thread: Thread, reason: Reason?) -> Bool {
   some(:breakpoints(ids)) = reason else return true
-  visit = @visits.get(thread) else return false
-  shown = Arrival { position: visit.position, first: visit.scope, last: visit.scope }
+  shown = @way_into_shown_call(thread) else return false
   ids == due_ids(@breakpoints, shown) and not ids.is_empty()
 }
 
@@ -64,8 +72,7 @@ spec fn Controller.gives_due_hits(
   before: [Breakpoint],
 ) -> Bool {
   some(:breakpoints(ids)) = reason else return has_shown_due_hits(before, @breakpoints, none)
-  visit = @visits.get(thread) else return false
-  shown = Arrival { position: visit.position, first: visit.scope, last: visit.scope }
+  shown = @way_into_shown_call(thread) else return false
   has_shown_due_hits(before, @breakpoints, shown)
     and ids == due_ids(@breakpoints, shown)
     and not ids.is_empty()

@@ -11,10 +11,8 @@ spec fn Controller.is_bystander(self, thread: Thread) -> Bool {
 // position where it stands.
 spec fn Controller.has_stopped_at(self, thread: Thread, ids: [BreakpointId]) -> Bool {
   visit = @visits.get(thread) else return false
-  visit.has_stopped and not ids.is_empty() and every id in ids {
-    any each in @breakpoints {
-      each.id == id and each.sites.get(visit.position) == visit.scope
-    }
+  visit.standing is :stopped(scope) and not ids.is_empty() and every id in ids {
+    any each in @breakpoints { each.id == id and each.sites.get(visit.position) == scope }
   }
 }
 

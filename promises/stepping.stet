@@ -65,12 +65,12 @@ spec fn Notice.ends_step(self) -> Bool {
 // Tells whether a step over or out that's shown as ended is somewhere that it may end.
 spec fn Controller.may_end(self, stepping: Stepping, stop: Stop, notice: Notice) -> Bool {
   position = stop.stack.first() else return false
-  visit = @visits.get(stop.thread) else return false
+  scope = @stopped_in(stop.thread) else return false
   step = stepping.step
 
   is_too_deep = stop.stack.size > step.depth
-    or step.is_deeper(@tables, stop.stack.size, visit.scope)
-    or step.overshoots_caller(@tables, position, stop.stack.size, visit.scope)
+    or step.is_deeper(@tables, stop.stack.size, scope)
+    or step.overshoots_caller(@tables, position, stop.stack.size, scope)
   must_leave = step.kind is :out or notice.reason is :unwound
   stop.thread == stepping.thread
     and not is_too_deep

@@ -11,7 +11,12 @@ spec fn Controller.known_position(self, thread: Thread) -> Position? {
 // Tells whether a step has ended where a thread stands, or a breakpoint has counted it there.
 // `places_thread` is what makes it so.
 spec fn Controller.has_stopped(self, thread: Thread) -> Bool {
-  @visits.get(thread) is some(visit) and visit.has_stopped
+  @visits.get(thread) is some(visit) and visit.standing is not :passing
+}
+
+// Returns the call that a thread has stopped in, if it's still shown there.
+spec fn Controller.stopped_in(self, thread: Thread) -> Scope? {
+  if @visits.get(thread)?.standing is some(:stopped(scope)) { scope } else { none }
 }
 
 // Returns where a stop brings its thread anew. A thread that reports the trap that has been holding
