@@ -22,7 +22,7 @@ part promises/reports
 part promises/running
 
 import ./breakpoints {
-  Arrival, Breakpoint, BreakpointId, Due, HitRule, count_hit, counts_only_while_on, due_ids,
+  Arrival, Breakpoint, BreakpointId, HitRule, count_hit, counts_only_while_on, due_ids,
   has_come_due, has_counted, has_same_rules, has_shown_due_hits,
 }
 import ./steps { Step, StepKind, begins_statement_at, has_nowhere_to_end }

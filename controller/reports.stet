@@ -185,7 +185,7 @@ fn Controller.record(edit self, stop: Stop) -> Reason? {
       none
     }
 
-    :trap | :caught => @arrive(stop)
+    :trap | :caught => @record_arrival(stop)
 
     // If it's now at another trap, it reports that when all threads resume. Passing that one too
     // could keep the others paused forever, while it spins on something that they'd have done.
@@ -215,11 +215,11 @@ fn Controller.record(edit self, stop: Stop) -> Reason? {
 
 // Takes a thread's arrival at a position to the breakpoints and to the step. A breakpoint that's
 // due is the reason, even where the step has finished too.
-fn Controller.arrive(edit self, stop: Stop) -> Reason? {
+fn Controller.record_arrival(edit self, stop: Stop) -> Reason? {
   proved require @mode is not :paused and not @held.has(stop.thread)
   claim @passes_on_due_hits(stop.thread, result, old self)
   claim has_counted(old @breakpoints, @breakpoints, @way_in(stop.thread, stop.stack[0]))
-  claim result is not none or @held.has(stop.thread) or @has_caught_up(stop.thread)
+  claim result is not none or @held.has(stop.thread) or @has_made_all_hits(stop.thread)
   claim every other: Thread {
     other == stop.thread or @visits.get(other) == (old @visits).get(other)
   }
@@ -235,8 +235,7 @@ fn Controller.arrive(edit self, stop: Stop) -> Reason? {
   }
 
   if progress is :finish(scope) | :leave(scope) {
-    hit = @count_visit(thread, position, scope)
-    if @visits[thread].standing is :passing { @visits[thread].standing = :stopped(scope) }
+    hit = @stop_in(thread, Visit { position }, scope)
     is_unwound = stop.cause is :caught and progress is :leave(_)
 
     // A breakpoint on a calling line may have stopped it short of the call where the step ends.
@@ -245,6 +244,6 @@ fn Controller.arrive(edit self, stop: Stop) -> Reason? {
   }
 
   if progress is :replace(step) { @set_step(thread, step) }
-  hit = @count_visit(thread, position, @tables.innermost_scope(position))
+  hit = @begin_visit(thread, position)
   @show_or_hold(thread, hit)
 }

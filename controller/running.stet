@@ -22,7 +22,7 @@ export fn Controller.resume(edit self) -> Orders fails Refusal {
   if @held_to_show(none) is some(thread) { @show_held(thread) } else { @go_on() }
 }
 
-// Lets a paused program go on. Every thread that isn't held catches up before any runs, since a
+// Lets a paused program go on. Every thread that isn't held makes its hits before any runs, since a
 // stop that was shown in answer to `ran_one` would leave no turn for a pause or an error that came
 // with it.
 fn Controller.go_on(edit self) -> Orders {
@@ -48,10 +48,10 @@ fn Controller.go_on(edit self) -> Orders {
         and @has_stopped(each) == (old self).has_stopped(each)
     }
 
-    invariant every done in threads[..index] { @held.has(done) or @has_caught_up(done) }
+    invariant every done in threads[..index] { @held.has(done) or @has_made_all_hits(done) }
 
     if @held.has(thread) { continue }
-    hit = @catch_up(thread)
+    hit = @make_remaining_hits(thread)
     if @show_or_hold(thread, hit) is some(reason) {
       // Only a thread that has stopped has a hit to make, so the pause doesn't forget this one.
       prove @has_stopped(thread)

@@ -75,7 +75,7 @@ export fn Controller.step(edit self, thread: Thread, kind: StepKind, stack: [Pos
 
   // The thread is already at a statement of the inlined call, so entering it runs nothing.
   if kind is :into and @tables.call_to_enter(position, scope) is some(inner) {
-    reason = @enter(thread, inner) else :step_finished
+    reason = @stop_in(thread, @visits[thread], inner) else :step_finished
     return @pause(thread, reason, position)
   }
 
@@ -83,9 +83,9 @@ export fn Controller.step(edit self, thread: Thread, kind: StepKind, stack: [Pos
 
   // A thread that was paused just before a breakpoint has yet to hit it.
   hit = if @is_visiting(thread, position) {
-    @catch_up(thread)
+    @make_remaining_hits(thread)
   } else {
-    @count_visit(thread, position, scope)
+    @begin_visit(thread, position)
   }
 
   if hit is some(reason) { @pause(thread, reason, position) } else { @go_on() }

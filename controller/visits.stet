@@ -53,21 +53,13 @@ fn Controller.is_visiting(self, thread: Thread, position: Position) -> Bool {
   @visits.get(thread)?.position == position
 }
 
-// Brings a thread to a position, as far in as the scope `last`, unless breakpoints are due first.
-fn Controller.count_visit(edit self, thread: Thread, position: Position, last: Scope) -> Reason? {
+// Has a thread arrive anew at a position where no step of its own ends. It's only passing, unless
+// one of the user's breakpoints is there.
+fn Controller.begin_visit(edit self, thread: Thread, position: Position) -> Reason? {
   proved require @mode is not :paused and not @held.has(thread)
-  claim has_come_due(old @breakpoints, @breakpoints, ids_in(result))
-  claim @gives_due_hits(thread, result, old @breakpoints) and result is none | some(:breakpoints(_))
+  claim @makes_hits(thread, result, old self) and (result is not none or @has_made_all_hits(thread))
   claim @known_position(thread) == position and @has_stopped(thread) == @has_breakpoint(position)
-  claim if @stopped_in(thread) is some(scope) {
-    scope <= last and (result is not none or scope == last)
-  }
-
   claim @visits[thread].standing is not :tried(_)
-  claim every other: Thread {
-    other == thread or @visits.get(other) == (old @visits).get(other)
-  }
-
   claim has_counted(old @breakpoints, @breakpoints, @way_in(thread, position))
   claim every index, was in old @breakpoints {
     @full_count(@breakpoints[index])
@@ -76,65 +68,70 @@ fn Controller.count_visit(edit self, thread: Thread, position: Position, last: S
         - Int((old self).is_short_of(thread, was))
   }
 
-  due = @count(Arrival { position, first: 0, last })
-  standing: Standing = if @traps.user.has(position) {
-    :stopped(due?.scope else last)
-  } else {
-    :passing
+  visit = Visit { position }
+  if @traps.user.has(position) {
+    return @stop_in(thread, visit, @tables.innermost_scope(position))
   }
 
-  @visits[thread] = Visit { position, standing }
-  :breakpoints(try due?.ids)
+  @visits[thread] = visit
+  none
 }
 
-// Takes a thread further in where it stands, as far as `last`, unless breakpoints are due first.
-fn Controller.enter(edit self, thread: Thread, last: Scope) -> Reason? {
-  proved require @visits.has(thread)
-    and @visits[thread].first_unreached() <= last
-    and not @held.has(thread)
-  claim has_come_due(old @breakpoints, @breakpoints, ids_in(result))
-  claim @gives_due_hits(thread, result, old @breakpoints) and result is none | some(:breakpoints(_))
+// Has a thread that stopped on a calling line hit any breakpoints in the inlined calls there. If
+// there are none, it stays on that line.
+fn Controller.make_remaining_hits(edit self, thread: Thread) -> Reason? {
+  proved require not @held.has(thread)
+  claim @makes_hits(thread, result, old self)
   claim @keeps_counts(old self)
+    and if result is none { @has_made_all_hits(thread) } else { @has_stopped(thread) }
   claim @known_position(thread) == (old self).known_position(thread)
-  claim @stopped_in(thread) is some(scope)
-    and (old @visits)[thread].first_unreached() <= scope <= last
-    and (result is not none or scope == last)
-  claim every other: Thread {
-    other == thread or @visits.get(other) == (old @visits).get(other)
-  }
+  claim @has_stopped(thread) == (old self).has_stopped(thread)
 
   visit = @visits[thread]
-  due = @count(Arrival { position: visit.position, first: visit.first_unreached(), last })
+  first = visit.first_unreached()
+  has_more =
+    @breakpoints.any(each => each.scope_at(visit.position) is some(scope) and scope >= first)
+  if has_more {
+    @stop_in(thread, visit, @tables.innermost_scope(visit.position))
+  } else {
+    none
+  }
+}
+
+// Takes a thread on from `visit`, which may be new, and stops it in the call `last`. It hits the
+// breakpoints on its way, and stops sooner if any is due, which is then the reason to show it.
+// Every hit is counted here.
+fn Controller.stop_in(edit self, thread: Thread, visit: Visit, last: Scope) -> Reason? {
+  proved require visit.first_unreached() <= last and not @held.has(thread)
+  spec first = visit.first_unreached()
+
+  claim @makes_hits(thread, result, old self) and @known_position(thread) == visit.position
+  claim @stopped_in(thread) is some(scope)
+    and first <= scope <= last
+    and (result is not none or scope == last)
+    and has_counted(old @breakpoints, @breakpoints, Arrival {
+      position: visit.position,
+      first,
+      last: scope,
+    })
+
+  claim every index, was in old @breakpoints {
+    @full_count(@breakpoints[index])
+      == (old self).full_count(was)
+        + Int(was.is_on and was.sites.get(visit.position) is some(own) and own >= first)
+        - Int((old self).is_short_of(thread, was))
+  }
+
+  way = Arrival { position: visit.position, first: visit.first_unreached(), last }
+
+  // Looking for a trap first saves going through every breakpoint.
+  due = if @traps.user.has(way.position) { count_hit(edit @breakpoints, way) } else { none }
   @visits[thread] = Visit { ..visit, standing: :stopped(due?.scope else last) }
   :breakpoints(try due?.ids)
 }
 
-fn Controller.count(edit self, arrival: Arrival) -> Due? {
-  if @traps.user.has(arrival.position) { count_hit(edit @breakpoints, arrival) } else { none }
-}
-
-// Has a thread that's on a calling line hit any breakpoints in the inlined calls that begin there.
-fn Controller.catch_up(edit self, thread: Thread) -> Reason? {
-  proved require not @held.has(thread)
-  claim has_come_due(old @breakpoints, @breakpoints, ids_in(result))
-  claim @gives_due_hits(thread, result, old @breakpoints) and result is none | some(:breakpoints(_))
-  claim @keeps_counts(old self)
-    and if result is none { @has_caught_up(thread) } else { @has_stopped(thread) }
-  claim @known_position(thread) == (old self).known_position(thread)
-  claim @has_stopped(thread) == (old self).has_stopped(thread)
-  claim every other: Thread {
-    other == thread or @visits.get(other) == (old @visits).get(other)
-  }
-
-  visit = @visits[thread]
-  has_more = @breakpoints.any(
-    each => each.scope_at(visit.position) is some(scope) and scope >= visit.first_unreached()
-  )
-  if has_more { @enter(thread, @tables.innermost_scope(visit.position)) } else { none }
-}
-
 // Takes a thread that has tried its instruction into the call that the instruction came from. It
-// has no hit to make on the way, since every thread catches up before any runs.
+// has no hit to make on the way, since every thread makes its hits before any runs.
 fn Controller.reach_innermost(edit self, thread: Thread) {
   proved require @visits.has(thread) and not @held.has(thread)
 

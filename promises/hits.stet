@@ -18,13 +18,13 @@ spec fn Controller.is_short_of(self, thread: Thread, breakpoint: Breakpoint) -> 
   @visits.get(thread) is some(visit) and visit.is_short_of(breakpoint)
 }
 
-spec fn Controller.has_caught_up(self, thread: Thread) -> Bool {
+spec fn Controller.has_made_all_hits(self, thread: Thread) -> Bool {
   every breakpoint in @breakpoints { not @is_short_of(thread, breakpoint) }
 }
 
 // Tells whether every thread that isn't held has hit all of the breakpoints where it stands.
 spec fn Controller.is_ready_to_run(self) -> Bool {
-  every thread: Thread { @held.has(thread) or @has_caught_up(thread) }
+  every thread: Thread { @held.has(thread) or @has_made_all_hits(thread) }
 }
 
 spec fn Controller.leaves_no_hit_behind(self) -> Bool { @mode is :paused or @is_ready_to_run() }
@@ -76,6 +76,17 @@ spec fn Controller.gives_due_hits(
   has_shown_due_hits(before, @breakpoints, shown)
     and ids == due_ids(@breakpoints, shown)
     and not ids.is_empty()
+}
+
+// Tells whether one thread has made hits, the reason gives just those that came due, and no other
+// thread's visit has changed.
+spec fn Controller.makes_hits(self, thread: Thread, reason: Reason?, before: Controller) -> Bool {
+  reason is none | some(:breakpoints(_))
+    and has_come_due(before.breakpoints, @breakpoints, ids_in(reason))
+    and @gives_due_hits(thread, reason, before.breakpoints)
+    and every other: Thread {
+      other == thread or @visits.get(other) == before.visits.get(other)
+    }
 }
 
 // Tells whether orders show just the hits that came due in the call that made them.
