@@ -122,7 +122,7 @@ fn Step.ending_scope(self, origin: Origin, code: Code, row: Row) -> Scope? {
   if @kind is :out or not row.begins_statement { return none }
 
   // From outside, a marked call is like a real one.
-  marked = code.marked_scope(row)
+  marked = code.marked_call_of(row)
   if marked > origin.scope {
     return if @kind is :into { marked } else { none }
   }
@@ -210,7 +210,10 @@ pub fn Step.progress(self, tables: Tables, stack: [Position]) -> Progress {
   } else if @kind is :into {
     is_entered = @entered.has(code.entry())
     if not is_entered and position != code.entry() { return :go_on }
-    if code.begins_statement(position) { return :finish(code.marked_scope(code.row_at(position))) }
+    if code.begins_statement(position) {
+      return :finish(code.marked_call_of(code.row_at(position)))
+    }
+
     if not is_entered {
       return :replace(Step { ..self, entered: @entered + [position] })
     }

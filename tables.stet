@@ -81,13 +81,13 @@ spec fn Function.is_sound(self) -> Bool {
 }
 
 // Returns the innermost marked call that is or encloses a scope, or 0 if there's none.
-spec fn Function.marked_scope(self, scope: Scope) -> Scope {
+spec fn Function.innermost_marked(self, scope: Scope) -> Scope {
   claim result <= scope
   decreases scope
 
   call = @inlined_calls.get(scope - 1) else return 0
   if call.is_mid_statement { return scope }
-  if call.caller < scope { @marked_scope(call.caller) } else { 0 }
+  if call.caller < scope { @innermost_marked(call.caller) } else { 0 }
 }
 
 fn Function.flaw(self) -> Flaw? {
@@ -111,37 +111,55 @@ fn Function.flaw(self) -> Flaw? {
 // A function whose table has been checked.
 pub type Code {
   function: Function,
-  marked_scopes: List<Scope>,
+  // For each scope, the innermost marked call that is or encloses it, or 0 if there's none. This
+  // saves going up through the callers of each row.
+  marked_calls: List<Scope>,
   // For each scope, where the first statement in it or in one of its unmarked calls begins.
   first_statements: List<Position?>,
 }
   claim @function.is_sound()
-  claim @marked_scopes.size == @function.inlined_calls.size + 1
-  claim every scope, marked in @marked_scopes { marked == @function.marked_scope(scope) }
+  claim @marked_calls.size == @function.inlined_calls.size + 1
+  claim every scope, marked in @marked_calls { marked == @function.innermost_marked(scope) }
 
 fn Code.new(take function: Function) -> Code {
   if function.flaw() is some(flaw) { fail BadTable { function: function.name, flaw } }
 
-  var marked_scopes = List<Scope>.filled(function.inlined_calls.size + 1, 0)
-  for index, call in function.inlined_calls {
-    marked_scopes[index + 1] = if call.is_mid_statement {
-      index + 1
-    } else {
-      marked_scopes[call.caller]
-    }
+  marked_calls = function.find_marked_calls()
+  first_statements = function.find_first_statements()
+  Code { function, marked_calls, first_statements }
+}
+
+fn Function.find_marked_calls(self) -> List<Scope> {
+  proved require @is_sound()
+  claim result.size == @inlined_calls.size + 1
+  claim every scope, marked in result { marked == @innermost_marked(scope) }
+
+  var found = List<Scope>.filled(@inlined_calls.size + 1, 0)
+  for index, call in @inlined_calls {
+    scope = index + 1
+    found[scope] = if call.is_mid_statement { scope } else { found[call.caller] }
   }
 
-  var first_statements = List<Position?>.filled(function.inlined_calls.size + 1, none)
-  for row in function.rows {
+  found
+}
+
+fn Function.find_first_statements(self) -> List<Position?> {
+  var found = List<Position?>.filled(@inlined_calls.size + 1, none)
+  for row in @rows {
     if not row.begins_statement { continue }
+
+    // If a scope already has its first statement, so have the callers that it counts for.
     var scope = row.scope
-    while first_statements[scope] is none {
-      first_statements[scope] = row.start
-      if scope > marked_scopes[scope] { scope = function.inlined_calls[scope - 1].caller }
+    while found[scope] is none {
+      found[scope] = row.start
+
+      // A marked call's statements don't count for its caller, as a real call's wouldn't.
+      if scope == 0 or @inlined_calls[scope - 1].is_mid_statement { break }
+      scope = @inlined_calls[scope - 1].caller
     }
   }
 
-  Code { function, marked_scopes, first_statements }
+  found
 }
 
 pub fn Code.entry(self) -> Position { @function.rows[0].start }
@@ -211,11 +229,11 @@ pub fn Code.common_scope(self, first: Scope, second: Scope) -> Scope {
 
 // Returns the innermost marked call that a row is in, or 0 if there's none. A statement that begins
 // at the row is no statement of any scope further out.
-pub fn Code.marked_scope(self, row: Row) -> Scope { @marked_scopes[row.scope] }
+pub fn Code.marked_call_of(self, row: Row) -> Scope { @marked_calls[row.scope] }
 
 // Tells whether one of the inlined calls that lead from `outer` to `inner` is marked.
 pub spec fn Code.is_marked_between(self, outer: Scope, inner: Scope) -> Bool {
-  @function.marked_scope(inner) > outer
+  @function.innermost_marked(inner) > outer
 }
 
 // Returns the line of `outer` that a line of `inner` is part of, by going up through the calls.
@@ -303,11 +321,14 @@ fn Code.find_statements(self, line: Line, edit found: Map<Position, Scope>) {
 // Tells whether the statement before the row at `index` is on a line of `scope`. A marked call's
 // statements are kept apart from its caller's, as a real call's would be.
 fn Code.has_begun(self, line: Line, scope: Scope, index: Size) -> Bool {
-  marked = @marked_scopes[scope]
+  marked = @marked_calls[scope]
+
+  // This only saves time. The search below would find nothing either, but only by going back
+  // through all of the earlier rows, and it would do so for each marked call in the function.
   if @first_statements[marked] == @function.rows[index].start { return false }
 
   earlier = @function.rows[..index]
-  previous = earlier.last_where(row => row.begins_statement and @marked_scope(row) == marked)
+  previous = earlier.last_where(row => row.begins_statement and @marked_call_of(row) == marked)
   previous is some(before)
     and @common_scope(before.scope, scope) == scope
     and @line_in(before, scope) == line
@@ -376,5 +397,5 @@ pub fn Tables.call_to_enter(self, position: Position, scope: Scope) -> Scope? {
   code = try @code_at(position)
   row = code.row_at(position)
   if row.scope == scope or not code.begins_statement(position) { return none }
-  max(code.next_scope(scope, row.scope), code.marked_scope(row))
+  max(code.next_scope(scope, row.scope), code.marked_call_of(row))
 }
