@@ -228,9 +228,9 @@ fn Step.scope_in_caller(self, code: Code, position: Position, stack_size: Int) -
   address = @callers[@callers.size - stack_size]
 
   // A call that's its function's last instruction never returns, whatever function follows it.
-  if address == 0 or not code.has(address - 1) { return code.arrival_scope(position) }
+  if address == 0 or not code.has(address - 1) { return code.scope_on_coming_back(position) }
 
   kept = code.common_scope(code.row_at(address - 1).scope, code.row_at(position).scope)
   has_returned = stack_size == @depth - 1 and address == position
-  if has_returned { kept } else { max(kept, code.arrival_scope(position)) }
+  if has_returned { kept } else { max(kept, code.scope_on_coming_back(position)) }
 }

@@ -274,10 +274,10 @@ pub fn Code.next_scope(self, outer: Scope, inner: Scope) -> Scope {
   scope
 }
 
-// Returns the scope that a thread is in at a handler, as far as the position alone can tell. An
-// inlined call that has yet to run a statement hasn't been entered, so it can still be stepped
-// over.
-pub fn Code.arrival_scope(self, position: Position) -> Scope {
+// Returns the scope to show when a step comes back to this function as a caller, as far as the
+// position alone can tell. An inlined call that has yet to run a statement hasn't been entered, so
+// it can still be stepped over.
+pub fn Code.scope_on_coming_back(self, position: Position) -> Scope {
   var scope = @row_at(position).scope
   while scope > 0 and position <= (@first_statements[scope] else position) {
     scope = @inlined_call(scope).caller

@@ -44,10 +44,10 @@ test "one position has a place in each scope around it" {
   expect code.place(315, 0) == Place { function: "price", line: line(22) }
 }
 
-test "a thread that arrives where inlined calls begin is still outside them" {
+test "a step that comes back to where inlined calls begin is still outside them" {
   code = Code.new(price())
-  expect code.arrival_scope(310) == 0 and code.arrival_scope(330) == 0
-  expect code.arrival_scope(315) == 2 and code.arrival_scope(320) == 1
+  expect code.scope_on_coming_back(310) == 0 and code.scope_on_coming_back(330) == 0
+  expect code.scope_on_coming_back(315) == 2 and code.scope_on_coming_back(320) == 1
 }
 
 fn statements(number: u32) -> List<(Position, Scope)> {
@@ -70,7 +70,7 @@ test "an inlined call with a prologue begins at its first statement" {
   inlined_calls: List<InlinedCall> = [InlinedCall { name: "g", line: line(2) }]
   tables = Tables.new([Function { name: "f", rows, end: 50, inlined_calls }])
   expect tables.statements_on(line(2)).into_list() == [(30, 0)]
-  expect tables.functions[0].arrival_scope(each(20, 30)) == 0
+  expect tables.functions[0].scope_on_coming_back(each(20, 30)) == 0
 }
 
 test "a tail call has to be in its function" {
