@@ -157,16 +157,20 @@ pub fn Step.after_tail_call(
   }
 }
 
+// What becomes of a step when its own thread arrives somewhere.
 pub type Progress =
-  | go_on
+  // It goes on as it was.
+  | keep
+  // It goes on as this other step, which needs other traps.
+  | replace(Step)
   // It ends in the call that it began in, or in one that it has entered.
   | finish(Scope)
   // It ends in a caller.
   | leave(Scope)
-  | replace(Step)
 
 // Decides what to do when the step's own thread arrives somewhere.
 pub fn Step.progress(self, tables: Tables, stack: [Position]) -> Progress {
+  // It ends just where it should, and is shown in a call that it may end in.
   claim (result is :finish(_) | :leave(_)) == @ends_at(tables, stack[0], stack.size)
   claim if result is :finish(scope) | :leave(scope) {
     (result is :leave(_)) == @is_left(tables, stack[0], stack.size)
@@ -176,8 +180,11 @@ pub fn Step.progress(self, tables: Tables, stack: [Position]) -> Progress {
       and not @falls_short_in_caller(tables, stack[0], stack.size, scope)
   }
 
-  claim if result is not :go_on and stack.size >= @depth { @needs(tables, stack[0]) }
-  claim if result is :go_on { @continues(self, tables, stack) }
+  // Until its frame has gone, it only ends or changes where it has a trap.
+  claim if result is not :keep and stack.size >= @depth { @needs(tables, stack[0]) }
+
+  // Where it doesn't end, it goes on as it should.
+  claim if result is :keep { @continues(self, tables, stack) }
   claim if result is :replace(next) { next.continues(self, tables, stack) }
 
   // Merely coming to an instruction, in its frame or a deeper one, can't lose the step that frame.
@@ -185,41 +192,42 @@ pub fn Step.progress(self, tables: Tables, stack: [Position]) -> Progress {
     next.depth == @depth and next.origin == @origin and next.callers == @callers
   }
 
-  // Only step into ever ends in a deeper call.
-  claim if @kind is not :into {
-    match result {
-      :go_on => true
-      :finish(_) | :leave(_) => stack.size <= @depth
-      :replace(next) => next.kind == @kind and next.depth <= @depth
-    }
-  }
+  if stack.size < @depth { return @progress_in_caller(tables, stack) }
 
-  position = stack[0]
-  if stack.size < @depth {
-    code = tables.code_at(position) else return :replace(Step.to_caller(tables, @kind, stack))
-    return :leave(@scope_in_caller(code, position, stack.size))
-  }
-
-  code = tables.code_at(position) else return :go_on
+  code = tables.code_at(stack[0]) else return :keep
   if stack.size == @depth and @origin is some(origin) and origin.entry == code.entry() {
-    row = code.row_at(position)
-    if row.start == position and @ending_scope(origin, code, row) is some(scope) {
-      // A caller is numbered before its inlined calls.
-      return if scope < origin.scope { :leave(scope) } else { :finish(scope) }
-    }
-  } else if @kind is :into {
-    is_entered = @entered.has(code.entry())
-    if not is_entered and position != code.entry() { return :go_on }
-    if code.begins_statement(position) {
-      return :finish(code.marked_call_of(code.row_at(position)))
-    }
-
-    if not is_entered {
-      return :replace(Step { ..self, entered: @entered + [position] })
-    }
+    @progress_in_own_frame(origin, code, stack[0])
+  } else {
+    @progress_in_callee(code, stack[0])
   }
+}
 
-  :go_on
+// The step's frame has gone, by a return or an error. It ends if this caller has source lines.
+fn Step.progress_in_caller(self, tables: Tables, stack: [Position]) -> Progress {
+  code = tables.code_at(stack[0]) else return :replace(Step.to_caller(tables, @kind, stack))
+  :leave(@scope_in_caller(code, stack[0], stack.size))
+}
+
+// In the frame and the function that it began in, a step can only end where a row starts.
+fn Step.progress_in_own_frame(self, origin: Origin, code: Code, position: Position) -> Progress {
+  proved require @origin == origin
+
+  row = code.row_at(position)
+  if row.start != position { return :keep }
+  scope = @ending_scope(origin, code, row) else return :keep
+
+  // A caller is numbered before its inlined calls.
+  if scope < origin.scope { :leave(scope) } else { :finish(scope) }
+}
+
+// Only step into ends in a callee. It does so at a statement, once it has seen that callee begin.
+fn Step.progress_in_callee(self, code: Code, position: Position) -> Progress {
+  if @kind is not :into { return :keep }
+
+  is_entered = @entered.has(code.entry())
+  if not is_entered and position != code.entry() { return :keep }
+  if code.begins_statement(position) { return :finish(code.marked_call_of(code.row_at(position))) }
+  if is_entered { :keep } else { :replace(Step { ..self, entered: @entered + [position] }) }
 }
 
 // Returns the scope to show a thread in when it has come back to a caller, by a return or an error.

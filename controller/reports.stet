@@ -231,7 +231,7 @@ fn Controller.record_arrival(edit self, stop: Stop) -> Reason? {
   position = stop.stack[0]
   progress = match @stepping {
     some(stepping) if stepping.thread == thread => stepping.step.progress(@tables, stop.stack)
-    else => :go_on
+    else => :keep
   }
 
   if progress is :finish(scope) | :leave(scope) {

@@ -52,7 +52,7 @@ spec fn Controller.ending_scope(self, stop: Stop) -> Scope? {
   if not @reaches_end(stop) { return none }
   match (try @stepping_at(stop)).step.progress(@tables, stop.stack) {
     :finish(scope) | :leave(scope) => scope
-    :go_on | :replace(_) => none
+    :keep | :replace(_) => none
   }
 }
 
