@@ -117,5 +117,11 @@ fn Controller.index_of(self, id: BreakpointId) -> Size fails Refusal {
 
 // Returns the positions where none of the breakpoints can be hit.
 fn unwatched(positions: [Position], breakpoints: [Breakpoint]) -> List<Position> {
+  claim every position: Position {
+    result.has(position)
+      == (positions.has(position)
+        and every each in breakpoints { not (each.is_on and each.sites.has(position)) })
+  }
+
   positions.filter(position => breakpoints.all(each => each.scope_at(position) is none))
 }

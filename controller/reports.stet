@@ -170,6 +170,8 @@ fn Controller.record(edit self, stop: Stop) -> Reason? {
   claim @keeps_held(old self, stop.ended_thread())
   claim every thread, _ in @held { thread == stop.thread or (old @held).has(thread) }
 
+  prove keeps_turns(@held, @held, none)  // Most stops neither hold a thread nor let one go.
+
   thread = stop.thread
   if @after_tail_call(stop) is some(step) { @set_step(thread, step) }
 

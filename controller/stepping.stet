@@ -75,6 +75,7 @@ export fn Controller.step(edit self, thread: Thread, kind: StepKind, stack: [Pos
 
   // The thread is already at a statement of the inlined call, so entering it runs nothing.
   if kind is :into and @tables.call_to_enter(position, scope) is some(inner) {
+    prove @stopped_in(thread) == scope and scope < inner  // It's on the calling line.
     reason = @stop_in(thread, @visits[thread], inner) else :step_finished
     return @pause(thread, reason, position)
   }
@@ -87,6 +88,9 @@ export fn Controller.step(edit self, thread: Thread, kind: StepKind, stack: [Pos
   } else {
     @begin_visit(thread, position)
   }
+
+  // Saying what that came to keeps the proof about `go_on` short.
+  prove @accounts_for_hits(ids_in(hit), old self) and @keeps_held(old self, none)
 
   if hit is some(reason) { @pause(thread, reason, position) } else { @go_on() }
 }

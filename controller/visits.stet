@@ -42,6 +42,13 @@ export fn Controller.place(self, thread: Thread, position: Position) -> Place? {
 
 // Returns the scope that the developer sees a thread in.
 fn Controller.scope(self, thread: Thread, position: Position) -> Scope {
+  claim result
+    == if @known_position(thread) == position and @stopped_in(thread) is some(reached) {
+      reached
+    } else {
+      @tables.innermost_scope(position)
+    }
+
   if @is_visiting(thread, position) and @visits[thread].standing is :stopped(scope) {
     scope
   } else {
