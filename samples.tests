@@ -13,13 +13,27 @@ pub fn filler(start: Position, number: u32, scope: Scope = 0) -> Row {
   Row { start, line: line(number), begins_statement: false, scope }
 }
 
-// 1  fn main() {
+fn marked_call(name: Str, number: u32) -> InlinedCall {
+  InlinedCall { name, line: line(number), is_mid_statement: true }
+}
+
+pub fn without_row(function: Function, start: Position) -> Function {
+  Function { ..function, rows: function.rows.filter(row => row.start != start) }
+}
+
+pub fn without_marks(function: Function) -> Function {
+  inlined_calls =
+    function.inlined_calls.map(call => InlinedCall { ..call, is_mid_statement: false })
+  Function { ..function, inlined_calls }
+}
+
+// 1  fn forecast() {
 // 2    compound(3)       Its call returns to 105.
 // 3    sort(compound)    Its call returns to 115. `sort` has no lines, and is at 900 and up.
 // 4  }
-pub fn main_function() -> Function {
+pub fn forecast() -> Function {
   rows = [statement(100, 2), statement(110, 3), statement(120, 4)]
-  Function { name: "main", rows, end: 130 }
+  Function { name: "forecast", rows, end: 130 }
 }
 
 // 10  fn compound(years) {
@@ -32,14 +46,14 @@ pub fn compound() -> Function {
   Function { name: "compound", rows, end: 240 }
 }
 
-// 20  fn price() {                  30  inline fn fee() {     40  inline fn round() {
+// 20  fn invoice() {                30  inline fn fee() {     40  inline fn round() {
 // 21    base = 100                  31    cents = round()     41    floor(it + 0.5)
 // 22    total = fee() + round()     32    cents + 1           42  }
 // 23    total                       33  }
 // 24  }
-pub fn price() -> Function {
+pub fn invoice() -> Function {
   Function {
-    name: "price",
+    name: "invoice",
     rows: [
       statement(300, 21),
       statement(310, 41, 2),
@@ -57,6 +71,22 @@ pub fn price() -> Function {
   }
 }
 
+// `forecast` is the outermost call. Its program has recursion, and inlined calls that are nested.
+pub fn forecast_program() -> List<Function> { [forecast(), compound(), invoice()] }
+
+// It calls any of the functions below from line 30, and that call returns to 205.
+pub fn main_function() -> Function {
+  Function { name: "main", rows: [statement(200, 30), statement(210, 31)], end: 220 }
+}
+
+pub fn called_from_main(function: Function) -> List<Function> { [main_function(), function] }
+
+// Four plain lines.
+fn price() -> Function {
+  rows = [statement(100, 21), statement(110, 22), statement(120, 23), statement(130, 24)]
+  Function { name: "price", rows, end: 140 }
+}
+
 // 1  fn payout() {           12  inline fn fee() {
 // 2    balance = 1000        13    cents = balance / 100
 // 3    charge = fee()        14    cents + 1
@@ -68,20 +98,8 @@ pub fn payout() -> Function {
   Function { name: "payout", rows, end: 340, inlined_calls }
 }
 
-// It calls a function from line 30, which returns to 205.
-pub fn calling_main() -> Function {
-  Function { name: "main", rows: [statement(200, 30), statement(210, 31)], end: 220 }
-}
-
-// Workers call a `price` of four plain lines from line 30, and it returns to 205.
-pub fn worker_functions() -> List<Function> {
-  rows = [statement(100, 21), statement(110, 22), statement(120, 23), statement(130, 24)]
-  [Function { name: "price", rows, end: 140 }, calling_main(), payout()]
-}
-
-fn marked_call(name: Str, number: u32) -> InlinedCall {
-  InlinedCall { name, line: line(number), is_mid_statement: true }
-}
+// For many threads, each of which calls `price` or `payout` from `main`.
+pub fn worker_program() -> List<Function> { [price(), main_function(), payout()] }
 
 // 2  balance = 1000
 // 3  charge = round(
@@ -151,12 +169,22 @@ pub fn open() -> Function {
   Function { name: "open", rows, end: 330, inlined_calls: [marked_call("fee", 1)] }
 }
 
-pub fn without_row(function: Function, start: Position) -> Function {
-  Function { ..function, rows: function.rows.filter(row => row.start != start) }
-}
+// `audit` has `fee` inlined on line 3. A thread enters it at 320, and 310 is its handler. `g` is a
+// function for it to call.
+pub fn audit_program() -> List<Function> {
+  audit = Function {
+    name: "audit",
+    rows: [
+      statement(300, 3),
+      statement(310, 15, 1),
+      statement(320, 13, 1),
+      statement(330, 16, 1),
+      statement(340, 4),
+    ],
+    end: 350,
+    inlined_calls: [InlinedCall { name: "fee", line: line(3) }],
+  }
 
-pub fn without_marks(function: Function) -> Function {
-  inlined_calls =
-    function.inlined_calls.map(call => InlinedCall { ..call, is_mid_statement: false })
-  Function { ..function, inlined_calls }
+  g = Function { name: "g", rows: [statement(100, 40)], end: 110 }
+  [main_function(), audit, g]
 }

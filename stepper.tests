@@ -1,10 +1,8 @@
 import ./samples {
-  bill, calling_main, compound, filler, line, main_function, open, payout, price, quote, settle,
-  statement, total, without_marks, without_row, worker_functions,
+  audit_program, bill, called_from_main, compound, filler, forecast, forecast_program, invoice,
+  line, open, payout, quote, settle, statement, total, without_marks, without_row, worker_program,
 }
 import ./tables { InlinedCall, Row }
-
-fn controller() -> Controller { Controller.new([main_function(), compound(), price()]) }
 
 fn Controller.break_at(edit self, number: u32, rule: HitRule = :always) -> BreakpointId {
   @set_breakpoint(line(number), rule).0
@@ -48,7 +46,7 @@ fn Controller.passes(edit self, thread: Thread, stack: [Position]) -> Bool {
 }
 
 test "a thread passes its breakpoint alone, and then all threads run" {
-  var debugger = controller()
+  var debugger = Controller.new(forecast_program())
   (id, patches) = debugger.set_breakpoint(line(11), :always)
   expect patches == Patches { plant: [210], lift: [] }
   expect debugger.resume() == orders(resume_all)
@@ -58,7 +56,7 @@ test "a thread passes its breakpoint alone, and then all threads run" {
 }
 
 test "threads share a hit count, and a hit that isn't due is passed unseen" {
-  var debugger = controller()
+  var debugger = Controller.new(forecast_program())
   id = debugger.break_at(11, :only(2))
   _ = debugger.resume()
   expect debugger.stop(1, :trap, [210, 105]) == orders(:run_one(1), lift: [210])
@@ -68,7 +66,7 @@ test "threads share a hit count, and a hit that isn't due is passed unseen" {
 }
 
 test "a pause puts a lifted breakpoint back, and the hit isn't counted again" {
-  var debugger = controller()
+  var debugger = Controller.new(forecast_program())
   id = debugger.break_at(11, :only(2))
   _ = debugger.resume()
   _ = debugger.stop(1, :trap, [210, 105])
@@ -78,7 +76,7 @@ test "a pause puts a lifted breakpoint back, and the hit isn't counted again" {
 }
 
 test "an instruction that ran has to be reported before a pause, so one that loops counts again" {
-  var debugger = controller()
+  var debugger = Controller.new(forecast_program())
   id = debugger.break_at(11, :only(2))
   _ = debugger.resume()
   _ = debugger.stop(1, :trap, [210])
@@ -91,7 +89,7 @@ test "an instruction that ran has to be reported before a pause, so one that loo
 
 test "a pause or an error that came with an instruction is shown, though another thread is next" {
   (cause, reason) = each((Cause.paused, Reason.paused), (:error, :error))
-  var debugger = controller()
+  var debugger = Controller.new(forecast_program())
   id = debugger.break_at(11)
   _ = debugger.step(1, :over, [210, 105])
   _ = debugger.step(2, :over, [210, 105])
@@ -103,7 +101,7 @@ test "a pause or an error that came with an instruction is shown, though another
 }
 
 test "a thread that's paused just before its trap still hits it" {
-  var debugger = controller()
+  var debugger = Controller.new(forecast_program())
   _ = debugger.break_at(11)
   _ = debugger.resume()
   _ = debugger.stop(1, :paused, [210, 105])
@@ -111,7 +109,7 @@ test "a thread that's paused just before its trap still hits it" {
 }
 
 test "a trap stays until the last breakpoint there is removed" {
-  var debugger = controller()
+  var debugger = Controller.new(forecast_program())
   on_call = debugger.break_at(22)
   in_callee = debugger.break_at(41)
   expect debugger.remove_breakpoint(in_callee) == Patches { plant: [], lift: [330] }
@@ -121,15 +119,15 @@ test "a trap stays until the last breakpoint there is removed" {
 }
 
 test "a breakpoint is shown in the scope of its own line" {
-  (number, function) = each((u32(22), "price"), (31, "fee"), (41, "round"))
-  var debugger = controller()
+  (number, function) = each((u32(22), "invoice"), (31, "fee"), (41, "round"))
+  var debugger = Controller.new(forecast_program())
   id = debugger.break_at(number)
   _ = debugger.resume()
   expect debugger.stop(1, :trap, [310]).next == shown(1, :breakpoints([id]), function, number)
 }
 
 test "calls that are out of turn are refused" {
-  var debugger = controller()
+  var debugger = Controller.new(forecast_program())
   id = debugger.break_at(11, :only(2))
   expect debugger.break_at(10) fails :no_statement(_)
   expect debugger.stop(1, :trap, [210]) fails :unexpected_stop
@@ -146,7 +144,7 @@ test "calls that are out of turn are refused" {
 }
 
 test "step over ignores deeper calls of the same function, and their returns" {
-  var debugger = controller()
+  var debugger = Controller.new(forecast_program())
   expect debugger.step(1, :over, [220, 225, 105]) == orders(resume_all, [210, 230, 225])
   expect debugger.passes(1, [210, 225, 225, 105])
   expect debugger.passes(1, [230, 225, 225, 105])
@@ -156,13 +154,13 @@ test "step over ignores deeper calls of the same function, and their returns" {
 }
 
 test "a step that returns ends in the middle of the caller's line" {
-  var debugger = controller()
+  var debugger = Controller.new(forecast_program())
   _ = debugger.step(1, each(:over, :out), [230, 225, 105])
   expect debugger.stop(1, :trap, [225, 105]).next == finished("compound", 12)
 }
 
 test "another thread passes a step's breakpoints, even at the same depth" {
-  var debugger = controller()
+  var debugger = Controller.new(forecast_program())
   _ = debugger.step(1, :over, [220, 105])
   expect debugger.passes(2, [230, 105]) and debugger.passes(2, [105])
   expect debugger.stop(1, :trap, [230, 105]).next == finished("compound", 13)
@@ -170,7 +168,7 @@ test "another thread passes a step's breakpoints, even at the same depth" {
 
 test "a breakpoint that's shown cancels the step, and only the user's breakpoints remain" {
   thread = each(u64(1), 2)
-  var debugger = controller()
+  var debugger = Controller.new(forecast_program())
   id = debugger.break_at(11)
   expect debugger.step(1, :over, [220, 105]) == orders(resume_all, [230, 105])
   expect debugger.stop(thread, :trap, [210, 225, 105])
@@ -178,7 +176,7 @@ test "a breakpoint that's shown cancels the step, and only the user's breakpoint
 }
 
 test "a step that ends on a breakpoint counts the hit, and leaves it planted" {
-  var debugger = controller()
+  var debugger = Controller.new(forecast_program())
   id = debugger.break_at(13, :only(2))
   _ = debugger.step(1, :over, [220, 105])
   expect debugger.stop(1, :trap, [230, 105]) == orders(finished("compound", 13), lift: [210, 105])
@@ -188,7 +186,7 @@ test "a step that ends on a breakpoint counts the hit, and leaves it planted" {
 }
 
 test "stepping a thread that has yet to hit the breakpoint in front of it shows that first" {
-  var debugger = controller()
+  var debugger = Controller.new(forecast_program())
   id = debugger.break_at(11)
   expect debugger.step(1, :over, [210, 105])
     == orders(cut_short(1, :breakpoints([id]), "compound", 11))
@@ -197,32 +195,33 @@ test "stepping a thread that has yet to hit the breakpoint in front of it shows 
 }
 
 test "a pause cancels a step" {
-  var debugger = controller()
+  var debugger = Controller.new(forecast_program())
   _ = debugger.step(1, :out, [220, 105])
-  expect debugger.stop(2, :paused, [100]) == orders(cut_short(2, :paused, "main", 2), lift: [105])
+  expect debugger.stop(2, :paused, [100])
+    == orders(cut_short(2, :paused, "forecast", 2), lift: [105])
 }
 
 test "a step that returns to code without lines goes on to a caller that has them" {
-  var debugger = controller()
+  var debugger = Controller.new(forecast_program())
   _ = debugger.step(1, :over, [230, 905, 115])
   expect debugger.stop(1, :trap, [905, 115]) == orders(resume_all, [115], [210, 220, 905])
-  expect debugger.stop(1, :trap, [115]).next == finished("main", 3)
+  expect debugger.stop(1, :trap, [115]).next == finished("forecast", 3)
 }
 
 test "step out waits for the nearest caller with lines, however many lie between" {
-  var debugger = controller()
+  var debugger = Controller.new(forecast_program())
   expect debugger.step(1, :out, [230, 905, 955, 115]) == orders(resume_all, [115])
 }
 
 test "a call that's its function's last instruction is still in that function" {
-  var debugger = controller()
+  var debugger = Controller.new(forecast_program())
   expect debugger.step(1, :out, [220, 130]) == orders(resume_all, [130])
-  expect debugger.stop(1, :caught, [120]).next == cut_short(1, :unwound, "main", 4)
+  expect debugger.stop(1, :caught, [120]).next == cut_short(1, :unwound, "forecast", 4)
 }
 
 // Code without lines ends with a call, so its return address is where `compound` begins.
 test "a caller without lines isn't taken for the function that follows it" {
-  var debugger = controller()
+  var debugger = Controller.new(forecast_program())
   expect debugger.step(1, :out, [300, 200]) fails :no_caller
   expect debugger.step(1, :out, [300, 200, 115]) == orders(resume_all, [115])
 }
@@ -230,30 +229,30 @@ test "a caller without lines isn't taken for the function that follows it" {
 test "a line with the same number in another file is another line" {
   included = Line { file: 2, number: 2 }
   rows: List<Row> = [statement(100, 2), Row { start: 110, line: included }, statement(120, 3)]
-  var debugger = Controller.new([Function { name: "main", rows, end: 130 }])
+  var debugger = Controller.new([Function { name: "forecast", rows, end: 130 }])
   expect debugger.step(1, each(:into, :over), [105]).patches.plant.has(110)
   expect debugger.stop(1, :trap, [110]).next is :show(notice)
     and notice.reason is :step_finished
-    and notice.place == Place { function: "main", line: included }
+    and notice.place == Place { function: "forecast", line: included }
 }
 
 test "step over takes a line's inlined calls as part of it" {
-  var debugger = controller()
+  var debugger = Controller.new(forecast_program())
   _ = debugger.step(1, :over, [300])
-  expect debugger.stop(1, :trap, [310]).next == finished("price", 22)
+  expect debugger.stop(1, :trap, [310]).next == finished("invoice", 22)
   expect debugger.step(1, :over, [310]) == orders(resume_all, [300, 350])
 }
 
 test "step out leaves one inlined call at a time, and doesn't enter the next" {
-  var debugger = controller()
+  var debugger = Controller.new(forecast_program())
   _ = debugger.step(1, :out, [315])
   expect debugger.stop(1, :trap, [320]).next == finished("fee", 32)
   _ = debugger.step(1, :out, [320])
-  expect debugger.stop(1, :trap, [330]).next == finished("price", 22)
+  expect debugger.stop(1, :trap, [330]).next == finished("invoice", 22)
 }
 
 test "a step with nowhere to end is refused" {
-  var debugger = controller()
+  var debugger = Controller.new(forecast_program())
   expect debugger.step(1, :out, [110, each(0, 905)]) fails :no_caller
   expect debugger.step(1, :over, [900]) fails :no_caller
   expect debugger.step(1, :over, []) fails :empty_stack
@@ -262,7 +261,7 @@ test "a step with nowhere to end is refused" {
 }
 
 test "step into ends past the callee's prologue, even if it's the same function" {
-  var debugger = controller()
+  var debugger = Controller.new(forecast_program())
   _ = debugger.step(1, :into, [220, 105])
   expect debugger.stop(1, :trap, [200, 225, 105]).next == :run_one(1)
   _ = debugger.stop(1, :ran_one, [201, 225, 105])
@@ -272,7 +271,7 @@ test "step into ends past the callee's prologue, even if it's the same function"
 
 test "step into goes to the next line if the callee leaves before its first statement" {
   (cause, position) = each((Cause.trap, Position(105)), (Cause.caught, Position(107)))
-  var debugger = controller()
+  var debugger = Controller.new(forecast_program())
   _ = debugger.step(1, :into, [101])
   _ = debugger.stop(1, :trap, [200, 105])
   _ = debugger.stop(1, :ran_one, [201, 105])
@@ -282,11 +281,11 @@ test "step into goes to the next line if the callee leaves before its first stat
     expect debugger.stop(1, cause, [position]).next == resume_all
   }
 
-  expect debugger.stop(1, :trap, [110]).next == finished("main", 3)
+  expect debugger.stop(1, :trap, [110]).next == finished("forecast", 3)
 }
 
 test "step into isn't planned anew for each call of a callback that runs no statement" {
-  var debugger = controller()
+  var debugger = Controller.new(forecast_program())
   _ = debugger.step(1, :into, [111])
   _ = debugger.stop(1, :trap, [200, 905, 115])
   _ = debugger.stop(1, :ran_one, [201, 905, 115])
@@ -295,7 +294,7 @@ test "step into isn't planned anew for each call of a callback that runs no stat
 }
 
 test "step into goes to the next line if there's no call" {
-  var debugger = controller()
+  var debugger = Controller.new(forecast_program())
   _ = debugger.step(1, :into, [210, 105])
   expect debugger.passes(2, [300])
   expect debugger.stop(1, :trap, [220, 105]).next == finished("compound", 12)
@@ -303,16 +302,16 @@ test "step into goes to the next line if there's no call" {
 
 test "step into finds a callback, from outside or inside the code without lines that calls it" {
   stack: List<Position> = each([110], [900, 115])
-  var debugger = controller()
+  var debugger = Controller.new(forecast_program())
   _ = debugger.step(1, :into, stack)
-  expect debugger.stop(1, :trap, [300, 905, 115]).next == finished("price", 21)
+  expect debugger.stop(1, :trap, [300, 905, 115]).next == finished("invoice", 21)
 }
 
 test "step into enters inlined calls one at a time, without running anything" {
-  var debugger = controller()
+  var debugger = Controller.new(forecast_program())
   expect debugger.step(1, :into, [300]).next == :run_one(1)
   _ = debugger.stop(1, :ran_one, [301])
-  expect debugger.stop(1, :trap, [310]).next == finished("price", 22)
+  expect debugger.stop(1, :trap, [310]).next == finished("invoice", 22)
   expect debugger.step(1, :into, [310]) == orders(finished("fee", 31))
   expect debugger.step(1, :into, [310]) == orders(finished("round", 41))
   expect debugger.step(1, :into, [310]).next == resume_all
@@ -322,12 +321,14 @@ test "step into enters inlined calls one at a time, without running anything" {
 // Line 2 calls `compound`, which returns to 110. Line 3 calls it again, and that call is inlined.
 fn with_inlined_copy(rows: List<Row>) -> Controller {
   inlined_calls: List<InlinedCall> = [InlinedCall { name: "compound", line: line(3) }]
-  Controller.new([Function { name: "main", rows, end: 130, inlined_calls }, compound()])
+  Controller.new([Function { name: "forecast", rows, end: 130, inlined_calls }, compound()])
 }
 
 test "a step that comes back to an inlined call's prologue is shown on the caller's line" {
-  (cause, expected) =
-    each((Cause.trap, finished("main", 3)), (Cause.caught, cut_short(1, :unwound, "main", 3)))
+  (cause, expected) = each(
+    (Cause.trap, finished("forecast", 3)),
+    (Cause.caught, cut_short(1, :unwound, "forecast", 3)),
+  )
 
   var debugger = with_inlined_copy([statement(100, 2), filler(110, 10, 1), statement(120, 11, 1)])
   _ = debugger.step(1, each(:into, :over, :out), [230, 110])
@@ -338,28 +339,28 @@ test "a step that returns isn't shown in an inlined call that has some of its co
   rows: List<Row> = [statement(90, 13, 1), statement(100, 2), statement(110, 11, 1)]
   var debugger = with_inlined_copy(rows)
   _ = debugger.step(1, :over, [230, 110])
-  expect debugger.stop(1, :trap, [110]).next == finished("main", 3)
+  expect debugger.stop(1, :trap, [110]).next == finished("forecast", 3)
 }
 
 test "step into ends past an inlined call's prologue" {
   rows: List<Row> = [statement(320, 32, 1), filler(330, 40, 3), statement(335, 41, 3)]
-  var debugger = Controller.new([Function { ..price(), rows }])
+  var debugger = Controller.new([Function { ..invoice(), rows }])
   _ = debugger.step(1, :out, [320])
-  expect debugger.stop(1, :trap, [330]).next == finished("price", 22)
+  expect debugger.stop(1, :trap, [330]).next == finished("invoice", 22)
   expect debugger.step(1, :into, [330]).next == resume_all
   expect debugger.stop(1, :trap, [335]).next == finished("round", 41)
 }
 
 test "an error in any thread cuts a step short" {
   thread = each(u64(1), 2)
-  var debugger = controller()
+  var debugger = Controller.new(forecast_program())
   _ = debugger.step(1, :over, [220, 105])
   expect debugger.stop(thread, :error, [315, 225, 105])
     == orders(cut_short(thread, :error, "round", 41), lift: [210, 230, 105])
 }
 
 test "an error under a lifted breakpoint puts it back" {
-  var debugger = controller()
+  var debugger = Controller.new(forecast_program())
   id = debugger.break_at(12, :only(2))
   expect debugger.step(1, :out, [220, 105]) == orders(:run_one(1), [105], [220])
   expect debugger.stop(1, :error, [220, 105])
@@ -369,7 +370,7 @@ test "an error under a lifted breakpoint puts it back" {
 }
 
 test "an error that's caught in a deeper call or another thread doesn't end a step" {
-  var debugger = controller()
+  var debugger = Controller.new(forecast_program())
   _ = debugger.step(1, :over, [220, 105])
   expect debugger.stop(1, :caught, [235, 225, 105]) == orders(resume_all)
   expect debugger.stop(2, :caught, [120]) == orders(resume_all)
@@ -377,20 +378,20 @@ test "an error that's caught in a deeper call or another thread doesn't end a st
 }
 
 test "an error that leaves the stepped call ends the step at its handler" {
-  var debugger = controller()
+  var debugger = Controller.new(forecast_program())
   _ = debugger.step(1, :over, [220, 225, 105])
   expect debugger.stop(1, :caught, [120])
-    == orders(cut_short(1, :unwound, "main", 4), lift: [210, 230, 225])
+    == orders(cut_short(1, :unwound, "forecast", 4), lift: [210, 230, 225])
 }
 
 test "an error that leaves a stepped inlined call ends the step at its handler" {
-  var debugger = controller()
+  var debugger = Controller.new(forecast_program())
   _ = debugger.step(1, each(:into, :over, :out), [320])
-  expect debugger.stop(1, :caught, [350]).next == cut_short(1, :unwound, "price", 23)
+  expect debugger.stop(1, :caught, [350]).next == cut_short(1, :unwound, "invoice", 23)
 }
 
 test "a step ends when its own thread exits, and not when another does" {
-  var debugger = controller()
+  var debugger = Controller.new(forecast_program())
   _ = debugger.step(1, :over, [120])
   expect debugger.stop(2, :exited, []) == orders(resume_all)
   notice = Notice { thread: 1, reason: :thread_exited, place: none, step_cut_short: true }
@@ -398,16 +399,16 @@ test "a step ends when its own thread exits, and not when another does" {
 }
 
 test "a thread that takes an ended thread's number has its own hit counted" {
-  var debugger = controller()
+  var debugger = Controller.new(forecast_program())
   id = debugger.break_at(4, :only(2))
   _ = debugger.resume()
   expect debugger.stop(1, :trap, [120]).next == :run_one(1)
   expect debugger.stop(1, :exited, []) == orders(resume_all, [120])
-  expect debugger.stop(1, :trap, [120]).next == shown(1, :breakpoints([id]), "main", 4)
+  expect debugger.stop(1, :trap, [120]).next == shown(1, :breakpoints([id]), "forecast", 4)
 }
 
 fn with_tail_call(position: Position) -> Controller {
-  Controller.new([main_function(), Function { ..compound(), tail_calls: [position] }])
+  Controller.new([forecast(), Function { ..compound(), tail_calls: [position] }])
 }
 
 test "step over doesn't end in a tail call of the same function" {
@@ -415,7 +416,7 @@ test "step over doesn't end in a tail call of the same function" {
   _ = debugger.step(1, :over, [220, 105])
   expect debugger.stop(1, :trap, [224, 105]) == orders(:run_one(1), lift: [224])
   expect debugger.stop(1, :ran_one, [200, 105]) == orders(resume_all, lift: [210, 230])
-  expect debugger.stop(1, :trap, [105]).next == finished("main", 2)
+  expect debugger.stop(1, :trap, [105]).next == finished("forecast", 2)
 }
 
 test "a step that begins at a tail call only waits for the caller once that call is made" {
@@ -440,11 +441,11 @@ test "step into goes through a function that only makes a tail call" {
   _ = debugger.step(1, :into, [101])
   expect debugger.stop(1, :trap, [200, 105]).next == :run_one(1)
   _ = debugger.stop(1, :ran_one, [100, 105])
-  expect debugger.stop(1, :trap, [100, 105]).next == finished("main", 2)
+  expect debugger.stop(1, :trap, [100, 105]).next == finished("forecast", 2)
 }
 
 test "a thread that's blocked under a breakpoint waits behind it, and counts once" {
-  var debugger = controller()
+  var debugger = Controller.new(forecast_program())
   id = debugger.break_at(11, :only(3))
   _ = debugger.resume()
   _ = debugger.stop(1, :trap, [210])
@@ -456,7 +457,7 @@ test "a thread that's blocked under a breakpoint waits behind it, and counts onc
 }
 
 test "a blocked thread is forgotten once it can leave unseen" {
-  var debugger = controller()
+  var debugger = Controller.new(forecast_program())
   _ = debugger.step(1, :over, [220, 105])
   _ = debugger.stop(2, :trap, [210])
   _ = debugger.stop(2, :blocked, [210])
@@ -470,7 +471,7 @@ test "a blocked thread is forgotten once it can leave unseen" {
 }
 
 test "a blocked thread that's found elsewhere is counted when it comes back" {
-  var debugger = controller()
+  var debugger = Controller.new(forecast_program())
   id = debugger.break_at(11, :only(2))
   _ = debugger.resume()
   _ = debugger.stop(1, :trap, [210])
@@ -481,7 +482,7 @@ test "a blocked thread that's found elsewhere is counted when it comes back" {
 }
 
 test "a breakpoint that's set where a thread has stopped isn't hit until it comes back" {
-  var debugger = controller()
+  var debugger = Controller.new(forecast_program())
   _ = debugger.step(1, :over, [210, 105])
   _ = debugger.stop(1, :trap, [220, 105])
   id = debugger.break_at(12)
@@ -569,10 +570,10 @@ test "each of two threads is shown on the calling line, and later in the inlined
 }
 
 test "breakpoints at one position are hit call by call, at any depth, and together within a call" {
-  var debugger = controller()
+  var debugger = Controller.new(forecast_program())
   ids = [u32(41), 31, 22, 31].map(number => debugger.break_at(number))
   _ = debugger.resume()
-  expect debugger.stop(1, :trap, [310]).next == shown(1, :breakpoints([ids[2]]), "price", 22)
+  expect debugger.stop(1, :trap, [310]).next == shown(1, :breakpoints([ids[2]]), "invoice", 22)
   expect debugger.resume().next == shown(1, :breakpoints([ids[1], ids[3]]), "fee", 31)
   expect debugger.resume().next == shown(1, :breakpoints([ids[0]]), "round", 41)
   expect debugger.resume().next == :run_one(1)
@@ -580,10 +581,10 @@ test "breakpoints at one position are hit call by call, at any depth, and togeth
 }
 
 test "step into only hits the breakpoints of the one call that it enters" {
-  var debugger = controller()
+  var debugger = Controller.new(forecast_program())
   id = debugger.break_at(41)
   _ = debugger.step(1, :over, [300])
-  expect debugger.stop(1, :trap, [310]).next == finished("price", 22)
+  expect debugger.stop(1, :trap, [310]).next == finished("invoice", 22)
   expect debugger.step(1, :into, [310]).next == finished("fee", 31)
   expect debugger.hits(id) == 0
   expect debugger.step(1, :out, [310]).next == cut_short(1, :breakpoints([id]), "round", 41)
@@ -667,8 +668,7 @@ fn with_conditional_tail_call(scope: Scope = 0) -> Controller {
     tail_calls: [115],
   }
 
-  main = Function { name: "main", rows: [statement(200, 10), statement(210, 11)], end: 220 }
-  Controller.new([f, main])
+  Controller.new(called_from_main(f))
 }
 
 // Starts a step of thread 1 in `f`, at or before its tail call, and brings the thread to that call.
@@ -685,7 +685,7 @@ test "a step goes on past a listed tail call that isn't made" {
   (kind, expected) = each(
     (StepKind.over, (0, finished("f", 3))),
     (StepKind.into, (0, finished("f", 3))),
-    (StepKind.out, (2, finished("main", 10))),
+    (StepKind.out, (2, finished("main", 30))),
   )
 
   var debugger = with_conditional_tail_call()
@@ -695,9 +695,9 @@ test "a step goes on past a listed tail call that isn't made" {
 
 test "only step into ends in a listed tail call that's made" {
   (kind, expected) = each(
-    (StepKind.over, (5, finished("main", 10))),
+    (StepKind.over, (5, finished("main", 30))),
     (StepKind.into, (0, finished("f", 1))),
-    (StepKind.out, (5, finished("main", 10))),
+    (StepKind.out, (5, finished("main", 30))),
   )
 
   var debugger = with_conditional_tail_call()
@@ -707,7 +707,7 @@ test "only step into ends in a listed tail call that's made" {
 }
 
 test "another thread that runs through a listed tail call doesn't move a step's end" {
-  (run, expected) = each((not_called, (0, finished("f", 3))), (called, (5, finished("main", 10))))
+  (run, expected) = each((not_called, (0, finished("f", 3))), (called, (5, finished("main", 30))))
   var debugger = with_conditional_tail_call()
   _ = debugger.step(1, :over, [110, 205])
   expect debugger.goes_through(2, [[115, 205]] + called) is none
@@ -718,8 +718,8 @@ test "a step in an inlined call only ends in the caller if a listed tail call th
   (kind, run, expected) = each(
     (StepKind.over, not_called, (0, finished("inner", 3))),
     (StepKind.out, not_called, (1, finished("f", 4))),
-    (StepKind.over, called, (5, finished("main", 10))),
-    (StepKind.out, called, (5, finished("main", 10))),
+    (StepKind.over, called, (5, finished("main", 30))),
+    (StepKind.out, called, (5, finished("main", 30))),
   )
 
   var debugger = with_conditional_tail_call(1)
@@ -735,7 +735,7 @@ test "a deeper call's tail call doesn't take the stepped frame" {
 }
 
 test "a listed tail call that's blocked at first is judged when it runs" {
-  (run, expected) = each((not_called, (0, finished("f", 3))), (called, (5, finished("main", 10))))
+  (run, expected) = each((not_called, (0, finished("f", 3))), (called, (5, finished("main", 30))))
   var debugger = with_conditional_tail_call()
   expect debugger.steps_to_tail_call(:over)
   expect debugger.stop(1, :blocked, [115, 205]).next == resume_all
@@ -746,14 +746,14 @@ test "a listed tail call that's blocked at first is judged when it runs" {
 test "a tail call that returns in its one instruction ends the step in the caller" {
   var debugger = with_conditional_tail_call()
   expect debugger.steps_to_tail_call(each(:into, :over))
-  expect debugger.goes_through(1, [[205]]) == (0, finished("main", 10))
+  expect debugger.goes_through(1, [[205]]) == (0, finished("main", 30))
 }
 
 test "an error at a listed tail call ends the step at a handler in its function or a caller" {
   (stack, expected): (List<Position>, Next) = each(
     ([100, 205], finished("f", 1)),
     ([130, 205], finished("f", 4)),
-    ([210], cut_short(1, :unwound, "main", 11)),
+    ([210], cut_short(1, :unwound, "main", 31)),
   )
 
   var debugger = with_conditional_tail_call()
@@ -765,11 +765,11 @@ test "a tail call has been made if its callee catches an error that came with it
   var debugger = with_conditional_tail_call()
   expect debugger.steps_to_tail_call(:over)
   expect debugger.stop(1, :caught, [900, 205]).next == resume_all
-  expect debugger.goes_through(1, called) == (5, finished("main", 10))
+  expect debugger.goes_through(1, called) == (5, finished("main", 30))
 }
 
 test "following runs and shows nothing, and only changes while the program is paused" {
-  var debugger = controller()
+  var debugger = Controller.new(forecast_program())
   debugger.follow(1)
   debugger.follow(2)
   expect debugger.resume() == orders(resume_all)
@@ -779,7 +779,7 @@ test "following runs and shows nothing, and only changes while the program is pa
 }
 
 test "only the followed thread can be stepped" {
-  var debugger = controller()
+  var debugger = Controller.new(forecast_program())
   debugger.follow(1)
   expect debugger.step(2, each(StepKind.all), [220, 105]) fails :not_followed
   if each(true, false) { debugger.follow(2) } else { debugger.unfollow() }
@@ -792,7 +792,7 @@ fn exited(thread: Thread, step_cut_short: Bool) -> Next {
 
 test "the followed thread's exit is shown, in a step or not, and ends the following" {
   is_stepped = each(true, false)
-  var debugger = controller()
+  var debugger = Controller.new(forecast_program())
   debugger.follow(1)
   _ = if is_stepped { debugger.step(1, :over, [120]) } else { debugger.resume() }
   expect debugger.stop(2, :exited, []) == orders(resume_all)
@@ -806,14 +806,12 @@ test "the followed thread's exit is shown, in a step or not, and ends the follow
 
 test "a pause or an error in another thread still cancels the followed thread's step" {
   (cause, reason) = each((Cause.paused, Reason.paused), (:error, :error))
-  var debugger = controller()
+  var debugger = Controller.new(forecast_program())
   debugger.follow(1)
   _ = debugger.step(1, :out, [220, 105])
-  expect debugger.stop(2, cause, [100]) == orders(cut_short(2, reason, "main", 2), lift: [105])
+  expect debugger.stop(2, cause, [100]) == orders(cut_short(2, reason, "forecast", 2), lift: [105])
   expect debugger.followed() == 1
 }
-
-fn worker_pool() -> Controller { Controller.new(worker_functions()) }
 
 fn held(thread: Thread, breakpoints: [BreakpointId], function: Str, number: u32) -> HeldHit {
   HeldHit { thread, breakpoints, place: Place { function, line: line(number) } }
@@ -825,7 +823,7 @@ fn Controller.reaches(edit self, thread: Thread, position: Position) -> Next {
 
 // Follows thread 1 from a breakpoint to line 23, while threads 3 and 2 come to be held at it.
 fn following_one_of_three() -> (Controller, BreakpointId) {
-  var debugger = worker_pool()
+  var debugger = Controller.new(worker_program())
   id = debugger.break_at(21)
   _ = debugger.resume()
   expect debugger.reaches(1, 100) == shown(1, :breakpoints([id]), "price", 21)
@@ -882,7 +880,7 @@ test "a pause or an error leaves a held thread held, even if it's said to be els
 }
 
 test "a thread that's unwound to a breakpoint while it runs alone is held there" {
-  var debugger = worker_pool()
+  var debugger = Controller.new(worker_program())
   _ = debugger.break_at(21, :only(2))
   id = debugger.break_at(31)
   debugger.follow(1)
@@ -893,7 +891,7 @@ test "a thread that's unwound to a breakpoint while it runs alone is held there"
 }
 
 test "threads on a calling line are held in the call, in order of number, and cancel no step" {
-  var debugger = worker_pool()
+  var debugger = Controller.new(worker_program())
   _ = debugger.break_at(3)
   for thread in [u64(3), 2] { _ = debugger.step(thread, :over, [310]) }
   id = debugger.break_at(13)
@@ -960,7 +958,7 @@ test "with no thread followed, a step shows its own thread's held hit, or else t
 // Follows thread 1 while thread 2 is held on the line that calls `fee`, and pauses. Returns the
 // breakpoints on that line and in the call.
 fn holding_on_calling_line() -> (Controller, BreakpointId, BreakpointId) {
-  var debugger = worker_pool()
+  var debugger = Controller.new(worker_program())
   outer = debugger.break_at(3)
   inner = debugger.break_at(13)
   debugger.follow(1)
@@ -993,7 +991,7 @@ test "a step into doesn't enter an inlined call before the hit on its calling li
 }
 
 test "removing a breakpoint takes it out of a held hit, and setting one adds nothing to it" {
-  var debugger = worker_pool()
+  var debugger = Controller.new(worker_program())
   first = debugger.break_at(21)
   second = debugger.break_at(21)
   debugger.follow(1)
@@ -1022,7 +1020,7 @@ test "a thread that's let go on a calling line makes its hits further in when th
 }
 
 test "removing a breakpoint lets go of just the threads held for it, and keeps the rest in order" {
-  var debugger = worker_pool()
+  var debugger = Controller.new(worker_program())
   id = debugger.break_at(21)
   _ = debugger.break_at(22)
   debugger.follow(1)
@@ -1060,7 +1058,7 @@ test "a stall can only be reported after an order to resume, even if a thread is
 }
 
 test "only a hit that's due is held, and it's shown whatever the count is by then" {
-  var debugger = worker_pool()
+  var debugger = Controller.new(worker_program())
   id = debugger.break_at(21, :only(3))
   debugger.follow(1)
   _ = debugger.resume()
@@ -1089,7 +1087,7 @@ fn Controller.pauses_in_main(edit self) -> Bool {
 }
 
 test "a breakpoint that's switched off is lifted, and counts on once it's switched on" {
-  var debugger = worker_pool()
+  var debugger = Controller.new(worker_program())
   id = debugger.break_at(21)
   _ = debugger.resume()
   expect debugger.reaches(1, 100) == shown(1, :breakpoints([id]), "price", 21)
@@ -1105,7 +1103,7 @@ test "a breakpoint that's switched off is lifted, and counts on once it's switch
 }
 
 test "a breakpoint that's waiting for its third hit doesn't start over" {
-  var debugger = worker_pool()
+  var debugger = Controller.new(worker_program())
   id = debugger.break_at(21, :only(3))
   _ = debugger.resume()
   expect debugger.passes(1, [100, 205]) and debugger.passes(1, [100, 205])
@@ -1123,7 +1121,7 @@ test "a breakpoint that's waiting for its third hit doesn't start over" {
 }
 
 test "a shared trap stays while any breakpoint there is on, and only those count" {
-  var debugger = worker_pool()
+  var debugger = Controller.new(worker_program())
   first = debugger.break_at(22)
   second = debugger.break_at(22)
   expect debugger.switch_off(first) == no_patches
@@ -1140,7 +1138,7 @@ test "a shared trap stays while any breakpoint there is on, and only those count
 }
 
 test "a breakpoint that's off keeps no trap when the one that shared it is removed" {
-  var debugger = worker_pool()
+  var debugger = Controller.new(worker_program())
   first = debugger.break_at(22)
   second = debugger.break_at(22)
   _ = debugger.switch_off(first)
@@ -1148,7 +1146,7 @@ test "a breakpoint that's off keeps no trap when the one that shared it is remov
 }
 
 test "a step finishes on a breakpoint that's off as if it weren't set" {
-  var debugger = worker_pool()
+  var debugger = Controller.new(worker_program())
   id = debugger.break_at(22)
   _ = debugger.switch_off(id)
   expect debugger.step(1, :over, [100, 205]).next == resume_all
@@ -1158,7 +1156,7 @@ test "a step finishes on a breakpoint that's off as if it weren't set" {
 }
 
 test "a breakpoint that's off on a calling line doesn't stop a thread short of one in the call" {
-  var debugger = worker_pool()
+  var debugger = Controller.new(worker_program())
   outer = debugger.break_at(3)
   inner = debugger.break_at(13)
   _ = debugger.switch_off(outer)
@@ -1169,7 +1167,7 @@ test "a breakpoint that's off on a calling line doesn't stop a thread short of o
 
 // Shows thread 1 on the line that calls `fee`, and returns a breakpoint in the call that's off.
 fn short_of_one_that_is_off() -> (Controller, BreakpointId) {
-  var debugger = worker_pool()
+  var debugger = Controller.new(worker_program())
   outer = debugger.break_at(3)
   inner = debugger.break_at(13)
   _ = debugger.switch_off(inner)
@@ -1200,7 +1198,7 @@ test "a breakpoint that's off doesn't draw a thread that can't run into its inli
 }
 
 test "a breakpoint that's switched off and on doesn't count a thread that stands there again" {
-  var debugger = worker_pool()
+  var debugger = Controller.new(worker_program())
   id = debugger.break_at(21)
   _ = debugger.resume()
   _ = debugger.reaches(1, 100)
@@ -1211,7 +1209,7 @@ test "a breakpoint that's switched off and on doesn't count a thread that stands
 }
 
 test "switching is only refused for an unknown id or a running program" {
-  var debugger = worker_pool()
+  var debugger = Controller.new(worker_program())
   first = debugger.break_at(21)
   expect debugger.is_on(first)
   expect debugger.switch_on(first) == no_patches
@@ -1272,8 +1270,6 @@ test "a held thread stays on its calling line while its breakpoints are off" {
   expect debugger.resume() == orders(shown(2, :breakpoints([inner]), "fee", 13))
 }
 
-fn debugging(function: Function) -> Controller { Controller.new([calling_main(), function]) }
-
 // Has thread 1 come to each of these positions in turn, in a call from `main`. Returns the first
 // stop that's shown, with its position.
 fn Controller.runs_through(edit self, positions: [Position]) -> (Position, Next)? {
@@ -1282,7 +1278,7 @@ fn Controller.runs_through(edit self, positions: [Position]) -> (Position, Next)
 }
 
 test "a statement with marked calls counts once, so its third hit is in the third call" {
-  var debugger = debugging(total())
+  var debugger = Controller.new(called_from_main(total()))
   (id, patches) = debugger.set_breakpoint(line(3), :only(3))
   expect patches.plant == [310]
   _ = debugger.resume()
@@ -1297,7 +1293,7 @@ test "a statement with marked calls counts once, so its third hit is in the thir
 }
 
 test "a marked call's own lines take breakpoints, and a line that only makes one doesn't" {
-  var debugger = debugging(total())
+  var debugger = Controller.new(called_from_main(total()))
   expect debugger.break_at(4) fails :no_statement(_)
   (id, patches) = debugger.set_breakpoint(line(13), :always)
   expect patches.plant == [320]
@@ -1309,7 +1305,7 @@ test "a marked call that's placed last doesn't count its line again" {
   (function, path): (Function, List<Position>) =
     each((settle(), [330, 340, 350, 320]), (without_row(settle(), 330), [340, 350, 320]))
 
-  var debugger = debugging(function)
+  var debugger = Controller.new(called_from_main(function))
   (id, patches) = debugger.set_breakpoint(line(3), :always)
   expect patches.plant == [310]
   _ = debugger.resume()
@@ -1320,19 +1316,19 @@ test "a marked call that's placed last doesn't count its line again" {
 }
 
 test "step over goes through a statement's marked calls, even if one directly follows another" {
-  var debugger = debugging(each(total(), without_row(total(), 330)))
+  var debugger = Controller.new(called_from_main(each(total(), without_row(total(), 330))))
   _ = debugger.step(1, :over, [310, 205])
   expect debugger.runs_through([320, 330, 340, 350]) == (350, finished("total", 6))
 }
 
 test "step over stops on the line of a call that isn't marked" {
-  var debugger = debugging(without_marks(total()))
+  var debugger = Controller.new(called_from_main(without_marks(total())))
   _ = debugger.step(1, :over, [310, 205])
   expect debugger.runs_through([320, 330, 340, 350]) == (320, finished("total", 4))
 }
 
 test "step into finishes at a marked call's first statement, whatever line makes the call" {
-  var debugger = debugging(total())
+  var debugger = Controller.new(called_from_main(total()))
   _ = debugger.step(1, :into, [310, 205])
   expect debugger.runs_through([320]) == (320, finished("fee", 13))
   _ = debugger.step(1, :out, [320, 205])
@@ -1342,7 +1338,7 @@ test "step into finishes at a marked call's first statement, whatever line makes
 }
 
 test "a step that returns just where a marked call starts is shown on the calling line" {
-  var debugger = debugging(without_row(total(), 330))
+  var debugger = Controller.new(called_from_main(without_row(total(), 330)))
   _ = debugger.step(1, :out, [320, 205])
   expect debugger.runs_through([340]) == (340, finished("total", 3))
   expect debugger.step(1, :into, [340, 205]) == orders(finished("round", 18))
@@ -1357,7 +1353,7 @@ fn Controller.steps_while_another_is_blocked(edit self) -> Bool {
 }
 
 test "a thread that's blocked at another's step hits a breakpoint that's then set or switched on" {
-  var debugger = worker_pool()
+  var debugger = Controller.new(worker_program())
   earlier: BreakpointId? = if each(false, true) { debugger.break_at(23) } else { none }
   if earlier is some(off) { _ = debugger.switch_off(off) }
   expect debugger.steps_while_another_is_blocked()
@@ -1373,7 +1369,7 @@ test "a thread that's blocked at another's step hits a breakpoint that's then se
 }
 
 test "a thread that a breakpoint has counted at a step's trap has stopped there" {
-  var debugger = worker_pool()
+  var debugger = Controller.new(worker_program())
   first = debugger.break_at(23, :only(2))
   expect debugger.steps_while_another_is_blocked()
   second = debugger.break_at(23)
@@ -1383,7 +1379,7 @@ test "a thread that a breakpoint has counted at a step's trap has stopped there"
 }
 
 test "a thread that has stopped at a breakpoint doesn't hit it again for meeting a step's trap" {
-  var debugger = worker_pool()
+  var debugger = Controller.new(worker_program())
   id = debugger.break_at(23)
   _ = debugger.resume()
   _ = debugger.reaches(2, 120)
@@ -1398,7 +1394,7 @@ test "a thread that has stopped at a breakpoint doesn't hit it again for meeting
 }
 
 test "a deeper call that's interrupted at its own thread's step trap hits a new breakpoint there" {
-  var debugger = controller()
+  var debugger = Controller.new(forecast_program())
   stack: List<Position> = [230, 225, 105]
   _ = debugger.step(1, :over, [220, 105])
   expect debugger.stop(1, :trap, stack).next == :run_one(1)
@@ -1418,7 +1414,7 @@ test "a deeper call that's interrupted at its own thread's step trap hits a new 
 
 // Shows thread 1 for a breakpoint on the line that calls `fee`, and then has it run alone.
 fn about_to_run_fee() -> (Controller, BreakpointId) {
-  var debugger = debugging(payout())
+  var debugger = Controller.new(called_from_main(payout()))
   id = debugger.break_at(3)
   _ = debugger.resume()
   expect debugger.reaches(1, 310) == shown(1, :breakpoints([id]), "payout", 3)
@@ -1455,7 +1451,7 @@ test "a thread that has tried its instruction at my breakpoint doesn't hit a new
 }
 
 test "a thread on a calling line that tries a step's trap still hits a new breakpoint in the call" {
-  var debugger = debugging(payout())
+  var debugger = Controller.new(called_from_main(payout()))
   expect debugger.steps_to_fee()
   expect debugger.step(2, :over, [300, 205]).next == :run_one(1)
   if each(true, false) {
@@ -1480,28 +1476,9 @@ test "an error leaves a held thread on the calling line where it's held" {
   expect debugger.held_hits() == [held(2, [outer], "payout", 3)]
 }
 
-// `audit` has `fee` inlined on line 3. A thread enters it at 320, and 310 is its handler.
-fn auditing() -> Controller {
-  audit = Function {
-    name: "audit",
-    rows: [
-      statement(300, 3),
-      statement(310, 15, 1),
-      statement(320, 13, 1),
-      statement(330, 16, 1),
-      statement(340, 4),
-    ],
-    end: 350,
-    inlined_calls: [InlinedCall { name: "fee", line: line(3) }],
-  }
-
-  g = Function { name: "g", rows: [statement(100, 40)], end: 110 }
-  Controller.new([calling_main(), audit, g])
-}
-
 test "a step that's unwound to a handler in an inlined call that it was in is shown there" {
   stack: List<Position> = each([100, 325, 205], [100, 105, 325, 205], [900, 905, 325, 205])
-  var debugger = auditing()
+  var debugger = Controller.new(audit_program())
   _ = debugger.step(1, each(StepKind.all), stack)
   expect debugger.stop(1, :caught, [310, 205]).next == cut_short(1, :unwound, "fee", 15)
   _ = debugger.step(1, :over, [310, 205])
@@ -1510,21 +1487,25 @@ test "a step that's unwound to a handler in an inlined call that it was in is sh
 
 test "a step that's unwound to the start of an inlined call that it wasn't in is shown outside it" {
   stack: List<Position> = each([100, 305, 205], [100, 310, 205], [100, 325, 305, 205])
-  var debugger = auditing()
+  var debugger = Controller.new(audit_program())
   _ = debugger.step(1, :over, stack)
   expect debugger.stop(1, :caught, [310, 205]).next == cut_short(1, :unwound, "audit", 3)
 }
 
 test "a line with two statements counts each" {
-  var debugger =
-    debugging(Function { name: "f", rows: [statement(100, 2), statement(110, 2)], end: 120 })
+  var debugger = Controller.new(called_from_main(Function {
+    name: "f",
+    rows: [statement(100, 2), statement(110, 2)],
+    end: 120,
+  }))
+
   id = debugger.break_at(2, :only(2))
   _ = debugger.resume()
   expect debugger.runs_through([100, 110]) == (110, shown(1, :breakpoints([id]), "f", 2))
 }
 
 test "a handler or an exit that came with another thread's waits for the next order to resume" {
-  var debugger = worker_pool()
+  var debugger = Controller.new(worker_program())
   _ = debugger.step(1, :over, [100, 205])
   expect debugger.stop(2, :caught, [120, 205]).next == :run_one(2)
 
@@ -1537,7 +1518,7 @@ test "a handler or an exit that came with another thread's waits for the next or
 
 test "an error that came with a handler is taken next, unless that handler is shown" {
   stack: List<Position> = each([105, 205], [110, 105, 205], [210])
-  var debugger = worker_pool()
+  var debugger = Controller.new(worker_program())
   _ = debugger.step(1, :over, [100, 205])
   if debugger.stop(1, :caught, stack).next is :show(notice) {
     expect stack == [210] and notice.reason is :unwound
@@ -1548,7 +1529,7 @@ test "an error that came with a handler is taken next, unless that handler is sh
 }
 
 test "step into finishes in a marked call, short of an unmarked one that opens it" {
-  var debugger = debugging(bill())
+  var debugger = Controller.new(called_from_main(bill()))
   _ = debugger.step(1, :into, [310, 205])
   expect debugger.runs_through([320]) == (320, finished("fee", 13))
   expect debugger.step(1, :into, [320, 205]) == orders(finished("round", 18))
@@ -1557,7 +1538,7 @@ test "step into finishes in a marked call, short of an unmarked one that opens i
 }
 
 test "a breakpoint in a marked call holds another thread, and cuts short the followed one's step" {
-  var debugger = debugging(bill())
+  var debugger = Controller.new(called_from_main(bill()))
   (id, patches) = debugger.set_breakpoint(line(13), :always)
   expect patches == Patches { plant: [320], lift: [] }
   debugger.follow(1)
@@ -1569,7 +1550,7 @@ test "a breakpoint in a marked call holds another thread, and cuts short the fol
 }
 
 test "step into finishes in a marked call that the callee's prologue makes" {
-  var debugger = debugging(open())
+  var debugger = Controller.new(called_from_main(open()))
   expect debugger.step(1, :into, [200]).next == :run_one(1)
   expect debugger.stop(1, :ran_one, [201]).next == resume_all
   expect debugger.reaches(1, 300) == :run_one(1)
@@ -1579,7 +1560,7 @@ test "step into finishes in a marked call that the callee's prologue makes" {
 }
 
 test "a thread whose step is canceled where it began hits a breakpoint that's then set there" {
-  var debugger = worker_pool()
+  var debugger = Controller.new(worker_program())
   _ = debugger.step(1, :over, [100, 205])
   expect debugger.stop(1, :paused, [100, 205]).next == cut_short(1, :paused, "price", 21)
   id = debugger.break_at(21)
@@ -1591,7 +1572,7 @@ test "a thread whose step is canceled where it began hits a breakpoint that's th
 // Leaves thread 1 blocked at a trap of thread 2's step, on a line of `quote` that opens with two
 // calls. Returns a breakpoint that's then set in the outer call.
 fn blocked_on_calling_line() -> (Controller, BreakpointId) {
-  var debugger = debugging(quote())
+  var debugger = Controller.new(called_from_main(quote()))
   _ = debugger.step(1, :over, [300, 205])
   expect debugger.runs_through([320]) == (320, finished("quote", 3))
   expect debugger.step(2, :over, [300, 205]).next == :run_one(1)
@@ -1616,7 +1597,7 @@ test "a thread that was blocked at a step's trap is held further out, for a new 
 }
 
 test "a breakpoint at a handler in an inlined call is the reason that an unwound step is shown" {
-  var debugger = auditing()
+  var debugger = Controller.new(audit_program())
   id = debugger.break_at(15)
   _ = debugger.step(1, :over, [100, 325, 205])
   expect debugger.stop(1, :caught, [310, 205]).next == cut_short(1, :breakpoints([id]), "fee", 15)

@@ -1,4 +1,4 @@
-import ./samples { compound, filler, line, main_function, price, statement }
+import ./samples { compound, filler, forecast, invoice, line, statement }
 
 fn line_at(tables: Tables, position: Position) -> u32? {
   code = try tables.code_at(position)
@@ -6,7 +6,7 @@ fn line_at(tables: Tables, position: Position) -> u32? {
 }
 
 test "a position has the line of the row that covers it, whatever the functions' order" {
-  tables = Tables.new([compound(), main_function()])
+  tables = Tables.new([compound(), forecast()])
   expect line_at(tables, 100) == 2 and line_at(tables, 109) == 2 and line_at(tables, 110) == 3
   expect line_at(tables, 129) == 4 and line_at(tables, 200) == 10
   expect line_at(tables, each(0, 99, 130, 199, 240, u64.max_value())) is none
@@ -30,28 +30,28 @@ test "a table that makes no sense is refused" {
 }
 
 test "functions may touch, but not overlap" {
-  _ = Tables.new([compound(), Function { ..main_function(), end: 200 }])
-  expect Tables.new([compound(), Function { ..main_function(), end: 201 }]) fails BadTable {
+  _ = Tables.new([compound(), Function { ..forecast(), end: 200 }])
+  expect Tables.new([compound(), Function { ..forecast(), end: 201 }]) fails BadTable {
     function: "compound",
-    flaw: :overlaps("main"),
+    flaw: :overlaps("forecast"),
   }
 }
 
 test "one position has a place in each scope around it" {
-  code = Code.new(price())
+  code = Code.new(invoice())
   expect code.place(315, 2) == Place { function: "round", line: line(41) }
   expect code.place(315, 1) == Place { function: "fee", line: line(31) }
-  expect code.place(315, 0) == Place { function: "price", line: line(22) }
+  expect code.place(315, 0) == Place { function: "invoice", line: line(22) }
 }
 
 test "a step that comes back to where inlined calls begin is still outside them" {
-  code = Code.new(price())
+  code = Code.new(invoice())
   expect code.scope_on_coming_back(310) == 0 and code.scope_on_coming_back(330) == 0
   expect code.scope_on_coming_back(315) == 2 and code.scope_on_coming_back(320) == 1
 }
 
 fn statements(number: u32) -> List<(Position, Scope)> {
-  Tables.new([compound(), price()]).statements_on(line(number)).into_list()
+  Tables.new([compound(), invoice()]).statements_on(line(number)).into_list()
 }
 
 test "a line's statements are found in every inlined copy" {

@@ -1,7 +1,7 @@
 // Eight workers call `price` in a loop, and are scheduled at random.
 
 import random { Rng }
-import ../samples { line, worker_functions }
+import ../samples { line, worker_program }
 import ../stepper { Controller, Notice, Orders, Stop, Thread }
 import ../tables { Place, Position }
 
@@ -60,7 +60,7 @@ fn Pool.obey(edit self, take first: Orders) -> Notice {
 }
 
 test "three steps finish though eight workers share a breakpoint, and no hit is lost" (seed: u32) {
-  var controller = Controller.new(worker_functions())
+  var controller = Controller.new(worker_program())
   (id, patches) = controller.set_breakpoint(line(21), :always)
   var pool = Pool { rng: random.new(seed), controller, planted: Set.of(patches.plant) }
   first = pool.obey(pool.controller.resume())
