@@ -1,16 +1,74 @@
+// Helpers for the controller's tests, which are beside its parts in controller/.
+
 import ./samples {
   audit_program, bill, called_from_main, compound, filler, forecast, forecast_program, invoice,
   line, open, payout, quote, settle, statement, total, without_marks, without_row, worker_program,
 }
 import ./tables { InlinedCall, Row }
 
+// Giving commands and reporting stops.
+
 fn Controller.break_at(edit self, number: u32, rule: HitRule = :always) -> BreakpointId {
   @set_breakpoint(line(number), rule).0
 }
 
+fn Controller.switch_off(edit self, id: BreakpointId) -> Patches { @switch_breakpoint(id, false) }
+
+fn Controller.switch_on(edit self, id: BreakpointId) -> Patches { @switch_breakpoint(id, true) }
+
 fn Controller.stop(edit self, thread: Thread, cause: Cause, stack: [Position]) -> Orders {
   @report(Stop { thread, cause, stack })
 }
+
+// Has a thread reach a trap in a function that `main` has called.
+fn Controller.reaches(edit self, thread: Thread, position: Position) -> Next {
+  @stop(thread, :trap, [position, 205]).next
+}
+
+// Has the thread that was told to run alone at 100 do so, and returns the next order.
+fn Controller.runs_alone(edit self, thread: Thread) -> Next {
+  @stop(thread, :ran_one, [101, 205]).next
+}
+
+// Has a thread reach a trap, which it should be sent past with nothing shown.
+fn Controller.passes(edit self, thread: Thread, stack: [Position]) -> Bool {
+  position = stack[0]
+  @stop(thread, :trap, stack) == orders(:run_one(thread), lift: [position])
+    and @stop(thread, :ran_one, [position + 1] + stack[1..]) == orders(resume_all, [position])
+}
+
+fn Controller.pauses_in_main(edit self) -> Bool {
+  @stop(1, :paused, [210]) == orders(shown(1, :paused, "main", 31))
+}
+
+// Steps thread 1 over line 2 of `payout`, which should leave it on the line that calls `fee`.
+fn Controller.steps_to_fee(edit self) -> Bool {
+  @step(1, :over, [300]).next == resume_all and @stop(1, :trap, [310]).next == finished("payout", 3)
+}
+
+// Plays a host in which one thread comes to each of these stacks in turn, an instruction apart.
+// Returns the first stop that's shown, with the index of its stack.
+fn Controller.walks_stacks(edit self, thread: Thread, stacks: [List<Position>]) -> (Int, Next)? {
+  for index, stack in stacks {
+    if @mode == :running_one(thread) { expect @stop(thread, :ran_one, stack).next == resume_all }
+    if not @traps.planted.has(stack[0]) { continue }
+    next = @stop(thread, :trap, stack).next
+    if next is :show(_) { return (index, next) }
+  }
+
+  none
+}
+
+// Has thread 1 come to each of these positions in turn, in a call from `main`. Returns the first
+// stop that's shown, with its position.
+fn Controller.walks_positions(edit self, positions: [Position]) -> (Position, Next)? {
+  (index, next) = try @walks_stacks(1, positions.map(position => [position, 205]))
+  (positions[index], next)
+}
+
+// Answers to compare with.
+
+const no_patches = Patches { plant: [], lift: [] }
 
 const resume_all: Next = :resume_all_but([])
 
@@ -18,31 +76,66 @@ fn orders(next: Next, plant: [Position] = [], lift: [Position] = []) -> Orders {
   Orders { patches: Patches { plant, lift }, next }
 }
 
-fn shown(thread: Thread, reason: Reason, function: Str, number: u32) -> Next {
-  :show(Notice {
-    thread,
-    reason,
-    place: Place { function, line: line(number) },
-    step_cut_short: false,
-  })
+fn shown(
+  thread: Thread,
+  reason: Reason,
+  function: Str,
+  number: u32,
+  step_cut_short: Bool = false,
+) -> Next {
+  :show(Notice { thread, reason, place: Place { function, line: line(number) }, step_cut_short })
 }
 
 fn cut_short(thread: Thread, reason: Reason, function: Str, number: u32) -> Next {
-  :show(Notice {
-    thread,
-    reason,
-    place: Place { function, line: line(number) },
-    step_cut_short: true,
-  })
+  shown(thread, reason, function, number, step_cut_short: true)
 }
 
+// A step of thread 1 that ends as it should.
 fn finished(function: Str, number: u32) -> Next { shown(1, :step_finished, function, number) }
 
-// Has a thread reach a trap, which it should be sent past with nothing shown.
-fn Controller.passes(edit self, thread: Thread, stack: [Position]) -> Bool {
-  position = stack[0]
-  @stop(thread, :trap, stack) == orders(:run_one(thread), lift: [position])
-    and @stop(thread, :ran_one, [position + 1] + stack[1..]) == orders(resume_all, [position])
+fn exited(thread: Thread, step_cut_short: Bool) -> Next {
+  :show(Notice { thread, reason: :thread_exited, place: none, step_cut_short })
+}
+
+fn held(thread: Thread, breakpoints: [BreakpointId], function: Str, number: u32) -> HeldHit {
+  HeldHit { thread, breakpoints, place: Place { function, line: line(number) } }
+}
+
+// States that the tests of several subjects start from.
+
+// Follows thread 1 from a breakpoint to line 23, while threads 3 and 2 come to be held at it.
+fn following_one_of_three() -> (Controller, BreakpointId) {
+  var debugger = Controller.new(worker_program())
+  id = debugger.break_at(21)
+  _ = debugger.resume()
+  expect debugger.reaches(1, 100) == shown(1, :breakpoints([id]), "price", 21)
+
+  debugger.follow(1)
+  expect debugger.step(1, :over, [100, 205]).next == :run_one(1)
+  expect debugger.stop(1, :ran_one, [101, 205]) == orders(resume_all, [100])
+  expect debugger.stop(3, :trap, [100, 205]) == orders(:resume_all_but([3]))
+  expect debugger.stop(2, :trap, [100, 205]) == orders(:resume_all_but([3, 2]))
+  expect debugger.reaches(1, 110) == finished("price", 22)
+  expect debugger.traps.planted == Set.of([100]) and debugger.hits(id) == 3
+  expect debugger.held_hits() == [held(3, [id], "price", 21), held(2, [id], "price", 21)]
+
+  expect debugger.step(1, :over, [110, 205]).next == :resume_all_but([3, 2])
+  expect debugger.reaches(1, 120) == finished("price", 23)
+  (debugger, id)
+}
+
+// Follows thread 1 while thread 2 is held on the line that calls `fee`, and pauses. Returns the
+// breakpoints on that line and in the call.
+fn holding_on_calling_line() -> (Controller, BreakpointId, BreakpointId) {
+  var debugger = Controller.new(worker_program())
+  outer = debugger.break_at(3)
+  inner = debugger.break_at(13)
+  debugger.follow(1)
+  _ = debugger.resume()
+  expect debugger.reaches(2, 310) == :resume_all_but([2])
+  expect debugger.held_hits() == [held(2, [outer], "payout", 3)]
+  _ = debugger.stop(1, :paused, [200])
+  (debugger, outer, inner)
 }
 
 test "a thread passes its breakpoint alone, and then all threads run" {
@@ -493,11 +586,6 @@ test "a breakpoint that's set where a thread has stopped isn't hit until it come
     == shown(1, :breakpoints([id]), "compound", 12)
 }
 
-// Steps thread 1 over line 2 of `payout`, which should leave it on the line that calls `fee`.
-fn Controller.steps_to_fee(edit self) -> Bool {
-  @step(1, :over, [300]).next == resume_all and @stop(1, :trap, [310]).next == finished("payout", 3)
-}
-
 test "a breakpoint that's set in an inlined call stops a thread that's on the calling line" {
   var debugger = Controller.new([payout()])
   expect debugger.steps_to_fee()
@@ -639,19 +727,6 @@ test "a thread that has hit a breakpoint in an inlined call is in that call, tho
   expect debugger.hits(id) == 1
 }
 
-// Plays a host in which one thread comes to each of these stacks in turn, an instruction apart.
-// Returns the first stop that's shown, with the index of its stack.
-fn Controller.goes_through(edit self, thread: Thread, stacks: [List<Position>]) -> (Int, Next)? {
-  for index, stack in stacks {
-    if @mode == :running_one(thread) { expect @stop(thread, :ran_one, stack).next == resume_all }
-    if not @traps.planted.has(stack[0]) { continue }
-    next = @stop(thread, :trap, stack).next
-    if next is :show(_) { return (index, next) }
-  }
-
-  none
-}
-
 // The instruction at 115 of `f` either makes a tail call or goes on to 120. If `scope` is 1, lines
 // 2 and 3 are in an inlined call.
 fn with_conditional_tail_call(scope: Scope = 0) -> Controller {
@@ -675,7 +750,7 @@ fn with_conditional_tail_call(scope: Scope = 0) -> Controller {
 fn Controller.steps_to_tail_call(edit self, kind: StepKind) -> Bool {
   start = each(Position(110), 115)
   _ = @step(1, kind, [start, 205])
-  start == 115 or @goes_through(1, [[115, 205]]) is none
+  start == 115 or @walks_stacks(1, [[115, 205]]) is none
 }
 
 const not_called: List<List<Position>> = [[120, 205], [130, 205], [205], [210]]
@@ -690,7 +765,7 @@ test "a step goes on past a listed tail call that isn't made" {
 
   var debugger = with_conditional_tail_call()
   expect debugger.steps_to_tail_call(kind)
-  expect debugger.goes_through(1, not_called) == expected
+  expect debugger.walks_stacks(1, not_called) == expected
 }
 
 test "only step into ends in a listed tail call that's made" {
@@ -702,7 +777,7 @@ test "only step into ends in a listed tail call that's made" {
 
   var debugger = with_conditional_tail_call()
   expect debugger.steps_to_tail_call(kind)
-  expect debugger.goes_through(1, called) == expected
+  expect debugger.walks_stacks(1, called) == expected
   expect debugger.traps.planted.is_empty()
 }
 
@@ -710,8 +785,8 @@ test "another thread that runs through a listed tail call doesn't move a step's 
   (run, expected) = each((not_called, (0, finished("f", 3))), (called, (5, finished("main", 30))))
   var debugger = with_conditional_tail_call()
   _ = debugger.step(1, :over, [110, 205])
-  expect debugger.goes_through(2, [[115, 205]] + called) is none
-  expect debugger.goes_through(1, [[115, 205]] + run) == (expected.0 + 1, expected.1)
+  expect debugger.walks_stacks(2, [[115, 205]] + called) is none
+  expect debugger.walks_stacks(1, [[115, 205]] + run) == (expected.0 + 1, expected.1)
 }
 
 test "a step in an inlined call only ends in the caller if a listed tail call there is made" {
@@ -724,14 +799,14 @@ test "a step in an inlined call only ends in the caller if a listed tail call th
 
   var debugger = with_conditional_tail_call(1)
   expect debugger.steps_to_tail_call(kind)
-  expect debugger.goes_through(1, run) == expected
+  expect debugger.walks_stacks(1, run) == expected
 }
 
 test "a deeper call's tail call doesn't take the stepped frame" {
   var debugger = with_conditional_tail_call()
   _ = debugger.step(1, :over, [110, 205])
   deeper: List<List<Position>> = [[115, 112, 205], [100, 112, 205], [130, 112, 205]]
-  expect debugger.goes_through(1, deeper + [[115, 205], [120, 205]]) == (4, finished("f", 3))
+  expect debugger.walks_stacks(1, deeper + [[115, 205], [120, 205]]) == (4, finished("f", 3))
 }
 
 test "a listed tail call that's blocked at first is judged when it runs" {
@@ -740,13 +815,13 @@ test "a listed tail call that's blocked at first is judged when it runs" {
   expect debugger.steps_to_tail_call(:over)
   expect debugger.stop(1, :blocked, [115, 205]).next == resume_all
   expect debugger.stop(1, :trap, [115, 205]).next == :run_one(1)
-  expect debugger.goes_through(1, run) == expected
+  expect debugger.walks_stacks(1, run) == expected
 }
 
 test "a tail call that returns in its one instruction ends the step in the caller" {
   var debugger = with_conditional_tail_call()
   expect debugger.steps_to_tail_call(each(:into, :over))
-  expect debugger.goes_through(1, [[205]]) == (0, finished("main", 30))
+  expect debugger.walks_stacks(1, [[205]]) == (0, finished("main", 30))
 }
 
 test "an error at a listed tail call ends the step at a handler in its function or a caller" {
@@ -765,7 +840,7 @@ test "a tail call has been made if its callee catches an error that came with it
   var debugger = with_conditional_tail_call()
   expect debugger.steps_to_tail_call(:over)
   expect debugger.stop(1, :caught, [900, 205]).next == resume_all
-  expect debugger.goes_through(1, called) == (5, finished("main", 30))
+  expect debugger.walks_stacks(1, called) == (5, finished("main", 30))
 }
 
 test "following runs and shows nothing, and only changes while the program is paused" {
@@ -784,10 +859,6 @@ test "only the followed thread can be stepped" {
   expect debugger.step(2, each(StepKind.all), [220, 105]) fails :not_followed
   if each(true, false) { debugger.follow(2) } else { debugger.unfollow() }
   expect debugger.step(2, :out, [220, 105]) == orders(resume_all, [105])
-}
-
-fn exited(thread: Thread, step_cut_short: Bool) -> Next {
-  :show(Notice { thread, reason: :thread_exited, place: none, step_cut_short })
 }
 
 test "the followed thread's exit is shown, in a step or not, and ends the following" {
@@ -811,35 +882,6 @@ test "a pause or an error in another thread still cancels the followed thread's 
   _ = debugger.step(1, :out, [220, 105])
   expect debugger.stop(2, cause, [100]) == orders(cut_short(2, reason, "forecast", 2), lift: [105])
   expect debugger.followed() == 1
-}
-
-fn held(thread: Thread, breakpoints: [BreakpointId], function: Str, number: u32) -> HeldHit {
-  HeldHit { thread, breakpoints, place: Place { function, line: line(number) } }
-}
-
-fn Controller.reaches(edit self, thread: Thread, position: Position) -> Next {
-  @stop(thread, :trap, [position, 205]).next
-}
-
-// Follows thread 1 from a breakpoint to line 23, while threads 3 and 2 come to be held at it.
-fn following_one_of_three() -> (Controller, BreakpointId) {
-  var debugger = Controller.new(worker_program())
-  id = debugger.break_at(21)
-  _ = debugger.resume()
-  expect debugger.reaches(1, 100) == shown(1, :breakpoints([id]), "price", 21)
-
-  debugger.follow(1)
-  expect debugger.step(1, :over, [100, 205]).next == :run_one(1)
-  expect debugger.stop(1, :ran_one, [101, 205]) == orders(resume_all, [100])
-  expect debugger.stop(3, :trap, [100, 205]) == orders(:resume_all_but([3]))
-  expect debugger.stop(2, :trap, [100, 205]) == orders(:resume_all_but([3, 2]))
-  expect debugger.reaches(1, 110) == finished("price", 22)
-  expect debugger.traps.planted == Set.of([100]) and debugger.hits(id) == 3
-  expect debugger.held_hits() == [held(3, [id], "price", 21), held(2, [id], "price", 21)]
-
-  expect debugger.step(1, :over, [110, 205]).next == :resume_all_but([3, 2])
-  expect debugger.reaches(1, 120) == finished("price", 23)
-  (debugger, id)
 }
 
 test "other threads are held at their breakpoint while the followed one is stepped" {
@@ -901,11 +943,6 @@ test "threads on a calling line are held in the call, in order of number, and ca
   expect debugger.reaches(1, 110) == finished("price", 22)
 }
 
-// Has the thread that was told to run alone at 100 do so, and returns the next order.
-fn Controller.runs_alone(edit self, thread: Thread) -> Next {
-  @stop(thread, :ran_one, [101, 205]).next
-}
-
 test "with no thread followed, each resume shows the oldest held hit, and doesn't count it again" {
   var (debugger, id) = following_one_of_three()
   debugger.unfollow()
@@ -953,20 +990,6 @@ test "with no thread followed, a step shows its own thread's held hit, or else t
 
   // Thread 4 was paused just before the breakpoint, and has still to hit it.
   expect debugger.hits(id) == 3 and debugger.held_hits().size == 1
-}
-
-// Follows thread 1 while thread 2 is held on the line that calls `fee`, and pauses. Returns the
-// breakpoints on that line and in the call.
-fn holding_on_calling_line() -> (Controller, BreakpointId, BreakpointId) {
-  var debugger = Controller.new(worker_program())
-  outer = debugger.break_at(3)
-  inner = debugger.break_at(13)
-  debugger.follow(1)
-  _ = debugger.resume()
-  expect debugger.reaches(2, 310) == :resume_all_but([2])
-  expect debugger.held_hits() == [held(2, [outer], "payout", 3)]
-  _ = debugger.stop(1, :paused, [200])
-  (debugger, outer, inner)
 }
 
 test "a thread that's held on a calling line makes no hit further in until it has been shown" {
@@ -1074,16 +1097,6 @@ test "only a hit that's due is held, and it's shown whatever the count is by the
   expect debugger.runs_alone(4) == resume_all
   expect debugger.report_stall() fails :unexpected_stop
   expect debugger.passes(2, [100, 205])
-}
-
-const no_patches = Patches { plant: [], lift: [] }
-
-fn Controller.switch_off(edit self, id: BreakpointId) -> Patches { @switch_breakpoint(id, false) }
-
-fn Controller.switch_on(edit self, id: BreakpointId) -> Patches { @switch_breakpoint(id, true) }
-
-fn Controller.pauses_in_main(edit self) -> Bool {
-  @stop(1, :paused, [210]) == orders(shown(1, :paused, "main", 31))
 }
 
 test "a breakpoint that's switched off is lifted, and counts on once it's switched on" {
@@ -1270,25 +1283,18 @@ test "a held thread stays on its calling line while its breakpoints are off" {
   expect debugger.resume() == orders(shown(2, :breakpoints([inner]), "fee", 13))
 }
 
-// Has thread 1 come to each of these positions in turn, in a call from `main`. Returns the first
-// stop that's shown, with its position.
-fn Controller.runs_through(edit self, positions: [Position]) -> (Position, Next)? {
-  (index, next) = try @goes_through(1, positions.map(position => [position, 205]))
-  (positions[index], next)
-}
-
 test "a statement with marked calls counts once, so its third hit is in the third call" {
   var debugger = Controller.new(called_from_main(total()))
   (id, patches) = debugger.set_breakpoint(line(3), :only(3))
   expect patches.plant == [310]
   _ = debugger.resume()
   for _ in 0..2 {
-    expect debugger.runs_through([300, 310, 320, 330, 340, 350]) is none
+    expect debugger.walks_positions([300, 310, 320, 330, 340, 350]) is none
   }
 
-  expect debugger.runs_through([300, 310]) == (310, shown(1, :breakpoints([id]), "total", 3))
+  expect debugger.walks_positions([300, 310]) == (310, shown(1, :breakpoints([id]), "total", 3))
   _ = debugger.resume()
-  expect debugger.runs_through([320, 330, 340, 350]) is none
+  expect debugger.walks_positions([320, 330, 340, 350]) is none
   expect debugger.hits(id) == 3
 }
 
@@ -1309,38 +1315,38 @@ test "a marked call that's placed last doesn't count its line again" {
   (id, patches) = debugger.set_breakpoint(line(3), :always)
   expect patches.plant == [310]
   _ = debugger.resume()
-  expect debugger.runs_through([300, 310]) == (310, shown(1, :breakpoints([id]), "settle", 3))
+  expect debugger.walks_positions([300, 310]) == (310, shown(1, :breakpoints([id]), "settle", 3))
   _ = debugger.step(1, :over, [310, 205])
-  expect debugger.runs_through(path) == (320, finished("settle", 4))
+  expect debugger.walks_positions(path) == (320, finished("settle", 4))
   expect debugger.hits(id) == 1
 }
 
 test "step over goes through a statement's marked calls, even if one directly follows another" {
   var debugger = Controller.new(called_from_main(each(total(), without_row(total(), 330))))
   _ = debugger.step(1, :over, [310, 205])
-  expect debugger.runs_through([320, 330, 340, 350]) == (350, finished("total", 6))
+  expect debugger.walks_positions([320, 330, 340, 350]) == (350, finished("total", 6))
 }
 
 test "step over stops on the line of a call that isn't marked" {
   var debugger = Controller.new(called_from_main(without_marks(total())))
   _ = debugger.step(1, :over, [310, 205])
-  expect debugger.runs_through([320, 330, 340, 350]) == (320, finished("total", 4))
+  expect debugger.walks_positions([320, 330, 340, 350]) == (320, finished("total", 4))
 }
 
 test "step into finishes at a marked call's first statement, whatever line makes the call" {
   var debugger = Controller.new(called_from_main(total()))
   _ = debugger.step(1, :into, [310, 205])
-  expect debugger.runs_through([320]) == (320, finished("fee", 13))
+  expect debugger.walks_positions([320]) == (320, finished("fee", 13))
   _ = debugger.step(1, :out, [320, 205])
-  expect debugger.runs_through([330]) == (330, finished("total", 3))
+  expect debugger.walks_positions([330]) == (330, finished("total", 3))
   _ = debugger.step(1, :into, [330, 205])
-  expect debugger.runs_through([340]) == (340, finished("round", 18))
+  expect debugger.walks_positions([340]) == (340, finished("round", 18))
 }
 
 test "a step that returns just where a marked call starts is shown on the calling line" {
   var debugger = Controller.new(called_from_main(without_row(total(), 330)))
   _ = debugger.step(1, :out, [320, 205])
-  expect debugger.runs_through([340]) == (340, finished("total", 3))
+  expect debugger.walks_positions([340]) == (340, finished("total", 3))
   expect debugger.step(1, :into, [340, 205]) == orders(finished("round", 18))
 }
 
@@ -1434,7 +1440,7 @@ test "a thread whose instruction fails or is blocked is shown in the innermost c
   expect debugger.place(1, 310) == Place { function: "fee", line: line(13) }
   _ = debugger.step(1, :out, [310, 205])
   if debugger.mode is :running { expect debugger.reaches(1, 310) == :run_one(1) }
-  expect debugger.runs_through([320, 330]) == (330, finished("payout", 4))
+  expect debugger.walks_positions([320, 330]) == (330, finished("payout", 4))
   expect debugger.hits(id) == 1
 }
 
@@ -1482,7 +1488,7 @@ test "a step that's unwound to a handler in an inlined call that it was in is sh
   _ = debugger.step(1, each(StepKind.all), stack)
   expect debugger.stop(1, :caught, [310, 205]).next == cut_short(1, :unwound, "fee", 15)
   _ = debugger.step(1, :over, [310, 205])
-  expect debugger.runs_through([330]) == (330, finished("fee", 16))
+  expect debugger.walks_positions([330]) == (330, finished("fee", 16))
 }
 
 test "a step that's unwound to the start of an inlined call that it wasn't in is shown outside it" {
@@ -1501,7 +1507,7 @@ test "a line with two statements counts each" {
 
   id = debugger.break_at(2, :only(2))
   _ = debugger.resume()
-  expect debugger.runs_through([100, 110]) == (110, shown(1, :breakpoints([id]), "f", 2))
+  expect debugger.walks_positions([100, 110]) == (110, shown(1, :breakpoints([id]), "f", 2))
 }
 
 test "a handler or an exit that came with another thread's waits for the next order to resume" {
@@ -1531,10 +1537,10 @@ test "an error that came with a handler is taken next, unless that handler is sh
 test "step into finishes in a marked call, short of an unmarked one that opens it" {
   var debugger = Controller.new(called_from_main(bill()))
   _ = debugger.step(1, :into, [310, 205])
-  expect debugger.runs_through([320]) == (320, finished("fee", 13))
+  expect debugger.walks_positions([320]) == (320, finished("fee", 13))
   expect debugger.step(1, :into, [320, 205]) == orders(finished("round", 18))
   _ = debugger.step(1, :out, [320, 205])
-  expect debugger.runs_through([330, 340]) == (330, finished("fee", 14))
+  expect debugger.walks_positions([330, 340]) == (330, finished("fee", 14))
 }
 
 test "a breakpoint in a marked call holds another thread, and cuts short the followed one's step" {
@@ -1554,9 +1560,9 @@ test "step into finishes in a marked call that the callee's prologue makes" {
   expect debugger.step(1, :into, [200]).next == :run_one(1)
   expect debugger.stop(1, :ran_one, [201]).next == resume_all
   expect debugger.reaches(1, 300) == :run_one(1)
-  expect debugger.runs_through([301, 310]) == (310, finished("fee", 13))
+  expect debugger.walks_positions([301, 310]) == (310, finished("fee", 13))
   _ = debugger.step(1, :out, [310, 205])
-  expect debugger.runs_through([320]) == (320, finished("open", 2))
+  expect debugger.walks_positions([320]) == (320, finished("open", 2))
 }
 
 test "a thread whose step is canceled where it began hits a breakpoint that's then set there" {
@@ -1574,7 +1580,7 @@ test "a thread whose step is canceled where it began hits a breakpoint that's th
 fn blocked_on_calling_line() -> (Controller, BreakpointId) {
   var debugger = Controller.new(called_from_main(quote()))
   _ = debugger.step(1, :over, [300, 205])
-  expect debugger.runs_through([320]) == (320, finished("quote", 3))
+  expect debugger.walks_positions([320]) == (320, finished("quote", 3))
   expect debugger.step(2, :over, [300, 205]).next == :run_one(1)
   expect debugger.stop(1, :blocked, [320, 205]).next == resume_all
   expect debugger.stop(2, :paused, [301, 205]).next == cut_short(2, :paused, "quote", 2)
