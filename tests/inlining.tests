@@ -5,10 +5,10 @@
 
 import random { Rng }
 import ../breakpoints { BreakpointId }
-import ../stepper { Cause, Controller, Notice, Orders, Stop }
+import ../stepper { Cause, Notice, Stop, Thread }
 import ../steps { StepKind }
 import ../tables { Function, InlinedCall, Line, Position, Row, Scope }
-import ../traps { Patches }
+import ./host { Debuggee, Host, Outcome }
 
 const max_nesting = 3
 
@@ -71,18 +71,36 @@ fn Source.emit_body(edit self, frame: Frame, scope: Scope, nesting: Int, edit rn
   }
 }
 
-// A thread that has each of these stacks in turn, under a controller.
-data Run {
-  controller: Controller,
-  stacks: List<List<Position>>,
-  index: Size = 0,
-  planted: Set<Position> = Set(),
+// One thread, which has each of these stacks in turn.
+data Walk { stacks: List<List<Position>>, index: Size = 0 }
+
+fn Walk.has_ended(self) -> Bool { @index == @stacks.size }
+
+fn Walk.stop(self, cause: Cause) -> Stop {
+  stack = @stacks.get(@index) else return Stop { thread: 1, cause: :exited, stack: [] }
+  Stop { thread: 1, cause, stack }
 }
+
+Walk is Debuggee {
+  fn run_one(edit self, _thread: Thread, _planted: Set<Position>) -> Stop {
+    @index += 1
+    @stop(:ran_one)
+  }
+
+  fn run_all_but(edit self, _held: [Thread], planted: Set<Position>) -> Outcome {
+    if @has_ended() { return :end }
+    while not @has_ended() and not planted.has(@stacks[@index][0]) { @index += 1 }
+    :stop(@stop(:trap))
+  }
+}
+
+// One of the two builds, being debugged.
+data Run { host: Host, walk: Walk }
 
 fn Source.with_calls_inlined(self) -> Run {
   rows = @code.map(each => each.row).sorted_by(row => row.start)
   function = Function { name: "f0", rows, end: function_size, inlined_calls: @calls }
-  Run { controller: Controller.new([function]), stacks: @code.map(each => [each.row.start]) }
+  Run { host: Host.new([function]), walk: Walk { stacks: @code.map(each => [each.row.start]) } }
 }
 
 fn Source.with_real_calls(self) -> Run {
@@ -113,37 +131,7 @@ fn Source.with_real_calls(self) -> Run {
     })
   }
 
-  Run { controller: Controller.new(functions), stacks: @code.map(each => each.stack) }
-}
-
-fn Run.has_ended(self) -> Bool { @index == @stacks.size }
-
-fn Run.patch(edit self, patches: Patches) {
-  @planted.extend(patches.plant)
-  for position in patches.lift { @planted.swap_remove(position) }
-}
-
-// Follows orders until a stop is shown or the thread ends.
-fn Run.obey(edit self, take first: Orders) -> Notice? {
-  var orders = first
-  loop {
-    @patch(orders.patches)
-    if orders.next is :show(notice) { return notice }
-    if @has_ended() { return none }
-
-    var cause = Cause.trap
-    if orders.next is :run_one(_) {
-      @index += 1
-      cause = :ran_one
-    } else {
-      while not @has_ended() and not @planted.has(@stacks[@index][0]) { @index += 1 }
-    }
-
-    orders = @controller.report(match @stacks.get(@index) {
-      some(stack) => Stop { thread: 1, cause, stack }
-      none => Stop { thread: 1, cause: :exited, stack: [] }
-    })
-  }
+  Run { host: Host.new(functions), walk: Walk { stacks: @code.map(each => each.stack) } }
 }
 
 // What the developer sees after a command.
@@ -157,31 +145,31 @@ fn Run.give_command(
 ) -> Notice? {
   if rng.chance(if may_step { 0.1 } else { 0.6 }) {
     (id, patches) =
-      @controller.set_breakpoint(any_line(edit rng), :multiples_of(u64(1 + rng.below(3))))
+      @host.controller.set_breakpoint(any_line(edit rng), :multiples_of(u64(1 + rng.below(3))))
     ids.push(id)
-    @patch(patches)
+    @host.patch(patches)
     return none
   }
 
   orders = if may_step and rng.chance(0.9) {
-    @controller.step(1, StepKind.all[rng.below(StepKind.all.size)], @stacks[@index])
+    @host.controller.step(1, StepKind.all[rng.below(StepKind.all.size)], @walk.stacks[@walk.index])
   } else {
-    @controller.resume()
+    @host.controller.resume()
   }
 
-  @obey(orders)
+  @host.obey(orders, edit @walk)
 }
 
 fn Run.debug(edit self, seed: i128, may_step: Bool) -> List<View> {
   var rng = random.new(seed), ids = List<BreakpointId>(), views = List<View>()
-  while not @has_ended() {
+  while not @walk.has_ended() {
     var is_refused = false
     notice = @give_command(may_step, edit ids, edit rng) catch _ {
       is_refused = true
       none
     }
 
-    views.push(View { is_refused, notice, hits: ids.map(id => @controller.hits(id)) })
+    views.push(View { is_refused, notice, hits: ids.map(id => @host.controller.hits(id)) })
   }
 
   views
