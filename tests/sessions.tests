@@ -23,19 +23,20 @@ data Wait { thread: Size, instructions: Int }
 data Runner {
   run: List<Snapshot>,
   index: Size = 0,
-  // Once it has stopped at this instruction, the level that it has reached and is shown in. It has
-  // only stopped if a step has ended here, or a breakpoint has counted it.
-  level: Size? = none,
   wait: Wait? = none,
   // True if that wait has kept it from passing a trap.
   is_blocked: Bool = false,
-  // True if it's shown in the innermost call instead, for having tried its instruction.
-  has_tried: Bool = false,
-  // True if it has reported a trap here.
-  has_met_trap: Bool = false,
 }
 
 fn Runner.has_ended(self) -> Bool { @index == @run.size }
+
+// How far a thread has come at its instruction, once a step has ended there or a breakpoint has
+// counted it. Each case has the last level whose breakpoints it has hit.
+type Halt =
+  // It's shown at that level.
+  | stopped(Size)
+  // It has since tried its instruction, and is shown in the innermost call.
+  | tried(Size)
 
 data Watched { id: BreakpointId, line: Line, rule: HitRule, hits: u64 = 0, is_on: Bool = true }
 
@@ -74,6 +75,8 @@ data Tally {
   switches_on_under_threads: Int = 0,
   holds_without_traps: Int = 0,
   held_hits_shown_while_off: Int = 0,
+  // The threads that have reported a trap where they are, for `breakpoints_set_at_steps_traps`.
+  threads_at_traps: Set<Size> = Set(),
 }
 
 data Session {
@@ -87,6 +90,7 @@ data Session {
   tally: Tally = Tally {},
   planted: Set<Position> = Set(),
   breakpoints: List<Watched> = [],
+  halts: Map<Size, Halt> = Map(),
   step: Expected? = none,
   followed: Size? = none,
   // Oldest first.
@@ -117,8 +121,18 @@ fn Session.instruction(self, thread: Size) -> read Instruction {
 fn Session.last_level(self, thread: Size) -> Size { max(@instruction(thread).levels.size - 1, 0) }
 
 fn Session.level(self, thread: Size) -> Size {
-  if @threads[thread].has_tried { return @last_level(thread) }
-  @threads[thread].level else @last_level(thread)
+  if @halts.get(thread) is some(:stopped(level)) { level } else { @last_level(thread) }
+}
+
+// Returns the last level whose breakpoints a thread has hit at its instruction, or -1 if none.
+fn Session.reached(self, thread: Size) -> Int {
+  if @halts.get(thread) is some(:stopped(level) | :tried(level)) { level } else { -1 }
+}
+
+// Forgets how a thread stood at the instruction that it's leaving.
+fn Session.leave(edit self, thread: Size) {
+  @halts.swap_remove(thread)
+  @tally.threads_at_traps.swap_remove(thread)
 }
 
 fn Session.user_positions(self) -> Set<Position> {
@@ -152,8 +166,7 @@ fn Session.notice(edit self, thread: Size, reason: Reason) -> Notice {
 // Tells whether a breakpoint at a thread's instruction is in a call that it hasn't reached yet.
 fn Session.has_hit_to_come(self, thread: Size) -> Bool {
   @breakpoints.any(watched => {
-    watched.level_at(@instruction(thread)) is some(level)
-      and level > (@threads[thread].level else -1)
+    watched.level_at(@instruction(thread)) is some(level) and level > @reached(thread)
   })
 }
 
@@ -167,9 +180,8 @@ fn Session.is_at(self, thread: Size, watched: Watched) -> Bool {
 fn Session.enter_calls(edit self, thread: Size, last: Size) -> List<BreakpointId> {
   var due = List<BreakpointId>()
   instruction = copy @instruction(thread)
-  for level in (@threads[thread].level else -1) + 1..=last {
-    @threads[thread].level = level
-    @threads[thread].has_tried = false
+  for level in @reached(thread) + 1..=last {
+    @halts[thread] = :stopped(level)
     for edit watched in @breakpoints {
       if watched.level_at(instruction) != level { continue }
       watched.hits += 1
@@ -200,7 +212,7 @@ fn Session.arrive(edit self, thread: Size) -> Notice? {
   if ending is none and not @has_hit_to_come(thread) { return none }
 
   due = @enter_calls(thread, ending?.level else @last_level(thread))
-  if ending is some(end) and @threads[thread].level == end.level {
+  if ending is some(end) and @reached(thread) == end.level {
     is_unwound = end.is_in_caller and @now(thread).is_at_handler
     if not is_unwound { @step = none }
     if is_unwound and end.level > @instruction(thread).last_entered {
@@ -222,10 +234,10 @@ fn Session.arrive(edit self, thread: Size) -> Notice? {
 // A thread that has tried its instruction has reached the innermost call there, unless it's held.
 // But a step's trap can't make it miss a breakpoint that's later set there.
 fn Session.try_instruction(edit self, thread: Size) {
-  if @is_held(thread) or @threads[thread].level is none { return }
+  if @is_held(thread) or not @halts.has(thread) { return }
   if @level(thread) < @last_level(thread) { @tally.tries_from_calling_lines += 1 }
-  @threads[thread].has_tried = true
-  if @user_positions().has(@position(thread)) { @threads[thread].level = @last_level(thread) }
+  is_at_breakpoint = @user_positions().has(@position(thread))
+  @halts[thread] = :tried(if is_at_breakpoint { @last_level(thread) } else { @reached(thread) })
 }
 
 fn Session.show_held(edit self, index: Size) -> Notice {
@@ -251,7 +263,7 @@ fn Session.held_notice(edit self, stepped: Size?) -> Notice? {
 fn Session.go_on(edit self) -> Notice? {
   for thread in @live_threads() {
     if @is_held(thread) { continue }
-    if @threads[thread].level is none or not @has_hit_to_come(thread) { continue }
+    if not @halts.has(thread) or not @has_hit_to_come(thread) { continue }
     if @arrive(thread) is some(notice) {
       @tally.stops_without_running += 1
       return notice
@@ -322,9 +334,8 @@ fn Session.execute(edit self, thread: Size) -> Cause? {
 
   @idle_orders = 0
   @threads[thread].index += 1
-  @threads[thread].level = none
   @threads[thread].is_blocked = false
-  @threads[thread].has_met_trap = false
+  @leave(thread)
   @wake_waiters(thread)
   if @threads[thread].has_ended() { return :exited }
 
@@ -350,6 +361,7 @@ fn Session.is_waiting(self, thread: Size) -> Bool {
 fn Session.kill(edit self, thread: Size) {
   @threads[thread].index = @threads[thread].run.size
   @held.retain(hit => hit.thread != thread)
+  @leave(thread)
   @wake_waiters(thread)
   @tally.held_exits += 1
 }
@@ -358,7 +370,7 @@ fn Session.kill(edit self, thread: Size) {
 fn Session.run_all_but(edit self, paused: [u64]) -> Event? {
   for thread in @live_threads() {
     if @planted.has(@position(thread)) { continue }
-    if @is_held(thread) { @tally.holds_without_traps += 1 } else { @threads[thread].level = none }
+    if @is_held(thread) { @tally.holds_without_traps += 1 } else { @halts.swap_remove(thread) }
   }
 
   if @late_stop.take() is some((thread, cause)) { return :stop(thread, cause) }
@@ -379,11 +391,7 @@ fn Session.run_all_but(edit self, paused: [u64]) -> Event? {
       return :stop(thread, :exited)
     }
 
-    if @planted.has(@position(thread)) {
-      @threads[thread].has_met_trap = true
-      return :stop(thread, :trap)
-    }
-
+    if @planted.has(@position(thread)) { return :stop(thread, :trap) }
     if @threads[thread].wait is not none { continue }
     if @execute(thread) is some(cause) { return :stop(thread, cause) }
   }
@@ -444,6 +452,7 @@ fn Session.drive(edit self, take first: Orders, take first_notice: Notice?) {
 
     stack: List<Position> = if cause is :exited { [] } else { @program.stack(@now(thread)) }
     orders = @controller.report(Stop { thread: u64(thread), cause, stack })
+    if cause is :trap { @tally.threads_at_traps.add(thread) }
     if cause is :error | :blocked { @try_instruction(thread) }
     notice = match cause {
       :trap | :caught => @arrive(thread)
@@ -503,8 +512,7 @@ fn Session.set_breakpoint(edit self, thread: Size) {
 
   (id, patches) = @controller.set_breakpoint(line, rule)
   @breakpoints.push(Watched { id, line, rule })
-  runner = @threads[thread]
-  if runner.has_met_trap and runner.level is none and @has_hit_to_come(thread) {
+  if @tally.threads_at_traps.has(thread) and not @halts.has(thread) and @has_hit_to_come(thread) {
     @tally.breakpoints_set_at_steps_traps += 1
   }
 
