@@ -187,7 +187,7 @@ test "inlining a marked call changes no stop and no count" (seed: u32, may_step:
   compare_builds(seed, may_step)
 }
 
-test "the same holds for a fixed set of functions" {
+test "inlining a marked call changes no stop and no count in 3,000 fixed functions" {
   may_step = each(false, true)
   for seed in 0..3000 { compare_builds(seed, may_step) }
 }

@@ -12,15 +12,18 @@ test "every order is safe, and every stop is the one that the model expects" (se
   _ = debug_to_the_end(seed, false)
 }
 
-test "the same holds while threads are followed and held" (seed: u32) {
+test "orders are safe and stops match the model while threads are followed and held" (seed: u32) {
   _ = debug_to_the_end(seed, true)
 }
 
-test "the same holds while breakpoints are switched off and on" (seed: u32, may_follow: Bool) {
+test "orders are safe and stops match the model while breakpoints are switched off and on" (
+  seed: u32,
+  may_follow: Bool,
+) {
   _ = debug_to_the_end(seed, may_follow, may_switch: true)
 }
 
-test "the same holds for a fixed set of sessions" {
+test "2,000 fixed sessions match the model, and reach the rarer cases of steps and threads" {
   tallies = List.filled_by(2000, seed => debug_to_the_end(seed, false))
   expect tallies.sum(tally => tally.engine.new_numbers) > 500
   expect tallies.sum(tally => tally.engine.reused_numbers) > 500
@@ -35,7 +38,7 @@ test "the same holds for a fixed set of sessions" {
   expect tallies.sum(tally => tally.model.handlers_at_starts_of_calls) > 100
 }
 
-test "the same holds for a fixed set of sessions that follow threads" {
+test "2,000 fixed sessions that follow threads match the model, and reach holds and stalls" {
   tallies = List.filled_by(2000, seed => debug_to_the_end(seed, true))
   expect tallies.sum(tally => tally.model.holds) > 5000
   expect tallies.sum(tally => tally.model.holds_without_running) > 100
@@ -45,7 +48,7 @@ test "the same holds for a fixed set of sessions that follow threads" {
   expect tallies.sum(tally => tally.engine.stalls - tally.engine.stalls_under_traps) > 500
 }
 
-test "the same holds for a fixed set of sessions that switch breakpoints" {
+test "2,000 fixed sessions that switch breakpoints match the model, and meet ones that are off" {
   tallies = List.filled_by(2000, seed => debug_to_the_end(seed, seed % 4 > 0, may_switch: true))
   expect tallies.sum(tally => tally.model.arrivals_while_off) > 5000
   expect tallies.sum(tally => tally.model.switches_on_under_threads) > 1000
