@@ -50,7 +50,7 @@ continue  the program ended with {1: 1091, 2: 1262}
 }
 
 #[test]
-fn the_readmes_session_that_follows_a_thread_prints_what_it_says() {
+fn following_a_thread_holds_the_other_until_the_following_stops() {
     assert_eq!(
         session("break:2 continue follow:1 over over held unfollow continue held continue"),
         "\
@@ -80,7 +80,7 @@ over      thread 2 stepped at payout:3  fee = one_percent(balance)
 }
 
 #[test]
-fn the_readmes_session_that_switches_a_breakpoint_prints_what_it_says() {
+fn a_breakpoint_stops_no_thread_while_it_is_switched_off() {
     assert_eq!(
         session("break:10 break:4 continue off:1 continue on:1 continue"),
         "\
