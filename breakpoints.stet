@@ -169,10 +169,12 @@ pub fn count_hit(edit breakpoints: List<Breakpoint>, arrival: Arrival) -> Due? {
 
   var ids = List<BreakpointId>()
   for index, edit breakpoint in breakpoints {
-    // The breakpoints before this one have counted the arrival, and the rest are as they were.
+    // The breakpoints before this one have counted the arrival.
     invariant has_counted((old breakpoints)[..index], breakpoints[..index], way)
-    invariant identical(breakpoints[index..], (old breakpoints)[index..])
     invariant ids == due_ids(breakpoints[..index], way)
+
+    // The rest are as they were.
+    invariant identical(breakpoints[index..], (old breakpoints)[index..])
 
     if breakpoint.scope_in(way) is none { continue }
     breakpoint.hits += 1
